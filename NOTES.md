@@ -1,0 +1,31 @@
+# Notes
+
+## Open questions about the spec
+- **How much does a deletion suppress?** Every second of the run as the deleting device showed it,
+  pauses included. A recording that overlaps that stretch and sticks out by at most two minutes at
+  each end goes whole, since no two devices are started together. One that sticks out further keeps
+  its outer seconds, because whoever deleted never saw them. So if a half-synced run is deleted, its
+  other half still turns up.
+- **What is a correction?** The spec names only deletion. There are three more: prefer a device for a
+  stretch, enter a stretch's distance by hand, and name a run.
+- **What is the ranking?** A watch beats a phone. Between two of a kind, the name that sorts first
+  wins, and on one device the piece that it wrote first.
+- **Does a pause mean "don't count this"?** No. It's a gap in one source, and another source fills it.
+- **Do the clocks agree?** They're taken to. Every time is on the camp's wall clock, and Kenya has no
+  daylight saving time.
+
+## Rules that must always hold
+1. No second of my training is counted twice.
+2. Every second that I recorded and didn't delete is counted, from the best source that has it.
+3. A run that I deleted stays deleted, whichever recording of it turns up later.
+4. Devices with the same recordings and corrections show the same whole meters, in whatever order
+   they got them.
+5. My corrections still apply after runs are regrouped.
+6. No dropped contact or crash loses what I recorded or corrected, and once the devices have met,
+   they all have it.
+
+## Other rules
+- Recordings that overlap or touch are one run. A recording reaches from its first known piece to its
+  last, so a pause doesn't split it.
+- A piece's meters are spread evenly over its seconds, in whole meters that add up to the piece.
+- A week begins on Monday at 00:00. A run that crosses that moment is shared between the two weeks.
