@@ -1,0 +1,44 @@
+// A piece is the unit in which distance is recorded and synced.
+import ./spans { Span }
+
+// The limit only keeps totals far from overflowing.
+pub type Meters = Int where 0 <= it <= 1_000_000_000
+
+// A distance that was covered at an even pace.
+pub data Piece { span: Span, meters: Meters }
+
+// Devices send a recording in pieces of at most five minutes.
+const piece_seconds = 300
+
+// The whole meters covered before this second. Shares are differences of this one rounded reading,
+// so no meter is lost or gained wherever a piece is cut.
+fn Piece.odometer(self, second: Int) -> Meters {
+  require @span.start <= second <= @span.end
+
+  Meters(i128(@meters) * (second - @span.start) / @span.seconds())
+}
+
+pub fn Piece.meters_in(self, part: Span) -> Meters {
+  require @span.contains(part)
+  claim result <= @meters
+  claim if part == @span { result == @meters }
+
+  @odometer(part.end) - @odometer(part.start)
+}
+
+// Cutting a stretch in two, as a change of source or of week does, doesn't change its distance.
+pub proof fn cutting_keeps_meters(piece: Piece, left: Span, right: Span) {
+  require piece.span.contains(left), piece.span.contains(right), left.end == right.start
+  claim piece.meters_in(left) + piece.meters_in(right) == piece.meters_in(left.hull(right))
+}
+
+// Cuts a leg of any length into pieces that are short enough to send.
+pub fn Piece.split(self) -> List<Piece> {
+  var parts = List<Piece>()
+  for start in @span.start..@span.end by piece_seconds {
+    span = Span { start, end: min(start + piece_seconds, @span.end) }
+    parts.push(Piece { span, meters: @meters_in(span) })
+  }
+
+  parts
+}

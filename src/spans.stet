@@ -1,0 +1,44 @@
+// Stretches of time, in whole seconds.
+
+// Seconds since 1970 on the camp's wall clock, in the years 0 to 9999.
+pub type Second = Int where -62_167_219_200 <= it <= 253_402_300_799
+
+// The seconds from `start` up to `end`, which is left out.
+pub data Span { start: Second, end: Second } where start < end
+
+pub fn Span.seconds(self) -> Int { @end - @start }
+
+pub fn Span.covers(self, second: Int) -> Bool { @start <= second < @end }
+
+pub fn Span.contains(self, other: Span) -> Bool { @start <= other.start and other.end <= @end }
+
+pub fn Span.overlaps(self, other: Span) -> Bool { @start < other.end and other.start < @end }
+
+// The seconds that both have, or none if they share no second.
+pub fn Span.intersection(self, other: Span) -> Span? {
+  claim every second: Second {
+    (result is some(both) and both.covers(second)) == (@covers(second) and other.covers(second))
+  }
+
+  if not @overlaps(other) { return none }
+  Span { start: max(@start, other.start), end: min(@end, other.end) }
+}
+
+// The shortest span that contains both.
+pub fn Span.hull(self, other: Span) -> Span {
+  Span { start: min(@start, other.start), end: max(@end, other.end) }
+}
+
+// Joins the spans that overlap or touch, and returns the results in order of time.
+pub fn union(spans: [Span]) -> List<Span> {
+  var joined = List<Span>()
+  for span in spans.sorted_by(each => each.start) {
+    if joined.last() is some(last) and span.start <= last.end {
+      joined[joined.size - 1] = last.hull(span)
+    } else {
+      joined.push(span)
+    }
+  }
+
+  joined
+}
