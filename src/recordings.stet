@@ -1,0 +1,24 @@
+// Puts pieces back together as recordings.
+import ./entries { Entry, Sensor }
+import ./pieces { Piece }
+import ./spans { Span }
+
+// Identifies one recording.
+pub data Source { device: Text, sensor: Sensor, number: Size }
+
+// The pieces of a recording that have arrived so far. `span` includes the pauses between them.
+pub data Recording { source: Source, span: Span, pieces: List<Piece> }
+
+// Returns the recordings with the best-ranked first. Those of one rank keep the entries' order.
+pub fn gather(entries: [Entry]) -> List<Recording> {
+  var found = Map<Source, Recording>()
+  for entry in entries {
+    :recorded(sensor, number, piece) = entry.fact
+    source = Source { device: entry.author, sensor, number }
+    edit recording = found.get_or_insert(source, Recording { source, span: piece.span, pieces: [] })
+    recording.span = recording.span.hull(piece.span)
+    recording.pieces.push(piece)
+  }
+
+  found.values().sorted_by(recording => recording.source.sensor.rank)
+}

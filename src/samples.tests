@@ -1,0 +1,22 @@
+// Short ways to write entries in tests.
+import ./entries { Entry, Fact, Sensor }
+import ./pieces { Meters, Piece }
+import ./spans { Second, Span }
+
+pub fn span(start: Second, end: Second) -> Span { Span { start, end } }
+
+// A piece of a device's first recording, unless another is named.
+pub fn piece(
+  sensor: Sensor,
+  start: Second,
+  end: Second,
+  meters: Meters,
+  recording: Size = 0,
+) -> Fact {
+  :recorded(sensor, recording, Piece { span: span(start, end), meters })
+}
+
+// Numbers the facts as their author would.
+pub fn written_by(author: Str, facts: [Fact]) -> List<Entry> {
+  List.filled_by(facts.size, number => Entry { author, number, fact: facts[number] })
+}
