@@ -9,7 +9,7 @@ expect piece(0, 700, 1000).split()
   == [piece(0, 300, 428), piece(300, 600, 429), piece(600, 700, 143)]
 
 test "the longest piece doesn't overflow" {
-  longest = piece(-62_167_219_200, 253_402_300_799, 1_000_000_000)
+  longest = piece(spans.first_monday, 253_402_300_799, 1_000_000_000)
   expect longest.meters_in(longest.span) == 1_000_000_000
 }
 

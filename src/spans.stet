@@ -1,7 +1,9 @@
 // Stretches of time, in whole seconds.
 
-// Seconds since 1970 on the camp's wall clock, in the years 0 to 9999.
-pub type Second = Int where -62_167_219_200 <= it <= 253_402_300_799
+pub const first_monday = -62_135_596_800  // 0001-01-01
+
+// Seconds since 1970 on the camp's wall clock, in the years 1 to 9999.
+pub type Second = Int where first_monday <= it <= 253_402_300_799
 
 // The seconds from `start` up to `end`, which is left out.
 pub data Span { start: Second, end: Second } where start < end
