@@ -13,7 +13,7 @@ pub data Recording { source: Source, span: Span, pieces: List<Piece> }
 pub fn gather(entries: [Entry]) -> List<Recording> {
   var found = Map<Source, Recording>()
   for entry in entries {
-    :recorded(sensor, number, piece) = entry.fact
+    :recorded(sensor, number, piece) = entry.fact else continue
     source = Source { device: entry.author, sensor, number }
     edit recording = found.get_or_insert(source, Recording { source, span: piece.span, pieces: [] })
     recording.span = recording.span.hull(piece.span)
@@ -21,4 +21,15 @@ pub fn gather(entries: [Entry]) -> List<Recording> {
   }
 
   found.values().sorted_by(recording => recording.source.sensor.rank)
+}
+
+// How far apart a runner may start, or stop, two devices for one run.
+const slack_seconds = 120
+
+// Whether this is a recording of the deleted stretch, give or take the slack at each end. Without
+// the slack, nearly every late recording would leave a few seconds behind as a run of their own.
+pub fn Recording.is_suppressed_by(self, deleted: Span) -> Bool {
+  @span.overlaps(deleted)
+    and deleted.start - slack_seconds <= @span.start
+    and @span.end <= deleted.end + slack_seconds
 }

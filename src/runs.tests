@@ -1,5 +1,5 @@
 import ./entries { Entry }
-import ./samples { piece, written_by }
+import ./samples { piece, span, written_by }
 
 fn shown(held: [Entry]) -> List<Text> {
   group(timeline.merge(held)).map(run => "{run.span.start}-{run.span.end} {run.meters()}")
@@ -22,4 +22,36 @@ test "a late piece joins two apparent runs" {
   phone = written_by("p", [piece(:phone, 0, 150, 450), piece(:phone, 150, 300, 450)])
   expect shown(watch + phone[..1]) == ["0-150 550", "200-300 400"]
   expect shown(watch + phone) == ["0-300 1100"]
+}
+
+fn deletion(start: Int, end: Int) -> List<Entry> { written_by("t", [:deleted(span(start, end))]) }
+
+test "a deletion suppresses a late recording that sticks out by up to two minutes" {
+  phone = written_by("p", [piece(:phone, 1000 - each(-5, 0, 120), 2000 + each(-5, 0, 120), 4000)])
+  expect shown(deletion(1000, 2000) + phone).is_empty()
+}
+
+test "a longer recording loses only the deleted seconds" {
+  expect shown(deletion(1000, 2000) + written_by("p", [piece(:phone, 1000, 2121, 1121)]))
+    == ["2000-2121 121"]
+  expect shown(deletion(1000, 2000) + written_by("p", [piece(:phone, 879, 2000, 1121)]))
+    == ["879-1000 121"]
+}
+
+test "a short run just after a deleted one is kept" {
+  expect shown(deletion(1000, 2000) + written_by("p", [piece(:phone, 2000, 2060, 300)]))
+    == ["2000-2060 300"]
+}
+
+test "two deletions that touch suppress a recording of both" {
+  tablet = written_by("t", [:deleted(span(1000, 2000)), :deleted(span(2000, 3000))])
+  expect shown(tablet + written_by("p", [piece(:phone, 990, 3010, 8000)])).is_empty()
+}
+
+test "joining a deleted run to a kept one neither revives the first nor deletes the second" {
+  watch =
+    written_by("w", [piece(:watch, 0, 500, 2000), piece(:watch, 600, 900, 1200, recording: 1)])
+  phone = written_by("p", [piece(:phone, 0, 900, 900)])
+  expect shown(watch + deletion(0, 500)) == ["600-900 1200"]
+  expect shown(watch + deletion(0, 500) + phone) == ["500-900 1300"]
 }
