@@ -28,4 +28,10 @@
 - Recordings that overlap or touch are one run. A recording reaches from its first known piece to its
   last, so a pause doesn't split it.
 - A piece's meters are spread evenly over its seconds, in whole meters that add up to the piece.
+- Where corrections overlap, the later one wins each second for which it has a source. "Later" means
+  made by a device that had seen the other. Otherwise it's the one at the end of the longer chain of
+  corrections, and then the one whose device's name sorts first.
+- A deletion beats every correction, and can't be undone.
+- A distance entered by hand is spread over its whole stretch, pauses included. If the run grows later,
+  the new seconds add to it.
 - A week begins on Monday at 00:00. A run that crosses that moment is shared between the two weeks.

@@ -1,19 +1,28 @@
 // What devices write down and pass on about one runner. An entry never changes once it's written,
 // and runs and totals are always worked out afresh from the entries.
-import ./pieces { Piece }
+import ./pieces { Meters, Piece }
 import ./spans { Span }
 
 // Where a distance came from. The lowest rank is the best.
 pub table Sensor | rank: Int {
   watch          | 1
   phone          | 2
+  hand           | 3  // It wins by being a correction, and not by its rank.
 }
+
+pub type Change =
+  | prefer(device: Text)  // Use this device wherever it has a piece.
+  | distance(Meters)      // This is how far it really was.
+
+// `stamp` is above that of every correction that the author had seen.
+pub data Correction { stamp: Int, span: Span, change: Change }
 
 pub type Fact =
   // `recording` is the number of the recording's first entry.
   | recorded(sensor: Sensor, recording: Size, piece: Piece)
-  // A deletion names a stretch of time and not a run, so it outlives any regrouping.
+  // These two name a stretch of time and not a run, so they outlive any regrouping.
   | deleted(Span)
+  | corrected(Correction)
 
 // Each device numbers its own entries about a runner from 0, so no two share an author and a
 // number.
@@ -21,4 +30,20 @@ pub data Entry { author: Text, number: Size, fact: Fact }
 
 pub fn deletions(entries: [Entry]) -> List<Span> {
   entries.filter_map(entry => if entry.fact is :deleted(span) { span } else { none })
+}
+
+// A correction, and the entry that it came from.
+pub data Signed { author: Text, number: Size, correction: Correction }
+
+// Returns the latest first. Those with one stamp keep the entries' order.
+pub fn corrections(entries: [Entry]) -> List<Signed> {
+  var found = List<Signed>()
+  for entry in entries {
+    if entry.fact is :corrected(correction) {
+      found.push(Signed { author: entry.author, number: entry.number, correction })
+    }
+  }
+
+  found.sort_with((a, b) => a.correction.stamp > b.correction.stamp)
+  found
 }

@@ -1,5 +1,5 @@
 // Puts pieces back together as recordings.
-import ./entries { Entry, Sensor }
+import ./entries { Correction, Entry, Sensor }
 import ./pieces { Piece }
 import ./spans { Span }
 
@@ -9,12 +9,22 @@ pub data Source { device: Text, sensor: Sensor, number: Size }
 // The pieces of a recording that have arrived so far. `span` includes the pauses between them.
 pub data Recording { source: Source, span: Span, pieces: List<Piece> }
 
+// The piece in an entry, if it has one. A distance entered by hand is a recording of one piece.
+fn measured(entry: Entry) -> (Source, Piece)? {
+  match entry.fact {
+    :recorded(sensor, number, piece) => (Source { device: entry.author, sensor, number }, piece)
+    :corrected(Correction { span, change: :distance(meters), .. }) => {
+      (Source { device: entry.author, sensor: :hand, number: entry.number }, Piece { span, meters })
+    }
+    :corrected(_) | :deleted(_) => none
+  }
+}
+
 // Returns the recordings with the best-ranked first. Those of one rank keep the entries' order.
 pub fn gather(entries: [Entry]) -> List<Recording> {
   var found = Map<Source, Recording>()
   for entry in entries {
-    :recorded(sensor, number, piece) = entry.fact else continue
-    source = Source { device: entry.author, sensor, number }
+    (source, piece) = measured(entry) else continue
     edit recording = found.get_or_insert(source, Recording { source, span: piece.span, pieces: [] })
     recording.span = recording.span.hull(piece.span)
     recording.pieces.push(piece)

@@ -1,5 +1,5 @@
 // Short ways to write entries in tests.
-import ./entries { Entry, Fact, Sensor }
+import ./entries { Change, Correction, Entry, Fact, Sensor }
 import ./pieces { Meters, Piece }
 import ./spans { Second, Span }
 
@@ -14,6 +14,10 @@ pub fn piece(
   recording: Size = 0,
 ) -> Fact {
   :recorded(sensor, recording, Piece { span: span(start, end), meters })
+}
+
+pub fn correction(stamp: Int, start: Second, end: Second, change: Change) -> Fact {
+  :corrected(Correction { stamp, span: span(start, end), change })
 }
 
 // Numbers the facts as their author would.

@@ -1,12 +1,13 @@
 // Chooses the source of each second of one runner's training.
 import ./contest
-import ./entries { Entry }
+import ./entries { Entry, Signed }
 import ./pieces { Meters, Piece }
 import ./recordings { Recording, Source }
 import ./spans { Span }
 
-// Some seconds of one piece.
-pub data Stretch { span: Span, source: Source, piece: Piece } where piece.span.contains(span)
+// Some seconds of one piece. `chosen_by` is the device whose correction put it ahead of its rank.
+pub data Stretch { span: Span, source: Source, piece: Piece, chosen_by: Text? = none }
+  where piece.span.contains(span)
 
 pub fn Stretch.meters(self) -> Meters { @piece.meters_in(@span) }
 
@@ -20,7 +21,8 @@ pub fn merge(held: [Entry]) -> Timeline {
   sorted = held.sorted_by(entry => (entry.author[..], entry.number))
   deleted = entries.deletions(sorted)
   ranked = surviving(recordings.gather(sorted), deleted)
-  Timeline { stretches: choose(deleted, offers(ranked)), recordings: ranked }
+  offered = offers(ranked, entries.corrections(sorted))
+  Timeline { stretches: choose(deleted, offered), recordings: ranked }
 }
 
 fn surviving(take ranked: List<Recording>, deleted: [Span]) -> List<Recording> {
@@ -29,11 +31,36 @@ fn surviving(take ranked: List<Recording>, deleted: [Span]) -> List<Recording> {
   ranked
 }
 
-// Every stretch that could count, with the best first.
-fn offers(ranked: [Recording]) -> List<Stretch> {
-  ranked.flat_map(recording => {
-    recording.pieces.map(piece => Stretch { span: piece.span, source: recording.source, piece })
-  })
+// Every stretch that could count, with the best first: what the corrections ask for, from the
+// latest back, and then every piece by its rank.
+fn offers(ranked: [Recording], latest_first: [Signed]) -> List<Stretch> {
+  var offered = List<Stretch>()
+  for signed in latest_first {
+    for recording in ranked {
+      if not favors(signed, recording) { continue }
+      for piece in recording.pieces {
+        span = piece.span.intersection(signed.correction.span) else continue
+        offered.push(Stretch { span, source: recording.source, piece, chosen_by: signed.author })
+      }
+    }
+  }
+
+  for recording in ranked {
+    for piece in recording.pieces {
+      offered.push(Stretch { span: piece.span, source: recording.source, piece })
+    }
+  }
+
+  offered
+}
+
+fn favors(signed: Signed, recording: Recording) -> Bool {
+  if not recording.span.overlaps(signed.correction.span) { return false }
+  source = recording.source
+  match signed.correction.change {
+    :prefer(device) => source.device == device and source.sensor != :hand
+    :distance(_) => source == Source { device: signed.author, sensor: :hand, number: signed.number }
+  }
 }
 
 // Gives each second to the first offer that covers it, unless it's deleted.

@@ -1,4 +1,5 @@
-import ./samples { piece, written_by }
+import ./entries { Change }
+import ./samples { correction, piece, span, written_by }
 
 fn chosen(entries: [Entry]) -> List<Text> {
   merge(entries).stretches.map(each => {
@@ -23,4 +24,42 @@ test "between two watches, the name decides, whichever arrived first" {
 test "a device whose recordings overlap doesn't count a second twice" {
   watch = written_by("w", [piece(:watch, 0, 100, 400), piece(:watch, 50, 150, 500, recording: 1)])
   expect chosen(watch) == ["0-50 w 200", "50-100 w 200", "100-150 w 250"]
+}
+
+fn watch_and_phone() -> List<Entry> {
+  written_by("w", [piece(:watch, 0, 300, 1200)]) + written_by("p", [piece(:phone, 0, 200, 1000)])
+}
+
+test "a preferred device is used only where it has a piece" {
+  coach = written_by("t", [correction(1, 100, 300, :prefer("p"))])
+  expect chosen(watch_and_phone() + coach) == ["0-100 w 400", "100-200 p 500", "200-300 w 400"]
+}
+
+test "a distance entered by hand replaces every recording of its stretch" {
+  coach = written_by("t", [correction(1, 0, 200, :distance(777))])
+  expect chosen(watch_and_phone() + coach) == ["0-200 t 777", "200-300 w 400"]
+}
+
+test "the later correction wins where two overlap, and the name settles a tie" {
+  first = written_by("a", [correction(1, 0, 300, :distance(900))])
+  later = written_by("b", [correction(2, 200, 300, :prefer("w"))])
+  tied = written_by("b", [correction(1, 200, 300, :prefer("w"))])
+  expect chosen(watch_and_phone() + first + later) == ["0-200 a 600", "200-300 w 400"]
+  expect chosen(watch_and_phone() + tied + first) == ["0-200 a 600", "200-300 a 300"]
+}
+
+test "preferring a phone means its recording, and not a distance that was typed on it" {
+  phone = written_by("p", [
+    piece(:phone, 0, 100, 500),
+    correction(1, 0, 200, :distance(2000)),
+    correction(2, 0, 200, :prefer("p")),
+  ])
+
+  expect chosen(phone) == ["0-100 p 500", "100-200 p 1000"]
+}
+
+test "no correction brings back a deleted run" {
+  runner = written_by("r", [:deleted(span(0, 300))])
+  coach = written_by("t", [correction(9, 0, 310, each(Change.prefer("p"), :distance(900)))])
+  expect chosen(watch_and_phone() + runner + coach).is_empty()
 }
