@@ -13,6 +13,7 @@ pub table Sensor | rank: Int {
 pub type Change =
   | prefer(device: Text)  // Use this device wherever it has a piece.
   | distance(Meters)      // This is how far it really was.
+  | name(Text)
 
 // `stamp` is above that of every correction that the author had seen.
 pub data Correction { stamp: Int, span: Span, change: Change }

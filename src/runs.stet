@@ -1,10 +1,12 @@
 // Groups a timeline into the runs that people see. A run has no identity of its own, since the next
 // piece to arrive may join it to another.
+import ./entries { Signed }
 import ./spans { Span }
 import ./timeline { Stretch, Timeline }
 
-// `span` reaches from the first second that counts to the last.
-pub data Run { span: Span, stretches: List<Stretch> }
+// `span` reaches from the first second that counts to the last. Runs that were named apart and then
+// joined have all of their names, in order of time.
+pub data Run { span: Span, stretches: List<Stretch>, names: List<Text> = [] }
 
 pub fn Run.meters(self) -> Int { @stretches.sum(stretch => stretch.meters()) }
 
@@ -22,5 +24,31 @@ pub fn group(merged: Timeline) -> List<Run> {
     run.stretches.push(stretch)
   }
 
+  labels = current_labels(merged.corrections)
+  for edit run in runs {
+    for label in labels {
+      if run.counts_any_of(label.span) { run.names.push_unique(label.name) }
+    }
+  }
+
   runs
+}
+
+fn Run.counts_any_of(self, span: Span) -> Bool {
+  @span.overlaps(span) and @stretches.any(stretch => stretch.span.overlaps(span))
+}
+
+data Label { span: Span, name: Text }
+
+// The names that no later name overlaps, in order of time.
+fn current_labels(latest_first: [Signed]) -> List<Label> {
+  var labels = List<Label>(), named = List<Span>()
+  for signed in latest_first {
+    :name(name) = signed.correction.change else continue
+    span = signed.correction.span
+    if not named.any(later => later.overlaps(span)) { labels.push(Label { span, name }) }
+    named.push(span)
+  }
+
+  labels.sorted_by(label => label.span.start)
 }

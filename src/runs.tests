@@ -1,5 +1,5 @@
 import ./entries { Entry }
-import ./samples { piece, span, written_by }
+import ./samples { correction, piece, span, written_by }
 
 fn shown(held: [Entry]) -> List<Text> {
   group(timeline.merge(held)).map(run => "{run.span.start}-{run.span.end} {run.meters()}")
@@ -54,4 +54,32 @@ test "joining a deleted run to a kept one neither revives the first nor deletes 
   phone = written_by("p", [piece(:phone, 0, 900, 900)])
   expect shown(watch + deletion(0, 500)) == ["600-900 1200"]
   expect shown(watch + deletion(0, 500) + phone) == ["500-900 1300"]
+}
+
+fn names(held: [Entry]) -> List<Text> {
+  group(timeline.merge(held)).map(run => run.names.join(" + "))
+}
+
+test "corrections outlive a join" {
+  watch =
+    written_by("w", [piece(:watch, 0, 500, 2000), piece(:watch, 600, 900, 1200, recording: 1)])
+  coach = written_by("t", [
+    correction(1, 600, 900, :name("Tempo")),
+    correction(2, 0, 500, :name("Warm-up")),
+    correction(3, 600, 900, :distance(1600)),
+  ])
+
+  phone = written_by("p", [piece(:phone, 0, 900, 900)])
+  expect names(watch + coach) == ["Warm-up", "Tempo"]
+  expect names(watch + coach + phone) == ["Warm-up + Tempo"]
+  expect shown(watch + coach + phone) == ["0-900 3700"]
+
+  renamed = written_by("r", [correction(4, 0, 900, :name("Tuesday"))])
+  expect names(watch + coach + phone + renamed) == ["Tuesday"]
+}
+
+test "a deleted run's name doesn't pass to what's left around it" {
+  phone = written_by("p", [piece(:phone, 0, 3000, 3000), correction(1, 1000, 2000, :name("Bus"))])
+  expect names(phone) == ["Bus"]
+  expect names(phone + deletion(1000, 2000)) == [""]
 }

@@ -14,6 +14,7 @@ pub fn Stretch.meters(self) -> Meters { @piece.meters_in(@span) }
 pub data Timeline {
   recordings: List<Recording>,  // These leave out the ones that a deletion suppresses.
   stretches: List<Stretch>,     // These are the seconds that count, in order of time.
+  corrections: List<Signed>,    // The latest is first.
 }
 
 pub fn merge(held: [Entry]) -> Timeline {
@@ -21,8 +22,9 @@ pub fn merge(held: [Entry]) -> Timeline {
   sorted = held.sorted_by(entry => (entry.author[..], entry.number))
   deleted = entries.deletions(sorted)
   ranked = surviving(recordings.gather(sorted), deleted)
-  offered = offers(ranked, entries.corrections(sorted))
-  Timeline { stretches: choose(deleted, offered), recordings: ranked }
+  corrections = entries.corrections(sorted)
+  stretches = choose(deleted, offers(ranked, corrections))
+  Timeline { recordings: ranked, stretches, corrections }
 }
 
 fn surviving(take ranked: List<Recording>, deleted: [Span]) -> List<Recording> {
@@ -60,6 +62,7 @@ fn favors(signed: Signed, recording: Recording) -> Bool {
   match signed.correction.change {
     :prefer(device) => source.device == device and source.sensor != :hand
     :distance(_) => source == Source { device: signed.author, sensor: :hand, number: signed.number }
+    :name(_) => false
   }
 }
 
