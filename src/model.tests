@@ -1,0 +1,167 @@
+// Compares the merge with a slow model of NOTES.md, which looks at one second at a time and shares
+// no code with it.
+import random
+import ./entries { Change, Entry, Fact, Sensor }
+import ./runs
+import ./samples { correction, piece, span }
+import ./timeline
+import ./weeks
+
+// Times are in steps of 40 seconds around the start of a week, so that spans often share an end,
+// and stick out by less than two minutes, by just that or by more.
+const monday = 4 * 86_400
+const step = 40
+const earliest = monday - 6 * step
+const latest = monday + 14 * step
+
+type Author = a | b | c
+type Start = Int where 0 <= it <= 12
+type Length = Int where 1 <= it <= 8
+type Few = Int where 0 <= it <= 2
+
+type Drawn =
+  | record(is_watch: Bool, recording: Few, meters: u16)
+  | delete
+  | prefer(stamp: Few, device: Author)
+  | distance(stamp: Few, meters: u16)
+
+data Draw { author: Author, start: Start, length: Length, what: Drawn }
+
+// One draw, with what the model needs to know about it.
+data Item { author: Text, number: Size, start: Int, end: Int, what: Drawn }
+
+fn items_of(draws: [Draw]) -> List<Item> {
+  List.filled_by(draws.size, number => {
+    draw = draws[number]
+    start = earliest + draw.start * step
+    Item {
+      author: draw.author.name,
+      number,
+      start,
+      end: start + draw.length * step,
+      what: draw.what,
+    }
+  })
+}
+
+fn Item.entry(self) -> Entry {
+  fact: Fact = match @what {
+    :record(is_watch, recording, meters) => {
+      piece(if is_watch { :watch } else { :phone }, @start, @end, meters, recording)
+    }
+    :delete => :deleted(span(@start, @end))
+    :prefer(stamp, device) => correction(stamp, @start, @end, :prefer(device.name))
+    :distance(stamp, meters) => correction(stamp, @start, @end, :distance(meters))
+  }
+
+  Entry { author: @author, number: @number, fact }
+}
+
+fn Item.has(self, second: Int) -> Bool { @start <= second < @end }
+
+fn Item.meters_at(self, second: Int) -> Int {
+  meters = match @what {
+    :record(_, _, meters) | :distance(_, meters) => Int(meters)
+    else => panic("only a recording has meters")
+  }
+
+  length = @end - @start
+  meters * (second + 1 - @start) / length - meters * (second - @start) / length
+}
+
+fn is_same_recording(one: Item, other: Item) -> Bool {
+  match (one.what, other.what) {
+    (:record(x, m, _), :record(y, n, _)) => one.author == other.author and x == y and m == n
+    else => one.number == other.number
+  }
+}
+
+// The first second of an item's recording, and the one after its last.
+fn reach(items: [Item], item: Item) -> (Int, Int) {
+  parts = items.filter(other => is_same_recording(item, other))
+  (parts.map(part => part.start).sorted()[0], parts.map(part => part.end).sorted()[parts.size - 1])
+}
+
+fn is_deleted(items: [Item], second: Int) -> Bool {
+  items.any(item => item.what is :delete and item.has(second))
+}
+
+fn is_suppressed(items: [Item], item: Item) -> Bool {
+  (start, end) = reach(items, item)
+  for second in start..end by step {
+    if not is_deleted(items, second) { continue }
+    var from = second, to = second
+    while is_deleted(items, from - 1) { from -= 1 }
+    while is_deleted(items, to) { to += 1 }
+    if from - start <= 120 and end - to <= 120 { return true }
+  }
+
+  false
+}
+
+// The best of some pieces, with a watch ahead of a phone, and then by name. Between two recordings
+// of a device, it's the one that the device began to write first.
+fn best(items: [Item], pieces: [Item]) -> Item? {
+  pieces.min_by(item => {
+    begun = items.find_where(other => is_same_recording(item, other))
+    (item.what is not :record(true, _, _), item.author[..], begun else -1, item.number)
+  })
+}
+
+fn source_at(items: [Item], live: [Item], second: Int) -> Item? {
+  if is_deleted(items, second) { return none }
+  here = live.filter(item => item.has(second))
+  recorded = here.filter(item => item.what is :record(_, _, _))
+  for stamp in reverse 0..=2 {
+    for item in items.filter(each => each.has(second)).sorted_by(each => each.author[..]) {
+      if item.what is :distance(at, _) and at == stamp and here.has(item) { return item }
+      if item.what is :prefer(at, device) and at == stamp {
+        found = best(items, recorded.filter(each => each.author == device.name))
+        if found is not none { return found }
+      }
+    }
+  }
+
+  best(items, recorded)
+}
+
+test "runs, sources and weekly totals match the model" (draws: List<Draw>) {
+  items = items_of(draws)
+  live = items.filter(item => {
+    item.what is :record(_, _, _) | :distance(_, _) and not is_suppressed(items, item)
+  })
+
+  reaches = live.map(item => reach(items, item))
+  merged = timeline.merge(items.map(item => item.entry()))
+
+  var by_week = Map<Int, Int>(), found = List<(Int, Int, Int)>(), is_in_run = false
+  for second in earliest..latest {
+    if not reaches.any(((start, end)) => start <= second < end) { is_in_run = false }
+    counted = merged.stretches.filter(stretch => stretch.span.start <= second < stretch.span.end)
+    source = source_at(items, live, second) else {
+      expect counted.is_empty()
+      continue
+    }
+
+    expect counted.map(stretch => stretch.source.device) == [source.author]
+    meters = source.meters_at(second)
+    by_week.get_or_insert(if second < monday { monday - 7 * 86_400 } else { monday }, 0) += meters
+    if not is_in_run { found.push((second, second, 0)) }
+    is_in_run = true
+    (start, _, before) = found[found.size - 1]
+    found[found.size - 1] = (start, second + 1, before + meters)
+  }
+
+  expect runs.group(merged).map(run => (Int(run.span.start), Int(run.span.end), run.meters()))
+    == found
+  totals = weeks.totals(merged.stretches)
+  expect totals.size == by_week.size
+  for week, meters in by_week { expect totals.get(week) == meters }
+}
+
+test "the order of arrival makes no difference" (draws: List<Draw>, seed: u8) {
+  held = items_of(draws).map(item => item.entry())
+  var shuffled = copy held, rng = random.new(seed)
+  rng.shuffle(edit shuffled)
+  expect timeline.merge(shuffled) == timeline.merge(held)
+}
