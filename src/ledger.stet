@@ -1,0 +1,58 @@
+// The entries that a device holds about one runner. It has each author's from 0 with none missing,
+// so a count for each author says exactly what it holds.
+import ./entries { Entry, Fact }
+
+pub type Counts = Map<Text, Size>
+
+pub type Ledger { by_author: Map<Text, List<Fact>> }
+
+pub fn Ledger.new() -> Ledger { Ledger { by_author: Map() } }
+
+// How many of this author's entries it holds, which is also the number of the next.
+pub fn Ledger.count(self, author: Str) -> Size {
+  if @by_author.get(author) is some(facts) { facts.size } else { 0 }
+}
+
+pub fn Ledger.counts(self) -> Counts {
+  var counts = Counts()
+  for author, facts in @by_author { counts[author] = facts.size }
+  counts
+}
+
+// Takes an entry only if it's its author's next, so that a repeat or one out of turn does nothing.
+pub fn Ledger.accept(edit self, entry: Entry) -> Bool {
+  claim result == (entry.number == (old self).count(entry.author))
+  claim if not result { identical(self, old self) }
+  claim if result { @by_author[entry.author].last() == entry.fact }
+  claim every author, facts in old @by_author { facts.is_prefix_of(@by_author[author]) }
+
+  if entry.number != @count(entry.author) { return false }
+  @by_author.get_or_insert(entry.author, []).push(entry.fact)
+  true
+}
+
+// An entry that a ledger with these counts lacks, and can take next.
+pub fn Ledger.next_for(self, theirs: Counts) -> Entry? {
+  claim (result is none)
+    == every author, facts in @by_author { facts.size <= (theirs.get(author) else 0) }
+  claim if result is some(entry) {
+    entry.number == (theirs.get(entry.author) else 0)
+      and @by_author[entry.author][entry.number] == entry.fact
+  }
+
+  for author, facts in @by_author {
+    number = theirs.get(author) else 0
+    if facts.get(number) is some(fact) { return Entry { author, number, fact } }
+  }
+
+  none
+}
+
+pub fn Ledger.entries(self) -> List<Entry> {
+  var held = List<Entry>()
+  for author, facts in @by_author {
+    for number, fact in facts { held.push(Entry { author, number, fact }) }
+  }
+
+  held
+}
