@@ -1,0 +1,121 @@
+// The rules that every device follows. A node uses no ports: whoever runs it carries its messages,
+// and says when it loses power.
+import ./entries { Entry, Fact, Sensor }
+import ./ledger { Counts, Ledger }
+import ./pieces { Piece }
+import ./timeline { Timeline }
+
+// A watch or a phone holds only its own runner's training, and a tablet holds everyone's.
+pub type Role = watch(runner: Text) | phone(runner: Text) | tablet
+
+pub fn Role.follows(self, runner: Str) -> Bool {
+  match self {
+    :watch(owner) | :phone(owner) => owner == runner
+    :tablet => true
+  }
+}
+
+// Each side of a contact pulls what it lacks, one entry at a time. Nothing is remembered about the
+// other side, so any message may be lost, repeated or late, and a new contact resumes where the
+// last one stopped.
+pub type Message =
+  | want(runner: Text, Counts)
+  | entry(runner: Text, Entry)
+  | nothing_more(runner: Text)
+
+data Filed { runner: Text, entry: Entry }
+
+pub type Node {
+  pub readonly name: Text,
+  pub readonly role: Role,
+  disk: List<Filed>,  // This is all that survives a crash.
+  unsaved: List<Filed>,
+  ledgers: Map<Text, Ledger>,  // These index `disk` and `unsaved`, by runner.
+}
+  // A node's own entries are on disk before anyone can ask for them. If a crash lost one, the node
+  // would give its number to another entry, and devices would disagree for good.
+  claim every filed in @unsaved { filed.entry.author != @name }
+  claim every method { (old @disk).is_prefix_of(@disk) }
+
+pub fn Node.new(name: Str, role: Role) -> Node {
+  Node { name, role, disk: [], unsaved: [], ledgers: Map() }
+}
+
+pub fn Node.entries(self, runner: Str) -> List<Entry> {
+  if @ledgers.get(runner) is some(held) { held.entries() } else { [] }
+}
+
+pub fn Node.timeline(self, runner: Str) -> Timeline { timeline.merge(@entries(runner)) }
+
+// Makes one recording. The time between its legs is paused.
+pub fn Node.record(edit self, legs: [Piece]) {
+  (sensor, runner) = match @role {
+    :watch(owner) => (Sensor.watch, copy owner)
+    :phone(owner) => (Sensor.phone, copy owner)
+    :tablet => panic("a tablet has nothing to record with")
+  }
+
+  recording = @next_number(runner)
+  for leg in legs {
+    for piece in leg.split() { @write(runner, :recorded(sensor, recording, piece)) }
+  }
+}
+
+fn Node.next_number(self, runner: Str) -> Size {
+  if @ledgers.get(runner) is some(held) { held.count(@name) } else { 0 }
+}
+
+// Saves all that the node has received too, since a correction may depend on it.
+fn Node.write(edit self, runner: Str, fact: Fact) {
+  claim @disk.last() is some(filed) and filed.runner == runner and filed.entry.fact == fact
+
+  filed = Filed { runner, entry: Entry { author: @name, number: @next_number(runner), fact } }
+  _ = index(edit @ledgers, filed)
+  @save()
+  @disk.push(filed)
+}
+
+fn index(edit ledgers: Map<Text, Ledger>, filed: Filed) -> Bool {
+  ledgers.get_or_insert(filed.runner, Ledger()).accept(filed.entry)
+}
+
+// The message that opens a contact, or reopens one that has gone quiet.
+pub fn Node.ask(self, runner: Str) -> Message {
+  :want(runner, if @ledgers.get(runner) is some(held) { held.counts() } else { Counts() })
+}
+
+// Handles a message, and returns the reply if there is one.
+pub fn Node.receive(edit self, message: Message) -> Message? {
+  match message {
+    :want(runner, theirs) => {
+      held = @ledgers.get(runner) else return :nothing_more(runner)
+      entry = held.next_for(theirs) else return :nothing_more(runner)
+      :entry(runner, entry)
+    }
+    :entry(runner, entry) => {
+      if entry.author == @name or not @role.follows(runner) { return none }
+      filed = Filed { runner, entry }
+
+      // Only progress is answered, or each repeated message would start an exchange of its own.
+      if not index(edit @ledgers, filed) { return none }
+      @unsaved.push(filed)
+      @ask(runner)
+    }
+    :nothing_more(_) => none
+  }
+}
+
+// Received entries can be fetched again, so they're only saved when a contact ends well.
+pub fn Node.save(edit self) { @disk.append(replace(edit @unsaved, [])) }
+
+// Starts again from what's on disk, and returns how many entries were lost.
+pub fn Node.restart(edit self) -> Size {
+  lost = @unsaved.size
+  @unsaved.clear()
+  @ledgers.clear()
+  for filed in @disk {
+    if not index(edit @ledgers, filed) { panic("entries are saved in the order of their numbers") }
+  }
+
+  lost
+}

@@ -1,0 +1,42 @@
+import ./samples { span }
+
+fn leg(start: Int, end: Int, meters: Int) -> Piece { Piece { span: span(start, end), meters } }
+
+// Has `to` fetch at most this many of Amina's entries.
+fn pull(edit to: Node, edit from: Node, at_most: Int = 1000) {
+  for _ in 0..at_most {
+    reply = from.receive(to.ask("amina")) else panic("a request is always answered")
+    if to.receive(reply) is none { return }
+  }
+}
+
+fn watch_with_run() -> Node {
+  var watch = Node("watch", :watch("amina"))
+  watch.record([leg(0, 900, 3600)])
+  watch
+}
+
+test "a dropped contact resumes where it stopped" {
+  var watch = watch_with_run(), coach = Node("coach", :tablet)
+  pull(edit coach, edit watch, at_most: 2)
+  expect watch.receive(coach.ask("amina")) == :entry("amina", watch.entries("amina")[2])
+  pull(edit coach, edit watch)
+  expect coach.timeline("amina") == watch.timeline("amina")
+  expect watch.receive(coach.ask("amina")) == :nothing_more("amina")
+}
+
+test "a crash loses only what was received and not yet saved" {
+  var watch = watch_with_run(), phone = Node("phone", :phone("amina"))
+  pull(edit phone, edit watch, at_most: 1)
+  phone.record([leg(0, 100, 400)])
+  kept = phone.entries("amina")
+  pull(edit phone, edit watch)
+  expect phone.restart() == 2
+  expect phone.entries("amina") == kept
+}
+
+test "a watch doesn't take another runner's training" {
+  var watch = watch_with_run(), other = Node("other", :watch("kibet"))
+  pull(edit other, edit watch)
+  expect other.entries("amina").is_empty()
+}
