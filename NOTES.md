@@ -31,6 +31,8 @@
 - Where corrections overlap, the later one wins each second for which it has a source. "Later" means
   made by a device that had seen the other. Otherwise it's the one at the end of the longer chain of
   corrections, and then the one whose device's name sorts first.
+- A device can only correct or delete a run that it shows, and only its own runner's unless it's a
+  tablet.
 - A deletion beats every correction, and can't be undone.
 - A distance entered by hand is spread over its whole stretch, pauses included. If the run grows later,
   the new seconds add to it.

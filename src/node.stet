@@ -1,8 +1,10 @@
 // The rules that every device follows. A node uses no ports: whoever runs it carries its messages,
 // and says when it loses power.
-import ./entries { Entry, Fact, Sensor }
+import ./entries { Change, Correction, Entry, Fact, Sensor }
 import ./ledger { Counts, Ledger }
 import ./pieces { Piece }
+import ./runs
+import ./spans { Second, Span }
 import ./timeline { Timeline }
 
 // A watch or a phone holds only its own runner's training, and a tablet holds everyone's.
@@ -22,6 +24,12 @@ pub type Message =
   | want(runner: Text, Counts)
   | entry(runner: Text, Entry)
   | nothing_more(runner: Text)
+
+// What a correction is about: the whole run that's going on at some second, or a part of one.
+pub type Target = run_at(Second) | part(Span)
+
+// The device doesn't show such a run, perhaps because it hasn't arrived yet.
+pub data NoSuchRun {}
 
 data Filed { runner: Text, entry: Entry }
 
@@ -59,6 +67,33 @@ pub fn Node.record(edit self, legs: [Piece]) {
   for leg in legs {
     for piece in leg.split() { @write(runner, :recorded(sensor, recording, piece)) }
   }
+}
+
+// Deletes the run that's going on at this second, as this device shows it, and returns its span.
+pub fn Node.delete(edit self, runner: Str, at: Second) -> Span {
+  span = locate(@timeline(runner), :run_at(at))
+  @write(runner, :deleted(span))
+  span
+}
+
+// Returns the span that the correction is tied to.
+pub fn Node.correct(edit self, runner: Str, target: Target, change: Change) -> Span {
+  merged = @timeline(runner)
+  span = locate(merged, target)
+  stamp = if merged.corrections.first() is some(latest) { latest.correction.stamp + 1 } else { 1 }
+  @write(runner, :corrected(Correction { stamp, span, change }))
+  span
+}
+
+fn locate(merged: Timeline, target: Target) -> Span {
+  for run in runs.group(merged) {
+    match target {
+      :run_at(second) => if run.span.covers(second) { return run.span }
+      :part(span) => if run.span.contains(span) { return span }
+    }
+  }
+
+  fail NoSuchRun {}
 }
 
 fn Node.next_number(self, runner: Str) -> Size {
