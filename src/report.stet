@@ -1,0 +1,84 @@
+// Prints a runner's weeks, the runs in each, and the source behind every stretch.
+import ./clock
+import ./runs { Run }
+import ./spans { Span }
+import ./timeline { Stretch, Timeline }
+import ./weeks
+
+pub fn lines(runner: Str, merged: Timeline) -> List<Text> {
+  if merged.stretches.is_empty() { return ["{runner}: no runs"] }
+  by_week = runs.group(merged).group_by(run => weeks.monday_of(run.span.start))
+  var out = List<Text>()
+  for monday, meters in weeks.totals(merged.stretches) {
+    out.push("{runner}, week of {clock.date(monday)}: {distance(meters)}")
+    for run in by_week.get(monday) else continue {
+      out.push(heading(run))
+      out.append(stretch_lines(run))
+    }
+  }
+
+  out
+}
+
+fn distance(meters: Int) -> Text { "{meters.with_commas()} m" }
+
+fn heading(run: Run) -> Text {
+  var line = "  {clock.dated(run.span)} {distance(run.meters()).pad_start(9)}"
+  if not run.names.is_empty() { line.add("  {run.names.join(" + ")}") }
+
+  shares = weeks.totals(run.stretches).values()
+  if shares.size > 1 { line.add("  ({distance(shares[0])} of it in this week)") }
+  line
+}
+
+// Stretches that follow on from one another, from one source and for one reason.
+data Row { span: Span, meters: Int, first: Stretch }
+
+fn rows(run: Run) -> List<Row> {
+  var found = List<Row>()
+  for stretch in run.stretches {
+    if edit found.last() is some(row) and row.is_continued_by(stretch) {
+      row.span = row.span.hull(stretch.span)
+      row.meters += stretch.meters()
+    } else {
+      found.push(Row { span: stretch.span, meters: stretch.meters(), first: stretch })
+    }
+  }
+
+  found
+}
+
+fn Row.is_continued_by(self, next: Stretch) -> Bool {
+  @span.end == next.span.start
+    and @first.source == next.source
+    and @first.chosen_by == next.chosen_by
+}
+
+fn stretch_lines(run: Run) -> List<Text> {
+  midnight = clock.midnight_before(run.span.start)
+  var out = List<Text>(), reached = run.span.start
+  for row in rows(run) {
+    if reached < row.span.start {
+      gap = Span { start: reached, end: row.span.start }
+      out.push(columns(clock.times_since(midnight, gap), "", "(paused or deleted)"))
+    }
+
+    out.push(
+      columns(clock.times_since(midnight, row.span), distance(row.meters), origin(row.first))
+    )
+    reached = row.span.end
+  }
+
+  out
+}
+
+// Lines up with the times and the distance in a run's heading.
+fn columns(times: Str, meters: Str, source: Str) -> Text {
+  "{" ".repeat(13)}{times} {meters.pad_start(9)}  {source}"
+}
+
+fn origin(stretch: Stretch) -> Text {
+  device = stretch.source.device
+  if stretch.source.sensor is :hand { return "entered by hand on {device}" }
+  if stretch.chosen_by is some(chooser) { "{device}, preferred on {chooser}" } else { device }
+}
