@@ -3,15 +3,27 @@ import cli
 import io
 import system
 import ./camp
+import ./radio { Percent }
 import ./script { Script }
+import ./season
 
 // Simulates watches, phones and tablets that merge their recordings into runs.
 data Options { command: Command }
 
 type Command =
   | play(script: cli.FileOrDash)  // play a script, or standard input for -
+  | camp(Camp)                    // make up a training camp, and play it
+
+data Camp {
+  runners: season.Runners = 2,  // how many runners there are
+  weeks: season.Weeks = 1,      // how long they train
+  noise: Percent = 10,          // the percentage of messages that are lost, repeated or out of turn
+  seed: Size = 1,               // the same seed gives the same camp
+  script: Bool,                 // print its script, and don't play it
+}
 
 Options is cli.Cli { command as "COMMAND" }
+Camp is cli.Cli
 
 data Failure { exit_code: u8, message: Text }
 
@@ -32,6 +44,11 @@ fn parse(text: Str) -> Script {
 fn run(command: Command) {
   lines = match command {
     :play(file) => camp.play(parse(read(file)))
+    :camp(plan) => {
+      text = season.script(plan.runners, plan.weeks, plan.noise, plan.seed)
+      if plan.script { return Console.print(text.trim_end()) }
+      camp.play(script.parse(text) catch _ { panic("a made-up script has no mistakes") })
+    }
   }
 
   for line in lines { Console.print(line) }

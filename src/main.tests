@@ -37,6 +37,19 @@ test "a correction of a run that hasn't arrived is refused, and play goes on" wi
   })
 }
 
+test "a camp's printed script plays as the camp does" with scenarios {
+  with_tool(() => {
+    played = run_command("camp --seed 5 --weeks 2")
+    expect played.exit_code == 0 and played.stdout.contains("kibet, week of 2027-01-11")
+    expect run_command("play -", input: run_command("camp --seed 5 --weeks 2 --script").stdout)
+      == played
+    expect run_command("camp --seed 6 --weeks 2") != played
+    for wrong in ["--runners 0", "--weeks 0", "--noise 101"] {
+      expect run_command("camp {wrong}").exit_code == 2
+    }
+  })
+}
+
 test "a bad script plays nothing" with scenarios {
   with_tool(() => {
     expect run_command("play -", input: "tablet t\nshow t\nshow x")

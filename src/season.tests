@@ -1,0 +1,31 @@
+import ./camp
+import ./script as scripts
+
+fn outcome(text: Str) -> List<Text> {
+  lines = camp.play(scripts.parse(text))
+  copy lines[(lines.find_where(line => line.starts_with("== After")) else panic("no report"))..]
+}
+
+fn without(text: Str, keywords: [Str]) -> Text {
+  text.lines().filter(line => not keywords.has(line.cut(' ').0)).join("\n")
+}
+
+test "every runner has a name of their own" {
+  expect scripts.parse(script(30, 1, 0, 0)).runners.size == 30
+}
+
+test "the longest season ends within the calendar" {
+  expect first_day.plus_days(416_000 * 7) is not none
+}
+
+// `play` itself panics if the devices disagree at the end.
+test "a made-up camp plays through, and the same way each time" (seed: u32, noise: Percent) {
+  text = script(2, 1, noise, seed)
+  expect camp.play(scripts.parse(text)) == camp.play(scripts.parse(script(2, 1, noise, seed)))
+}
+
+// Corrections are left out, since what one covers depends on what its device had received.
+test "drops, noise and crashes make no difference to the final report" (seed: u32, noise: Percent) {
+  stormy = without(script(2, 1, noise, seed), ["delete", "name", "prefer", "distance"])
+  expect outcome(stormy) == outcome(without(stormy, ["sync", "crash", "noise"]))
+}
