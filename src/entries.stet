@@ -30,6 +30,14 @@ pub type Fact =
 pub data Entry { author: Text, number: Size, fact: Fact }
 
 pub fn deletions(entries: [Entry]) -> List<Span> {
+  claim every entry in entries {
+    if entry.fact is :deleted(span) { result.has(span) }
+  }
+
+  claim every span in result {
+    any entry in entries { entry.fact == :deleted(span) }
+  }
+
   entries.filter_map(entry => if entry.fact is :deleted(span) { span } else { none })
 }
 

@@ -20,10 +20,27 @@ fn measured(entry: Entry) -> (Source, Piece)? {
   }
 }
 
+pub spec fn holds(recording: Recording, piece: Piece) -> Bool {
+  recording.pieces.has(piece) and recording.span.contains(piece.span)
+}
+
 // Returns the recordings with the best-ranked first. Those of one rank keep the entries' order.
 pub fn gather(entries: [Entry]) -> List<Recording> {
+  claim every entry in entries {
+    if entry.fact is :recorded(_, _, piece) {
+      any recording in result { holds(recording, piece) }
+    }
+  }
+
   var found = Map<Source, Recording>()
-  for entry in entries {
+  for at, entry in entries {
+    invariant every done in entries[..at] {
+      if done.fact is :recorded(sensor, number, piece) {
+        found.get(Source { device: done.author, sensor, number }) is some(kept)
+          and holds(kept, piece)
+      }
+    }
+
     (source, piece) = measured(entry) else continue
     edit recording = found.get_or_insert(source, Recording { source, span: piece.span, pieces: [] })
     recording.span = recording.span.hull(piece.span)

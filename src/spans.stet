@@ -31,12 +31,22 @@ pub fn Span.hull(self, other: Span) -> Span {
   Span { start: min(@start, other.start), end: max(@end, other.end) }
 }
 
+pub spec fn is_covered(whole: Span, parts: [Span]) -> Bool {
+  every second in whole.start..whole.end {
+    any part in parts { part.covers(second) }
+  }
+}
+
 // Joins the spans that overlap or touch, and returns the results in order of time.
 pub fn union(spans: [Span]) -> List<Span> {
+  claim every span in result { is_covered(span, spans) }
+
   var joined = List<Span>()
   for span in spans.sorted_by(each => each.start) {
+    invariant every each in joined { is_covered(each, spans) }
+
     if joined.last() is some(last) and span.start <= last.end {
-      joined[joined.size - 1] = last.hull(span)
+      joined[joined.size - 1] = Span { start: last.start, end: max(last.end, span.end) }
     } else {
       joined.push(span)
     }

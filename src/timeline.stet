@@ -3,7 +3,7 @@ import ./contest
 import ./entries { Entry, Signed }
 import ./pieces { Meters, Piece }
 import ./recordings { Recording, Source }
-import ./spans { Span }
+import ./spans { Second, Span }
 
 // Some seconds of one piece. `chosen_by` is the device whose correction put it ahead of its rank.
 pub data Stretch { span: Span, source: Source, piece: Piece, chosen_by: Text? = none }
@@ -17,18 +17,107 @@ pub data Timeline {
   corrections: List<Signed>,    // The latest is first.
 }
 
+spec fn counts(stretches: [Stretch], second: Int) -> Bool {
+  any stretch in stretches { stretch.span.start <= second < stretch.span.end }
+}
+
+spec fn counts_no_second_twice(stretches: [Stretch]) -> Bool {
+  every j in 0..stretches.size {
+    every i in 0..j { stretches[i].span.end <= stretches[j].span.start }
+  }
+}
+
+spec fn is_deleted(held: [Entry], second: Int) -> Bool {
+  any entry in held {
+    entry.fact is :deleted(span) and span.start <= second < span.end
+  }
+}
+
+spec fn is_near(second: Int, span: Span) -> Bool { span.start - 120 <= second < span.end + 120 }
+
+spec fn is_near_deletion(held: [Entry], second: Int) -> Bool {
+  any entry in held { entry.fact is :deleted(span) and is_near(second, span) }
+}
+
 pub fn merge(held: [Entry]) -> Timeline {
+  claim counts_no_second_twice(result.stretches)
+  claim every second: Second {
+    not (is_deleted(held, second) and counts(result.stretches, second))
+  }
+
+  // A recorded second counts, unless it's deleted or within two minutes of one that is.
+  claim every entry in held {
+    if entry.fact is :recorded(_, _, piece) {
+      every second in piece.span.start..piece.span.end {
+        counts(result.stretches, second) or is_near_deletion(held, second)
+      }
+    }
+  }
+
   // Sorting comes first, so that nothing below can depend on the order of arrival.
   sorted = held.sorted_by(entry => (entry.author[..], entry.number))
   deleted = entries.deletions(sorted)
-  ranked = surviving(recordings.gather(sorted), deleted)
+  gathered = recordings.gather(sorted)
+  spec unfiltered = gathered
+  ranked = surviving(gathered, deleted)
   corrections = entries.corrections(sorted)
   stretches = choose(deleted, offers(ranked, corrections))
+  prove every span in deleted {
+    any entry in held { entry.fact == :deleted(span) }
+  }
+
+  prove every recording in unfiltered {
+    every piece in recording.pieces {
+      every second in piece.span.start..piece.span.end {
+        if recording.span.contains(piece.span) {
+          counts(stretches, second) or any span in deleted { is_near(second, span) }
+        }
+      }
+    }
+  }
+
+  prove every second: Second {
+    if any span in deleted { is_near(second, span) } { is_near_deletion(held, second) }
+  }
+
+  prove every entry in held { sorted.has(entry) }
+  prove every entry in held {
+    if entry.fact is :recorded(_, _, piece) {
+      any recording in unfiltered { recordings.holds(recording, piece) }
+    }
+  }
+
   Timeline { recordings: ranked, stretches, corrections }
 }
 
+// Devices that hold the same entries get the same timeline, whatever order they hold them in.
+pub proof fn order_is_ignored(mine: [Entry], yours: [Entry]) {
+  require is_permutation(mine, yours)
+  require every j in 0..mine.size {
+    every i in 0..j {
+      mine[i].author != mine[j].author or mine[i].number != mine[j].number
+    }
+  }
+
+  claim merge(mine) == merge(yours)
+}
+
 fn surviving(take ranked: List<Recording>, deleted: [Span]) -> List<Recording> {
+  claim every recording in old ranked {
+    result.has(recording) or every second in recording.span.start..recording.span.end {
+      any span in deleted { is_near(second, span) }
+    }
+  }
+
   joined = spans.union(deleted)
+  prove every span in joined {
+    every second in span.start - 120..span.end + 120 {
+      any part in deleted {
+        part.covers(second.clamp(span.start, span.end - 1)) and is_near(second, part)
+      }
+    }
+  }
+
   ranked.retain(recording => not joined.any(span => recording.is_suppressed_by(span)))
   ranked
 }
@@ -36,6 +125,12 @@ fn surviving(take ranked: List<Recording>, deleted: [Span]) -> List<Recording> {
 // Every stretch that could count, with the best first: what the corrections ask for, from the
 // latest back, and then every piece by its rank.
 fn offers(ranked: [Recording], latest_first: [Signed]) -> List<Stretch> {
+  claim every recording in ranked {
+    every piece in recording.pieces {
+      any offer in result { offer.span == piece.span }
+    }
+  }
+
   var offered = List<Stretch>()
   for signed in latest_first {
     for recording in ranked {
@@ -66,14 +161,45 @@ fn favors(signed: Signed, recording: Recording) -> Bool {
   }
 }
 
+// The stretch is a part of this offer, and no better offer has any of its seconds.
+spec fn is_won_by(stretch: Stretch, offered: [Stretch], at: Int) -> Bool {
+  0 <= at < offered.size
+    and offered[at].span.contains(stretch.span)
+    and stretch.source == offered[at].source
+    and stretch.piece == offered[at].piece
+    and every better in 0..at { not offered[better].span.overlaps(stretch.span) }
+}
+
 // Gives each second to the first offer that covers it, unless it's deleted.
 fn choose(deleted: [Span], offered: [Stretch]) -> List<Stretch> {
+  claim counts_no_second_twice(result)
+  claim every stretch in result {
+    every span in deleted { not span.overlaps(stretch.span) }
+  }
+
+  claim every stretch in result {
+    any at in 0..offered.size { is_won_by(stretch, offered, at) }
+  }
+
+  claim every offer in offered {
+    every second in offer.span.start..offer.span.end {
+      counts(result, second) or any span in deleted { span.covers(second) }
+    }
+  }
+
+  entrants = copy deleted + offered.map(offer => offer.span)
+  wins = contest.decide(entrants)
   var chosen = List<Stretch>()
-  for win in contest.decide(copy deleted + offered.map(offer => offer.span)) {
+  for at, win in wins {
+    invariant every done in wins[..at] {
+      done.entrant < deleted.size or any stretch in chosen { stretch.span == done.span }
+    }
+
     if win.entrant >= deleted.size {
       chosen.push(Stretch { ..offered[win.entrant - deleted.size], span: win.span })
     }
   }
 
+  prove every at in 0..offered.size { entrants[deleted.size + at] == offered[at].span }
   chosen
 }
