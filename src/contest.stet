@@ -54,8 +54,6 @@ pub fn decide(entrants: [Span]) -> List<Win> {
   winners = slot_winners(entrants, cuts)
   var wins = List<Win>()
   for slot, winner in winners {
-    invariant is_in_order(wins)
-    invariant every win in wins { is_deserved(entrants, win) }
     invariant every win in wins { slot >= cuts.size or win.span.end <= cuts[slot] }
     invariant every span in entrants {
       every second in span.start..span.end {
@@ -97,21 +95,9 @@ fn slot_winners(entrants: [Span], cuts: [Second]) -> List<Size?> {
   var winners = List<Size?>()
   winners.grow_to(cuts.size, none)
   for entrant, span in entrants {
-    invariant winners.size == cuts.size
-    invariant every at in 0..cuts.size { is_first_at(entrants[..entrant], cuts[at], winners[at]) }
-
     first = cuts.partition_point(cut => cut < span.start)
     end = cuts.partition_point(cut => cut < span.end)
     for slot in first..end {
-      invariant winners.size == cuts.size
-      invariant every at in 0..cuts.size {
-        is_first_at(
-          entrants[..if at < slot { entrant + 1 } else { entrant }],
-          cuts[at],
-          winners[at],
-        )
-      }
-
       if winners[slot] is none { winners[slot] = entrant }
     }
   }

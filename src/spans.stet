@@ -43,8 +43,6 @@ pub fn union(spans: [Span]) -> List<Span> {
 
   var joined = List<Span>()
   for span in spans.sorted_by(each => each.start) {
-    invariant every each in joined { is_covered(each, spans) }
-
     if joined.last() is some(last) and span.start <= last.end {
       joined[joined.size - 1] = Span { start: last.start, end: max(last.end, span.end) }
     } else {

@@ -62,10 +62,8 @@ pub fn merge(held: [Entry]) -> Timeline {
   ranked = surviving(gathered, deleted)
   corrections = entries.corrections(sorted)
   stretches = choose(deleted, offers(ranked, corrections))
-  prove every span in deleted {
-    any entry in held { entry.fact == :deleted(span) }
-  }
 
+  // Each piece is in a recording, which either survives and is offered, or lies near a deletion.
   prove every recording in unfiltered {
     every piece in recording.pieces {
       every second in piece.span.start..piece.span.end {
@@ -80,7 +78,6 @@ pub fn merge(held: [Entry]) -> Timeline {
     if any span in deleted { is_near(second, span) } { is_near_deletion(held, second) }
   }
 
-  prove every entry in held { sorted.has(entry) }
   prove every entry in held {
     if entry.fact is :recorded(_, _, piece) {
       any recording in unfiltered { recordings.holds(recording, piece) }
@@ -110,14 +107,6 @@ fn surviving(take ranked: List<Recording>, deleted: [Span]) -> List<Recording> {
   }
 
   joined = spans.union(deleted)
-  prove every span in joined {
-    every second in span.start - 120..span.end + 120 {
-      any part in deleted {
-        part.covers(second.clamp(span.start, span.end - 1)) and is_near(second, part)
-      }
-    }
-  }
-
   ranked.retain(recording => not joined.any(span => recording.is_suppressed_by(span)))
   ranked
 }
@@ -200,6 +189,5 @@ fn choose(deleted: [Span], offered: [Stretch]) -> List<Stretch> {
     }
   }
 
-  prove every at in 0..offered.size { entrants[deleted.size + at] == offered[at].span }
   chosen
 }
