@@ -26,7 +26,7 @@
 
 ## Other rules
 - Recordings that overlap or touch are one run. A recording reaches from its first known piece to its
-  last, so a pause doesn't split it.
+  last, so a pause doesn't split it. Deleted time does split a run.
 - A piece's meters are spread evenly over its seconds, in whole meters that add up to the piece.
 - Where corrections overlap, the later one wins each second for which it has a source. "Later" means
   made by a device that had seen the other. Otherwise it's the one at the end of the longer chain of

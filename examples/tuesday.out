@@ -10,7 +10,7 @@ amina, week of 2027-01-04: 13,477 m
              06:00:00-06:20:00   4,000 m  watch
   2027-01-05 06:35:00-07:10:00   9,400 m  Tempo
              06:35:00-06:50:00   4,500 m  entered by hand on coach
-             06:50:00-06:53:00            (paused or deleted)
+             06:50:00-06:53:00            (paused)
              06:53:00-07:10:00   4,900 m  watch
 
 phone lost contact with coach after 4 entries

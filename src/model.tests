@@ -137,6 +137,7 @@ test "runs, sources and weekly totals match the model" (draws: List<Draw>) {
   var by_week = Map<Int, Int>(), found = List<(Int, Int, Int)>(), is_in_run = false
   for second in earliest..latest {
     if not reaches.any(((start, end)) => start <= second < end) { is_in_run = false }
+    if is_deleted(items, second) { is_in_run = false }
     counted = merged.stretches.filter(stretch => stretch.span.start <= second < stretch.span.end)
     source = source_at(items, live, second) else {
       expect counted.is_empty()

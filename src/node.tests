@@ -70,6 +70,15 @@ test "deleting a half-synced run deletes the half that was shown" {
   expect coach.meters() == 1200
 }
 
+test "a distance entered next to a deleted run counts in full" {
+  var watch = Node("watch", :watch("amina"))
+  watch.record([leg(1000, 2000, 4000)])
+  _ = watch.delete("amina", 1000)
+  watch.record([leg(0, 3000, 3000)])
+  expect watch.correct("amina", :run_at(0), :distance(5000)) == span(0, 1000)
+  expect watch.meters() == 6000
+}
+
 type Who = Int where 0 <= it <= 2
 type Slot = Int where 0 <= it <= 5
 

@@ -60,7 +60,7 @@ fn stretch_lines(run: Run) -> List<Text> {
   for row in rows(run) {
     if reached < row.span.start {
       gap = Span { start: reached, end: row.span.start }
-      out.push(columns(clock.times_since(midnight, gap), "", "(paused or deleted)"))
+      out.push(columns(clock.times_since(midnight, gap), "", "(paused)"))
     }
 
     out.push(

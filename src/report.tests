@@ -24,7 +24,7 @@ test "every stretch shows its source, and pieces of one recording share a line" 
     "             00:00:00-00:01:00     200 m  p, preferred on t",
     "             00:01:00-00:10:00   2,260 m  w",
     "             00:10:00-00:11:00     200 m  p",
-    "             00:11:00-00:15:00            (paused or deleted)",
+    "             00:11:00-00:15:00            (paused)",
     "             00:15:00-00:19:00   1,200 m  w",
     "             00:19:00-00:20:00     400 m  entered by hand on t",
   ]

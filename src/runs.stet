@@ -10,14 +10,16 @@ pub data Run { span: Span, stretches: List<Stretch>, names: List<Text> = [] }
 
 pub fn Run.meters(self) -> Int { @stretches.sum(stretch => stretch.meters()) }
 
-// Recordings that overlap or touch, directly or through others, are one run.
+// Recordings that overlap or touch, directly or through others, are one run. Deleted time ends
+// a run, so that a correction to a run never reaches over seconds that can't count.
 pub fn group(merged: Timeline) -> List<Run> {
   sessions = spans.union(merged.recordings.map(recording => recording.span))
-  var runs = List<Run>(), current: Int? = none
+  deleted = spans.union(merged.deleted)
+  var runs = List<Run>(), current: (Int, Int)? = none
   for stretch in merged.stretches {
-    session = sessions.partition_point(span => span.end <= stretch.span.start)
-    if session != current { runs.push(Run { span: stretch.span, stretches: [] }) }
-    current = session
+    place = (ended_before(sessions, stretch), ended_before(deleted, stretch))
+    if place != current { runs.push(Run { span: stretch.span, stretches: [] }) }
+    current = place
 
     edit run = runs[runs.size - 1]
     run.span = run.span.hull(stretch.span)
@@ -27,15 +29,15 @@ pub fn group(merged: Timeline) -> List<Run> {
   labels = current_labels(merged.corrections)
   for edit run in runs {
     for label in labels {
-      if run.counts_any_of(label.span) { run.names.push_unique(label.name) }
+      if run.span.overlaps(label.span) { run.names.push_unique(label.name) }
     }
   }
 
   runs
 }
 
-fn Run.counts_any_of(self, span: Span) -> Bool {
-  @span.overlaps(span) and @stretches.any(stretch => stretch.span.overlaps(span))
+fn ended_before(in_order: [Span], stretch: Stretch) -> Int {
+  in_order.partition_point(span => span.end <= stretch.span.start)
 }
 
 data Label { span: Span, name: Text }

@@ -81,5 +81,5 @@ test "corrections outlive a join" {
 test "a deleted run's name doesn't pass to what's left around it" {
   phone = written_by("p", [piece(:phone, 0, 3000, 3000), correction(1, 1000, 2000, :name("Bus"))])
   expect names(phone) == ["Bus"]
-  expect names(phone + deletion(1000, 2000)) == [""]
+  expect names(phone + deletion(1000, 2000)) == ["", ""]
 }

@@ -15,6 +15,7 @@ pub data Timeline {
   recordings: List<Recording>,  // These leave out the ones that a deletion suppresses.
   stretches: List<Stretch>,     // These are the seconds that count, in order of time.
   corrections: List<Signed>,    // The latest is first.
+  deleted: List<Span>,
 }
 
 spec fn counts(stretches: [Stretch], second: Int) -> Bool {
@@ -84,7 +85,7 @@ pub fn merge(held: [Entry]) -> Timeline {
     }
   }
 
-  Timeline { recordings: ranked, stretches, corrections }
+  Timeline { recordings: ranked, stretches, corrections, deleted }
 }
 
 // Devices that hold the same entries get the same timeline, whatever order they hold them in.
