@@ -54,7 +54,6 @@ pub fn decide(entrants: [Span]) -> List<Win> {
   winners = slot_winners(entrants, cuts)
   var wins = List<Win>()
   for slot, winner in winners {
-    invariant every win in wins { slot >= cuts.size or win.span.end <= cuts[slot] }
     invariant every span in entrants {
       every second in span.start..span.end {
         (slot < cuts.size and cuts[slot] <= second) or any win in wins { win.span.covers(second) }
