@@ -37,4 +37,5 @@
 - A distance entered by hand is spread over its whole stretch, pauses included. If the run grows later,
   the new seconds add to it.
 - Runs that were named apart and then joined keep both names, until the joined run is named.
+- Both halves of a named run that's split keep its name, and naming one half leaves the other alone.
 - A week begins on Monday at 00:00. A run that crosses that moment is shared between the two weeks.

@@ -15,6 +15,7 @@ const earliest = monday - 6 * step
 const latest = monday + 14 * step
 
 type Author = a | b | c
+type Word = easy | tempo | hills
 type Start = Int where 0 <= it <= 12
 type Length = Int where 1 <= it <= 8
 type Few = Int where 0 <= it <= 2
@@ -24,6 +25,7 @@ type Drawn =
   | delete
   | prefer(stamp: Few, device: Author)
   | distance(stamp: Few, meters: u16)
+  | name(stamp: Few, word: Word)
 
 data Draw { author: Author, start: Start, length: Length, what: Drawn }
 
@@ -52,6 +54,7 @@ fn Item.entry(self) -> Entry {
     :delete => :deleted(span(@start, @end))
     :prefer(stamp, device) => correction(stamp, @start, @end, :prefer(device.name))
     :distance(stamp, meters) => correction(stamp, @start, @end, :distance(meters))
+    :name(stamp, word) => correction(stamp, @start, @end, :name(word.name))
   }
 
   Entry { author: @author, number: @number, fact }
@@ -125,7 +128,29 @@ fn source_at(items: [Item], live: [Item], second: Int) -> Item? {
   best(items, recorded)
 }
 
-test "runs, sources and weekly totals match the model" (draws: List<Draw>) {
+// A run has each name that's the latest at every second that the two share, in order of time.
+fn names_between(items: [Item], start: Int, end: Int) -> List<Text> {
+  var leading = List<(Size, Word)>(), beaten = Set<Size>()
+  for second in start..end by step {
+    here = items.filter_map(item => {
+      if item.what is :name(stamp, word) and item.has(second) { (stamp, item, word) } else { none }
+    })
+
+    latest_first = here.sorted_by(((stamp, item, _)) => (-stamp, item.author[..]))
+    for place, (_, item, word) in latest_first {
+      if place == 0 { leading.push((item.number, word)) } else { _ = beaten.add(item.number) }
+    }
+  }
+
+  var names = List<Text>()
+  for (number, word) in leading {
+    if not beaten.has(number) { names.push_unique(word.name) }
+  }
+
+  names
+}
+
+test "runs, sources, names and weekly totals match the model" (draws: List<Draw>) {
   items = items_of(draws)
   live = items.filter(item => {
     item.what is :record(_, _, _) | :distance(_, _) and not is_suppressed(items, item)
@@ -155,6 +180,8 @@ test "runs, sources and weekly totals match the model" (draws: List<Draw>) {
 
   expect runs.group(merged).map(run => (Int(run.span.start), Int(run.span.end), run.meters()))
     == found
+  expect runs.group(merged).map(run => run.names)
+    == found.map(((start, end, _)) => names_between(items, start, end))
   totals = weeks.totals(merged.stretches)
   expect totals.size == by_week.size
   for week, meters in by_week { expect totals.get(week) == meters }

@@ -26,13 +26,7 @@ pub fn group(merged: Timeline) -> List<Run> {
     run.stretches.push(stretch)
   }
 
-  labels = current_labels(merged.corrections)
-  for edit run in runs {
-    for label in labels {
-      if run.span.overlaps(label.span) { run.names.push_unique(label.name) }
-    }
-  }
-
+  for edit run in runs { run.names = names_of(run.span, merged.corrections) }
   runs
 }
 
@@ -42,15 +36,19 @@ fn ended_before(in_order: [Span], stretch: Stretch) -> Int {
 
 data Label { span: Span, name: Text }
 
-// The names that no later name overlaps, in order of time.
-fn current_labels(latest_first: [Signed]) -> List<Label> {
+// The names over this run, in order of time, but for those that a later one overlaps. A later name
+// elsewhere has no say, or naming one half of a split run would leave the other half with none.
+fn names_of(run: Span, latest_first: [Signed]) -> List<Text> {
   var labels = List<Label>(), named = List<Span>()
   for signed in latest_first {
-    :name(name) = signed.correction.change else continue
     span = signed.correction.span
+    if not span.overlaps(run) { continue }
+    :name(name) = signed.correction.change else continue
     if not named.any(later => later.overlaps(span)) { labels.push(Label { span, name }) }
     named.push(span)
   }
 
-  labels.sorted_by(label => label.span.start)
+  var names = List<Text>()
+  for label in labels.sorted_by(each => each.span.start) { names.push_unique(label.name) }
+  names
 }

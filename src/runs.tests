@@ -83,3 +83,12 @@ test "a deleted run's name doesn't pass to what's left around it" {
   expect names(phone) == ["Bus"]
   expect names(phone + deletion(1000, 2000)) == ["", ""]
 }
+
+test "naming one half of a split run leaves the other half its name" {
+  watch = written_by("w", [piece(:watch, 0, 3000, 3000), correction(1, 0, 3000, :name("Long"))])
+  split = watch + deletion(1000, 2000)
+  expect names(split) == ["Long", "Long"]
+  expect names(split + written_by("r", [correction(2, 0, 1000, :name("Easy"))])) == ["Easy", "Long"]
+  expect names(split + written_by("r", [correction(2, 1000, 2000, :name("Bus"))]))
+    == ["Long", "Long"]
+}
