@@ -78,72 +78,3 @@ test "a distance entered next to a deleted run counts in full" {
   expect watch.correct("amina", :run_at(0), :distance(5000)) == span(0, 1000)
   expect watch.meters() == 6000
 }
-
-type Who = Int where 0 <= it <= 2
-type Slot = Int where 0 <= it <= 5
-
-type Move =
-  | record(is_watch: Bool, start: Slot, extra: Slot, meters: u16)
-  | delete(Who, Slot)
-  | correct(Who, Slot, meters: u16?)
-  | ask(from: Who, to: Who)
-  | deliver(which: u8, times: Who)
-  | save(Who)
-  | crash(Who)
-
-data Posted { from: Who, to: Who, message: Message }
-
-// All three act between each other's messages. No message is ever taken out of the air, so any of
-// them can arrive never, twice or after a crash.
-test "whatever the network does, nothing is lost and the devices end up agreeing" (
-  moves: List<Move>,
-) {
-  var nodes: List<Node> = [watch_with_run(), Node("phone", :phone("amina")), Node("coach", :tablet)]
-  var air = List<Posted>(), written = nodes[0].entries("amina"), deleted = List<Span>()
-  for move in moves {
-    match move {
-      :record(is_watch, start, extra, meters) => {
-        nodes[if is_watch { 0 } else { 1 }].record([
-          leg(start * 200, (start + extra + 1) * 200, meters),
-        ])
-      }
-      :delete(who, slot) =>
-        deleted.push(nodes[who].delete("amina", slot * 200) catch _ { continue })
-      :correct(who, slot, meters) => {
-        change: Change = if meters is some(n) { :distance(n) } else { :prefer("phone") }
-        _ = nodes[who].correct("amina", :run_at(slot * 200), change) catch _ { continue }
-      }
-      :ask(from, to) => air.push(Posted { from, to, message: nodes[from].ask("amina") })
-      :deliver(which, times) => if not air.is_empty() {
-        // This follows an exchange for a few turns, so that entries do get across.
-        var posted = copy air[Int(which) % air.size]
-        for _ in 0..=times * 2 {
-          message = nodes[posted.to].receive(posted.message) else break
-          posted = Posted { from: posted.to, to: posted.from, message }
-          air.push(posted)
-        }
-      }
-      :save(who) => nodes[who].save()
-      :crash(who) => _ = nodes[who].restart()
-    }
-
-    for node in nodes {
-      for entry in node.entries("amina") {
-        if entry.author == node.name { written.push_unique(entry) }
-      }
-    }
-  }
-
-  for (to, from) in [(2, 0), (2, 1), (0, 2), (1, 2)] {
-    nodes.edit_two(to, from, (a, b) => pull(edit a, edit b, at_most: written.size))
-  }
-
-  for node in nodes {
-    held = node.entries("amina")
-    expect held.size == written.size and written.all(entry => held.has(entry))
-    expect node.timeline("amina") == nodes[0].timeline("amina")
-    for stretch in node.timeline("amina").stretches {
-      expect not deleted.any(gone => gone.overlaps(stretch.span))
-    }
-  }
-}

@@ -1,0 +1,194 @@
+// Has devices act between each other's messages, and checks them against a plain record of what
+// each one wrote, took and saved. No message is ever taken out of the air, so any of them can
+// arrive never, twice or after a crash.
+import ./entries { Change, Correction, Entry, Fact, Sensor }
+import ./node { Message, NoSuchRun, Node }
+import ./pieces { Piece }
+import ./runs
+import ./samples { span }
+
+type Runner = amina | kibet
+type Who = Int where 0 <= it <= 5
+type Slot = Int where 0 <= it <= 5
+type Turns = Int where 1 <= it <= 5
+type Edit = prefer | distance(u16) | name(Slot)
+
+type Move =
+  | record(Who, start: Slot, extra: Slot, meters: u16)
+  | delete(Who, Runner, Slot)
+  | correct(Who, Runner, Slot, Edit)
+  | ask(from: Who, to: Who, Runner)
+  | deliver(which: u8, Turns)
+  | fetch(from: Who, to: Who, Runner)
+  | save(Who)
+  | crash(Who)
+
+data Posted { from: Size, to: Size, message: Message }
+data Known { runner: Text, entry: Entry }
+
+// A node, what it should hold, and how many of those should outlast a crash.
+data Device { node: Node, known: List<Known> = [], saved: Size = 0 }
+
+data Network { devices: List<Device>, runners: List<Text>, air: List<Posted> = [] }
+
+fn Device.about(self, runner: Str) -> List<Entry> {
+  @known.filter(each => each.runner == runner).map(each => each.entry)
+}
+
+fn Device.count(self, runner: Str, author: Str) -> Size {
+  @about(runner).count(entry => entry.author == author)
+}
+
+fn Device.wrote(edit self, runner: Str, fact: Fact) {
+  entry = Entry { author: @node.name, number: @count(runner, @node.name), fact }
+  @known.push(Known { runner, entry })
+  @saved = @known.size
+}
+
+fn Device.record(edit self, leg: Piece) {
+  (sensor, runner) = match @node.role {
+    :watch(owner) => (Sensor.watch, copy owner)
+    :phone(owner) => (Sensor.phone, copy owner)
+    :tablet => return
+  }
+
+  @node.record([leg])
+  recording = @count(runner, @node.name)
+  for piece in leg.split() { @wrote(runner, :recorded(sensor, recording, piece)) }
+}
+
+fn Device.correct(edit self, runner: Str, second: Int, what: Edit) {
+  change: Change = match what {
+    :prefer => :prefer("phone")
+    :distance(meters) => :distance(meters)
+    :name(number) => :name("Run {number}")
+  }
+
+  tied_to = @node.correct(runner, :run_at(second), change) catch NoSuchRun(_) { return }
+  stamps = @about(runner).map(entry => if entry.fact is :corrected(seen) { seen.stamp } else { 0 })
+  @wrote(runner, :corrected(Correction { stamp: (stamps.max() else 0) + 1, span: tied_to, change }))
+
+  // Whatever came before, the device that made a correction shows it.
+  shown = runs.group(@node.timeline(runner)).filter(run => run.span == tied_to)
+  if change is :name(name) { expect shown.map(run => run.names) == [[name]] }
+  if change is :distance(meters) { expect shown.map(run => run.meters()) == [meters] }
+}
+
+fn Device.receive(edit self, message: Message) -> Message? {
+  if message is :entry(runner, entry) and entry.number == @count(runner, entry.author) {
+    is_anothers = @node.role is :watch(owner) | :phone(owner) and owner != runner
+    if not is_anothers { @known.push(Known { runner, entry }) }
+  }
+
+  @node.receive(message)
+}
+
+fn expect_holds(node: Node, runner: Str, expected: [Entry]) {
+  held = node.entries(runner)
+  expect held.size == expected.size and expected.all(entry => held.has(entry))
+}
+
+fn Network.device(self, who: Who) -> edit Device { @devices[who % @devices.size] }
+
+fn Network.runner(self, runner: Runner) -> Text { @runners[Int(runner) % @runners.size] }
+
+fn Network.ask(edit self, from: Who, to: Who, runner: Str) {
+  message = @device(from).node.ask(runner)
+  @air.push(Posted { from: from % @devices.size, to: to % @devices.size, message })
+}
+
+// Delivers a message, and then the reply to it, and so on.
+fn Network.follow(edit self, which: Size, turns: Int) {
+  var posted = copy @air[which]
+  for _ in 0..turns {
+    message = @devices[posted.to].receive(posted.message) else return
+    posted = Posted { from: posted.to, to: posted.from, message }
+    @air.push(posted)
+  }
+}
+
+fn Network.fetch(edit self, from: Who, to: Who, runner: Str) {
+  @ask(from, to, runner)
+  @follow(@air.size - 1, turns: 2 * @device(to).known.size)
+}
+
+fn Network.make(edit self, move: Move) {
+  match move {
+    :record(who, start, extra, meters) => {
+      @device(who).record(Piece { span: span(start * 200, (start + extra + 1) * 200), meters })
+    }
+    :delete(who, whose, slot) => {
+      runner = @runner(whose)
+      gone = @device(who).node.delete(runner, slot * 200) catch NoSuchRun(_) { return }
+      @device(who).wrote(runner, :deleted(gone))
+    }
+    :correct(who, whose, slot, what) => @device(who).correct(@runner(whose), slot * 200, what)
+    :ask(from, to, whose) => @ask(from, to, @runner(whose))
+    :deliver(which, turns) => if not @air.is_empty() { @follow(Int(which) % @air.size, turns) }
+    :fetch(from, to, whose) => @fetch(from, to, @runner(whose))
+    :save(who) => {
+      edit device = @device(who)
+      device.node.save()
+      device.saved = device.known.size
+    }
+    :crash(who) => {
+      edit device = @device(who)
+      expect device.node.restart() == device.known.size - device.saved
+      device.known.truncate(device.saved)
+    }
+  }
+}
+
+// Makes the moves, and then has everyone meet the last node, which has to be a tablet.
+fn check(nodes: [Node], runners: List<Text>, moves: [Move]) {
+  var network = Network { devices: nodes.map(node => Device { node }), runners }
+  for edit device in network.devices {
+    if device.node.role is :watch(_) { device.record(Piece { span: span(0, 900), meters: 3600 }) }
+  }
+
+  for move in moves {
+    network.make(move)
+    for device in network.devices {
+      for runner in runners { expect_holds(device.node, runner, device.about(runner)) }
+    }
+  }
+
+  hub = nodes.size - 1
+  for runner in runners {
+    for other in 0..hub { network.fetch(hub, other, runner) }
+    for other in 0..hub { network.fetch(other, hub, runner) }
+    written = network.devices.flat_map(device => {
+      device.about(runner).filter(entry => entry.author == device.node.name)
+    })
+
+    agreed = network.devices[hub].node.timeline(runner)
+    for device in network.devices {
+      if not device.node.role.follows(runner) { continue }
+      expect_holds(device.node, runner, written)
+      expect device.node.timeline(runner) == agreed
+    }
+
+    for stretch in agreed.stretches {
+      expect not written.any(entry => entry.fact is :deleted(gone) and gone.overlaps(stretch.span))
+    }
+  }
+}
+
+test "whatever the network does, nothing is lost and the devices end up agreeing" (
+  moves: List<Move>,
+) {
+  nodes = [Node("watch", :watch("amina")), Node("phone", :phone("amina")), Node("coach", :tablet)]
+  check(nodes, ["amina"], moves)
+}
+
+test "tablets keep apart two runners who train at the same time" (moves: List<Move>) {
+  nodes = [
+    Node("assistant", :tablet),
+    Node("watch", :watch("amina")),
+    Node("phone", :phone("amina")),
+    Node("kibet's", :watch("kibet")),
+    Node("coach", :tablet),
+  ]
+
+  check(nodes, ["amina", "kibet"], moves)
+}
