@@ -23,6 +23,9 @@ pub fn Piece.meters_in(self, part: Span) -> Meters {
   claim result <= @meters
   claim if part == @span { result == @meters }
 
+  // It's less than a meter from an exact share.
+  claim (result - 1) * @span.seconds() < @meters * part.seconds() < (result + 1) * @span.seconds()
+
   @odometer(part.end) - @odometer(part.start)
 }
 
@@ -34,8 +37,22 @@ pub proof fn cutting_keeps_meters(piece: Piece, left: Span, right: Span) {
 
 // Cuts a leg of any length into pieces that are short enough to send.
 pub fn Piece.split(self) -> List<Piece> {
+  claim result.sum(part => part.meters) == @meters
+  claim every part in result {
+    @span.contains(part.span)
+      and part.span.seconds() <= 5 * 60
+      and part.meters == @meters_in(part.span)
+  }
+
+  // They follow on from one another, from the leg's start to its end.
+  claim result.first()?.span.start == @span.start and result.last()?.span.end == @span.end
+  claim every at in 1..result.size { result[at - 1].span.end == result[at].span.start }
+
   var parts = List<Piece>()
   for start in @span.start..@span.end by piece_seconds {
+    invariant parts.sum(part => part.meters) == @odometer(start)
+    invariant start == (parts.last()?.span.end else @span.start)
+
     span = Span { start, end: min(start + piece_seconds, @span.end) }
     parts.push(Piece { span, meters: @meters_in(span) })
   }
