@@ -10,13 +10,36 @@ pub data Run { span: Span, stretches: List<Stretch>, names: List<Text> = [] }
 
 pub fn Run.meters(self) -> Int { @stretches.sum(stretch => stretch.meters()) }
 
+spec fn fits_its_stretches(run: Run) -> Bool {
+  run.stretches.first()?.span.start == run.span.start
+    and run.stretches.last()?.span.end == run.span.end
+}
+
+spec fn are_in_order(runs: [Run]) -> Bool {
+  every j in 0..runs.size {
+    every i in 0..j { runs[i].span.end <= runs[j].span.start }
+  }
+}
+
 // Recordings that overlap or touch, directly or through others, are one run. Deleted time ends
 // a run, so that a correction to a run never reaches over seconds that can't count.
 pub fn group(merged: Timeline) -> List<Run> {
+  // Each stretch is in exactly one run.
+  claim result.flat_map(run => run.stretches) == merged.stretches
+  claim every run in result { fits_its_stretches(run) }
+
+  // So deleting or correcting one run never touches another's seconds.
+  claim are_in_order(result)
+
   sessions = spans.union(merged.recordings.map(recording => recording.span))
   deleted = spans.union(merged.deleted)
   var runs = List<Run>(), current: (Int, Int)? = none
-  for stretch in merged.stretches {
+  for at, stretch in merged.stretches {
+    invariant runs.flat_map(run => run.stretches) == merged.stretches[..at]
+    invariant every run in runs { fits_its_stretches(run) }
+    invariant are_in_order(runs)
+    invariant every run in runs { at > 0 and run.span.end <= merged.stretches[at - 1].span.end }
+
     place = (ended_before(sessions, stretch), ended_before(deleted, stretch))
     if place != current { runs.push(Run { span: stretch.span, stretches: [] }) }
     current = place

@@ -12,9 +12,17 @@ pub fn Span.seconds(self) -> Int { @end - @start }
 
 pub fn Span.covers(self, second: Int) -> Bool { @start <= second < @end }
 
-pub fn Span.contains(self, other: Span) -> Bool { @start <= other.start and other.end <= @end }
+pub fn Span.contains(self, other: Span) -> Bool {
+  claim result == (@covers(other.start) and @covers(other.end - 1))
 
-pub fn Span.overlaps(self, other: Span) -> Bool { @start < other.end and other.start < @end }
+  @start <= other.start and other.end <= @end
+}
+
+pub fn Span.overlaps(self, other: Span) -> Bool {
+  claim result == (@covers(other.start) or other.covers(@start))
+
+  @start < other.end and other.start < @end
+}
 
 // The seconds that both have, or none if they share no second.
 pub fn Span.intersection(self, other: Span) -> Span? {
@@ -37,12 +45,29 @@ pub spec fn is_covered(whole: Span, parts: [Span]) -> Bool {
   }
 }
 
+// They're in order of time, with at least a second between each two.
+pub spec fn are_apart(spans: [Span]) -> Bool {
+  every j in 0..spans.size {
+    every i in 0..j { spans[i].end < spans[j].start }
+  }
+}
+
 // Joins the spans that overlap or touch, and returns the results in order of time.
 pub fn union(spans: [Span]) -> List<Span> {
+  claim are_apart(result)
   claim every span in result { is_covered(span, spans) }
+  claim every span in spans {
+    any whole in result { whole.contains(span) }
+  }
 
+  sorted = spans.sorted_by(each => each.start)
   var joined = List<Span>()
-  for span in spans.sorted_by(each => each.start) {
+  for at, span in sorted {
+    invariant every whole in joined { at > 0 and whole.start <= sorted[at - 1].start }
+    invariant every done in sorted[..at] {
+      any whole in joined { whole.contains(done) }
+    }
+
     if joined.last() is some(last) and span.start <= last.end {
       joined[joined.size - 1] = Span { start: last.start, end: max(last.end, span.end) }
     } else {

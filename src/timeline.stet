@@ -11,12 +11,16 @@ pub data Stretch { span: Span, source: Source, piece: Piece, chosen_by: Text? = 
 
 pub fn Stretch.meters(self) -> Meters { @piece.meters_in(@span) }
 
-pub data Timeline {
-  recordings: List<Recording>,  // These leave out the ones that a deletion suppresses.
-  stretches: List<Stretch>,     // These are the seconds that count, in order of time.
-  corrections: List<Signed>,    // The latest is first.
-  deleted: List<Span>,
+pub type Timeline {
+  pub readonly recordings: List<Recording>,  // These leave out the ones that a deletion suppresses.
+  pub readonly stretches: List<Stretch>,     // These are the seconds that count, in order of time.
+  pub readonly corrections: List<Signed>,    // The latest is first.
+  pub readonly deleted: List<Span>,
 }
+  claim counts_no_second_twice(@stretches)
+  claim every stretch in @stretches {
+    every span in @deleted { not span.overlaps(stretch.span) }
+  }
 
 spec fn counts(stretches: [Stretch], second: Int) -> Bool {
   any stretch in stretches { stretch.span.start <= second < stretch.span.end }
@@ -41,7 +45,6 @@ spec fn is_near_deletion(held: [Entry], second: Int) -> Bool {
 }
 
 pub fn merge(held: [Entry]) -> Timeline {
-  claim counts_no_second_twice(result.stretches)
   claim every second: Second {
     not (is_deleted(held, second) and counts(result.stretches, second))
   }
