@@ -29,14 +29,17 @@ pub type Fact =
 // number.
 pub data Entry { author: Text, number: Size, fact: Fact }
 
-pub fn deletions(entries: [Entry]) -> List<Span> {
-  claim every entry in entries {
-    if entry.fact is :deleted(span) { result.has(span) }
-  }
+pub spec fn are_deletions_of(held: [Entry], deleted: [Span]) -> Bool {
+  (every entry in held {
+    if entry.fact is :deleted(span) { deleted.has(span) }
+  })
+    and every span in deleted {
+      any entry in held { entry.fact == :deleted(span) }
+    }
+}
 
-  claim every span in result {
-    any entry in entries { entry.fact == :deleted(span) }
-  }
+pub fn deletions(entries: [Entry]) -> List<Span> {
+  claim are_deletions_of(entries, result)
 
   entries.filter_map(entry => if entry.fact is :deleted(span) { span } else { none })
 }

@@ -1,6 +1,7 @@
 // Puts pieces back together as recordings.
-import ./entries { Correction, Entry, Sensor }
+import ./entries { Correction, Entry, Sensor, are_deletions_of }
 import ./pieces { Piece }
+import ./rules { has_piece, measure_in }
 import ./spans { Span }
 
 // Identifies one recording.
@@ -11,6 +12,8 @@ pub data Recording { source: Source, span: Span, pieces: List<Piece> }
 
 // The piece in an entry, if it has one. A distance entered by hand is a recording of one piece.
 fn measured(entry: Entry) -> (Source, Piece)? {
+  claim result == measure_in(entry).map(each => (each.source, each.piece))
+
   match entry.fact {
     :recorded(sensor, number, piece) => (Source { device: entry.author, sensor, number }, piece)
     :corrected(Correction { span, change: :distance(meters), .. }) => {
@@ -20,26 +23,73 @@ fn measured(entry: Entry) -> (Source, Piece)? {
   }
 }
 
-pub spec fn holds(recording: Recording, piece: Piece) -> Bool {
-  recording.pieces.has(piece) and recording.span.contains(piece.span)
+// Its span is the shortest that has all of its pieces.
+pub spec fn fits_its_pieces(recording: Recording) -> Bool {
+  (every piece in recording.pieces { recording.span.contains(piece.span) })
+    and (any piece in recording.pieces { piece.span.start == recording.span.start })
+    and (any piece in recording.pieces { piece.span.end == recording.span.end })
+}
+
+// It has every piece of its source that the entries have, and no other.
+pub spec fn is_whole(held: [Entry], recording: Recording) -> Bool {
+  fits_its_pieces(recording)
+    and (every piece in recording.pieces { has_piece(held, recording.source, piece) })
+    and every entry in held {
+      if measure_in(entry) is some(measure) and measure.source == recording.source {
+        recording.pieces.has(measure.piece)
+      }
+    }
+}
+
+pub spec fn has_every_source(held: [Entry], found: [Recording]) -> Bool {
+  every entry in held {
+    if measure_in(entry) is some(measure) {
+      any recording in found { recording.source == measure.source }
+    }
+  }
+}
+
+pub spec fn is_best_first(ranked: [Recording]) -> Bool {
+  every j in 0..ranked.size {
+    every i in 0..j { not rules.outranks(ranked[j].source, ranked[i].source) }
+  }
+}
+
+spec fn is_by_device(found: [Recording]) -> Bool {
+  every j in 0..found.size {
+    every i in 0..j { not found[j].source.device < found[i].source.device }
+  }
 }
 
 // Returns the recordings with the best-ranked first. Those of one rank keep the entries' order.
 pub fn gather(entries: [Entry]) -> List<Recording> {
-  claim every entry in entries {
-    if entry.fact is :recorded(_, _, piece) {
-      any recording in result { holds(recording, piece) }
-    }
-  }
+  claim every recording in result { is_whole(entries, recording) }
+  claim has_every_source(entries, result)
+  claim if rules.is_by_author(entries) { is_best_first(result) }
+
+  assemble(entries).sorted_by(recording => recording.source.sensor.rank)
+}
+
+fn assemble(entries: [Entry]) -> List<Recording> {
+  claim every recording in result { is_whole(entries, recording) }
+  claim has_every_source(entries, result)
+  claim if rules.is_by_author(entries) { is_by_device(result) }
 
   var found = Map<Source, Recording>()
   for at, entry in entries {
-    invariant every done in entries[..at] {
-      if done.fact is :recorded(sensor, number, piece) {
-        found.get(Source { device: done.author, sensor, number }) is some(kept)
-          and holds(kept, piece)
-      }
+    invariant every source, kept in found {
+      kept.source == source and is_whole(entries[..at], kept)
     }
+
+    invariant every done in entries[..at] {
+      if measure_in(done) is some(measure) { found.has(measure.source) }
+    }
+
+    invariant every source, _ in found {
+      any done in entries[..at] { done.author == source.device }
+    }
+
+    invariant if rules.is_by_author(entries) { is_by_device(found.values()) }
 
     (source, piece) = measured(entry) else continue
     edit recording = found.get_or_insert(source, Recording { source, span: piece.span, pieces: [] })
@@ -47,7 +97,7 @@ pub fn gather(entries: [Entry]) -> List<Recording> {
     recording.pieces.push(piece)
   }
 
-  found.values().sorted_by(recording => recording.source.sensor.rank)
+  found.values()
 }
 
 // How far apart a runner may start, or stop, two devices for one run.
@@ -55,8 +105,89 @@ const slack_seconds = 120
 
 // Whether this is a recording of the deleted stretch, give or take the slack at each end. Without
 // the slack, nearly every late recording would leave a few seconds behind as a run of their own.
-pub fn Recording.is_suppressed_by(self, deleted: Span) -> Bool {
+fn Recording.is_suppressed_by(self, deleted: Span) -> Bool {
   @span.overlaps(deleted)
     and deleted.start - slack_seconds <= @span.start
     and @span.end <= deleted.end + slack_seconds
+}
+
+spec fn is_gone(recording: Recording, deleted: [Span]) -> Bool {
+  any gone: Span {
+    spans.is_covered(gone, deleted) and recording.is_suppressed_by(gone)
+  }
+}
+
+pub spec fn are_survivors(kept: [Recording], found: [Recording], deleted: [Span]) -> Bool {
+  (every recording in kept { found.has(recording) and not is_gone(recording, deleted) })
+    and every recording in found { kept.has(recording) or is_gone(recording, deleted) }
+}
+
+// Deletions that overlap or touch suppress as one.
+pub fn surviving(take ranked: List<Recording>, deleted: [Span]) -> List<Recording> {
+  claim are_survivors(result, old ranked, deleted)
+  claim if is_best_first(old ranked) { is_best_first(result) }
+
+  joined = spans.union(deleted)
+  prove every gone: Span {
+    if spans.is_covered(gone, deleted) {
+      any span in joined { span.contains(gone) }
+    }
+  } by {
+    spans.one_part_covers(gone, joined)
+  }
+
+  prove every recording in ranked {
+    is_gone(recording, deleted) == any span in joined { recording.is_suppressed_by(span) }
+  }
+
+  ranked.retain(recording => not joined.any(span => recording.is_suppressed_by(span)))
+  ranked
+}
+
+proof fn gone_means_suppressed(held: [Entry], recording: Recording, deleted: [Span]) {
+  require is_whole(held, recording), are_deletions_of(held, deleted)
+  claim is_gone(recording, deleted) == rules.is_suppressed(held, recording.source)
+
+  prove every piece: Piece {
+    has_piece(held, recording.source, piece) == recording.pieces.has(piece)
+  }
+
+  prove every gone: Span {
+    spans.is_covered(gone, deleted) == rules.is_all_deleted(held, gone)
+  }
+
+  prove every gone: Span {
+    recording.is_suppressed_by(gone) == rules.is_recording_of(held, recording.source, gone)
+  }
+}
+
+pub spec fn include(found: [Recording], source: Source, piece: Piece) -> Bool {
+  any recording in found { recording.source == source and recording.pieces.has(piece) }
+}
+
+pub spec fn are_live(held: [Entry], kept: [Recording]) -> Bool {
+  every source: Source {
+    every piece: Piece {
+      include(kept, source, piece) == rules.is_live(held, source, piece)
+    }
+  }
+}
+
+// What's left after `gather` and `surviving` is just the pieces that the rules call live.
+pub proof fn survivors_are_live(
+  held: [Entry],
+  found: [Recording],
+  deleted: [Span],
+  kept: [Recording],
+) {
+  require every recording in found { is_whole(held, recording) }
+  require has_every_source(held, found), are_deletions_of(held, deleted)
+  require are_survivors(kept, found, deleted)
+  claim are_live(held, kept)
+
+  prove every recording in found {
+    is_gone(recording, deleted) == rules.is_suppressed(held, recording.source)
+  } by {
+    gone_means_suppressed(held, recording, deleted)
+  }
 }

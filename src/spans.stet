@@ -52,6 +52,16 @@ pub spec fn are_apart(spans: [Span]) -> Bool {
   }
 }
 
+// Spans that are apart can't share the covering of another.
+pub proof fn one_part_covers(whole: Span, parts: [Span]) {
+  require are_apart(parts), is_covered(whole, parts)
+  claim any part in parts { part.contains(whole) }
+
+  if parts.first_where(part => part.covers(whole.start)) is some(first) {
+    prove every part in parts { not part.covers(first.end) }
+  }
+}
+
 // Joins the spans that overlap or touch, and returns the results in order of time.
 pub fn union(spans: [Span]) -> List<Span> {
   claim are_apart(result)

@@ -3,6 +3,7 @@ import ./contest
 import ./entries { Entry, Signed }
 import ./pieces { Meters, Piece }
 import ./recordings { Recording, Source }
+import ./rules { is_deleted, is_live }
 import ./spans { Second, Span }
 
 // Some seconds of one piece. `chosen_by` is the device whose correction put it ahead of its rank.
@@ -32,28 +33,21 @@ spec fn counts_no_second_twice(stretches: [Stretch]) -> Bool {
   }
 }
 
-spec fn is_deleted(held: [Entry], second: Int) -> Bool {
-  any entry in held {
-    entry.fact is :deleted(span) and span.start <= second < span.end
-  }
-}
-
-spec fn is_near(second: Int, span: Span) -> Bool { span.start - 120 <= second < span.end + 120 }
-
-spec fn is_near_deletion(held: [Entry], second: Int) -> Bool {
-  any entry in held { entry.fact is :deleted(span) and is_near(second, span) }
-}
-
 pub fn merge(held: [Entry]) -> Timeline {
   claim every second: Second {
     not (is_deleted(held, second) and counts(result.stretches, second))
   }
 
-  // A recorded second counts, unless it's deleted or within two minutes of one that is.
-  claim every entry in held {
-    if entry.fact is :recorded(_, _, piece) {
-      every second in piece.span.start..piece.span.end {
-        counts(result.stretches, second) or is_near_deletion(held, second)
+  // No meter is made up, and a suppressed recording leaves no scraps.
+  claim every stretch in result.stretches { is_live(held, stretch.source, stretch.piece) }
+
+  // Every second of any other recording counts, unless it's deleted.
+  claim every source: Source {
+    every piece: Piece {
+      if is_live(held, source, piece) {
+        every second in piece.span.start..piece.span.end {
+          counts(result.stretches, second) or is_deleted(held, second)
+        }
       }
     }
   }
@@ -63,32 +57,50 @@ pub fn merge(held: [Entry]) -> Timeline {
   deleted = entries.deletions(sorted)
   gathered = recordings.gather(sorted)
   spec unfiltered = gathered
-  ranked = surviving(gathered, deleted)
+  ranked = recordings.surviving(gathered, deleted)
+  proof recordings.survivors_are_live(held, unfiltered, deleted, ranked)
   corrections = entries.corrections(sorted)
   stretches = choose(deleted, offers(ranked, corrections))
-
-  // Each piece is in a recording, which either survives and is offered, or lies near a deletion.
-  prove every recording in unfiltered {
-    every piece in recording.pieces {
-      every second in piece.span.start..piece.span.end {
-        if recording.span.contains(piece.span) {
-          counts(stretches, second) or any span in deleted { is_near(second, span) }
-        }
-      }
-    }
-  }
-
-  prove every second: Second {
-    if any span in deleted { is_near(second, span) } { is_near_deletion(held, second) }
-  }
-
-  prove every entry in held {
-    if entry.fact is :recorded(_, _, piece) {
-      any recording in unfiltered { recordings.holds(recording, piece) }
-    }
-  }
-
   Timeline { recordings: ranked, stretches, corrections, deleted }
+}
+
+spec fn is_near_deletion(held: [Entry], second: Int) -> Bool {
+  any entry in held {
+    entry.fact is :deleted(span) and span.start - 120 <= second < span.end + 120
+  }
+}
+
+// Whatever is suppressed, a deletion never costs a second that's over two minutes away from it.
+pub proof fn deletion_stays_near(held: [Entry], entry: Entry, second: Second) {
+  require held.has(entry), entry.fact is :recorded(_, _, piece) and piece.span.covers(second)
+  claim counts(merge(held).stretches, second) or is_near_deletion(held, second)
+
+  if rules.measure_in(entry) is some(measure) {
+    prove rules.has_piece(held, measure.source, measure.piece)
+    prove every gone: Span {
+      if rules.is_all_deleted(held, gone) and rules.is_recording_of(held, measure.source, gone) {
+        is_near_deletion(held, second)
+      }
+    } by {
+      prove is_deleted(held, max(gone.start, min(second, gone.end - 1)))
+    }
+  }
+}
+
+// A recording that no deletion overlaps counts in full, however near one is.
+pub proof fn separate_run_is_kept(held: [Entry], source: Source, reach: Span) {
+  require every piece: Piece {
+    if rules.has_piece(held, source, piece) { reach.contains(piece.span) }
+  }
+
+  require every second in reach.start..reach.end { not is_deleted(held, second) }
+  claim every piece: Piece {
+    if rules.has_piece(held, source, piece) {
+      every second in piece.span.start..piece.span.end { counts(merge(held).stretches, second) }
+    }
+  }
+
+  prove not rules.is_suppressed(held, source)
 }
 
 // Devices that hold the same entries get the same timeline, whatever order they hold them in.
@@ -103,18 +115,6 @@ pub proof fn order_is_ignored(mine: [Entry], yours: [Entry]) {
   claim merge(mine) == merge(yours)
 }
 
-fn surviving(take ranked: List<Recording>, deleted: [Span]) -> List<Recording> {
-  claim every recording in old ranked {
-    result.has(recording) or every second in recording.span.start..recording.span.end {
-      any span in deleted { is_near(second, span) }
-    }
-  }
-
-  joined = spans.union(deleted)
-  ranked.retain(recording => not joined.any(span => recording.is_suppressed_by(span)))
-  ranked
-}
-
 // Every stretch that could count, with the best first: what the corrections ask for, from the
 // latest back, and then every piece by its rank.
 fn offers(ranked: [Recording], latest_first: [Signed]) -> List<Stretch> {
@@ -123,6 +123,8 @@ fn offers(ranked: [Recording], latest_first: [Signed]) -> List<Stretch> {
       any offer in result { offer.span == piece.span }
     }
   }
+
+  claim every offer in result { recordings.include(ranked, offer.source, offer.piece) }
 
   var offered = List<Stretch>()
   for signed in latest_first {

@@ -1,0 +1,73 @@
+// The rules of NOTES.md for a merge, in terms of the entries that a device holds. Only claims use
+// these. They share no code with the merge, so that one slip can't change both.
+import ./entries { Correction, Entry }
+import ./pieces { Piece }
+import ./recordings { Source }
+import ./spans { Span }
+
+pub data Measure { source: Source, piece: Piece }
+
+// What an entry says about how far the runner went, whether it was recorded or entered by hand.
+pub spec fn measure_in(entry: Entry) -> Measure? {
+  device = entry.author
+  match entry.fact {
+    :recorded(sensor, number, piece) => Measure { source: Source { device, sensor, number }, piece }
+    :corrected(Correction { span, change: :distance(meters), .. }) => {
+      source = Source { device, sensor: :hand, number: entry.number }
+      Measure { source, piece: Piece { span, meters } }
+    }
+    else => none
+  }
+}
+
+pub spec fn has_piece(held: [Entry], source: Source, piece: Piece) -> Bool {
+  any entry in held { measure_in(entry) == Measure { source, piece } }
+}
+
+pub spec fn is_deleted(held: [Entry], second: Int) -> Bool {
+  any entry in held {
+    entry.fact is :deleted(span) and span.start <= second < span.end
+  }
+}
+
+// The recording overlaps this span, if only with a pause, and sticks out by two minutes at most.
+pub spec fn is_recording_of(held: [Entry], source: Source, span: Span) -> Bool {
+  (any piece: Piece {
+    has_piece(held, source, piece) and piece.span.start < span.end
+  })
+    and (any piece: Piece {
+      has_piece(held, source, piece) and span.start < piece.span.end
+    })
+    and every piece: Piece {
+      if has_piece(held, source, piece) {
+        span.start - 2 * 60 <= piece.span.start and piece.span.end <= span.end + 2 * 60
+      }
+    }
+}
+
+pub spec fn is_all_deleted(held: [Entry], span: Span) -> Bool {
+  every second in span.start..span.end { is_deleted(held, second) }
+}
+
+pub spec fn is_suppressed(held: [Entry], source: Source) -> Bool {
+  any gone: Span {
+    is_all_deleted(held, gone) and is_recording_of(held, source, gone)
+  }
+}
+
+// The piece may count, wherever it isn't deleted.
+pub spec fn is_live(held: [Entry], source: Source, piece: Piece) -> Bool {
+  has_piece(held, source, piece) and not is_suppressed(held, source)
+}
+
+// A watch beats a phone. Between two of a kind, the name that sorts first wins.
+pub spec fn outranks(one: Source, other: Source) -> Bool {
+  if one.sensor == other.sensor { return one.device < other.device }
+  one.sensor is :watch or other.sensor is :hand
+}
+
+pub spec fn is_by_author(held: [Entry]) -> Bool {
+  every j in 0..held.size {
+    every i in 0..j { not held[j].author < held[i].author }
+  }
+}
