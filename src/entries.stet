@@ -1,6 +1,7 @@
 // What devices write down and pass on about one runner. An entry never changes once it's written,
 // and runs and totals are always worked out afresh from the entries.
 import ./pieces { Meters, Piece }
+import ./rules
 import ./spans { Span }
 
 // Where a distance came from. The lowest rank is the best.
@@ -47,10 +48,33 @@ pub fn deletions(entries: [Entry]) -> List<Span> {
 // A correction, and the entry that it came from.
 pub data Signed { author: Text, number: Size, correction: Correction }
 
+pub spec fn are_corrections_of(held: [Entry], found: [Signed]) -> Bool {
+  every signed: Signed { found.has(signed) == rules.has_correction(held, signed) }
+}
+
+pub spec fn is_latest_first(found: [Signed]) -> Bool {
+  every j in 0..found.size {
+    every i in 0..j { not rules.is_later(found[j], found[i]) }
+  }
+}
+
 // Returns the latest first. Those with one stamp keep the entries' order.
 pub fn corrections(entries: [Entry]) -> List<Signed> {
+  claim are_corrections_of(entries, result)
+  claim if rules.is_by_author(entries) { is_latest_first(result) }
+
   var found = List<Signed>()
-  for entry in entries {
+  for at, entry in entries {
+    invariant every signed in found {
+      any done in entries[..at] { done.author == signed.author }
+    }
+
+    invariant if rules.is_by_author(entries) {
+      every j in 0..found.size {
+        every i in 0..j { not found[j].author < found[i].author }
+      }
+    }
+
     if entry.fact is :corrected(correction) {
       found.push(Signed { author: entry.author, number: entry.number, correction })
     }

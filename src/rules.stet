@@ -1,6 +1,6 @@
 // The rules of NOTES.md for a merge, in terms of the entries that a device holds. Only claims use
 // these. They share no code with the merge, so that one slip can't change both.
-import ./entries { Correction, Entry }
+import ./entries { Correction, Entry, Signed }
 import ./pieces { Piece }
 import ./recordings { Source }
 import ./spans { Span }
@@ -64,6 +64,60 @@ pub spec fn is_live(held: [Entry], source: Source, piece: Piece) -> Bool {
 pub spec fn outranks(one: Source, other: Source) -> Bool {
   if one.sensor == other.sensor { return one.device < other.device }
   one.sensor is :watch or other.sensor is :hand
+}
+
+pub spec fn has_correction(held: [Entry], signed: Signed) -> Bool {
+  held.has(Entry {
+    author: signed.author,
+    number: signed.number,
+    fact: :corrected(signed.correction),
+  })
+}
+
+pub spec fn is_later(one: Signed, other: Signed) -> Bool {
+  if one.correction.stamp == other.correction.stamp { return one.author < other.author }
+  one.correction.stamp > other.correction.stamp
+}
+
+pub spec fn asks_for(signed: Signed, source: Source) -> Bool {
+  match signed.correction.change {
+    :prefer(device) => source.device == device and source.sensor is :watch | :phone
+    :distance(_) => {
+      source.device == signed.author and source.sensor is :hand and source.number == signed.number
+    }
+    :name(_) => false
+  }
+}
+
+pub spec fn has_second(held: [Entry], source: Source, second: Int) -> Bool {
+  any piece: Piece {
+    is_live(held, source, piece) and piece.span.start <= second < piece.span.end
+  }
+}
+
+// The correction asks for this source at this second, and the source has it.
+pub spec fn applies(held: [Entry], signed: Signed, source: Source, second: Int) -> Bool {
+  has_correction(held, signed)
+    and signed.correction.span.start <= second < signed.correction.span.end
+    and asks_for(signed, source)
+    and has_second(held, source, second)
+}
+
+// A second goes to the latest correction that applies to it, and by rank if none does.
+pub spec fn is_best(held: [Entry], source: Source, chosen_by: Text?, second: Int) -> Bool {
+  match chosen_by {
+    some(author) => any signed: Signed {
+      signed.author == author and applies(held, signed, source, second) and every rival: Signed {
+        every other: Source {
+          not (applies(held, rival, other, second) and is_later(rival, signed))
+        }
+      }
+    }
+    none => every other: Source {
+      not (has_second(held, other, second) and outranks(other, source))
+        and every signed: Signed { not applies(held, signed, other, second) }
+    }
+  }
 }
 
 pub spec fn is_by_author(held: [Entry]) -> Bool {

@@ -1,6 +1,7 @@
 // Chooses the source of each second of one runner's training.
 import ./contest
 import ./entries { Entry, Signed }
+import ./lineup
 import ./pieces { Meters, Piece }
 import ./recordings { Recording, Source }
 import ./rules { is_deleted, is_live }
@@ -18,18 +19,27 @@ pub type Timeline {
   pub readonly corrections: List<Signed>,    // The latest is first.
   pub readonly deleted: List<Span>,
 }
+  claim entries.is_latest_first(@corrections)
   claim counts_no_second_twice(@stretches)
   claim every stretch in @stretches {
     every span in @deleted { not span.overlaps(stretch.span) }
   }
 
-spec fn counts(stretches: [Stretch], second: Int) -> Bool {
+pub spec fn counts(stretches: [Stretch], second: Int) -> Bool {
   any stretch in stretches { stretch.span.start <= second < stretch.span.end }
 }
 
 spec fn counts_no_second_twice(stretches: [Stretch]) -> Bool {
   every j in 0..stretches.size {
     every i in 0..j { stretches[i].span.end <= stretches[j].span.start }
+  }
+}
+
+spec fn are_from_best_sources(held: [Entry], stretches: [Stretch]) -> Bool {
+  every stretch in stretches {
+    every second in stretch.span.start..stretch.span.end {
+      rules.is_best(held, stretch.source, stretch.chosen_by, second)
+    }
   }
 }
 
@@ -52,16 +62,28 @@ pub fn merge(held: [Entry]) -> Timeline {
     }
   }
 
+  claim are_from_best_sources(held, result.stretches)
+  claim entries.are_corrections_of(held, result.corrections)
+
   // Sorting comes first, so that nothing below can depend on the order of arrival.
-  sorted = held.sorted_by(entry => (entry.author[..], entry.number))
+  sorted = in_order(held)
   deleted = entries.deletions(sorted)
   gathered = recordings.gather(sorted)
   spec unfiltered = gathered
   ranked = recordings.surviving(gathered, deleted)
   proof recordings.survivors_are_live(held, unfiltered, deleted, ranked)
   corrections = entries.corrections(sorted)
-  stretches = choose(deleted, offers(ranked, corrections))
+  offered = lineup.offers(ranked, corrections)
+  proof lineup.first_offer_is_best(held, ranked, corrections, offered)
+  stretches = choose(deleted, offered)
+  proof winners_are_best(held, offered, stretches)
   Timeline { recordings: ranked, stretches, corrections, deleted }
+}
+
+fn in_order(held: [Entry]) -> List<Entry> {
+  claim is_permutation(result, held), rules.is_by_author(result)
+
+  held.sorted_by(entry => (entry.author[..], entry.number))
 }
 
 spec fn is_near_deletion(held: [Entry], second: Int) -> Bool {
@@ -113,47 +135,8 @@ pub proof fn order_is_ignored(mine: [Entry], yours: [Entry]) {
   }
 
   claim merge(mine) == merge(yours)
-}
 
-// Every stretch that could count, with the best first: what the corrections ask for, from the
-// latest back, and then every piece by its rank.
-fn offers(ranked: [Recording], latest_first: [Signed]) -> List<Stretch> {
-  claim every recording in ranked {
-    every piece in recording.pieces {
-      any offer in result { offer.span == piece.span }
-    }
-  }
-
-  claim every offer in result { recordings.include(ranked, offer.source, offer.piece) }
-
-  var offered = List<Stretch>()
-  for signed in latest_first {
-    for recording in ranked {
-      if not favors(signed, recording) { continue }
-      for piece in recording.pieces {
-        span = piece.span.intersection(signed.correction.span) else continue
-        offered.push(Stretch { span, source: recording.source, piece, chosen_by: signed.author })
-      }
-    }
-  }
-
-  for recording in ranked {
-    for piece in recording.pieces {
-      offered.push(Stretch { span: piece.span, source: recording.source, piece })
-    }
-  }
-
-  offered
-}
-
-fn favors(signed: Signed, recording: Recording) -> Bool {
-  if not recording.span.overlaps(signed.correction.span) { return false }
-  source = recording.source
-  match signed.correction.change {
-    :prefer(device) => source.device == device and source.sensor != :hand
-    :distance(_) => source == Source { device: signed.author, sensor: :hand, number: signed.number }
-    :name(_) => false
-  }
+  prove identical(in_order(mine), in_order(yours))
 }
 
 // The stretch is a part of this offer, and no better offer has any of its seconds.
@@ -162,7 +145,29 @@ spec fn is_won_by(stretch: Stretch, offered: [Stretch], at: Int) -> Bool {
     and offered[at].span.contains(stretch.span)
     and stretch.source == offered[at].source
     and stretch.piece == offered[at].piece
+    and stretch.chosen_by == offered[at].chosen_by
     and every better in 0..at { not offered[better].span.overlaps(stretch.span) }
+}
+
+proof fn winners_are_best(held: [Entry], offered: [Stretch], chosen: [Stretch]) {
+  require lineup.has_best_first(held, offered)
+  require every stretch in chosen {
+    any at in 0..offered.size { is_won_by(stretch, offered, at) }
+  }
+
+  claim are_from_best_sources(held, chosen)
+
+  prove every stretch in chosen {
+    every at in 0..offered.size {
+      every second in stretch.span.start..stretch.span.end {
+        if is_won_by(stretch, offered, at) {
+          rules.is_best(held, stretch.source, stretch.chosen_by, second)
+        }
+      }
+    }
+  } by {
+    prove lineup.leads(offered, at, second)
+  }
 }
 
 // Gives each second to the first offer that covers it, unless it's deleted.

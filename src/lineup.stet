@@ -1,0 +1,178 @@
+// Lines up the candidates for a runner's seconds, by correction and then by rank.
+part proofs/lineup
+
+import ./entries { Entry, Signed }
+import ./pieces { Piece }
+import ./recordings { Recording, Source }
+import ./rules
+import ./spans { Second }
+import ./timeline { Stretch, counts }
+
+spec fn reaches(ranked: [Recording], source: Source, second: Int) -> Bool {
+  any recording in ranked {
+    recording.source == source and any piece in recording.pieces { piece.span.covers(second) }
+  }
+}
+
+spec fn wants(signed: Signed, ranked: [Recording], second: Int) -> Bool {
+  signed.correction.span.covers(second) and any source: Source {
+    rules.asks_for(signed, source) and reaches(ranked, source, second)
+  }
+}
+
+spec fn is_asked_by(offer: Stretch, signed: Signed) -> Bool {
+  offer.chosen_by == signed.author
+    and signed.correction.span.contains(offer.span)
+    and rules.asks_for(signed, offer.source)
+}
+
+// No offer ahead of this one has the second.
+pub spec fn leads(offered: [Stretch], at: Int, second: Int) -> Bool {
+  0 <= at < offered.size
+    and offered[at].span.covers(second)
+    and every ahead in 0..at { not offered[ahead].span.covers(second) }
+}
+
+spec fn deserves(offer: Stretch, ranked: [Recording], corrections: [Signed], second: Int) -> Bool {
+  if offer.chosen_by is none {
+    (every signed in corrections { not wants(signed, ranked, second) })
+      and is_top_ranked(offer, ranked, second)
+  } else {
+    any signed in corrections {
+      is_asked_by(offer, signed) and every rival in corrections {
+        not (wants(rival, ranked, second) and rules.is_later(rival, signed))
+      }
+    }
+  }
+}
+
+spec fn is_top_ranked(offer: Stretch, ranked: [Recording], second: Int) -> Bool {
+  every other: Source {
+    not (reaches(ranked, other, second) and rules.outranks(other, offer.source))
+  }
+}
+
+spec fn are_lined_up(offered: [Stretch], ranked: [Recording], corrections: [Signed]) -> Bool {
+  every at, offer in offered {
+    every second: Second {
+      if leads(offered, at, second) { deserves(offer, ranked, corrections, second) }
+    }
+  }
+}
+
+pub spec fn has_best_first(held: [Entry], offered: [Stretch]) -> Bool {
+  every at, offer in offered {
+    every second: Second {
+      if leads(offered, at, second) { rules.is_best(held, offer.source, offer.chosen_by, second) }
+    }
+  }
+}
+
+// Every stretch that could count, with the best first: what the corrections ask for, from the
+// latest back, and then every piece by its rank.
+pub fn offers(ranked: [Recording], latest_first: [Signed]) -> List<Stretch> {
+  proved require every recording in ranked { recordings.fits_its_pieces(recording) }
+  proved require recordings.is_best_first(ranked), entries.is_latest_first(latest_first)
+  claim every recording in ranked {
+    every piece in recording.pieces {
+      any offer in result { offer.span == piece.span }
+    }
+  }
+
+  claim every offer in result { recordings.include(ranked, offer.source, offer.piece) }
+  claim are_lined_up(result, ranked, latest_first)
+
+  var offered = List<Stretch>()
+  for at, signed in latest_first {
+    invariant are_lined_up(offered, ranked, latest_first)
+    invariant every done in latest_first[..at] {
+      every second: Second {
+        if wants(done, ranked, second) { counts(offered, second) }
+      }
+    }
+
+    offered.append(asked_by(signed, ranked))
+  }
+
+  offered + by_rank(ranked)
+}
+
+fn asked_by(signed: Signed, ranked: [Recording]) -> List<Stretch> {
+  proved require every recording in ranked { recordings.fits_its_pieces(recording) }
+  claim every offer in result {
+    recordings.include(ranked, offer.source, offer.piece) and is_asked_by(offer, signed)
+  }
+
+  claim every second: Second {
+    if wants(signed, ranked, second) { counts(result, second) }
+  }
+
+  var offered = List<Stretch>()
+  for at, recording in ranked {
+    invariant every second: Second {
+      if wants(signed, ranked[..at], second) { counts(offered, second) }
+    }
+
+    if not favors(signed, recording) { continue }
+    for number, piece in recording.pieces {
+      invariant every second: Second {
+        if wants(signed, ranked[..at], second) { counts(offered, second) }
+      }
+
+      invariant every done in recording.pieces[..number] {
+        every second: Second {
+          if done.span.covers(second) and signed.correction.span.covers(second) {
+            counts(offered, second)
+          }
+        }
+      }
+
+      span = piece.span.intersection(signed.correction.span) else continue
+      offered.push(Stretch { span, source: recording.source, piece, chosen_by: signed.author })
+    }
+  }
+
+  offered
+}
+
+fn by_rank(ranked: [Recording]) -> List<Stretch> {
+  proved require recordings.is_best_first(ranked)
+  claim every recording in ranked {
+    every piece in recording.pieces {
+      any offer in result { offer.span == piece.span }
+    }
+  }
+
+  claim every offer in result {
+    recordings.include(ranked, offer.source, offer.piece) and offer.chosen_by is none
+  }
+
+  claim every at, offer in result {
+    every second: Second {
+      if leads(result, at, second) { is_top_ranked(offer, ranked, second) }
+    }
+  }
+
+  var offered = List<Stretch>()
+  for recording in ranked {
+    for piece in recording.pieces {
+      offered.push(Stretch { span: piece.span, source: recording.source, piece })
+    }
+  }
+
+  offered
+}
+
+fn favors(signed: Signed, recording: Recording) -> Bool {
+  claim result
+    == (recording.span.overlaps(signed.correction.span)
+      and rules.asks_for(signed, recording.source))
+
+  if not recording.span.overlaps(signed.correction.span) { return false }
+  source = recording.source
+  match signed.correction.change {
+    :prefer(device) => source.device == device and source.sensor != :hand
+    :distance(_) => source == Source { device: signed.author, sensor: :hand, number: signed.number }
+    :name(_) => false
+  }
+}
