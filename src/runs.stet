@@ -1,6 +1,6 @@
 // Groups a timeline into the runs that people see. A run has no identity of its own, since the next
 // piece to arrive may join it to another.
-import ./entries { Signed }
+import ./naming { has_no_stale_name, loses_no_name, names_of }
 import ./spans { Span }
 import ./timeline { Stretch, Timeline }
 
@@ -31,6 +31,10 @@ pub fn group(merged: Timeline) -> List<Run> {
   // So deleting or correcting one run never touches another's seconds.
   claim are_in_order(result)
 
+  // However the runs fall, a name stays on each one that it overlaps until that run is renamed.
+  claim every run in result { loses_no_name(run.span, run.names, merged.corrections) }
+  claim every run in result { has_no_stale_name(run.span, run.names, merged.corrections) }
+
   sessions = spans.union(merged.recordings.map(recording => recording.span))
   deleted = spans.union(merged.deleted)
   var runs = List<Run>(), current: (Int, Int)? = none
@@ -55,23 +59,4 @@ pub fn group(merged: Timeline) -> List<Run> {
 
 fn ended_before(in_order: [Span], stretch: Stretch) -> Int {
   in_order.partition_point(span => span.end <= stretch.span.start)
-}
-
-data Label { span: Span, name: Text }
-
-// The names over this run, in order of time, but for those that a later one overlaps. A later name
-// elsewhere has no say, or naming one half of a split run would leave the other half with none.
-fn names_of(run: Span, latest_first: [Signed]) -> List<Text> {
-  var labels = List<Label>(), named = List<Span>()
-  for signed in latest_first {
-    span = signed.correction.span
-    if not span.overlaps(run) { continue }
-    :name(name) = signed.correction.change else continue
-    if not named.any(later => later.overlaps(span)) { labels.push(Label { span, name }) }
-    named.push(span)
-  }
-
-  var names = List<Text>()
-  for label in labels.sorted_by(each => each.span.start) { names.push_unique(label.name) }
-  names
 }
