@@ -30,6 +30,14 @@ pub type Fact =
 // number.
 pub data Entry { author: Text, number: Size, fact: Fact }
 
+pub spec fn are_numbered_apart(held: [Entry]) -> Bool {
+  every j in 0..held.size {
+    every i in 0..j {
+      held[i].author != held[j].author or held[i].number != held[j].number
+    }
+  }
+}
+
 pub spec fn are_deletions_of(held: [Entry], deleted: [Span]) -> Bool {
   (every entry in held {
     if entry.fact is :deleted(span) { deleted.has(span) }

@@ -1,6 +1,6 @@
 // The entries that a device holds about one runner. It has each author's from 0 with none missing,
 // so a count for each author says exactly what it holds.
-import ./entries { Entry, Fact }
+import ./entries { Entry, Fact, are_numbered_apart }
 
 pub type Counts = Map<Text, Size>
 
@@ -8,12 +8,18 @@ pub type Ledger { by_author: Map<Text, List<Fact>> }
 
 pub fn Ledger.new() -> Ledger { Ledger { by_author: Map() } }
 
+pub spec fn Ledger.holds(self, entry: Entry) -> Bool {
+  @by_author.get(entry.author) is some(facts) and facts.get(entry.number) == entry.fact
+}
+
 // How many of this author's entries it holds, which is also the number of the next.
 pub fn Ledger.count(self, author: Str) -> Size {
   if @by_author.get(author) is some(facts) { facts.size } else { 0 }
 }
 
 pub fn Ledger.counts(self) -> Counts {
+  claim every author: Text { (result.get(author) else 0) == @count(author) }
+
   var counts = Counts()
   for author, facts in @by_author { counts[author] = facts.size }
   counts
@@ -25,6 +31,14 @@ pub fn Ledger.accept(edit self, entry: Entry) -> Bool {
   claim if not result { identical(self, old self) }
   claim if result { @by_author[entry.author].last() == entry.fact }
   claim every author, facts in old @by_author { facts.is_prefix_of(@by_author[author]) }
+  claim every other: Entry {
+    @holds(other) == ((old self).holds(other) or (result and other == entry))
+  }
+
+  claim every author: Text {
+    @count(author)
+      == (old self).count(author) + if result and author == entry.author { 1 } else { 0 }
+  }
 
   if entry.number != @count(entry.author) { return false }
   @by_author.get_or_insert(entry.author, []).push(entry.fact)
@@ -49,9 +63,29 @@ pub fn Ledger.next_for(self, theirs: Counts) -> Entry? {
 }
 
 pub fn Ledger.entries(self) -> List<Entry> {
+  claim every entry: Entry { result.has(entry) == @holds(entry) }
+  claim are_numbered_apart(result)
+
   var held = List<Entry>()
   for author, facts in @by_author {
-    for number, fact in facts { held.push(Entry { author, number, fact }) }
+    invariant every entry: Entry {
+      held.has(entry) == (@holds(entry) and not _rest.has(entry.author))
+    }
+
+    invariant are_numbered_apart(held)
+
+    spec before = held
+    for number, fact in facts {
+      invariant every entry: Entry {
+        held.has(entry)
+          == (before.has(entry)
+            or (@holds(entry) and entry.author == author and entry.number < number))
+      }
+
+      invariant are_numbered_apart(held)
+
+      held.push(Entry { author, number, fact })
+    }
   }
 
   held

@@ -1,6 +1,8 @@
 // The rules that every device follows. A node uses no ports: whoever runs it carries its messages,
 // and says when it loses power.
-import ./entries { Change, Correction, Entry, Fact, Sensor }
+part proofs/node
+
+import ./entries { Change, Correction, Entry, Fact, Sensor, are_numbered_apart }
 import ./ledger { Counts, Ledger }
 import ./pieces { Piece }
 import ./runs
@@ -49,11 +51,27 @@ pub fn Node.new(name: Str, role: Role) -> Node {
   Node { name, role, disk: [], unsaved: [], ledgers: Map() }
 }
 
+pub spec fn Node.holds(self, runner: Str, entry: Entry) -> Bool {
+  @ledgers.get(runner) is some(held) and held.holds(entry)
+}
+
 pub fn Node.entries(self, runner: Str) -> List<Entry> {
+  claim every entry: Entry { result.has(entry) == @holds(runner, entry) }
+  claim are_numbered_apart(result)
+
   if @ledgers.get(runner) is some(held) { held.entries() } else { [] }
 }
 
 pub fn Node.timeline(self, runner: Str) -> Timeline { timeline.merge(@entries(runner)) }
+
+// Devices that hold the same entries about a runner show the same, however they came by them.
+pub proof fn devices_agree(one: Node, other: Node, runner: Text) {
+  require every entry: Entry { one.holds(runner, entry) == other.holds(runner, entry) }
+  claim one.timeline(runner) == other.timeline(runner)
+
+  same_entries_are_a_reordering(one.entries(runner), other.entries(runner))
+  timeline.order_is_ignored(one.entries(runner), other.entries(runner))
+}
 
 // Makes one recording. The time between its legs is paused.
 pub fn Node.record(edit self, legs: [Piece]) {

@@ -128,12 +128,7 @@ pub proof fn separate_run_is_kept(held: [Entry], source: Source, reach: Span) {
 // Devices that hold the same entries get the same timeline, whatever order they hold them in.
 pub proof fn order_is_ignored(mine: [Entry], yours: [Entry]) {
   require is_permutation(mine, yours)
-  require every j in 0..mine.size {
-    every i in 0..j {
-      mine[i].author != mine[j].author or mine[i].number != mine[j].number
-    }
-  }
-
+  require entries.are_numbered_apart(mine)
   claim merge(mine) == merge(yours)
 
   prove identical(in_order(mine), in_order(yours))
