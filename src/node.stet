@@ -35,13 +35,42 @@ pub data NoSuchRun {}
 
 data Filed { runner: Text, entry: Entry }
 
+spec fn is_indexed(ledgers: Map<Text, Ledger>, filed: Filed) -> Bool {
+  ledgers.get(filed.runner) is some(held) and held.holds(filed.entry)
+}
+
+spec fn indexed_count(ledgers: Map<Text, Ledger>, runner: Str, author: Str) -> Int {
+  if ledgers.get(runner) is some(held) { held.count(author) } else { 0 }
+}
+
+spec fn logged_count(log: [Filed], runner: Str, author: Str) -> Int {
+  log.count(filed => filed.runner == runner and filed.entry.author == author)
+}
+
+// The ledgers hold just what the log does.
+spec fn indexes(ledgers: Map<Text, Ledger>, log: [Filed]) -> Bool {
+  (every filed: Filed { is_indexed(ledgers, filed) == log.has(filed) }) and every runner: Text {
+    every author: Text {
+      indexed_count(ledgers, runner, author) == logged_count(log, runner, author)
+    }
+  }
+}
+
+// Each author's entries about a runner come as 0, 1, 2 and so on, with no number skipped or reused.
+spec fn is_in_turn(log: [Filed]) -> Bool {
+  every at, filed in log {
+    filed.entry.number == logged_count(log[..at], filed.runner, filed.entry.author)
+  }
+}
+
 pub type Node {
   pub readonly name: Text,
   pub readonly role: Role,
   disk: List<Filed>,  // This is all that survives a crash.
   unsaved: List<Filed>,
-  ledgers: Map<Text, Ledger>,  // These index `disk` and `unsaved`, by runner.
+  ledgers: Map<Text, Ledger>,  // One for each runner.
 }
+  claim indexes(@ledgers, @disk + @unsaved), is_in_turn(@disk + @unsaved)
   // A node's own entries are on disk before anyone can ask for them. If a crash lost one, the node
   // would give its number to another entry, and devices would disagree for good.
   claim every filed in @unsaved { filed.entry.author != @name }
@@ -52,7 +81,11 @@ pub fn Node.new(name: Str, role: Role) -> Node {
 }
 
 pub spec fn Node.holds(self, runner: Str, entry: Entry) -> Bool {
-  @ledgers.get(runner) is some(held) and held.holds(entry)
+  is_indexed(@ledgers, Filed { runner, entry })
+}
+
+pub spec fn Node.has_saved(self, runner: Str, entry: Entry) -> Bool {
+  @disk.has(Filed { runner, entry })
 }
 
 pub fn Node.entries(self, runner: Str) -> List<Entry> {
@@ -120,15 +153,26 @@ fn Node.next_number(self, runner: Str) -> Size {
 
 // Saves all that the node has received too, since a correction may depend on it.
 fn Node.write(edit self, runner: Str, fact: Fact) {
-  claim @disk.last() is some(filed) and filed.runner == runner and filed.entry.fact == fact
+  claim @disk.last() is some(filed)
+    and filed.runner == runner
+    and filed.entry.fact == fact
+    and filed.entry.author == @name
+    and @disk == old @disk + old @unsaved + [filed]
+  claim @unsaved.is_empty()
 
-  filed = Filed { runner, entry: Entry { author: @name, number: @next_number(runner), fact } }
-  _ = index(edit @ledgers, filed)
   @save()
+  filed = Filed { runner, entry: Entry { author: @name, number: @next_number(runner), fact } }
+  _ = index(edit @ledgers, filed, proof_only(@disk))
   @disk.push(filed)
 }
 
-fn index(edit ledgers: Map<Text, Ledger>, filed: Filed) -> Bool {
+// Takes an entry if it's the next for `log`, which is what the ledgers hold so far.
+fn index(edit ledgers: Map<Text, Ledger>, filed: Filed, log: ProofOnly<List<Filed>>) -> Bool {
+  proved require indexes(ledgers, log)
+  claim result == (filed.entry.number == logged_count(log, filed.runner, filed.entry.author))
+  claim if result { indexes(ledgers, log + [filed]) } else { indexes(ledgers, log) }
+  claim if result and is_in_turn(log) { is_in_turn(log + [filed]) }
+
   ledgers.get_or_insert(filed.runner, Ledger()).accept(filed.entry)
 }
 
@@ -150,7 +194,7 @@ pub fn Node.receive(edit self, message: Message) -> Message? {
       filed = Filed { runner, entry }
 
       // Only progress is answered, or each repeated message would start an exchange of its own.
-      if not index(edit @ledgers, filed) { return none }
+      if not index(edit @ledgers, filed, proof_only(@disk + @unsaved)) { return none }
       @unsaved.push(filed)
       @ask(runner)
     }
@@ -159,16 +203,45 @@ pub fn Node.receive(edit self, message: Message) -> Message? {
 }
 
 // Received entries can be fetched again, so they're only saved when a contact ends well.
-pub fn Node.save(edit self) { @disk.append(replace(edit @unsaved, [])) }
+pub fn Node.save(edit self) {
+  claim @disk == old @disk + old @unsaved, @unsaved.is_empty()
+  claim every runner: Text {
+    every entry: Entry { @has_saved(runner, entry) == (old self).holds(runner, entry) }
+  }
+
+  @disk.append(replace(edit @unsaved, []))
+}
 
 // Starts again from what's on disk, and returns how many entries were lost.
 pub fn Node.restart(edit self) -> Size {
-  lost = @unsaved.size
-  @unsaved.clear()
-  @ledgers.clear()
-  for filed in @disk {
-    if not index(edit @ledgers, filed) { panic("entries are saved in the order of their numbers") }
+  claim every runner: Text {
+    every entry: Entry { @holds(runner, entry) == (old self).has_saved(runner, entry) }
   }
 
+  // Nothing that was recorded or corrected on this device is lost.
+  claim every runner: Text {
+    every entry: Entry {
+      if entry.author == @name and (old self).holds(runner, entry) { @holds(runner, entry) }
+    }
+  }
+
+  prove is_in_turn(@disk)
+  lost = @unsaved.size
+  @unsaved.clear()
+  @ledgers = reread(@disk)
   lost
+}
+
+fn reread(disk: [Filed]) -> Map<Text, Ledger> {
+  proved require is_in_turn(disk)
+  claim indexes(result, disk)
+
+  var ledgers = Map<Text, Ledger>()
+  for at, filed in disk {
+    invariant indexes(ledgers, disk[..at])
+
+    _ = index(edit ledgers, filed, proof_only(disk[..at]))
+  }
+
+  ledgers
 }
