@@ -2,7 +2,7 @@
 // and says when it loses power.
 part proofs/node
 
-import ./entries { Change, Correction, Entry, Fact, Sensor, are_numbered_apart }
+import ./entries { Change, Correction, Entry, Fact, Sensor, Signed, are_numbered_apart }
 import ./ledger { Counts, Ledger }
 import ./pieces { Piece }
 import ./runs
@@ -88,6 +88,13 @@ pub spec fn Node.has_saved(self, runner: Str, entry: Entry) -> Bool {
   @disk.has(Filed { runner, entry })
 }
 
+spec fn Node.just_saved(self, runner: Str, fact: Fact) -> Bool {
+  @disk.last() is some(filed)
+    and filed.runner == runner
+    and filed.entry.author == @name
+    and filed.entry.fact == fact
+}
+
 pub fn Node.entries(self, runner: Str) -> List<Entry> {
   claim every entry: Entry { result.has(entry) == @holds(runner, entry) }
   claim are_numbered_apart(result)
@@ -106,8 +113,27 @@ pub proof fn devices_agree(one: Node, other: Node, runner: Text) {
   timeline.order_is_ignored(one.entries(runner), other.entries(runner))
 }
 
+spec fn records(filed: Filed, name: Str, role: Role, leg: Piece, second: Int) -> Bool {
+  filed.entry.author == name
+    and filed.entry.fact is :recorded(sensor, _, piece)
+    and (sensor, role) is (:watch, :watch(owner)) | (:phone, :phone(owner))
+    and filed.runner == owner
+    and piece.span.covers(second)
+    and leg.span.contains(piece.span)
+    and piece.meters == leg.meters_in(piece.span)
+}
+
+spec fn Node.has_recorded(self, leg: Piece, up_to: Int) -> Bool {
+  every second in leg.span.start..up_to {
+    any filed in @disk { records(filed, @name, @role, leg, second) }
+  }
+}
+
 // Makes one recording. The time between its legs is paused.
 pub fn Node.record(edit self, legs: [Piece]) {
+  // Every second of every leg is saved, with its share of the meters.
+  claim every leg in legs { @has_recorded(leg, leg.span.end) }
+
   (sensor, runner) = match @role {
     :watch(owner) => (Sensor.watch, copy owner)
     :phone(owner) => (Sensor.phone, copy owner)
@@ -115,13 +141,28 @@ pub fn Node.record(edit self, legs: [Piece]) {
   }
 
   recording = @next_number(runner)
-  for leg in legs {
-    for piece in leg.split() { @write(runner, :recorded(sensor, recording, piece)) }
+  for at, leg in legs {
+    invariant every done in legs[..at] { @has_recorded(done, done.span.end) }
+
+    parts = leg.split()
+    for number, piece in parts {
+      invariant every done in legs[..at] { @has_recorded(done, done.span.end) }
+      invariant number == 0 or @has_recorded(leg, parts[number - 1].span.end)
+
+      @write(runner, :recorded(sensor, recording, piece))
+    }
   }
 }
 
 // Deletes the run that's going on at this second, as this device shows it, and returns its span.
 pub fn Node.delete(edit self, runner: Str, at: Second) -> Span {
+  claim if succeeds { result.covers(at) and @just_saved(runner, :deleted(result)) }
+  claim if succeeds {
+    any run in runs.group((old self).timeline(runner)) { run.span == result }
+  }
+
+  claim if fails { identical(self, old self) }
+
   span = locate(@timeline(runner), :run_at(at))
   @write(runner, :deleted(span))
   span
@@ -129,11 +170,32 @@ pub fn Node.delete(edit self, runner: Str, at: Second) -> Span {
 
 // Returns the span that the correction is tied to.
 pub fn Node.correct(edit self, runner: Str, target: Target, change: Change) -> Span {
+  // It's saved, and is later than every correction that this device held.
+  claim if succeeds {
+    any stamp: Int {
+      @just_saved(runner, :corrected(Correction { stamp, span: result, change }))
+        and every entry: Entry {
+          if (old self).holds(runner, entry) and entry.fact is :corrected(seen) {
+            seen.stamp < stamp
+          }
+        }
+    }
+  }
+
+  claim if fails { identical(self, old self) }
+
   merged = @timeline(runner)
   span = locate(merged, target)
-  stamp = if merged.corrections.first() is some(latest) { latest.correction.stamp + 1 } else { 1 }
+  stamp = next_stamp(merged)
+  proof is_above_all_held(@entries(runner), merged.corrections, stamp)
   @write(runner, :corrected(Correction { stamp, span, change }))
   span
+}
+
+fn next_stamp(merged: Timeline) -> Int {
+  claim every signed in merged.corrections { signed.correction.stamp < result }
+
+  if merged.corrections.first() is some(latest) { latest.correction.stamp + 1 } else { 1 }
 }
 
 fn locate(merged: Timeline, target: Target) -> Span {
@@ -153,12 +215,8 @@ fn Node.next_number(self, runner: Str) -> Size {
 
 // Saves all that the node has received too, since a correction may depend on it.
 fn Node.write(edit self, runner: Str, fact: Fact) {
-  claim @disk.last() is some(filed)
-    and filed.runner == runner
-    and filed.entry.fact == fact
-    and filed.entry.author == @name
-    and @disk == old @disk + old @unsaved + [filed]
-  claim @unsaved.is_empty()
+  claim @just_saved(runner, fact), @unsaved.is_empty()
+  claim @disk[..@disk.size - 1] == old @disk + old @unsaved
 
   @save()
   filed = Filed { runner, entry: Entry { author: @name, number: @next_number(runner), fact } }
@@ -178,11 +236,44 @@ fn index(edit ledgers: Map<Text, Ledger>, filed: Filed, log: ProofOnly<List<File
 
 // The message that opens a contact, or reopens one that has gone quiet.
 pub fn Node.ask(self, runner: Str) -> Message {
+  claim result is :want(whose, counts) and whose == runner and every author: Text {
+    (counts.get(author) else 0) == indexed_count(@ledgers, runner, author)
+  }
+
   :want(runner, if @ledgers.get(runner) is some(held) { held.counts() } else { Counts() })
+}
+
+// The reply is an entry that the asker can take, unless this node has none that the asker lacks.
+spec fn Node.answers(self, runner: Str, theirs: Counts, reply: Message?) -> Bool {
+  match reply {
+    some(:entry(whose, entry)) => whose == runner
+      and @holds(runner, entry)
+      and entry.number == (theirs.get(entry.author) else 0)
+    some(:nothing_more(whose)) => whose == runner and every entry: Entry {
+      if @holds(runner, entry) { entry.number < (theirs.get(entry.author) else 0) }
+    }
+    else => false
+  }
+}
+
+spec fn Node.is_ready_for(self, runner: Str, entry: Entry) -> Bool {
+  entry.author != @name
+    and (@role is :tablet or (@role is :watch(owner) | :phone(owner) and owner == runner))
+    and entry.number == indexed_count(@ledgers, runner, entry.author)
 }
 
 // Handles a message, and returns the reply if there is one.
 pub fn Node.receive(edit self, message: Message) -> Message? {
+  claim if message is :want(runner, theirs) { @answers(runner, theirs, result) }
+
+  // It takes the next of another's entries about a runner that it follows, and nothing else.
+  claim @disk == old @disk
+  claim if message is :entry(runner, entry) and (old self).is_ready_for(runner, entry) {
+    @unsaved == old @unsaved + [Filed { runner, entry }]
+  } else {
+    @unsaved == old @unsaved
+  }
+
   match message {
     :want(runner, theirs) => {
       held = @ledgers.get(runner) else return :nothing_more(runner)

@@ -18,3 +18,17 @@ proof fn is_held_once(held: [Entry], entry: Entry) {
 
   if held.size > 0 { is_held_once(held[..held.size - 1], entry) }
 }
+
+proof fn is_above_all_held(held: [Entry], corrections: [Signed], stamp: Int) {
+  require entries.are_corrections_of(held, corrections)
+  require every signed in corrections { signed.correction.stamp < stamp }
+  claim every entry in held {
+    if entry.fact is :corrected(seen) { seen.stamp < stamp }
+  }
+
+  prove every entry in held {
+    if entry.fact is :corrected(correction) {
+      corrections.has(Signed { author: entry.author, number: entry.number, correction })
+    }
+  }
+}
