@@ -72,11 +72,7 @@ pub fn corrections(entries: [Entry]) -> List<Signed> {
   claim if rules.is_by_author(entries) { is_latest_first(result) }
 
   var found = List<Signed>()
-  for at, entry in entries {
-    invariant every signed in found {
-      any done in entries[..at] { done.author == signed.author }
-    }
-
+  for entry in entries {
     invariant if rules.is_by_author(entries) {
       every j in 0..found.size {
         every i in 0..j { not found[j].author < found[i].author }

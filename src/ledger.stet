@@ -72,8 +72,6 @@ pub fn Ledger.entries(self) -> List<Entry> {
       held.has(entry) == (@holds(entry) and not _rest.has(entry.author))
     }
 
-    invariant are_numbered_apart(held)
-
     spec before = held
     for number, fact in facts {
       invariant every entry: Entry {

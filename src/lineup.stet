@@ -1,6 +1,4 @@
 // Lines up the candidates for a runner's seconds, by correction and then by rank.
-part proofs/lineup
-
 import ./entries { Entry, Signed }
 import ./pieces { Piece }
 import ./recordings { Recording, Source }
@@ -68,6 +66,19 @@ pub spec fn has_best_first(held: [Entry], offered: [Stretch]) -> Bool {
   }
 }
 
+// Restates the order of the offers in terms of the entries, as src/rules.stet has it.
+pub proof fn first_offer_is_best(
+  held: [Entry],
+  ranked: [Recording],
+  corrections: [Signed],
+  offered: [Stretch],
+) {
+  require recordings.are_live(held, ranked), entries.are_corrections_of(held, corrections)
+  require every offer in offered { recordings.include(ranked, offer.source, offer.piece) }
+  require are_lined_up(offered, ranked, corrections)
+  claim has_best_first(held, offered)
+}
+
 // Every stretch that could count, with the best first: what the corrections ask for, from the
 // latest back, and then every piece by its rank.
 pub fn offers(ranked: [Recording], latest_first: [Signed]) -> List<Stretch> {
@@ -109,10 +120,6 @@ fn asked_by(signed: Signed, ranked: [Recording]) -> List<Stretch> {
 
   var offered = List<Stretch>()
   for at, recording in ranked {
-    invariant every second: Second {
-      if wants(signed, ranked[..at], second) { counts(offered, second) }
-    }
-
     if not favors(signed, recording) { continue }
     for number, piece in recording.pieces {
       invariant every second: Second {

@@ -141,12 +141,9 @@ pub fn Node.record(edit self, legs: [Piece]) {
   }
 
   recording = @next_number(runner)
-  for at, leg in legs {
-    invariant every done in legs[..at] { @has_recorded(done, done.span.end) }
-
+  for leg in legs {
     parts = leg.split()
     for number, piece in parts {
-      invariant every done in legs[..at] { @has_recorded(done, done.span.end) }
       invariant number == 0 or @has_recorded(leg, parts[number - 1].span.end)
 
       @write(runner, :recorded(sensor, recording, piece))
@@ -316,7 +313,6 @@ pub fn Node.restart(edit self) -> Size {
     }
   }
 
-  prove is_in_turn(@disk)
   lost = @unsaved.size
   @unsaved.clear()
   @ledgers = reread(@disk)
@@ -328,11 +324,7 @@ fn reread(disk: [Filed]) -> Map<Text, Ledger> {
   claim indexes(result, disk)
 
   var ledgers = Map<Text, Ledger>()
-  for at, filed in disk {
-    invariant indexes(ledgers, disk[..at])
-
-    _ = index(edit ledgers, filed, proof_only(disk[..at]))
-  }
+  for at, filed in disk { _ = index(edit ledgers, filed, proof_only(disk[..at])) }
 
   ledgers
 }

@@ -85,10 +85,6 @@ fn assemble(entries: [Entry]) -> List<Recording> {
       if measure_in(done) is some(measure) { found.has(measure.source) }
     }
 
-    invariant every source, _ in found {
-      any done in entries[..at] { done.author == source.device }
-    }
-
     invariant if rules.is_by_author(entries) { is_by_device(found.values()) }
 
     (source, piece) = measured(entry) else continue
@@ -136,10 +132,6 @@ pub fn surviving(take ranked: List<Recording>, deleted: [Span]) -> List<Recordin
     spans.one_part_covers(gone, joined)
   }
 
-  prove every recording in ranked {
-    is_gone(recording, deleted) == any span in joined { recording.is_suppressed_by(span) }
-  }
-
   ranked.retain(recording => not joined.any(span => recording.is_suppressed_by(span)))
   ranked
 }
@@ -147,18 +139,6 @@ pub fn surviving(take ranked: List<Recording>, deleted: [Span]) -> List<Recordin
 proof fn gone_means_suppressed(held: [Entry], recording: Recording, deleted: [Span]) {
   require is_whole(held, recording), are_deletions_of(held, deleted)
   claim is_gone(recording, deleted) == rules.is_suppressed(held, recording.source)
-
-  prove every piece: Piece {
-    has_piece(held, recording.source, piece) == recording.pieces.has(piece)
-  }
-
-  prove every gone: Span {
-    spans.is_covered(gone, deleted) == rules.is_all_deleted(held, gone)
-  }
-
-  prove every gone: Span {
-    recording.is_suppressed_by(gone) == rules.is_recording_of(held, recording.source, gone)
-  }
 }
 
 pub spec fn include(found: [Recording], source: Source, piece: Piece) -> Bool {

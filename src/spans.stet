@@ -57,6 +57,7 @@ pub proof fn one_part_covers(whole: Span, parts: [Span]) {
   require are_apart(parts), is_covered(whole, parts)
   claim any part in parts { part.contains(whole) }
 
+  // If the first part ended early, no other could have the next second.
   if parts.first_where(part => part.covers(whole.start)) is some(first) {
     prove every part in parts { not part.covers(first.end) }
   }
@@ -74,9 +75,6 @@ pub fn union(spans: [Span]) -> List<Span> {
   var joined = List<Span>()
   for at, span in sorted {
     invariant every whole in joined { at > 0 and whole.start <= sorted[at - 1].start }
-    invariant every done in sorted[..at] {
-      any whole in joined { whole.contains(done) }
-    }
 
     if joined.last() is some(last) and span.start <= last.end {
       joined[joined.size - 1] = Span { start: last.start, end: max(last.end, span.end) }

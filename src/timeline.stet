@@ -98,13 +98,10 @@ pub proof fn deletion_stays_near(held: [Entry], entry: Entry, second: Second) {
   claim counts(merge(held).stretches, second) or is_near_deletion(held, second)
 
   if rules.measure_in(entry) is some(measure) {
-    prove rules.has_piece(held, measure.source, measure.piece)
     prove every gone: Span {
       if rules.is_all_deleted(held, gone) and rules.is_recording_of(held, measure.source, gone) {
         is_near_deletion(held, second)
       }
-    } by {
-      prove is_deleted(held, max(gone.start, min(second, gone.end - 1)))
     }
   }
 }
@@ -151,18 +148,6 @@ proof fn winners_are_best(held: [Entry], offered: [Stretch], chosen: [Stretch]) 
   }
 
   claim are_from_best_sources(held, chosen)
-
-  prove every stretch in chosen {
-    every at in 0..offered.size {
-      every second in stretch.span.start..stretch.span.end {
-        if is_won_by(stretch, offered, at) {
-          rules.is_best(held, stretch.source, stretch.chosen_by, second)
-        }
-      }
-    }
-  } by {
-    prove lineup.leads(offered, at, second)
-  }
 }
 
 // Gives each second to the first offer that covers it, unless it's deleted.

@@ -5,18 +5,6 @@ proof fn same_entries_are_a_reordering(mine: [Entry], yours: [Entry]) {
   require are_numbered_apart(mine), are_numbered_apart(yours)
   require every entry: Entry { mine.has(entry) == yours.has(entry) }
   claim is_permutation(mine, yours)
-
-  prove every entry: Entry { mine.count_of(entry) == yours.count_of(entry) } by {
-    is_held_once(mine, entry)
-    is_held_once(yours, entry)
-  }
-}
-
-proof fn is_held_once(held: [Entry], entry: Entry) {
-  require are_numbered_apart(held)
-  claim held.count_of(entry) == if held.has(entry) { 1 } else { 0 }
-
-  if held.size > 0 { is_held_once(held[..held.size - 1], entry) }
 }
 
 proof fn is_above_all_held(held: [Entry], corrections: [Signed], stamp: Int) {
