@@ -52,22 +52,43 @@ A year for 30 runners plays in about 10 seconds. That grows with the square of t
 crash rereads a device's disk and each correction rereads a runner's history.
 
 ## What's proved
+**Of a merge,** for any entries. src/rules.stet defines the terms, and shares no code with the merge.
 - No second counts from two sources, and no deleted second counts at all.
-- Every recorded second counts, unless it's deleted or within two minutes of a deletion.
-- Each second goes to the first candidate in line that has it. Lining them up, by correction and then
-  by rank, is only tested.
-- The same entries give the same stretches in any order, as long as no two share an author and a
-  number. That devices never reuse a number is only tested.
-- Cutting a piece loses or gains no meter, and the weeks add up to the stretches. Which week a second
-  falls in is only tested.
-- A device's own entries are never among those waiting to be saved, and nothing is taken off its disk.
+- Every stretch is part of a piece that was recorded or entered by hand, under that piece's source.
+- A recording that a deletion suppresses goes whole. Any other loses only its deleted seconds, so one
+  that no deletion overlaps loses none, however near one is.
+- Each second goes to the source that the latest correction asks for, of those whose source has it.
+  With no such correction, a watch beats a phone, and then the name that sorts first wins. The choice
+  between overlapping pieces of one device is only tested.
+
+**Of runs and meters.**
+- Each stretch is in exactly one run, and no two runs overlap. Where one run ends and the next begins
+  is only tested.
+- A run shows each name that overlaps it, unless a later name overlaps that one within the run, and
+  shows no other name. The order of its names is only tested.
+- Splitting a leg into pieces, or cutting a piece in two, loses or gains no meter, and each part is
+  within a meter of its even share.
+- The weeks add up to the stretches. That a stretch reports its part's meters, and which week a second
+  falls in, are only tested.
+
+**Of a device,** whatever it receives and whenever it restarts between two steps.
+- Two devices that hold the same entries about a runner work out the same stretches and corrections.
+- It never has two entries about a runner with one author and number, and takes nothing off its disk.
+  Its own entries go straight there, so a crash can't lose one or make it reuse a number.
+- Recording saves every second of each leg. Deleting saves the span of the run that was shown at that
+  time. A correction is saved as later than all those that the device held. Which span a correction
+  gets, and when it or a deletion is refused, are only tested.
+- A save keeps all that it holds, and a restart brings back just what was saved, for every runner.
+- It asks with a true count of what it holds, and answers with an entry that the asker lacks whenever
+  it has one. It takes an entry just when that's another author's next, about a runner that it follows.
+
+The proofs are about calls that return, so they don't rule out a panic. They stop at one device's
+steps, and don't cover the radio, the playing of a script or what's printed.
 
 ## What's only tested
-- Sources, deletions, grouping and weekly totals, against a model that goes second by second.
-- That corrections and names outlive a join, and that a late recording of a deleted run leaves no
-  scraps.
-- That devices lose nothing and end up agreeing, whatever is lost, repeated, late or crashed. Their
-  agreement is also checked at the end of every play.
-- Reading scripts, and the printed report.
+- That devices end up with the same entries, whatever is lost, repeated, late or crashed. That's tried
+  with up to five devices and two runners, and their agreement is checked at the end of every play.
+- Grouping, the order of names and each week's total, against a model that goes second by second.
+- Contacts on the radio, reading scripts, and the printed report.
 
 The simulated disk saves whole entries or none, and devices are trusted not to lie.
