@@ -105,7 +105,8 @@ pub fn offers(ranked: [Recording], latest_first: [Signed]) -> List<Stretch> {
     offered.append(asked_by(signed, ranked))
   }
 
-  offered + by_rank(ranked)
+  offered.append(by_rank(ranked))
+  offered
 }
 
 fn asked_by(signed: Signed, ranked: [Recording]) -> List<Stretch> {

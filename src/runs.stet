@@ -53,7 +53,8 @@ pub fn group(merged: Timeline) -> List<Run> {
     run.stretches.push(stretch)
   }
 
-  for edit run in runs { run.names = names_of(run.span, merged.corrections) }
+  namings = merged.corrections.filter(signed => signed.correction.change is :name(_))
+  for edit run in runs { run.names = names_of(run.span, namings) }
   runs
 }
 
