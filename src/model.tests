@@ -3,7 +3,7 @@
 import random
 import ./entries { Change, Entry, Fact, Sensor }
 import ./runs
-import ./samples { correction, piece, span }
+import ./samples { correction, piece, span, written_by }
 import ./timeline
 import ./weeks
 
@@ -185,6 +185,24 @@ test "runs, sources, names and weekly totals match the model" (draws: List<Draw>
   totals = weeks.totals(merged.stretches)
   expect totals.size == by_week.size
   for week, meters in by_week { expect totals.get(week) == meters }
+}
+
+// This doesn't use the model, which could share a mistake with the code.
+test "whatever is deleted, a distance counts just where a recording of its run is left" (
+  draws: List<Draw>,
+  start: Start,
+  length: Length,
+) {
+  held = items_of(draws.filter(draw => draw.what is not :distance(_, _))).map(item => item.entry())
+  entered = span(earliest + start * step, earliest + (start + length) * step)
+  coach = written_by("coach", [correction(3, entered.start, entered.end, :distance(1000))])
+  (before, after) = (timeline.merge(held), timeline.merge(held + coach))
+  for second in earliest..latest by step {
+    is_left = before.recordings.any(recording => recording.span.covers(second))
+      and not before.deleted.any(gone => gone.covers(second))
+    device = after.stretches.first_where(stretch => stretch.span.covers(second))?.source.device
+    expect (device == "coach") == (is_left and entered.covers(second))
+  }
 }
 
 test "the order of arrival makes no difference" (draws: List<Draw>, seed: u8) {
