@@ -36,7 +36,8 @@
   tablet.
 - A deletion beats every correction, and can't be undone.
 - A distance entered by hand is spread over its whole stretch, pauses included. If the run grows later,
-  the new seconds add to it.
+  the new seconds add to it. It counts only where a recording has arrived and isn't suppressed, so it
+  never outlives the recordings that it corrects.
 - Runs that were named apart and then joined keep both names, until the joined run is named.
 - Both halves of a named run that's split keep its name, and naming one half leaves the other alone.
 - A week begins on Monday at 00:00. A run that crosses that moment is shared between the two weeks.

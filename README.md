@@ -55,6 +55,7 @@ crash rereads a device's disk and each correction rereads a runner's history.
 **Of a merge,** for any entries. src/rules.stet defines the terms, and shares no code with the merge.
 - No second counts from two sources, and no deleted second counts at all.
 - Every stretch is part of a piece that was recorded or entered by hand, under that piece's source.
+  It lies within a recording that isn't suppressed, so no correction brings one back.
 - A recording that a deletion suppresses goes whole. Any other loses only its deleted seconds, so one
   that no deletion overlaps loses none, however near one is.
 - Each second goes to the source that the latest correction asks for, of those whose source has it.

@@ -1,6 +1,6 @@
 // Lines up the candidates for a runner's seconds, by correction and then by rank.
 import ./entries { Entry, Signed }
-import ./pieces { Piece }
+import ./pieces { Meters, Piece }
 import ./recordings { Recording, Source }
 import ./rules
 import ./spans { Second }
@@ -12,10 +12,34 @@ spec fn reaches(ranked: [Recording], source: Source, second: Int) -> Bool {
   }
 }
 
+spec fn is_under_way(ranked: [Recording], second: Int) -> Bool {
+  any recording in ranked { recording.span.covers(second) }
+}
+
 spec fn wants(signed: Signed, ranked: [Recording], second: Int) -> Bool {
   signed.correction.span.covers(second) and any source: Source {
-    rules.asks_for(signed, source) and reaches(ranked, source, second)
+    rules.asks_for(signed, source) and can_have(ranked, source, second)
   }
+}
+
+spec fn can_have(ranked: [Recording], source: Source, second: Int) -> Bool {
+  if source.sensor is :hand {
+    is_under_way(ranked, second)
+  } else {
+    reaches(ranked, source, second)
+  }
+}
+
+// It's part of a recorded piece, or the part of a distance that lies within one recording.
+spec fn is_genuine(offer: Stretch, ranked: [Recording], corrections: [Signed]) -> Bool {
+  recordings.include(ranked, offer.source, offer.piece)
+    or any signed in corrections { is_entered_by(offer, signed, ranked) }
+}
+
+spec fn is_entered_by(offer: Stretch, signed: Signed, ranked: [Recording]) -> Bool {
+  offer.chosen_by is not none
+    and rules.enters(signed, offer.source, offer.piece)
+    and any recording in ranked { recording.span.contains(offer.span) }
 }
 
 spec fn is_asked_by(offer: Stretch, signed: Signed) -> Bool {
@@ -58,6 +82,13 @@ spec fn are_lined_up(offered: [Stretch], ranked: [Recording], corrections: [Sign
   }
 }
 
+// It was recorded or entered by hand, and a recording was going for all of it.
+pub spec fn is_held(held: [Entry], stretch: Stretch) -> Bool {
+  (rules.is_live(held, stretch.source, stretch.piece)
+      or (stretch.chosen_by is not none and rules.was_entered(held, stretch.source, stretch.piece)))
+    and every second in stretch.span.start..stretch.span.end { rules.is_under_way(held, second) }
+}
+
 pub spec fn has_best_first(held: [Entry], offered: [Stretch]) -> Bool {
   every at, offer in offered {
     every second: Second {
@@ -66,7 +97,7 @@ pub spec fn has_best_first(held: [Entry], offered: [Stretch]) -> Bool {
   }
 }
 
-// Restates the order of the offers in terms of the entries, as src/rules.stet has it.
+// Restates the offers and their order in terms of the entries, as src/rules.stet has it.
 pub proof fn first_offer_is_best(
   held: [Entry],
   ranked: [Recording],
@@ -74,9 +105,21 @@ pub proof fn first_offer_is_best(
   offered: [Stretch],
 ) {
   require recordings.are_live(held, ranked), entries.are_corrections_of(held, corrections)
-  require every offer in offered { recordings.include(ranked, offer.source, offer.piece) }
+  require every recording in ranked { recordings.fits_its_pieces(recording) }
+  require every offer in offered { is_genuine(offer, ranked, corrections) }
   require are_lined_up(offered, ranked, corrections)
   claim has_best_first(held, offered)
+  claim every offer in offered { is_held(held, offer) }
+
+  prove every recording in ranked {
+    every piece in recording.pieces { rules.is_live(held, recording.source, piece) }
+  }
+
+  prove every second: Second {
+    every source: Source {
+      reaches(ranked, source, second) == rules.has_second(held, source, second)
+    }
+  }
 }
 
 // Every stretch that could count, with the best first: what the corrections ask for, from the
@@ -90,7 +133,7 @@ pub fn offers(ranked: [Recording], latest_first: [Signed]) -> List<Stretch> {
     }
   }
 
-  claim every offer in result { recordings.include(ranked, offer.source, offer.piece) }
+  claim every offer in result { is_genuine(offer, ranked, latest_first) }
   claim are_lined_up(result, ranked, latest_first)
 
   var offered = List<Stretch>()
@@ -102,14 +145,39 @@ pub fn offers(ranked: [Recording], latest_first: [Signed]) -> List<Stretch> {
       }
     }
 
-    offered.append(asked_by(signed, ranked))
+    match signed.correction.change {
+      :prefer(device) => offered.append(preferred(signed, device, ranked))
+      :distance(meters) => offered.append(entered(signed, meters, ranked))
+      :name(_) => {}
+    }
   }
 
   offered.append(by_rank(ranked))
   offered
 }
 
-fn asked_by(signed: Signed, ranked: [Recording]) -> List<Stretch> {
+// A distance corrects recordings and isn't one itself. So it's never suppressed, and it counts only
+// where a recording is left, pauses included.
+fn entered(signed: Signed, meters: Meters, ranked: [Recording]) -> List<Stretch> {
+  proved require signed.correction.change == :distance(meters)
+  claim every offer in result {
+    is_entered_by(offer, signed, ranked) and is_asked_by(offer, signed)
+  }
+
+  claim every second: Second {
+    if wants(signed, ranked, second) { counts(result, second) }
+  }
+
+  source = Source { device: signed.author, sensor: :hand, number: signed.number }
+  piece = Piece { span: signed.correction.span, meters }
+  ranked.filter_map(recording => {
+    span = try recording.span.intersection(piece.span)
+    Stretch { span, source, piece, chosen_by: signed.author }
+  })
+}
+
+fn preferred(signed: Signed, device: Str, ranked: [Recording]) -> List<Stretch> {
+  proved require signed.correction.change == :prefer(device)
   proved require every recording in ranked { recordings.fits_its_pieces(recording) }
   claim every offer in result {
     recordings.include(ranked, offer.source, offer.piece) and is_asked_by(offer, signed)
@@ -121,7 +189,8 @@ fn asked_by(signed: Signed, ranked: [Recording]) -> List<Stretch> {
 
   var offered = List<Stretch>()
   for at, recording in ranked {
-    if not favors(signed, recording) { continue }
+    if not recording.span.overlaps(signed.correction.span) { continue }
+    if recording.source.device != device or recording.source.sensor is :hand { continue }
     for number, piece in recording.pieces {
       invariant every second: Second {
         if wants(signed, ranked[..at], second) { counts(offered, second) }
@@ -169,18 +238,4 @@ fn by_rank(ranked: [Recording]) -> List<Stretch> {
   }
 
   offered
-}
-
-fn favors(signed: Signed, recording: Recording) -> Bool {
-  claim result
-    == (recording.span.overlaps(signed.correction.span)
-      and rules.asks_for(signed, recording.source))
-
-  if not recording.span.overlaps(signed.correction.span) { return false }
-  source = recording.source
-  match signed.correction.change {
-    :prefer(device) => source.device == device and source.sensor != :hand
-    :distance(_) => source == Source { device: signed.author, sensor: :hand, number: signed.number }
-    :name(_) => false
-  }
 }

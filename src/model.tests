@@ -111,13 +111,12 @@ fn best(items: [Item], pieces: [Item]) -> Item? {
   })
 }
 
-fn source_at(items: [Item], live: [Item], second: Int) -> Item? {
-  if is_deleted(items, second) { return none }
-  here = live.filter(item => item.has(second))
-  recorded = here.filter(item => item.what is :record(_, _, _))
+fn source_at(items: [Item], live: [Item], second: Int, is_under_way: Bool) -> Item? {
+  if is_deleted(items, second) or not is_under_way { return none }
+  recorded = live.filter(item => item.has(second))
   for stamp in reverse 0..=2 {
     for item in items.filter(each => each.has(second)).sorted_by(each => each.author[..]) {
-      if item.what is :distance(at, _) and at == stamp and here.has(item) { return item }
+      if item.what is :distance(at, _) and at == stamp { return item }
       if item.what is :prefer(at, device) and at == stamp {
         found = best(items, recorded.filter(each => each.author == device.name))
         if found is not none { return found }
@@ -152,19 +151,18 @@ fn names_between(items: [Item], start: Int, end: Int) -> List<Text> {
 
 test "runs, sources, names and weekly totals match the model" (draws: List<Draw>) {
   items = items_of(draws)
-  live = items.filter(item => {
-    item.what is :record(_, _, _) | :distance(_, _) and not is_suppressed(items, item)
-  })
+  live = items.filter(item => item.what is :record(_, _, _) and not is_suppressed(items, item))
 
   reaches = live.map(item => reach(items, item))
   merged = timeline.merge(items.map(item => item.entry()))
 
   var by_week = Map<Int, Int>(), found = List<(Int, Int, Int)>(), is_in_run = false
   for second in earliest..latest {
-    if not reaches.any(((start, end)) => start <= second < end) { is_in_run = false }
+    is_under_way = reaches.any(((start, end)) => start <= second < end)
+    if not is_under_way { is_in_run = false }
     if is_deleted(items, second) { is_in_run = false }
     counted = merged.stretches.filter(stretch => stretch.span.start <= second < stretch.span.end)
-    source = source_at(items, live, second) else {
+    source = source_at(items, live, second, is_under_way) else {
       expect counted.is_empty()
       continue
     }

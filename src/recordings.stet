@@ -1,27 +1,14 @@
 // Puts pieces back together as recordings.
-import ./entries { Correction, Entry, Sensor, are_deletions_of }
+import ./entries { Entry, Sensor, are_deletions_of }
 import ./pieces { Piece }
 import ./rules { has_piece, measure_in }
 import ./spans { Span }
 
-// Identifies one recording.
+// Identifies one recording, or one distance that was entered by hand.
 pub data Source { device: Text, sensor: Sensor, number: Size }
 
 // The pieces of a recording that have arrived so far. `span` includes the pauses between them.
 pub data Recording { source: Source, span: Span, pieces: List<Piece> }
-
-// The piece in an entry, if it has one. A distance entered by hand is a recording of one piece.
-fn measured(entry: Entry) -> (Source, Piece)? {
-  claim result == measure_in(entry).map(each => (each.source, each.piece))
-
-  match entry.fact {
-    :recorded(sensor, number, piece) => (Source { device: entry.author, sensor, number }, piece)
-    :corrected(Correction { span, change: :distance(meters), .. }) => {
-      (Source { device: entry.author, sensor: :hand, number: entry.number }, Piece { span, meters })
-    }
-    :corrected(_) | :deleted(_) => none
-  }
-}
 
 // Its span is the shortest that has all of its pieces.
 pub spec fn fits_its_pieces(recording: Recording) -> Bool {
@@ -87,7 +74,8 @@ fn assemble(entries: [Entry]) -> List<Recording> {
 
     invariant if rules.is_by_author(entries) { is_by_device(found.values()) }
 
-    (source, piece) = measured(entry) else continue
+    :recorded(sensor, number, piece) = entry.fact else continue
+    source = Source { device: entry.author, sensor, number }
     edit recording = found.get_or_insert(source, Recording { source, span: piece.span, pieces: [] })
     recording.span = recording.span.hull(piece.span)
     recording.pieces.push(piece)

@@ -1,23 +1,16 @@
 // The rules of NOTES.md for a merge, in terms of the entries that a device holds. Only claims use
 // these. They share no code with the merge, so that one slip can't change both.
-import ./entries { Correction, Entry, Signed }
+import ./entries { Entry, Signed }
 import ./pieces { Piece }
 import ./recordings { Source }
 import ./spans { Span }
 
 pub data Measure { source: Source, piece: Piece }
 
-// What an entry says about how far the runner went, whether it was recorded or entered by hand.
+// The piece that an entry records, if it's of that kind.
 pub spec fn measure_in(entry: Entry) -> Measure? {
-  device = entry.author
-  match entry.fact {
-    :recorded(sensor, number, piece) => Measure { source: Source { device, sensor, number }, piece }
-    :corrected(Correction { span, change: :distance(meters), .. }) => {
-      source = Source { device, sensor: :hand, number: entry.number }
-      Measure { source, piece: Piece { span, meters } }
-    }
-    else => none
-  }
+  :recorded(sensor, number, piece) = entry.fact else return none
+  Measure { source: Source { device: entry.author, sensor, number }, piece }
 }
 
 pub spec fn has_piece(held: [Entry], source: Source, piece: Piece) -> Bool {
@@ -95,12 +88,38 @@ pub spec fn has_second(held: [Entry], source: Source, second: Int) -> Bool {
   }
 }
 
-// The correction asks for this source at this second, and the source has it.
+// A recording that isn't suppressed was going at this second, though it may have been paused.
+pub spec fn is_under_way(held: [Entry], second: Int) -> Bool {
+  any source: Source {
+    (any piece: Piece { is_live(held, source, piece) and piece.span.start <= second })
+      and any piece: Piece { is_live(held, source, piece) and second < piece.span.end }
+  }
+}
+
+// The correction is a distance, and this is its source, its span and its meters.
+pub spec fn enters(signed: Signed, source: Source, piece: Piece) -> Bool {
+  asks_for(signed, source)
+    and signed.correction.span == piece.span
+    and signed.correction.change == :distance(piece.meters)
+}
+
+pub spec fn was_entered(held: [Entry], source: Source, piece: Piece) -> Bool {
+  any signed: Signed {
+    has_correction(held, signed) and enters(signed, source, piece)
+  }
+}
+
+// The correction asks for this source at this second, and the source has it. A distance has every
+// second of a recording.
 pub spec fn applies(held: [Entry], signed: Signed, source: Source, second: Int) -> Bool {
   has_correction(held, signed)
     and signed.correction.span.start <= second < signed.correction.span.end
     and asks_for(signed, source)
-    and has_second(held, source, second)
+    and if source.sensor is :hand {
+      is_under_way(held, second)
+    } else {
+      has_second(held, source, second)
+    }
 }
 
 // A second goes to the latest correction that applies to it, and by rank if none does.

@@ -48,8 +48,8 @@ pub fn merge(held: [Entry]) -> Timeline {
     not (is_deleted(held, second) and counts(result.stretches, second))
   }
 
-  // No meter is made up, and a suppressed recording leaves no scraps.
-  claim every stretch in result.stretches { is_live(held, stretch.source, stretch.piece) }
+  // No meter is made up, and a suppressed recording leaves no scraps, even under a correction.
+  claim every stretch in result.stretches { lineup.is_held(held, stretch) }
 
   // Every second of any other recording counts, unless it's deleted.
   claim every source: Source {

@@ -55,7 +55,11 @@ test "preferring a phone means its recording, and not a distance that was typed 
     correction(2, 0, 200, :prefer("p")),
   ])
 
-  expect chosen(phone) == ["0-100 p 500", "100-200 p 1000"]
+  watch = written_by("w", [piece(:watch, 0, 200, 800)])
+  expect chosen(phone + watch) == ["0-100 p 500", "100-200 p 1000"]
+
+  // The rest of the distance waits for the recording that it corrects.
+  expect chosen(phone) == ["0-100 p 500"]
 }
 
 test "no correction brings back a deleted run" {
