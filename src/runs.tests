@@ -43,6 +43,22 @@ test "a short run just after a deleted one is kept" {
     == ["2000-2060 300"]
 }
 
+test "deleting a false start doesn't take the four-minute run around it" {
+  expect shown(deletion(118, 123) + written_by("w", [piece(:watch, 0, 240, 1440)]))
+    == ["0-118 708", "123-240 702"]
+}
+
+test "a short run that barely overlaps a deleted one is kept" {
+  expect shown(deletion(1000, 2005) + written_by("w", [piece(:watch, 2000, 2120, 720)]))
+    == ["2005-2120 690"]
+}
+
+test "deleting the walk in a pause doesn't take the laps on either side" {
+  laps = written_by("w", [piece(:watch, 0, 120, 720), piece(:watch, 720, 840, 720)])
+  expect shown(deletion(120, 720) + laps) == ["0-120 720", "720-840 720"]
+  expect shown(deletion(115, 725) + laps) == ["0-115 690", "725-840 690"]
+}
+
 test "two deletions that touch suppress a recording of both" {
   tablet = written_by("t", [:deleted(span(1000, 2000)), :deleted(span(2000, 3000))])
   expect shown(tablet + written_by("p", [piece(:phone, 990, 3010, 8000)])).is_empty()
