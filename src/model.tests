@@ -185,7 +185,26 @@ test "runs, sources, names and weekly totals match the model" (draws: List<Draw>
   for week, meters in by_week { expect totals.get(week) == meters }
 }
 
-// This doesn't use the model, which could share a mistake with the code.
+// The next two don't use the model's rules, which could share a mistake with the code.
+test "no recording loses more seconds outside the deletions than in them" (draws: List<Draw>) {
+  items = items_of(draws)
+  counted = timeline.merge(items.map(item => item.entry())).stretches
+  for item in items.filter(each => each.what is :record(_, _, _)) {
+    var deleted = 0, lost = 0
+    for part in items.filter(other => is_same_recording(item, other)) {
+      for second in part.start..part.end by step {
+        if is_deleted(items, second) {
+          deleted += step
+        } else if not counted.any(stretch => stretch.span.covers(second)) {
+          lost += step
+        }
+      }
+    }
+
+    expect lost <= deleted
+  }
+}
+
 test "whatever is deleted, a distance counts just where a recording of its run is left" (
   draws: List<Draw>,
   start: Start,
