@@ -2,11 +2,11 @@
 
 ## Open questions about the spec
 - **How much does a deletion suppress?** Every second of the run as the deleting device showed it,
-  pauses included. A recording that overlaps that stretch and sticks out by at most two minutes at
-  each end goes whole, since no two devices are started together. One that sticks out further keeps
-  its outer seconds, because whoever deleted never saw them. So if a half-synced run is deleted, its
-  other half still turns up. Deletions that overlap or touch are one stretch, so a second one can take
-  away a scrap of up to two minutes that the first had left as a run of its own.
+  pauses included. A recording goes whole if at least half of its recorded seconds are in that stretch
+  and it sticks out by at most two minutes at each end, since no two devices are started together. Any
+  other keeps its outer seconds, because whoever deleted never saw them. So if a half-synced run is
+  deleted, its other half still turns up. Deletions that overlap or touch are one stretch, so a second
+  one can take away a scrap of up to two minutes that the first had left as a run of its own.
 - **What is a correction?** The spec names only deletion. There are three more: prefer a device for a
   stretch, enter a stretch's distance by hand, and name a run.
 - **What is the ranking?** A watch beats a phone. Between two of a kind, the name that sorts first

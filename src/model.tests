@@ -96,7 +96,14 @@ fn is_suppressed(items: [Item], item: Item) -> Bool {
     var from = second, to = second
     while is_deleted(items, from - 1) { from -= 1 }
     while is_deleted(items, to) { to += 1 }
-    if from - start <= 120 and end - to <= 120 { return true }
+    var inside = 0, outside = 0
+    for part in items.filter(other => is_same_recording(item, other)) {
+      for at in part.start..part.end by step {
+        if from <= at < to { inside += 1 } else { outside += 1 }
+      }
+    }
+
+    if from - start <= 120 and end - to <= 120 and inside >= outside { return true }
   }
 
   false

@@ -1,4 +1,6 @@
 // Puts pieces back together as recordings.
+part proofs/recordings
+
 import ./entries { Entry, Sensor, are_deletions_of }
 import ./pieces { Piece }
 import ./rules { has_piece, measure_in }
@@ -20,6 +22,7 @@ pub spec fn fits_its_pieces(recording: Recording) -> Bool {
 // It has every piece of its source that the entries have, and no other.
 pub spec fn is_whole(held: [Entry], recording: Recording) -> Bool {
   fits_its_pieces(recording)
+    and is_permutation(recording.pieces, rules.pieces_of(held, recording.source))
     and (every piece in recording.pieces { has_piece(held, recording.source, piece) })
     and every entry in held {
       if measure_in(entry) is some(measure) and measure.source == recording.source {
@@ -72,6 +75,10 @@ fn assemble(entries: [Entry]) -> List<Recording> {
       if measure_in(done) is some(measure) { found.has(measure.source) }
     }
 
+    invariant every source: Source {
+      found.has(source) or rules.pieces_of(entries[..at], source).is_empty()
+    }
+
     invariant if rules.is_by_author(entries) { is_by_device(found.values()) }
 
     :recorded(sensor, number, piece) = entry.fact else continue
@@ -87,18 +94,36 @@ fn assemble(entries: [Entry]) -> List<Recording> {
 // How far apart a runner may start, or stop, two devices for one run.
 const slack_seconds = 120
 
+// Proofs use this in place of `is_suppressed_by`, since a spec's sums can't overflow.
+spec fn is_of(recording: Recording, gone: Span) -> Bool {
+  recording.span.overlaps(gone)
+    and gone.start - slack_seconds <= recording.span.start
+    and recording.span.end <= gone.end + slack_seconds
+    and rules.are_half_in(recording.pieces, gone)
+}
+
 // Whether this is a recording of the deleted stretch, give or take the slack at each end. Without
 // the slack, nearly every late recording would leave a few seconds behind as a run of their own.
+// One that lies mostly outside the stretch is another run, however short it is.
 fn Recording.is_suppressed_by(self, deleted: Span) -> Bool {
+  claim result == is_of(self, deleted)
+
   @span.overlaps(deleted)
     and deleted.start - slack_seconds <= @span.start
     and @span.end <= deleted.end + slack_seconds
+    and @is_half_in(deleted)
+}
+
+// Pauses don't count, or deleting a walk between two short laps would take the laps too.
+fn Recording.is_half_in(self, span: Span) -> Bool {
+  claim result == rules.are_half_in(@pieces, span)
+
+  inside = @pieces.sum(piece => piece.span.intersection(span)?.seconds() else 0)
+  2 * inside >= @pieces.sum(piece => piece.span.seconds())
 }
 
 spec fn is_gone(recording: Recording, deleted: [Span]) -> Bool {
-  any gone: Span {
-    spans.is_covered(gone, deleted) and recording.is_suppressed_by(gone)
-  }
+  any gone: Span { spans.is_covered(gone, deleted) and is_of(recording, gone) }
 }
 
 pub spec fn are_survivors(kept: [Recording], found: [Recording], deleted: [Span]) -> Bool {
@@ -120,6 +145,16 @@ pub fn surviving(take ranked: List<Recording>, deleted: [Span]) -> List<Recordin
     spans.one_part_covers(gone, joined)
   }
 
+  prove every recording in ranked {
+    every gone: Span {
+      every span in joined {
+        if span.contains(gone) and is_of(recording, gone) { is_of(recording, span) }
+      }
+    }
+  } by {
+    more_is_in_a_wider_span(recording.pieces, gone, span)
+  }
+
   ranked.retain(recording => not joined.any(span => recording.is_suppressed_by(span)))
   ranked
 }
@@ -127,6 +162,15 @@ pub fn surviving(take ranked: List<Recording>, deleted: [Span]) -> List<Recordin
 proof fn gone_means_suppressed(held: [Entry], recording: Recording, deleted: [Span]) {
   require is_whole(held, recording), are_deletions_of(held, deleted)
   claim is_gone(recording, deleted) == rules.is_suppressed(held, recording.source)
+
+  prove every gone: Span {
+    rules.are_half_in(recording.pieces, gone)
+      == rules.are_half_in(rules.pieces_of(held, recording.source), gone)
+  }
+
+  prove every gone: Span {
+    is_of(recording, gone) == rules.is_recording_of(held, recording.source, gone)
+  }
 }
 
 pub spec fn include(found: [Recording], source: Source, piece: Piece) -> Bool {

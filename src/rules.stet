@@ -23,7 +23,26 @@ pub spec fn is_deleted(held: [Entry], second: Int) -> Bool {
   }
 }
 
-// The recording overlaps this span, if only with a pause, and sticks out by two minutes at most.
+pub spec fn piece_from(entry: Entry, source: Source) -> Piece? {
+  measure = try measure_in(entry)
+  if measure.source == source { measure.piece } else { none }
+}
+
+pub spec fn pieces_of(held: [Entry], source: Source) -> [Piece] {
+  held.filter_map(entry => piece_from(entry, source))
+}
+
+pub spec fn seconds_in(piece: Piece, span: Span) -> Int {
+  max(0, min(piece.span.end, span.end) - max(piece.span.start, span.start))
+}
+
+// At least half of the seconds of these pieces are in the span.
+pub spec fn are_half_in(parts: [Piece], span: Span) -> Bool {
+  2 * parts.sum(piece => seconds_in(piece, span))
+    >= parts.sum(piece => piece.span.end - piece.span.start)
+}
+
+// At least half of the recording is in this span, and it sticks out by two minutes at most.
 pub spec fn is_recording_of(held: [Entry], source: Source, span: Span) -> Bool {
   (any piece: Piece {
     has_piece(held, source, piece) and piece.span.start < span.end
@@ -31,6 +50,7 @@ pub spec fn is_recording_of(held: [Entry], source: Source, span: Span) -> Bool {
     and (any piece: Piece {
       has_piece(held, source, piece) and span.start < piece.span.end
     })
+    and are_half_in(pieces_of(held, source), span)
     and every piece: Piece {
       if has_piece(held, source, piece) {
         span.start - 2 * 60 <= piece.span.start and piece.span.end <= span.end + 2 * 60

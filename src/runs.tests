@@ -59,6 +59,12 @@ test "deleting the walk in a pause doesn't take the laps on either side" {
   expect shown(deletion(115, 725) + laps) == ["0-115 690", "725-840 690"]
 }
 
+test "a short recording is suppressed once half of it is deleted" {
+  watch = written_by("w", [piece(:watch, 0, 200, 200)])
+  expect shown(deletion(0, 99) + watch) == ["99-200 101"]
+  expect shown(deletion(0, 100) + watch).is_empty()
+}
+
 test "two deletions that touch suppress a recording of both" {
   tablet = written_by("t", [:deleted(span(1000, 2000)), :deleted(span(2000, 3000))])
   expect shown(tablet + written_by("p", [piece(:phone, 990, 3010, 8000)])).is_empty()

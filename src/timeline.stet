@@ -71,6 +71,7 @@ pub fn merge(held: [Entry]) -> Timeline {
   gathered = recordings.gather(sorted)
   spec unfiltered = gathered
   ranked = recordings.surviving(gathered, deleted)
+  proof recordings.whole_in_any_order(held, sorted, unfiltered)
   proof recordings.survivors_are_live(held, unfiltered, deleted, ranked)
   corrections = entries.corrections(sorted)
   offered = lineup.offers(ranked, corrections)
