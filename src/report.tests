@@ -39,3 +39,11 @@ test "a run that crosses into a new week says how it's shared" {
     "amina, week of 1970-01-05: 600 m",
   ]
 }
+
+test "the preferred part of a recording has a line of its own" {
+  watch = written_by("w", [piece(:watch, 0, 120, 400), correction(1, 60, 120, :prefer("w"))])
+  expect lines("amina", timeline.merge(watch))[2..] == [
+    "             00:00:00-00:01:00     200 m  w",
+    "             00:01:00-00:02:00     200 m  w, preferred on w",
+  ]
+}

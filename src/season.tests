@@ -14,6 +14,10 @@ test "every runner has a name of their own" {
   expect scripts.parse(script(30, 1, 0, 0)).runners.size == 30
 }
 
+test "a camp begins with the noise that was asked for" {
+  expect scripts.parse(script(1, 1, 35, 7)).steps[0] == :noise(35, 7)
+}
+
 test "the longest season ends within the calendar" {
   expect first_day.plus_days(416_000 * 7) is not none
 }
