@@ -76,9 +76,10 @@ crash rereads a device's disk and each correction rereads a runner's history.
 - Two devices that hold the same entries about a runner work out the same stretches and corrections.
 - It never has two entries about a runner with one author and number, and takes nothing off its disk.
   Its own entries go straight there, so a crash can't lose one or make it reuse a number.
-- Recording saves every second of each leg. Deleting saves the span of the run that was shown at that
-  time. A correction is saved as later than all those that the device held. Which span a correction
-  gets, and when it or a deletion is refused, are only tested.
+- Recording saves every second of each leg, as one recording, and nothing else.
+- A deletion or a correction is refused just when no run that the device shows has its time, or all of
+  its part. It's saved with that run's span, or that part. A correction is saved as later than all
+  those that the device held.
 - A save keeps all that it holds, and a restart brings back just what was saved, for every runner.
 - It asks with a true count of what it holds, and answers with an entry that the asker lacks whenever
   it has one. It takes an entry just when that's another author's next, about a runner that it follows.

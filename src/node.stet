@@ -129,10 +129,22 @@ spec fn Node.has_recorded(self, leg: Piece, up_to: Int) -> Bool {
   }
 }
 
+spec fn is_part_of(filed: Filed, recording: Int, legs: [Piece]) -> Bool {
+  filed.entry.fact is :recorded(_, number, piece) and number == recording and any leg in legs {
+    leg.span.contains(piece.span) and piece.meters == leg.meters_in(piece.span)
+  }
+}
+
 // Makes one recording. The time between its legs is paused.
 pub fn Node.record(edit self, legs: [Piece]) {
   // Every second of every leg is saved, with its share of the meters.
   claim every leg in legs { @has_recorded(leg, leg.span.end) }
+
+  // Nothing else is written, and it's all one recording, under the first number that was unused.
+  claim every filed in @disk + @unsaved {
+    (old @disk + old @unsaved).has(filed)
+      or is_part_of(filed, indexed_count(old @ledgers, filed.runner, @name), legs)
+  }
 
   (sensor, runner) = match @role {
     :watch(owner) => (Sensor.watch, copy owner)
@@ -151,8 +163,17 @@ pub fn Node.record(edit self, legs: [Piece]) {
   }
 }
 
+// The target is this run, or lies within it.
+spec fn is_aimed_at(target: Target, run: Span) -> Bool {
+  match target {
+    :run_at(second) => run.start <= second < run.end
+    :part(span) => run.start <= span.start and span.end <= run.end
+  }
+}
+
 // Deletes the run that's going on at this second, as this device shows it, and returns its span.
 pub fn Node.delete(edit self, runner: Str, at: Second) -> Span {
+  claim succeeds == any run in runs.group((old self).timeline(runner)) { run.span.covers(at) }
   claim if succeeds { result.covers(at) and @just_saved(runner, :deleted(result)) }
   claim if succeeds {
     any run in runs.group((old self).timeline(runner)) { run.span == result }
@@ -167,6 +188,16 @@ pub fn Node.delete(edit self, runner: Str, at: Second) -> Span {
 
 // Returns the span that the correction is tied to.
 pub fn Node.correct(edit self, runner: Str, target: Target, change: Change) -> Span {
+  claim succeeds
+    == any run in runs.group((old self).timeline(runner)) { is_aimed_at(target, run.span) }
+  claim if succeeds {
+    match target {
+      :run_at(at) => result.covers(at)
+        and any run in runs.group((old self).timeline(runner)) { run.span == result }
+      :part(span) => result == span
+    }
+  }
+
   // It's saved, and is later than every correction that this device held.
   claim if succeeds {
     any stamp: Int {
