@@ -188,14 +188,10 @@ fn preferred(signed: Signed, device: Str, ranked: [Recording]) -> List<Stretch> 
   }
 
   var offered = List<Stretch>()
-  for at, recording in ranked {
+  for recording in ranked {
     if not recording.span.overlaps(signed.correction.span) { continue }
     if recording.source.device != device or recording.source.sensor is :hand { continue }
     for number, piece in recording.pieces {
-      invariant every second: Second {
-        if wants(signed, ranked[..at], second) { counts(offered, second) }
-      }
-
       invariant every done in recording.pieces[..number] {
         every second: Second {
           if done.span.covers(second) and signed.correction.span.covers(second) {

@@ -151,8 +151,6 @@ pub fn surviving(take ranked: List<Recording>, deleted: [Span]) -> List<Recordin
         if span.contains(gone) and is_of(recording, gone) { is_of(recording, span) }
       }
     }
-  } by {
-    more_is_in_a_wider_span(recording.pieces, gone, span)
   }
 
   ranked.retain(recording => not joined.any(span => recording.is_suppressed_by(span)))
@@ -162,11 +160,6 @@ pub fn surviving(take ranked: List<Recording>, deleted: [Span]) -> List<Recordin
 proof fn gone_means_suppressed(held: [Entry], recording: Recording, deleted: [Span]) {
   require is_whole(held, recording), are_deletions_of(held, deleted)
   claim is_gone(recording, deleted) == rules.is_suppressed(held, recording.source)
-
-  prove every gone: Span {
-    rules.are_half_in(recording.pieces, gone)
-      == rules.are_half_in(rules.pieces_of(held, recording.source), gone)
-  }
 
   prove every gone: Span {
     is_of(recording, gone) == rules.is_recording_of(held, recording.source, gone)

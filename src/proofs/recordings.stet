@@ -1,13 +1,6 @@
 // Lemmas for the claims of src/recordings.stet.
 part of recordings
 
-proof fn more_is_in_a_wider_span(parts: [Piece], narrow: Span, wide: Span) {
-  require wide.contains(narrow), rules.are_half_in(parts, narrow)
-  claim rules.are_half_in(parts, wide)
-
-  sum_le(parts, piece => rules.seconds_in(piece, narrow), piece => rules.seconds_in(piece, wide))
-}
-
 proof fn each_piece_has_an_entry(held: [Entry], source: Source, piece: Piece) {
   claim rules.pieces_of(held, source).count(each => each == piece)
     == held.count(entry => rules.piece_from(entry, source) == piece)
