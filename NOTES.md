@@ -4,9 +4,22 @@
 - **How much does a deletion suppress?** Every second of the run as the deleting device showed it,
   pauses included. A recording goes whole if at least half of its recorded seconds are in that stretch
   and it sticks out by at most two minutes at each end, since no two devices are started together. Any
-  other keeps its outer seconds, because whoever deleted never saw them. So if a half-synced run is
-  deleted, its other half still turns up. Deletions that overlap or touch are one stretch, so a second
-  one can take away a scrap of up to two minutes that the first had left as a run of its own.
+  other keeps its outer seconds, because whoever deleted never saw them.
+- **Should deleting a half-synced run delete the rest of it?** It doesn't: delete the first 15 minutes
+  of an hour's recording, and the other 45 turn up. A deletion could also name the recordings that it
+  saw, but would then take for good what nobody had looked at.
+- **Should two deletions act as one?** They do if they overlap or touch, so a second one can take away
+  a scrap of up to two minutes that the first had left as a run of its own. With a gap between them
+  they don't, so a late recording of both leaves three scraps: its two ends and the gap. Judging each
+  deletion alone would leave more scraps, and bridging gaps would lose more undeleted seconds.
+- **Is a distance for "the run" about what was shown, or the whole run?** What was shown. Enter
+  12,500 m when only 15 minutes of a 12,000 m hour have arrived, and it ends up as 21,500 m. The
+  distance could stretch with its run, but would then swallow any run that's joined to it.
+- **Can a distance be taken back?** Only by entering another. Preferring a device afterwards leaves the
+  distance's share of the pauses. A preference could instead cancel the distances under it.
+- **Which names does a run have when its halves are joined again?** If one half was renamed, only the
+  new name, though the other half showed the old one. Keeping both would bring back the old name of
+  any run that was renamed while half-synced.
 - **What is a correction?** The spec names only deletion. There are three more: prefer a device for a
   stretch, enter a stretch's distance by hand, and name a run.
 - **What is the ranking?** A watch beats a phone. Between two of a kind, the name that sorts first

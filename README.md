@@ -22,6 +22,7 @@ A play ends with all the devices meeting, and prints what they agree on:
                  07:10:00-07:10:15      59 m  phone
 
 It exits with 1 for a mistake in a script, and with 2 for a wrong option or a file it can't read.
+Output that can't be written gives 101, and a camp that doesn't fit in memory 102.
 
 ## Scripts
 Lines are played from the top. A time is HH:MM or HH:MM:SS, and 24:20 is 00:20 on the next day. A
@@ -34,7 +35,7 @@ comment is a line that begins with `#`, or whatever follows a `#` that stands al
 | `day YYYY-MM-DD` | The times below are on this day |
 | `record DEVICE FROM-TO METERS...` | Makes one recording, which is paused between its legs |
 | `sync A B` | They exchange what they lack, as entries: five-minute pieces, and corrections |
-| `sync A B drop N` | The contact is dropped after N entries, and those aren't saved yet |
+| `sync A B drop N` | The contact is dropped if another entry, even a repeat, follows the first N, and those aren't saved yet |
 | `noise PERCENT seed N` | From here on, messages are lost, repeated and reordered |
 | `crash DEVICE` | It restarts, without what it hadn't saved |
 | `delete DEVICE RUNNER TIME` | Deletes the run that the device shows at that time |
@@ -48,8 +49,8 @@ Devices only ever add entries and pass them on (src/node.stet). Runs and totals 
 from those (src/timeline.stet, runs.stet and weeks.stet), and a correction is tied to a stretch of
 time, so regrouping has nothing to lose. NOTES.md has the rules, and the choices that the spec left open.
 
-A year for 30 runners plays in about 10 seconds. That grows with the square of the weeks, since each
-crash rereads a device's disk and each correction rereads a runner's history.
+A year for 30 runners plays in about 10 seconds. That grows with the square of the weeks, and nearly
+so with the runners, since each crash rereads a device's disk and each correction a runner's history.
 
 ## What's proved
 **Of a merge,** for any entries. src/rules.stet defines the terms, and shares no code with the merge.

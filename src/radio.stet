@@ -26,7 +26,7 @@ fn Side.other(self) -> Side {
 }
 
 // Both nodes fetch what they lack about these runners, at the same time. With `drop_after`, the
-// contact breaks once that many entries are across, if there are more to come.
+// contact breaks once that many entries are across, if another arrives, even a repeat.
 pub fn Radio.contact(
   edit self,
   edit first: Node,

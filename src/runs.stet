@@ -28,7 +28,7 @@ pub fn group(merged: Timeline) -> List<Run> {
   claim result.flat_map(run => run.stretches) == merged.stretches
   claim every run in result { fits_its_stretches(run) }
 
-  // So deleting or correcting one run never touches another's seconds.
+  // So the span of a deletion or a correction of one run has none of another's seconds.
   claim are_in_order(result)
 
   // However the runs fall, a name stays on each one that it overlaps until that run is renamed.
