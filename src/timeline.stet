@@ -103,6 +103,9 @@ pub proof fn deletion_stays_near(held: [Entry], entry: Entry, second: Second) {
       if rules.is_all_deleted(held, gone) and rules.is_recording_of(held, measure.source, gone) {
         is_near_deletion(held, second)
       }
+    } by {
+      // The nearest second of that span is deleted.
+      prove is_deleted(held, max(gone.start, min(second, gone.end - 1)))
     }
   }
 }
