@@ -78,3 +78,65 @@ test "a distance entered next to a deleted run counts in full" {
   expect watch.correct("amina", :run_at(0), :distance(5000)) == span(0, 1000)
   expect watch.meters() == 6000
 }
+
+type Minutes = Int where 1 <= it <= 12
+type Rest = Int where 0 <= it <= 3
+
+data Lap { minutes: Minutes, rest_after: Rest }
+
+// A recording, and a number that chooses how many of its pieces get through at first.
+data Outing { laps: List<Lap>, luck: u8 } where 1 <= laps.size <= 4
+
+// Has `from` record from second 0, and `to` fetch at least the first piece.
+fn record_and_drop(edit to: Node, edit from: Node, outing: Outing) {
+  var legs = List<Piece>(), start = 0
+  for lap in outing.laps {
+    legs.push(leg(start, start + lap.minutes * 60, lap.minutes * 200))
+    start += (lap.minutes + lap.rest_after) * 60
+  }
+
+  from.record(legs)
+  pull(edit to, edit from, at_most: 1 + Int(outing.luck) % from.entries("amina").size)
+}
+
+type Deed = delete | distance | prefer
+
+// Returns none if it's refused.
+fn Node.attempt(edit self, deed: Deed) -> Span? {
+  match deed {
+    :delete => @delete("amina", 0)
+    :distance => @correct("amina", :run_at(0), :distance(5000))
+    :prefer => @correct("amina", :run_at(0), :prefer("phone"))
+  } catch _ {
+    return none
+  }
+}
+
+fn Node.first_run(self) -> Span { runs.group(@timeline("amina"))[0].span }
+
+// This goes by what the run turns out to be, and not by any rule for telling that in advance.
+test "a run is changed as a whole just when no more than two minutes of it are still to come" (
+  on_watch: Outing,
+  on_phone: Outing?,
+  deed: Deed,
+) {
+  var watch = Node("watch", :watch("amina")), phone = Node("phone", :phone("amina"))
+  var relay = Node("relay", :tablet), coach = Node("coach", :tablet)
+  record_and_drop(edit relay, edit watch, on_watch)
+  if on_phone is some(outing) { record_and_drop(edit relay, edit phone, outing) }
+  pull(edit coach, edit relay)
+  pull(edit relay, edit watch)
+  pull(edit relay, edit phone)
+
+  (shown, whole) = (coach.first_run(), relay.first_run())
+  if whole.seconds() - shown.seconds() <= 120 {
+    expect coach.attempt(deed) == shown
+    return
+  }
+
+  before = copy coach
+  expect coach.attempt(deed) == none
+  expect coach == before
+  pull(edit coach, edit relay)
+  expect coach.attempt(deed) == whole
+}
