@@ -13,6 +13,10 @@ None.
 5. My corrections still apply after runs are regrouped.
 6. No dropped contact or crash loses what I recorded or corrected, and once the devices have met,
    they all have it.
+7. While my run is still arriving on a device, that device says so, and won't delete it, or set its
+   distance or source as a whole.
+8. Any other run that a device shows can be deleted and corrected.
+9. Once all devices have met, no run is still arriving.
 
 ## Other rules
 ### Runs
@@ -24,6 +28,15 @@ None.
 - A piece's meters are spread evenly over its seconds, in whole meters that add up to the piece.
 - The clocks are taken to agree. Every time is on the camp's wall clock, with no daylight saving time.
 - A week begins on Monday at 00:00. A run that crosses that moment is shared between the two weeks.
+
+### Runs that are still arriving
+- A device that holds any piece of a recording knows when it ends, with no extra entry.
+- If it lacks some pieces, the *missing part* reaches from the end of the last one that it holds to the
+  recording's end, pauses included, even if that time is deleted or the recording is suppressed.
+- A run is *still arriving* if a missing part overlaps or touches it as shown, and sticks out of it by
+  more than two minutes at either end.
+- Such a run can be named, and corrected by FROM-TO. Other devices' deletions and corrections apply to it.
+- A refusal writes nothing and saves nothing.
 
 ### Deletions
 - A deletion takes every second of the run as the deleting device showed it, pauses included.

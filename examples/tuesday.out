@@ -5,10 +5,10 @@ coach entered 4,500 m for amina's 2027-01-05 06:35:00-06:50:00
 
 == coach shows ==
 amina, week of 2027-01-04: 13,477 m
-  2027-01-05 05:59:40-06:20:00   4,077 m  Warm-up
+  2027-01-05 05:59:40-06:20:00   4,077 m  Warm-up  (still arriving)
              05:59:40-06:00:00      77 m  phone
              06:00:00-06:20:00   4,000 m  watch
-  2027-01-05 06:35:00-07:10:00   9,400 m  Tempo
+  2027-01-05 06:35:00-07:10:00   9,400 m  Tempo  (still arriving)
              06:35:00-06:50:00   4,500 m  entered by hand on coach
              06:50:00-06:53:00            (paused)
              06:53:00-07:10:00   4,900 m  watch

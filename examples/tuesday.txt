@@ -8,7 +8,7 @@ record watch 06:00-06:20 4000
 record watch 06:35-06:50 4400 06:53-07:10 4900
 record phone 05:59:40-07:10:15 16500
 
-# The phone's contact is dropped early, so the coach sees two runs.
+# The phone's contact is dropped early, so the coach sees two runs, both still arriving.
 sync watch coach
 sync phone coach drop 5
 name coach amina 06:10 Warm-up

@@ -1,7 +1,7 @@
 // Plays a script on simulated devices.
 import ./clock
 import ./entries { Change }
-import ./node { NoSuchRun, Node, Target }
+import ./node { Node, Refusal, Target }
 import ./radio { Radio }
 import ./report
 import ./script { Script, Step }
@@ -28,15 +28,15 @@ fn Camp.take_step(edit self, step: Step) {
       @out.push("{@nodes[device].name} crashed, and lost {lost}")
     }
     :delete(device, runner, at) => {
-      span = @nodes[device].delete(runner, at) catch NoSuchRun(_) {
-        return @refuse(device, runner, :run_at(at))
+      span = @nodes[device].delete(runner, at) catch refusal {
+        return @refuse(device, runner, :run_at(at), refusal)
       }
 
       @out.push("{@nodes[device].name} deleted {runner}'s {clock.dated(span)}")
     }
     :correct(device, runner, target, change) => {
-      span = @nodes[device].correct(runner, target, change) catch NoSuchRun(_) {
-        return @refuse(device, runner, target)
+      span = @nodes[device].correct(runner, target, change) catch refusal {
+        return @refuse(device, runner, target, refusal)
       }
 
       @out.push("{@nodes[device].name} {deed(change, "{runner}'s {clock.dated(span)}")}")
@@ -60,13 +60,20 @@ fn deed(change: Change, what: Str) -> Text {
   }
 }
 
-fn Camp.refuse(edit self, device: Size, runner: Str, target: Target) {
-  when = match target {
+fn Camp.refuse(edit self, device: Size, runner: Str, target: Target, refusal: Refusal) {
+  reason = match refusal {
+    :no_such_run => "it shows no run of {runner}'s {when(target)}"
+    :still_arriving(shown) => "{runner}'s {clock.dated(shown)} is still arriving"
+  }
+
+  @out.push("{@nodes[device].name} changed nothing: {reason}")
+}
+
+fn when(target: Target) -> Text {
+  match target {
     :run_at(at) => "at {clock.date(at)} {clock.time_since(clock.midnight_before(at), at)}"
     :part(span) => "over all of {clock.dated(span)}"
   }
-
-  @out.push("{@nodes[device].name} changed nothing: it shows no run of {runner}'s {when}")
 }
 
 fn Camp.section(edit self, title: Str) {

@@ -2,7 +2,7 @@
 // and runs and totals are always worked out afresh from the entries.
 import ./pieces { Meters, Piece }
 import ./rules
-import ./spans { Span }
+import ./spans { Second, Span }
 
 // Where a distance came from. The lowest rank is the best.
 pub table Sensor | rank: Int {
@@ -20,8 +20,9 @@ pub type Change =
 pub data Correction { stamp: Int, span: Span, change: Change }
 
 pub type Fact =
-  // `recording` is the number of the recording's first entry.
-  | recorded(sensor: Sensor, recording: Size, piece: Piece)
+  // `recording` is the number of the recording's first entry. Every piece says when the whole
+  // recording ends, so a device that holds any of them can tell whether more are coming.
+  | recorded(sensor: Sensor, recording: Size, piece: Piece, ends_at: Second)
   // These two name a stretch of time and not a run, so they outlive any regrouping.
   | deleted(Span)
   | corrected(Correction)

@@ -2,7 +2,7 @@
 // each one wrote, took and saved. No message is ever taken out of the air, so any of them can
 // arrive never, twice or after a crash.
 import ./entries { Change, Correction, Entry, Fact, Sensor }
-import ./node { Message, NoSuchRun, Node }
+import ./node { Message, Node }
 import ./pieces { Piece }
 import ./runs
 import ./samples { span }
@@ -54,7 +54,9 @@ fn Device.record(edit self, leg: Piece) {
 
   @node.record([leg])
   recording = @count(runner, @node.name)
-  for piece in leg.split() { @wrote(runner, :recorded(sensor, recording, piece)) }
+  for piece in leg.split() {
+    @wrote(runner, :recorded(sensor, recording, piece, leg.span.end))
+  }
 }
 
 fn Device.correct(edit self, runner: Str, second: Int, what: Edit) {
@@ -64,7 +66,7 @@ fn Device.correct(edit self, runner: Str, second: Int, what: Edit) {
     :name(number) => :name("Run {number}")
   }
 
-  tied_to = @node.correct(runner, :run_at(second), change) catch NoSuchRun(_) { return }
+  tied_to = @node.correct(runner, :run_at(second), change) catch _ { return }
   stamps = @about(runner).map(entry => if entry.fact is :corrected(seen) { seen.stamp } else { 0 })
   @wrote(runner, :corrected(Correction { stamp: (stamps.max() else 0) + 1, span: tied_to, change }))
 
@@ -119,7 +121,7 @@ fn Network.make(edit self, move: Move) {
     }
     :delete(who, whose, slot) => {
       runner = @runner(whose)
-      gone = @device(who).node.delete(runner, slot * 200) catch NoSuchRun(_) { return }
+      gone = @device(who).node.delete(runner, slot * 200) catch _ { return }
       @device(who).wrote(runner, :deleted(gone))
     }
     :correct(who, whose, slot, what) => @device(who).correct(@runner(whose), slot * 200, what)

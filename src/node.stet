@@ -5,7 +5,7 @@ part proofs/node
 import ./entries { Change, Correction, Entry, Fact, Sensor, Signed, are_numbered_apart }
 import ./ledger { Counts, Ledger }
 import ./pieces { Piece }
-import ./runs
+import ./runs { Run }
 import ./spans { Second, Span }
 import ./timeline { Timeline }
 
@@ -30,8 +30,11 @@ pub type Message =
 // What a correction is about: the whole run that's going on at some second, or a part of one.
 pub type Target = run_at(Second) | part(Span)
 
-// The device doesn't show such a run, perhaps because it hasn't arrived yet.
-pub data NoSuchRun {}
+pub type Refusal =
+  // The device doesn't show such a run, perhaps because it hasn't arrived yet.
+  | no_such_run
+  // It shows only a part of the run, and can't tell whether that part or all of it was meant.
+  | still_arriving(shown: Span)
 
 data Filed { runner: Text, entry: Entry }
 
@@ -115,7 +118,7 @@ pub proof fn devices_agree(one: Node, other: Node, runner: Text) {
 
 spec fn records(filed: Filed, name: Str, role: Role, leg: Piece, second: Int) -> Bool {
   filed.entry.author == name
-    and filed.entry.fact is :recorded(sensor, _, piece)
+    and filed.entry.fact is :recorded(sensor, _, piece, _)
     and (sensor, role) is (:watch, :watch(owner)) | (:phone, :phone(owner))
     and filed.runner == owner
     and piece.span.covers(second)
@@ -130,7 +133,7 @@ spec fn Node.has_recorded(self, leg: Piece, up_to: Int) -> Bool {
 }
 
 spec fn is_part_of(filed: Filed, recording: Int, legs: [Piece]) -> Bool {
-  filed.entry.fact is :recorded(_, number, piece) and number == recording and any leg in legs {
+  filed.entry.fact is :recorded(_, number, piece, _) and number == recording and any leg in legs {
     leg.span.contains(piece.span) and piece.meters == leg.meters_in(piece.span)
   }
 }
@@ -153,12 +156,13 @@ pub fn Node.record(edit self, legs: [Piece]) {
   }
 
   recording = @next_number(runner)
+  ends_at = legs.map(leg => leg.span.end).max() else return
   for leg in legs {
     parts = leg.split()
     for number, piece in parts {
       invariant number == 0 or @has_recorded(leg, parts[number - 1].span.end)
 
-      @write(runner, :recorded(sensor, recording, piece))
+      @write(runner, :recorded(sensor, recording, piece, ends_at))
     }
   }
 }
@@ -173,7 +177,10 @@ spec fn is_aimed_at(target: Target, run: Span) -> Bool {
 
 // Deletes the run that's going on at this second, as this device shows it, and returns its span.
 pub fn Node.delete(edit self, runner: Str, at: Second) -> Span {
-  claim succeeds == any run in runs.group((old self).timeline(runner)) { run.span.covers(at) }
+  claim succeeds == any run in runs.group((old self).timeline(runner)) {
+    run.span.covers(at) and not run.is_arriving
+  }
+
   claim if succeeds { result.covers(at) and @just_saved(runner, :deleted(result)) }
   claim if succeeds {
     any run in runs.group((old self).timeline(runner)) { run.span == result }
@@ -181,15 +188,18 @@ pub fn Node.delete(edit self, runner: Str, at: Second) -> Span {
 
   claim if fails { identical(self, old self) }
 
-  span = locate(@timeline(runner), :run_at(at))
+  span = whole_span(locate(@timeline(runner), :run_at(at)))
   @write(runner, :deleted(span))
   span
 }
 
 // Returns the span that the correction is tied to.
 pub fn Node.correct(edit self, runner: Str, target: Target, change: Change) -> Span {
-  claim succeeds
-    == any run in runs.group((old self).timeline(runner)) { is_aimed_at(target, run.span) }
+  claim succeeds == any run in runs.group((old self).timeline(runner)) {
+    is_aimed_at(target, run.span)
+      and (not run.is_arriving or target is :part(_) or change is :name(_))
+  }
+
   claim if succeeds {
     match target {
       :run_at(at) => result.covers(at)
@@ -213,7 +223,7 @@ pub fn Node.correct(edit self, runner: Str, target: Target, change: Change) -> S
   claim if fails { identical(self, old self) }
 
   merged = @timeline(runner)
-  span = locate(merged, target)
+  span = span_to_correct(locate(merged, target), target, change)
   stamp = next_stamp(merged)
   proof is_above_all_held(@entries(runner), merged.corrections, stamp)
   @write(runner, :corrected(Correction { stamp, span, change }))
@@ -226,15 +236,28 @@ fn next_stamp(merged: Timeline) -> Int {
   if merged.corrections.first() is some(latest) { latest.correction.stamp + 1 } else { 1 }
 }
 
-fn locate(merged: Timeline, target: Target) -> Span {
+fn locate(merged: Timeline, target: Target) -> Run {
   for run in runs.group(merged) {
     match target {
-      :run_at(second) => if run.span.covers(second) { return run.span }
-      :part(span) => if run.span.contains(span) { return span }
+      :run_at(second) => if run.span.covers(second) { return run }
+      :part(span) => if run.span.contains(span) { return run }
     }
   }
 
-  fail NoSuchRun {}
+  fail Refusal.no_such_run
+}
+
+fn whole_span(run: Run) -> Span {
+  if run.is_arriving { fail Refusal.still_arriving(run.span) }
+  run.span
+}
+
+fn span_to_correct(run: Run, target: Target, change: Change) -> Span {
+  if target is :part(span) { return span }
+  match change {
+    :name(_) => run.span  // A name passes to the rest of its run, so it needn't wait.
+    :prefer(_) | :distance(_) => whole_span(run)
+  }
 }
 
 fn Node.next_number(self, runner: Str) -> Size {

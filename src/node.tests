@@ -47,9 +47,9 @@ fn Node.meters(self) -> Int {
 
 test "a device can't correct what it doesn't show" {
   var watch = watch_with_run()
-  expect watch.delete("amina", 900) fails NoSuchRun {}
-  expect watch.delete("kibet", 0) fails NoSuchRun {}
-  expect watch.correct("amina", :part(span(800, 901)), :distance(1)) fails NoSuchRun {}
+  expect watch.delete("amina", 900) fails :no_such_run
+  expect watch.delete("kibet", 0) fails :no_such_run
+  expect watch.correct("amina", :part(span(800, 901)), :distance(1)) fails :no_such_run
   expect watch.entries("amina") == watch_with_run().entries("amina")
 }
 
@@ -62,12 +62,13 @@ test "a correction beats one that its device had seen, whatever their names" {
   expect (watch.meters(), coach.meters()) == (5000, 5000)
 }
 
-test "deleting a half-synced run deletes the half that was shown" {
+test "a half-synced run can only be deleted once the rest has come" {
   var watch = watch_with_run(), coach = Node("coach", :tablet)
   pull(edit coach, edit watch, at_most: 2)
-  expect coach.delete("amina", 0) == span(0, 600)
+  expect coach.delete("amina", 0) fails :still_arriving(Span { start: 0, end: 600 })
   pull(edit coach, edit watch)
-  expect coach.meters() == 1200
+  expect coach.delete("amina", 0) == span(0, 900)
+  expect coach.meters() == 0
 }
 
 test "a distance entered next to a deleted run counts in full" {

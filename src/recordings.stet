@@ -4,13 +4,14 @@ part proofs/recordings
 import ./entries { Entry, Sensor, are_deletions_of }
 import ./pieces { Piece }
 import ./rules { has_piece, measure_in }
-import ./spans { Span }
+import ./spans { Second, Span }
 
 // Identifies one recording, or one distance that was entered by hand.
 pub data Source { device: Text, sensor: Sensor, number: Size }
 
-// The pieces of a recording that have arrived so far. `span` includes the pauses between them.
-pub data Recording { source: Source, span: Span, pieces: List<Piece> }
+// The pieces of a recording that have arrived so far. `span` includes the pauses between them, and
+// `ends_at` is where it will end once they've all arrived.
+pub data Recording { source: Source, span: Span, pieces: List<Piece>, ends_at: Second }
 
 // Its span is the shortest that has all of its pieces.
 pub spec fn fits_its_pieces(recording: Recording) -> Bool {
@@ -81,11 +82,13 @@ fn assemble(entries: [Entry]) -> List<Recording> {
 
     invariant if rules.is_by_author(entries) { is_by_device(found.values()) }
 
-    :recorded(sensor, number, piece) = entry.fact else continue
+    :recorded(sensor, number, piece, ends_at) = entry.fact else continue
     source = Source { device: entry.author, sensor, number }
-    edit recording = found.get_or_insert(source, Recording { source, span: piece.span, pieces: [] })
+    edit recording =
+      found.get_or_insert(source, Recording { source, span: piece.span, pieces: [], ends_at })
     recording.span = recording.span.hull(piece.span)
     recording.pieces.push(piece)
+    recording.ends_at = max(recording.ends_at, ends_at)
   }
 
   found.values()

@@ -28,6 +28,7 @@ fn heading(run: Run) -> Text {
 
   shares = weeks.totals(run.stretches).values()
   if shares.size > 1 { line.add("  ({distance(shares[0])} of it in this week)") }
+  if run.is_arriving { line.add("  (still arriving)") }
   line
 }
 

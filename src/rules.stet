@@ -9,7 +9,7 @@ pub data Measure { source: Source, piece: Piece }
 
 // The piece that an entry records, if it's of that kind.
 pub spec fn measure_in(entry: Entry) -> Measure? {
-  :recorded(sensor, number, piece) = entry.fact else return none
+  :recorded(sensor, number, piece, _) = entry.fact else return none
   Measure { source: Source { device: entry.author, sensor, number }, piece }
 }
 

@@ -1,12 +1,18 @@
 // Groups a timeline into the runs that people see. A run has no identity of its own, since the next
 // piece to arrive may join it to another.
+import ./arriving
 import ./naming { has_no_stale_name, loses_no_name, names_of }
 import ./spans { Span }
 import ./timeline { Stretch, Timeline }
 
 // `span` reaches from the first second that counts to the last. Runs that were named apart and then
 // joined have all of their names, in order of time.
-pub data Run { span: Span, stretches: List<Stretch>, names: List<Text> = [] }
+pub data Run {
+  span: Span,
+  stretches: List<Stretch>,
+  names: List<Text> = [],
+  is_arriving: Bool = false,
+}
 
 pub fn Run.meters(self) -> Int { @stretches.sum(stretch => stretch.meters()) }
 
@@ -54,7 +60,11 @@ pub fn group(merged: Timeline) -> List<Run> {
   }
 
   namings = merged.corrections.filter(signed => signed.correction.change is :name(_))
-  for edit run in runs { run.names = names_of(run.span, namings) }
+  for edit run in runs {
+    run.names = names_of(run.span, namings)
+    run.is_arriving = arriving.is_still_arriving(run.span, merged.missing)
+  }
+
   runs
 }
 

@@ -5,7 +5,7 @@ import ./spans { Second, Span }
 
 pub fn span(start: Second, end: Second) -> Span { Span { start, end } }
 
-// A piece of a device's first recording, unless another is named.
+// A piece of a device's first recording, unless another is named. It tells of no more to come.
 pub fn piece(
   sensor: Sensor,
   start: Second,
@@ -13,7 +13,7 @@ pub fn piece(
   meters: Meters,
   recording: Size = 0,
 ) -> Fact {
-  :recorded(sensor, recording, Piece { span: span(start, end), meters })
+  :recorded(sensor, recording, Piece { span: span(start, end), meters }, end)
 }
 
 pub fn correction(stamp: Int, start: Second, end: Second, change: Change) -> Fact {

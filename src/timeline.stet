@@ -1,4 +1,5 @@
 // Chooses the source of each second of one runner's training.
+import ./arriving
 import ./contest
 import ./entries { Entry, Signed }
 import ./lineup
@@ -18,6 +19,7 @@ pub type Timeline {
   pub readonly stretches: List<Stretch>,     // These are the seconds that count, in order of time.
   pub readonly corrections: List<Signed>,    // The latest is first.
   pub readonly deleted: List<Span>,
+  pub readonly missing: List<Span>,  // What's still to come of each recording, suppressed or not.
 }
   claim entries.is_latest_first(@corrections)
   claim counts_no_second_twice(@stretches)
@@ -69,6 +71,7 @@ pub fn merge(held: [Entry]) -> Timeline {
   sorted = in_order(held)
   deleted = entries.deletions(sorted)
   gathered = recordings.gather(sorted)
+  missing = arriving.missing_parts(gathered)
   spec unfiltered = gathered
   ranked = recordings.surviving(gathered, deleted)
   proof recordings.whole_in_any_order(held, sorted, unfiltered)
@@ -78,7 +81,7 @@ pub fn merge(held: [Entry]) -> Timeline {
   proof lineup.first_offer_is_best(held, ranked, corrections, offered)
   stretches = choose(deleted, offered)
   proof winners_are_best(held, offered, stretches)
-  Timeline { recordings: ranked, stretches, corrections, deleted }
+  Timeline { recordings: ranked, stretches, corrections, deleted, missing }
 }
 
 fn in_order(held: [Entry]) -> List<Entry> {
@@ -95,7 +98,7 @@ spec fn is_near_deletion(held: [Entry], second: Int) -> Bool {
 
 // Whatever is suppressed, a deletion never costs a second that's over two minutes away from it.
 pub proof fn deletion_stays_near(held: [Entry], entry: Entry, second: Second) {
-  require held.has(entry), entry.fact is :recorded(_, _, piece) and piece.span.covers(second)
+  require held.has(entry), entry.fact is :recorded(_, _, piece, _) and piece.span.covers(second)
   claim counts(merge(held).stretches, second) or is_near_deletion(held, second)
 
   if rules.measure_in(entry) is some(measure) {
