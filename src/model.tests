@@ -19,9 +19,10 @@ type Word = easy | tempo | hills
 type Start = Int where 0 <= it <= 12
 type Length = Int where 1 <= it <= 8
 type Few = Int where 0 <= it <= 2
+type ToCome = Int where 0 <= it <= 12
 
 type Drawn =
-  | record(is_watch: Bool, recording: Few, meters: u16)
+  | record(is_watch: Bool, recording: Few, meters: u16, ToCome)
   | delete
   | prefer(stamp: Few, device: Author)
   | distance(stamp: Few, meters: u16)
@@ -48,8 +49,9 @@ fn items_of(draws: [Draw]) -> List<Item> {
 
 fn Item.entry(self) -> Entry {
   fact: Fact = match @what {
-    :record(is_watch, recording, meters) => {
-      piece(if is_watch { :watch } else { :phone }, @start, @end, meters, recording)
+    :record(is_watch, recording, meters, to_come) => {
+      sensor: Sensor = if is_watch { :watch } else { :phone }
+      piece(sensor, @start, @end, meters, recording, to_come * step)
     }
     :delete => :deleted(span(@start, @end))
     :prefer(stamp, device) => correction(stamp, @start, @end, :prefer(device.name))
@@ -64,7 +66,7 @@ fn Item.has(self, second: Int) -> Bool { @start <= second < @end }
 
 fn Item.meters_at(self, second: Int) -> Int {
   meters = match @what {
-    :record(_, _, meters) | :distance(_, meters) => Int(meters)
+    :record(_, _, meters, _) | :distance(_, meters) => Int(meters)
     else => panic("only a recording has meters")
   }
 
@@ -74,7 +76,7 @@ fn Item.meters_at(self, second: Int) -> Int {
 
 fn is_same_recording(one: Item, other: Item) -> Bool {
   match (one.what, other.what) {
-    (:record(x, m, _), :record(y, n, _)) => one.author == other.author and x == y and m == n
+    (:record(x, m, _, _), :record(y, n, _, _)) => one.author == other.author and x == y and m == n
     else => one.number == other.number
   }
 }
@@ -114,7 +116,7 @@ fn is_suppressed(items: [Item], item: Item) -> Bool {
 fn best(items: [Item], pieces: [Item]) -> Item? {
   pieces.min_by(item => {
     begun = items.find_where(other => is_same_recording(item, other))
-    (item.what is not :record(true, _, _), item.author[..], begun else -1, item.number)
+    (item.what is not :record(true, _, _, _), item.author[..], begun else -1, item.number)
   })
 }
 
@@ -158,7 +160,7 @@ fn names_between(items: [Item], start: Int, end: Int) -> List<Text> {
 
 test "runs, sources, names and weekly totals match the model" (draws: List<Draw>) {
   items = items_of(draws)
-  live = items.filter(item => item.what is :record(_, _, _) and not is_suppressed(items, item))
+  live = items.filter(item => item.what is :record(_, _, _, _) and not is_suppressed(items, item))
 
   reaches = live.map(item => reach(items, item))
   merged = timeline.merge(items.map(item => item.entry()))
@@ -192,11 +194,30 @@ test "runs, sources, names and weekly totals match the model" (draws: List<Draw>
   for week, meters in by_week { expect totals.get(week) == meters }
 }
 
+// The seconds after a recording's last piece that this piece of it says are to come.
+fn missing_seconds(items: [Item], item: Item) -> List<Int> {
+  :record(_, _, _, to_come) = item.what else return []
+  (_, held_to) = reach(items, item)
+  List.filled_by(to_come * step, at => item.end + at).filter(second => second >= held_to)
+}
+
+test "the runs that are still arriving match the model" (draws: List<Draw>) {
+  items = items_of(draws)
+  parts = items.map(item => missing_seconds(items, item))
+  for run in runs.group(timeline.merge(items.map(item => item.entry()))) {
+    (first, last) = (run.span.start, run.span.end - 1)
+    expect run.is_arriving == parts.any(part => {
+      part.any(second => first - 1 <= second <= last + 1)
+        and not part.all(second => first - 120 <= second <= last + 120)
+    })
+  }
+}
+
 // The next two don't use the model's rules, which could share a mistake with the code.
 test "no recording loses more seconds outside the deletions than in them" (draws: List<Draw>) {
   items = items_of(draws)
   counted = timeline.merge(items.map(item => item.entry())).stretches
-  for item in items.filter(each => each.what is :record(_, _, _)) {
+  for item in items.filter(each => each.what is :record(_, _, _, _)) {
     var deleted = 0, lost = 0
     for part in items.filter(other => is_same_recording(item, other)) {
       for second in part.start..part.end by step {

@@ -6,6 +6,7 @@ import ./node { Message, Node }
 import ./pieces { Piece }
 import ./runs
 import ./samples { span }
+import ./spans { Span }
 
 type Runner = amina | kibet
 type Who = Int where 0 <= it <= 5
@@ -141,6 +142,35 @@ fn Network.make(edit self, move: Move) {
   }
 }
 
+// The ends of the pieces that a device should hold of the same recording as this entry.
+fn Device.ends_beside(self, runner: Str, entry: Entry) -> List<Int> {
+  :recorded(_, recording, _, _) = entry.fact else return []
+  @about(runner).filter_map(other => {
+    :recorded(_, number, piece, _) = other.fact else return none
+    if other.author == entry.author and number == recording { Int(piece.span.end) } else { none }
+  })
+}
+
+// Goes by the pieces that other devices really have, and not by what any piece says is to come.
+fn Network.is_arriving(self, device: Device, runner: Str, run: Span) -> Bool {
+  device.about(runner).any(entry => {
+    held_to = device.ends_beside(runner, entry).max() else return false
+    @devices.flat_map(other => other.ends_beside(runner, entry)).any(end => {
+      held_to < end
+        and held_to <= run.end
+        and run.start <= end
+        and (held_to < run.start - 120 or end > run.end + 120)
+    })
+  })
+}
+
+fn Network.check_device(self, device: Device, runner: Str) {
+  expect_holds(device.node, runner, device.about(runner))
+  for run in runs.group(device.node.timeline(runner)) {
+    expect run.is_arriving == @is_arriving(device, runner, run.span)
+  }
+}
+
 // Makes the moves, and then has everyone meet the last node, which has to be a tablet.
 fn check(nodes: [Node], runners: List<Text>, moves: [Move]) {
   var network = Network { devices: nodes.map(node => Device { node }), runners }
@@ -151,7 +181,7 @@ fn check(nodes: [Node], runners: List<Text>, moves: [Move]) {
   for move in moves {
     network.make(move)
     for device in network.devices {
-      for runner in runners { expect_holds(device.node, runner, device.about(runner)) }
+      for runner in runners { network.check_device(device, runner) }
     }
   }
 
@@ -170,6 +200,7 @@ fn check(nodes: [Node], runners: List<Text>, moves: [Move]) {
       expect device.node.timeline(runner) == agreed
     }
 
+    expect not runs.group(agreed).any(run => run.is_arriving)
     for stretch in agreed.stretches {
       expect not written.any(entry => entry.fact is :deleted(gone) and gone.overlaps(stretch.span))
     }

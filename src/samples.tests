@@ -5,15 +5,17 @@ import ./spans { Second, Span }
 
 pub fn span(start: Second, end: Second) -> Span { Span { start, end } }
 
-// A piece of a device's first recording, unless another is named. It tells of no more to come.
+// A piece of a device's first recording, unless another is named. The recording goes on for at
+// least `to_come` seconds after it.
 pub fn piece(
   sensor: Sensor,
   start: Second,
   end: Second,
   meters: Meters,
   recording: Size = 0,
+  to_come: Size = 0,
 ) -> Fact {
-  :recorded(sensor, recording, Piece { span: span(start, end), meters }, end)
+  :recorded(sensor, recording, Piece { span: span(start, end), meters }, end + to_come)
 }
 
 pub fn correction(stamp: Int, start: Second, end: Second, change: Change) -> Fact {

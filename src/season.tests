@@ -28,6 +28,10 @@ test "a made-up camp plays through, and the same way each time" (seed: u32, nois
   expect camp.play(scripts.parse(text)) == camp.play(scripts.parse(script(2, 1, noise, seed)))
 }
 
+test "once all devices have met, no run is still arriving" (seed: u32, noise: Percent) {
+  expect not outcome(script(2, 1, noise, seed)).any(line => line.contains("still arriving"))
+}
+
 // Corrections are left out, since what one covers depends on what its device had received.
 test "drops, noise and crashes make no difference to the final report" (seed: u32, noise: Percent) {
   stormy = without(script(2, 1, noise, seed), ["delete", "name", "prefer", "distance"])
