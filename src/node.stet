@@ -5,6 +5,7 @@ part proofs/node
 import ./entries { Change, Correction, Entry, Fact, Sensor, Signed, are_numbered_apart }
 import ./ledger { Counts, Ledger }
 import ./pieces { Piece }
+import ./rules
 import ./runs { Run }
 import ./spans { Second, Span }
 import ./timeline { Timeline }
@@ -116,6 +117,31 @@ pub proof fn devices_agree(one: Node, other: Node, runner: Text) {
   timeline.order_is_ignored(one.entries(runner), other.entries(runner))
 }
 
+// A device marks just the runs that are still arriving, going by the entries that it holds.
+pub proof fn marks_what_is_arriving(device: Node, runner: Text) {
+  claim every run in runs.group(device.timeline(runner)) {
+    run.is_arriving == rules.is_still_arriving(device.entries(runner), run.span)
+  }
+}
+
+spec fn has_every_last_piece(held: [Entry]) -> Bool {
+  every entry in held {
+    if entry.fact is :recorded(_, _, _, ends_at) and rules.measure_in(entry) is some(measure) {
+      any last: Piece {
+        rules.has_piece(held, measure.source, last) and last.span.end == ends_at
+      }
+    }
+  }
+}
+
+// No run is left waiting once its recordings have come, whatever was deleted or corrected.
+pub proof fn waiting_ends(device: Node, runner: Text) {
+  require has_every_last_piece(device.entries(runner))
+  claim every run in runs.group(device.timeline(runner)) { not run.is_arriving }
+
+  nothing_is_missing(device.entries(runner))
+}
+
 spec fn records(filed: Filed, name: Str, role: Role, leg: Piece, second: Int) -> Bool {
   filed.entry.author == name
     and filed.entry.fact is :recorded(sensor, _, piece, _)
@@ -138,6 +164,10 @@ spec fn is_part_of(filed: Filed, recording: Int, legs: [Piece]) -> Bool {
   }
 }
 
+spec fn is_last_end(second: Int, legs: [Piece]) -> Bool {
+  (any leg in legs { leg.span.end == second }) and every leg in legs { leg.span.end <= second }
+}
+
 // Makes one recording. The time between its legs is paused.
 pub fn Node.record(edit self, legs: [Piece]) {
   // Every second of every leg is saved, with its share of the meters.
@@ -149,6 +179,12 @@ pub fn Node.record(edit self, legs: [Piece]) {
       or is_part_of(filed, indexed_count(old @ledgers, filed.runner, @name), legs)
   }
 
+  // Each of its pieces says when the last leg ends.
+  claim every filed in @disk + @unsaved {
+    (old @disk + old @unsaved).has(filed)
+      or (filed.entry.fact is :recorded(_, _, _, told) and is_last_end(told, legs))
+  }
+
   (sensor, runner) = match @role {
     :watch(owner) => (Sensor.watch, copy owner)
     :phone(owner) => (Sensor.phone, copy owner)
@@ -157,6 +193,7 @@ pub fn Node.record(edit self, legs: [Piece]) {
 
   recording = @next_number(runner)
   ends_at = legs.map(leg => leg.span.end).max() else return
+  prove is_last_end(ends_at, legs)
   for leg in legs {
     parts = leg.split()
     for number, piece in parts {

@@ -40,6 +40,10 @@ pub spec fn has_every_source(held: [Entry], found: [Recording]) -> Bool {
   }
 }
 
+pub spec fn know_their_ends(held: [Entry], found: [Recording]) -> Bool {
+  every recording in found { rules.is_end_of(held, recording.source, recording.ends_at) }
+}
+
 pub spec fn is_best_first(ranked: [Recording]) -> Bool {
   every j in 0..ranked.size {
     every i in 0..j { not rules.outranks(ranked[j].source, ranked[i].source) }
@@ -55,7 +59,7 @@ spec fn is_by_device(found: [Recording]) -> Bool {
 // Returns the recordings with the best-ranked first. Those of one rank keep the entries' order.
 pub fn gather(entries: [Entry]) -> List<Recording> {
   claim every recording in result { is_whole(entries, recording) }
-  claim has_every_source(entries, result)
+  claim has_every_source(entries, result), know_their_ends(entries, result)
   claim if rules.is_by_author(entries) { is_best_first(result) }
 
   assemble(entries).sorted_by(recording => recording.source.sensor.rank)
@@ -63,7 +67,7 @@ pub fn gather(entries: [Entry]) -> List<Recording> {
 
 fn assemble(entries: [Entry]) -> List<Recording> {
   claim every recording in result { is_whole(entries, recording) }
-  claim has_every_source(entries, result)
+  claim has_every_source(entries, result), know_their_ends(entries, result)
   claim if rules.is_by_author(entries) { is_by_device(result) }
 
   var found = Map<Source, Recording>()
@@ -72,6 +76,7 @@ fn assemble(entries: [Entry]) -> List<Recording> {
       kept.source == source and is_whole(entries[..at], kept)
     }
 
+    invariant every source, kept in found { rules.is_end_of(entries[..at], source, kept.ends_at) }
     invariant every done in entries[..at] {
       if measure_in(done) is some(measure) { found.has(measure.source) }
     }

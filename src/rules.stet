@@ -3,7 +3,7 @@
 import ./entries { Entry, Signed }
 import ./pieces { Piece }
 import ./recordings { Source }
-import ./spans { Span }
+import ./spans { Second, Span }
 
 pub data Measure { source: Source, piece: Piece }
 
@@ -163,4 +163,40 @@ pub spec fn is_by_author(held: [Entry]) -> Bool {
   every j in 0..held.size {
     every i in 0..j { not held[j].author < held[i].author }
   }
+}
+
+// When an entry says that this recording ends, if it's a piece of it.
+pub spec fn end_told_by(entry: Entry, source: Source) -> Second? {
+  :recorded(sensor, number, _, ends_at) = entry.fact else return none
+  if source == (Source { device: entry.author, sensor, number }) { ends_at } else { none }
+}
+
+// A device gives all the pieces of a recording one end. Among any other entries, the latest counts.
+pub spec fn is_end_of(held: [Entry], source: Source, second: Second) -> Bool {
+  (any entry in held { end_told_by(entry, source) == second }) and every entry in held {
+    if end_told_by(entry, source) is some(told) { told <= second }
+  }
+}
+
+pub spec fn is_held_up_to(held: [Entry], source: Source, second: Int) -> Bool {
+  (any piece: Piece { has_piece(held, source, piece) and piece.span.end == second })
+    and every piece: Piece {
+      if has_piece(held, source, piece) { piece.span.end <= second }
+    }
+}
+
+pub spec fn is_missing_part(held: [Entry], part: Span) -> Bool {
+  any source: Source {
+    is_held_up_to(held, source, part.start) and is_end_of(held, source, part.end)
+  }
+}
+
+// The part overlaps or touches the run, and sticks out of it by over two minutes at either end.
+pub spec fn waits_for(run: Span, part: Span) -> Bool {
+  max(run.start, part.start) <= min(run.end, part.end)
+    and (part.start < run.start - 2 * 60 or run.end + 2 * 60 < part.end)
+}
+
+pub spec fn is_still_arriving(held: [Entry], run: Span) -> Bool {
+  any part: Span { is_missing_part(held, part) and waits_for(run, part) }
 }

@@ -2,6 +2,7 @@
 // piece to arrive may join it to another.
 import ./arriving
 import ./naming { has_no_stale_name, loses_no_name, names_of }
+import ./rules
 import ./spans { Span }
 import ./timeline { Stretch, Timeline }
 
@@ -40,6 +41,10 @@ pub fn group(merged: Timeline) -> List<Run> {
   // However the runs fall, a name stays on each one that it overlaps until that run is renamed.
   claim every run in result { loses_no_name(run.span, run.names, merged.corrections) }
   claim every run in result { has_no_stale_name(run.span, run.names, merged.corrections) }
+
+  claim every run in result {
+    run.is_arriving == any part in merged.missing { rules.waits_for(run.span, part) }
+  }
 
   sessions = spans.union(merged.recordings.map(recording => recording.span))
   deleted = spans.union(merged.deleted)

@@ -66,6 +66,7 @@ pub fn merge(held: [Entry]) -> Timeline {
 
   claim are_from_best_sources(held, result.stretches)
   claim entries.are_corrections_of(held, result.corrections)
+  claim arriving.are_missing_parts_of(held, result.missing)
 
   // Sorting comes first, so that nothing below can depend on the order of arrival.
   sorted = in_order(held)
@@ -75,6 +76,7 @@ pub fn merge(held: [Entry]) -> Timeline {
   spec unfiltered = gathered
   ranked = recordings.surviving(gathered, deleted)
   proof recordings.whole_in_any_order(held, sorted, unfiltered)
+  proof arriving.remainders_are_missing(held, unfiltered, missing)
   proof recordings.survivors_are_live(held, unfiltered, deleted, ranked)
   corrections = entries.corrections(sorted)
   offered = lineup.offers(ranked, corrections)

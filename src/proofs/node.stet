@@ -20,3 +20,8 @@ proof fn is_above_all_held(held: [Entry], corrections: [Signed], stamp: Int) {
     }
   }
 }
+
+proof fn nothing_is_missing(held: [Entry]) {
+  require has_every_last_piece(held)
+  claim every part: Span { not rules.is_missing_part(held, part) }
+}
