@@ -45,6 +45,18 @@ spec fn are_from_best_sources(held: [Entry], stretches: [Stretch]) -> Bool {
   }
 }
 
+spec fn lose_no_live_second(held: [Entry], stretches: [Stretch]) -> Bool {
+  every source: Source {
+    every piece: Piece {
+      if is_live(held, source, piece) {
+        every second in piece.span.start..piece.span.end {
+          counts(stretches, second) or is_deleted(held, second)
+        }
+      }
+    }
+  }
+}
+
 pub fn merge(held: [Entry]) -> Timeline {
   claim every second: Second {
     not (is_deleted(held, second) and counts(result.stretches, second))
@@ -54,15 +66,7 @@ pub fn merge(held: [Entry]) -> Timeline {
   claim every stretch in result.stretches { lineup.is_held(held, stretch) }
 
   // Every second of any other recording counts, unless it's deleted.
-  claim every source: Source {
-    every piece: Piece {
-      if is_live(held, source, piece) {
-        every second in piece.span.start..piece.span.end {
-          counts(result.stretches, second) or is_deleted(held, second)
-        }
-      }
-    }
-  }
+  claim lose_no_live_second(held, result.stretches)
 
   claim are_from_best_sources(held, result.stretches)
   claim entries.are_corrections_of(held, result.corrections)
@@ -83,6 +87,7 @@ pub fn merge(held: [Entry]) -> Timeline {
   proof lineup.first_offer_is_best(held, ranked, corrections, offered)
   stretches = choose(deleted, offered)
   proof winners_are_best(held, offered, stretches)
+  proof live_seconds_count(held, ranked, deleted, stretches)
   Timeline { recordings: ranked, stretches, corrections, deleted, missing }
 }
 
@@ -157,6 +162,24 @@ proof fn winners_are_best(held: [Entry], offered: [Stretch], chosen: [Stretch]) 
   }
 
   claim are_from_best_sources(held, chosen)
+}
+
+proof fn live_seconds_count(
+  held: [Entry],
+  ranked: [Recording],
+  deleted: [Span],
+  chosen: [Stretch],
+) {
+  require recordings.are_live(held, ranked), entries.are_deletions_of(held, deleted)
+  require every recording in ranked {
+    every piece in recording.pieces {
+      every second in piece.span.start..piece.span.end {
+        counts(chosen, second) or any span in deleted { span.covers(second) }
+      }
+    }
+  }
+
+  claim lose_no_live_second(held, chosen)
 }
 
 // Gives each second to the first offer that covers it, unless it's deleted.
