@@ -19,7 +19,7 @@ proof fn same_pieces_in_any_order(held: [Entry], sorted: [Entry], source: Source
       == rules.pieces_of(held, source).count(each => each == piece)
   } by {
     each_piece_has_an_entry(held, source, piece)
-    each_piece_has_an_entry(sorted, source, piece)
+    each_piece_has_an_entry(sorted, source, piece)  // So both sides count the same entries.
   }
 }
 
