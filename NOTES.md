@@ -1,7 +1,10 @@
 # Notes
 
 ## Open questions about the spec
-None.
+- **Should a run wait for a missing part that will join it without touching it?** It doesn't, as the
+  ticket's rule has it. Say a watch's recording is deleted up to 06:10, pauses, and goes on at
+  06:30-06:40. A phone's missing part ends at 06:25. The run at 06:30 can be corrected, and later grows
+  back to 06:10. Comparing missing parts with a run's recordings, pauses included, would catch this.
 
 ## Rules that must always hold
 1. No second of my training is counted twice.

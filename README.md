@@ -44,12 +44,29 @@ comment is a line that begins with `#`, or whatever follows a `#` that stands al
 | `distance DEVICE RUNNER WHEN METERS` | Enters the distance of a run, or of a part, by hand |
 | `show DEVICE` | Prints what that device shows now |
 
+## Runs that are still arriving
+After a dropped contact, a device may hold only the first pieces of a recording, but each says when the
+recording ends. If the missing part overlaps or touches a run, and sticks out of it by more than two
+minutes at either end, the run's first line ends with `(still arriving)`. That device then refuses
+`delete`, and `distance` or `prefer` with a single TIME, and the play goes on:
+
+    coach changed nothing: amina's 2027-01-05 06:00:00-06:15:00 is still arriving
+
+`name` still works, and so do `distance` and `prefer` with FROM-TO.
+
+**A corrected run can still grow,** and more of a deleted one can turn up. New seconds add to a distance
+that was entered by hand.
+- A device can't know of a recording of which it has no piece.
+- Two minutes or less aren't waited for, even if they'll join the run to another.
+- Nor is a missing part that stops short of the run, though a pause between the run and deleted time can
+  still join the two.
+
 ## How it works
 Devices only ever add entries and pass them on (src/node.stet). Runs and totals are worked out afresh
 from those (src/timeline.stet, runs.stet and weeks.stet), and a correction is tied to a stretch of
 time, so regrouping has nothing to lose. NOTES.md has the rules, and the choices that the spec left open.
 
-A year for 30 runners plays in about 10 seconds. That grows with the square of the weeks, and nearly
+A year for 30 runners plays in 10 to 20 seconds. That grows with the square of the weeks, and nearly
 so with the runners, since each crash rereads a device's disk and each correction a runner's history.
 
 ## What's proved
@@ -73,13 +90,22 @@ so with the runners, since each crash rereads a device's disk and each correctio
 - The weeks add up to the stretches. That a stretch reports its part's meters, and which week a second
   falls in, are only tested.
 
+**Of runs that are still arriving.**
+- Each piece that a device records says when the recording's last leg ends.
+- A device takes a run to be still arriving just when the rule above says so of the entries that it
+  holds, whatever is deleted or suppressed. Printing the mark is only tested.
+- No run is still arriving on a device that has the last piece of each recording that it knows of. That
+  it has those once all devices have met is only tested.
+
 **Of a device,** whatever it receives and whenever it restarts between two steps.
 - Two devices that hold the same entries about a runner work out the same stretches and corrections.
 - It never has two entries about a runner with one author and number, and takes nothing off its disk.
   Its own entries go straight there, so a crash can't lose one or make it reuse a number.
 - Recording saves every second of each leg, as one recording, and nothing else.
 - A deletion or a correction is refused just when no run that the device shows has its time, or all of
-  its part. It's saved with that run's span, or that part. A correction is saved as later than all
+  its part, or when it would delete a run that's still arriving, or set its distance or source as a
+  whole. A refusal changes and saves nothing, and the reason that it gives is only tested.
+- Otherwise it's saved with that run's span, or that part. A correction is saved as later than all
   those that the device held.
 - A save keeps all that it holds, and a restart brings back just what was saved, for every runner.
 - It asks with a true count of what it holds, and answers with an entry that the asker lacks whenever
