@@ -1,25 +1,27 @@
 # Notes
 
 ## Open questions about the spec
-- **Should a run wait for a missing part that will join it without touching it?** It doesn't, as the
-  ticket's rule has it. Say a watch's recording is deleted up to 06:10, pauses, and goes on at
-  06:30-06:40. A phone's missing part ends at 06:25. The run at 06:30 can be corrected, and later grows
-  back to 06:10. Comparing missing parts with a run's recordings, pauses included, would catch this.
+None.
 
 ## Rules that must always hold
 1. No second of my training is counted twice.
 2. Every second that I recorded and didn't delete is counted, from the best source that has it, except
    that a recording which a deletion suppresses goes whole, undeleted seconds and all.
-3. A run that I deleted stays deleted, whichever recording of it turns up later.
-4. Devices with the same recordings and corrections show the same whole meters, in whatever order
+3. A run that I deleted stays deleted until its deletion is undone, whichever recording of it turns up
+   later.
+4. Devices with the same recordings, changes and undos show the same whole meters, in whatever order
    they got them.
 5. My corrections still apply after runs are regrouped.
 6. No dropped contact or crash loses what I recorded or corrected, and once the devices have met,
    they all have it.
-7. While my run is still arriving on a device, that device says so, and won't delete it, or set its
-   distance or source as a whole.
+7. While my run is still arriving on a device, that device says so, and won't delete it as a whole, or
+   set its distance or source as a whole.
 8. Any other run that a device shows can be deleted and corrected.
 9. Once all devices have met, no run is still arriving.
+10. On a device that holds my undo, that change has no effect on any run or total, whichever of the two
+    came first.
+11. An undo takes back that one change and no other.
+12. No crash or dropped contact loses my undo, or alters which change a number means.
 
 ## Other rules
 ### Runs
@@ -38,15 +40,18 @@
   recording's end, pauses included, even if that time is deleted or the recording is suppressed.
 - A run is *still arriving* if a missing part overlaps or touches it as shown, and sticks out of it by
   more than two minutes at either end.
-- Such a run can be named, and corrected by FROM-TO. Other devices' deletions and corrections apply to it.
+- A missing part that stops short of a run doesn't hold it up, even if a pause will join the two.
+- A run that's still arriving can be named, and trimmed or corrected by FROM-TO. Other devices'
+  deletions and corrections apply to it.
 - A refusal writes nothing and saves nothing.
 
 ### Deletions
-- A deletion takes every second of the run as the deleting device showed it, pauses included.
-- It suppresses a recording if at least half of its recorded seconds are in that stretch, and it sticks
-  out by at most two minutes at each end. Any other recording keeps its outer seconds.
+- A deletion takes every second of the run as the deleting device showed it, pauses included. A *trim*
+  is a deletion of just FROM-TO, which has to lie within one run. A trim within a pause splits the run.
+- A deletion suppresses a recording if at least half of its recorded seconds are in that stretch, and it
+  sticks out by at most two minutes at each end. Any other recording keeps its outer seconds.
 - Deletions that overlap or touch act as one. With a gap between them, each is judged alone.
-- A deletion beats every correction, and can't be undone.
+- A deletion beats every correction. So a trim takes its seconds' share of a distance entered by hand.
 
 ### Corrections
 - There are three: prefer a device for a stretch, enter a stretch's distance by hand, and name a run.
@@ -58,8 +63,20 @@
 - A distance entered by hand is spread over its whole stretch, pauses included. If the run grows later,
   the new seconds add to it. It counts only where a recording has arrived and isn't suppressed, so it
   never outlives the recordings that it corrects.
-- A distance can only be taken back by entering another. Preferring a device afterwards leaves the
-  distance's share of the pauses.
+- Preferring a device after a distance was entered leaves the distance's share of the pauses.
 - Runs that were named apart and then joined keep both names, until the joined run is named.
 - Both halves of a named run that's split keep its name, and naming one half leaves the other alone.
   If they're then joined again, the run has only the new name.
+
+### Changes and undos
+- A *change* is a deletion or a correction. Each device numbers its own changes about each runner from 1.
+  Recordings, undos and refusals take no number.
+- Any device that holds a change can undo it, even if its run is deleted or still arriving, unless it
+  already holds an undo of it. An undo can't be undone.
+- Runs are worked out as if an undone change weren't there. The other deletions are judged without it,
+  so a recording that two of them suppressed together may come back, less the seconds still deleted.
+- An undone correction still counts in the chains that decide which is later, also for corrections that
+  are made afterwards.
+- A device that holds an undo but not its change doesn't list that change, and refuses to undo it as one
+  that it doesn't hold.
+- Like a change, an undo also saves all that its device had received.
