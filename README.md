@@ -38,8 +38,8 @@ comment is a line that begins with `#`, or whatever follows a `#` that stands al
 | `sync A B drop N` | The contact is dropped if another entry, even a repeat, follows the first N, and those aren't saved yet |
 | `noise PERCENT seed N` | From here on, messages are lost, repeated and reordered |
 | `crash DEVICE` | It restarts, without what it hadn't saved |
-| `delete DEVICE RUNNER TIME` | Deletes the run that the device shows at that time |
-| `name DEVICE RUNNER TIME WORD...` | Names that run |
+| `delete DEVICE RUNNER WHEN` | Deletes the run that the device shows at a TIME, or trims a part (FROM-TO) from one |
+| `name DEVICE RUNNER TIME WORD...` | Names a run |
 | `prefer DEVICE RUNNER WHEN SOURCE` | Uses the device SOURCE for a run (a TIME) or a part of one (FROM-TO) |
 | `distance DEVICE RUNNER WHEN METERS` | Enters the distance of a run, or of a part, by hand |
 | `show DEVICE` | Prints what that device shows now |
@@ -48,11 +48,11 @@ comment is a line that begins with `#`, or whatever follows a `#` that stands al
 After a dropped contact, a device may hold only the first pieces of a recording, but each says when the
 recording ends. If the missing part overlaps or touches a run, and sticks out of it by more than two
 minutes at either end, the run's first line ends with `(still arriving)`. That device then refuses
-`delete`, and `distance` or `prefer` with a single TIME, and the play goes on:
+`delete`, `distance` and `prefer` with a single TIME, and the play goes on:
 
     coach changed nothing: amina's 2027-01-05 06:00:00-06:15:00 is still arriving
 
-`name` still works, and so do `distance` and `prefer` with FROM-TO.
+`name` still works, and so do those three with FROM-TO.
 
 **A corrected run can still grow,** and more of a deleted one can turn up. New seconds add to a distance
 that was entered by hand.

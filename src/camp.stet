@@ -27,9 +27,9 @@ fn Camp.take_step(edit self, step: Step) {
       lost = @nodes[device].restart().with_noun("unsaved entry", "unsaved entries")
       @out.push("{@nodes[device].name} crashed, and lost {lost}")
     }
-    :delete(device, runner, at) => {
-      span = @nodes[device].delete(runner, at) catch refusal {
-        return @refuse(device, runner, :run_at(at), refusal)
+    :delete(device, runner, target) => {
+      span = @nodes[device].delete(runner, target) catch refusal {
+        return @refuse(device, runner, target, refusal)
       }
 
       @out.push("{@nodes[device].name} deleted {runner}'s {clock.dated(span)}")

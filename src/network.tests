@@ -2,7 +2,7 @@
 // each one wrote, took and saved. No message is ever taken out of the air, so any of them can
 // arrive never, twice or after a crash.
 import ./entries { Change, Correction, Entry, Fact, Sensor }
-import ./node { Message, Node }
+import ./node { Message, Node, Target }
 import ./pieces { Piece }
 import ./runs
 import ./samples { span }
@@ -17,6 +17,7 @@ type Edit = prefer | distance(u16) | name(Slot)
 type Move =
   | record(Who, start: Slot, extra: Slot, meters: u16)
   | delete(Who, Runner, Slot)
+  | trim(Who, Runner, start: Slot, extra: Slot)
   | correct(Who, Runner, Slot, Edit)
   | ask(from: Who, to: Who, Runner)
   | deliver(which: u8, Turns)
@@ -58,6 +59,11 @@ fn Device.record(edit self, leg: Piece) {
   for piece in leg.split() {
     @wrote(runner, :recorded(sensor, recording, piece, leg.span.end))
   }
+}
+
+fn Device.delete(edit self, runner: Str, target: Target) {
+  gone = @node.delete(runner, target) catch _ { return }
+  @wrote(runner, :deleted(gone))
 }
 
 fn Device.correct(edit self, runner: Str, second: Int, what: Edit) {
@@ -120,10 +126,9 @@ fn Network.make(edit self, move: Move) {
     :record(who, start, extra, meters) => {
       @device(who).record(Piece { span: span(start * 200, (start + extra + 1) * 200), meters })
     }
-    :delete(who, whose, slot) => {
-      runner = @runner(whose)
-      gone = @device(who).node.delete(runner, slot * 200) catch _ { return }
-      @device(who).wrote(runner, :deleted(gone))
+    :delete(who, whose, slot) => @device(who).delete(@runner(whose), :run_at(slot * 200))
+    :trim(who, whose, start, extra) => {
+      @device(who).delete(@runner(whose), :part(span(start * 100, (start + extra + 1) * 100)))
     }
     :correct(who, whose, slot, what) => @device(who).correct(@runner(whose), slot * 200, what)
     :ask(from, to, whose) => @ask(from, to, @runner(whose))

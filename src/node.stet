@@ -28,7 +28,7 @@ pub type Message =
   | entry(runner: Text, Entry)
   | nothing_more(runner: Text)
 
-// What a correction is about: the whole run that's going on at some second, or a part of one.
+// What's deleted or corrected: the whole run that's going on at some second, or a part of one.
 pub type Target = run_at(Second) | part(Span)
 
 pub type Refusal =
@@ -212,20 +212,25 @@ spec fn is_aimed_at(target: Target, run: Span) -> Bool {
   }
 }
 
-// Deletes the run that's going on at this second, as this device shows it, and returns its span.
-pub fn Node.delete(edit self, runner: Str, at: Second) -> Span {
+// Deletes a run as this device shows it, or a part of one, and returns the span that it deleted.
+pub fn Node.delete(edit self, runner: Str, target: Target) -> Span {
   claim succeeds == any run in runs.group((old self).timeline(runner)) {
-    run.span.covers(at) and not run.is_arriving
+    is_aimed_at(target, run.span) and (not run.is_arriving or target is :part(_))
   }
 
-  claim if succeeds { result.covers(at) and @just_saved(runner, :deleted(result)) }
+  claim if succeeds { @just_saved(runner, :deleted(result)) }
   claim if succeeds {
-    any run in runs.group((old self).timeline(runner)) { run.span == result }
+    match target {
+      :run_at(at) => result.covers(at)
+        and any run in runs.group((old self).timeline(runner)) { run.span == result }
+      :part(span) => result == span
+    }
   }
 
   claim if fails { identical(self, old self) }
 
-  span = whole_span(locate(@timeline(runner), :run_at(at)))
+  run = locate(@timeline(runner), target)
+  span = if target is :part(part) { part } else { whole_span(run) }
   @write(runner, :deleted(span))
   span
 }

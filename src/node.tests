@@ -47,8 +47,8 @@ fn Node.meters(self) -> Int {
 
 test "a device can't correct what it doesn't show" {
   var watch = watch_with_run()
-  expect watch.delete("amina", 900) fails :no_such_run
-  expect watch.delete("kibet", 0) fails :no_such_run
+  expect watch.delete("amina", :run_at(900)) fails :no_such_run
+  expect watch.delete("kibet", :run_at(0)) fails :no_such_run
   expect watch.correct("amina", :part(span(800, 901)), :distance(1)) fails :no_such_run
   expect watch.entries("amina") == watch_with_run().entries("amina")
 }
@@ -65,16 +65,16 @@ test "a correction beats one that its device had seen, whatever their names" {
 test "a half-synced run can only be deleted once the rest has come" {
   var watch = watch_with_run(), coach = Node("coach", :tablet)
   pull(edit coach, edit watch, at_most: 2)
-  expect coach.delete("amina", 0) fails :still_arriving(Span { start: 0, end: 600 })
+  expect coach.delete("amina", :run_at(0)) fails :still_arriving(Span { start: 0, end: 600 })
   pull(edit coach, edit watch)
-  expect coach.delete("amina", 0) == span(0, 900)
+  expect coach.delete("amina", :run_at(0)) == span(0, 900)
   expect coach.meters() == 0
 }
 
 test "a distance entered next to a deleted run counts in full" {
   var watch = Node("watch", :watch("amina"))
   watch.record([leg(1000, 2000, 4000)])
-  _ = watch.delete("amina", 1000)
+  _ = watch.delete("amina", :run_at(1000))
   watch.record([leg(0, 3000, 3000)])
   expect watch.correct("amina", :run_at(0), :distance(5000)) == span(0, 1000)
   expect watch.meters() == 6000
@@ -105,7 +105,7 @@ type Deed = delete | distance | prefer
 // Returns none if it's refused.
 fn Node.attempt(edit self, deed: Deed) -> Span? {
   match deed {
-    :delete => @delete("amina", 0)
+    :delete => @delete("amina", :run_at(0))
     :distance => @correct("amina", :run_at(0), :distance(5000))
     :prefer => @correct("amina", :run_at(0), :prefer("phone"))
   } catch _ {

@@ -15,7 +15,7 @@ pub type Step =
   | record(device: Size, legs: List<Piece>)
   | sync(first: Size, second: Size, drop_after: Size?)
   | crash(device: Size)
-  | delete(device: Size, runner: Text, at: Second)
+  | delete(device: Size, runner: Text, target: Target)
   | correct(device: Size, runner: Text, target: Target, change: Change)
   | show(device: Size)
 
@@ -32,7 +32,7 @@ table Keyword | operands: Str {
   record      | "DEVICE FROM-TO METERS [FROM-TO METERS]..."
   sync        | "DEVICE DEVICE [drop N]"
   crash       | "DEVICE"
-  delete      | "DEVICE RUNNER TIME"
+  delete      | "DEVICE RUNNER TIME|FROM-TO"
   name        | "DEVICE RUNNER TIME WORD..."
   prefer      | "DEVICE RUNNER TIME|FROM-TO SOURCE"
   distance    | "DEVICE RUNNER TIME|FROM-TO METERS"
@@ -75,7 +75,9 @@ fn Parser.read(edit self, words: [Str]) -> Step? {
     ["sync", first, second] => return @sync(first, second, none)
     ["sync", first, second, "drop", count] => return @sync(first, second, @count(count))
     ["crash", device] => return :crash(@device(device))
-    ["delete", device, runner, at] => return :delete(@holder(device, runner), runner, @second(at))
+    ["delete", device, runner, when] => {
+      return :delete(@holder(device, runner), runner, @target(when))
+    }
     ["name", device, runner, at, _, ..] => {
       name = words[4..].join(" ")
       return :correct(@holder(device, runner), runner, :run_at(@second(at)), :name(name))

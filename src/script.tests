@@ -21,7 +21,8 @@ test "each kind of line" {
   expect step("sync t p drop 3") == :sync(2, 1, 3)
   expect step("crash p") == :crash(1)
   expect step("show t") == :show(2)
-  expect step("delete t amina 00:01") == :delete(2, "amina", 86_460)
+  expect step("delete t amina 00:01") == :delete(2, "amina", :run_at(86_460))
+  expect step("delete t amina 00:00-00:01") == :delete(2, "amina", :part(span(86_400, 86_460)))
   expect step("name w amina 00:00 Hills #2")
     == :correct(0, "amina", :run_at(86_400), :name("Hills #2"))
   expect step("prefer t kibet 00:00-00:01 p")
