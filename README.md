@@ -43,6 +43,7 @@ comment is a line that begins with `#`, or whatever follows a `#` that stands al
 | `prefer DEVICE RUNNER WHEN SOURCE` | Uses the device SOURCE for a run (a TIME) or a part of one (FROM-TO) |
 | `distance DEVICE RUNNER WHEN METERS` | Enters the distance of a run, or of a part, by hand |
 | `show DEVICE` | Prints what that device shows now |
+| `changes DEVICE RUNNER` | Lists the deletions and corrections that it holds, each with its author and number |
 
 ## Runs that are still arriving
 After a dropped contact, a device may hold only the first pieces of a recording, but each says when the

@@ -49,6 +49,11 @@ fn Camp.take_step(edit self, step: Step) {
 
       @out.push("")
     }
+    :changes(device, runner) => {
+      @section("{@nodes[device].name} lists {runner}'s changes")
+      @out.append(report.change_lines(@nodes[device].changes(runner)))
+      @out.push("")
+    }
   }
 }
 

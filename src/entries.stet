@@ -27,6 +27,15 @@ pub type Fact =
   | deleted(Span)
   | corrected(Correction)
 
+// The time that a change is about, or none if this is neither a deletion nor a correction.
+pub fn Fact.changed_span(self) -> Span? {
+  match self {
+    :deleted(span) => span
+    :corrected(correction) => correction.span
+    :recorded(_, _, _, _) => none
+  }
+}
+
 // Each device numbers its own entries about a runner from 0, so no two share an author and a
 // number.
 pub data Entry { author: Text, number: Size, fact: Fact }

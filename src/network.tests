@@ -169,8 +169,30 @@ fn Network.is_arriving(self, device: Device, runner: Str, run: Span) -> Bool {
   })
 }
 
+fn Device.changes(self, runner: Str) -> List<Entry> {
+  @about(runner).filter(entry => entry.fact is :deleted(_) | :corrected(_))
+}
+
+fn Device.own_changes(self, runner: Str) -> List<Entry> {
+  @changes(runner).filter(entry => entry.author == @node.name)
+}
+
+// A number has to mean what it does on the device that made the change.
+fn Network.check_changes(self, device: Device, runner: Str) {
+  (list, expected) = (device.node.changes(runner), device.changes(runner))
+  expect list.size == expected.size
+  expect expected.all(entry => list.any(listed => listed.entry == entry))
+  for author in @devices {
+    made = author.own_changes(runner)
+    for listed in list.filter(each => each.entry.author == author.node.name) {
+      expect listed.entry == made[listed.number - 1]
+    }
+  }
+}
+
 fn Network.check_device(self, device: Device, runner: Str) {
   expect_holds(device.node, runner, device.about(runner))
+  @check_changes(device, runner)
   for run in runs.group(device.node.timeline(runner)) {
     expect run.is_arriving == @is_arriving(device, runner, run.span)
   }

@@ -3,7 +3,7 @@
 part proofs/node
 
 import ./entries { Change, Correction, Entry, Fact, Sensor, Signed, are_numbered_apart }
-import ./ledger { Counts, Ledger }
+import ./ledger { Counts, Ledger, Listed }
 import ./pieces { Piece }
 import ./rules
 import ./runs { Run }
@@ -107,6 +107,10 @@ pub fn Node.entries(self, runner: Str) -> List<Entry> {
 }
 
 pub fn Node.timeline(self, runner: Str) -> Timeline { timeline.merge(@entries(runner)) }
+
+pub fn Node.changes(self, runner: Str) -> List<Listed> {
+  if @ledgers.get(runner) is some(held) { held.changes() } else { [] }
+}
 
 // Devices that hold the same entries about a runner show the same, however they came by them.
 pub proof fn devices_agree(one: Node, other: Node, runner: Text) {

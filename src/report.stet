@@ -1,5 +1,7 @@
-// Prints a runner's weeks, the runs in each, and the source behind every stretch.
+// Prints a runner's weeks, the runs in each, the source behind every stretch, and who changed what.
 import ./clock
+import ./entries { Fact }
+import ./ledger { Listed }
 import ./runs { Run }
 import ./spans { Span }
 import ./timeline { Stretch, Timeline }
@@ -82,4 +84,26 @@ fn origin(stretch: Stretch) -> Text {
   device = stretch.source.device
   if stretch.source.sensor is :hand { return "entered by hand on {device}" }
   if stretch.chosen_by is some(chooser) { "{device}, preferred on {chooser}" } else { device }
+}
+
+pub fn change_lines(changes: [Listed]) -> List<Text> {
+  if changes.is_empty() { return ["  none"] }
+  changes.map(change_line)
+}
+
+fn change_line(listed: Listed) -> Text {
+  what = describe(listed.entry.fact)
+  "  {clock.dated(listed.span)}  {listed.entry.author} {listed.number}: {what}"
+}
+
+fn describe(change: Fact) -> Text {
+  match change {
+    :deleted(_) => "deleted"
+    :corrected(correction) => match correction.change {
+      :prefer(device) => "preferred {device}"
+      :distance(meters) => "entered {distance(meters)}"
+      :name(name) => "named \"{name}\""
+    }
+    :recorded(_, _, _, _) => panic("only changes are listed")
+  }
 }

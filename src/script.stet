@@ -18,6 +18,7 @@ pub type Step =
   | delete(device: Size, runner: Text, target: Target)
   | correct(device: Size, runner: Text, target: Target, change: Change)
   | show(device: Size)
+  | changes(device: Size, runner: Text)
 
 pub data Script { devices: List<Device> = [], runners: List<Text> = [], steps: List<Step> = [] }
 
@@ -37,6 +38,7 @@ table Keyword | operands: Str {
   prefer      | "DEVICE RUNNER TIME|FROM-TO SOURCE"
   distance    | "DEVICE RUNNER TIME|FROM-TO METERS"
   show        | "DEVICE"
+  changes     | "DEVICE RUNNER"
 }
 
 type Parser { script: Script = Script {}, line: Int = 0, day: time.Date? = none }
@@ -90,6 +92,7 @@ fn Parser.read(edit self, words: [Str]) -> Step? {
       return :correct(@holder(device, runner), runner, @target(when), :distance(@meters(meters)))
     }
     ["show", device] => return :show(@device(device))
+    ["changes", device, runner] => return :changes(@holder(device, runner), runner)
     else => fail @mistake("expected: {keyword.name} {keyword.operands}")
   }
 
