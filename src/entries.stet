@@ -19,6 +19,9 @@ pub type Change =
 // `stamp` is above that of every correction that the author had seen.
 pub data Correction { stamp: Int, span: Span, change: Change }
 
+// Which of a runner's entries is meant.
+pub data EntryId { author: Text, number: Size }
+
 pub type Fact =
   // `recording` is the number of the recording's first entry. Every piece says when the whole
   // recording ends, so a device that holds any of them can tell whether more are coming.
@@ -26,13 +29,15 @@ pub type Fact =
   // These two name a stretch of time and not a run, so they outlive any regrouping.
   | deleted(Span)
   | corrected(Correction)
+  // Takes back one deletion or correction, which may reach a device before or after this does.
+  | undone(EntryId)
 
 // The time that a change is about, or none if this is neither a deletion nor a correction.
 pub fn Fact.changed_span(self) -> Span? {
   match self {
     :deleted(span) => span
     :corrected(correction) => correction.span
-    :recorded(_, _, _, _) => none
+    :recorded(_, _, _, _) | :undone(_) => none
   }
 }
 
@@ -40,12 +45,32 @@ pub fn Fact.changed_span(self) -> Span? {
 // number.
 pub data Entry { author: Text, number: Size, fact: Fact }
 
+pub fn Entry.id(self) -> EntryId { EntryId { author: @author, number: @number } }
+
 pub spec fn are_numbered_apart(held: [Entry]) -> Bool {
   every j in 0..held.size {
     every i in 0..j {
       held[i].author != held[j].author or held[i].number != held[j].number
     }
   }
+}
+
+// Who undid each entry. If several devices did, it's the name that sorts first.
+pub fn undoers(held: [Entry]) -> Map<EntryId, Text> {
+  var found = Map<EntryId, Text>()
+  for entry in held {
+    :undone(id) = entry.fact else continue
+    if found.get(id) is some(first) and first < entry.author { continue }
+    found[id] = entry.author
+  }
+
+  found
+}
+
+// Leaves out the changes that are undone.
+pub fn standing(held: [Entry]) -> List<Entry> {
+  undone = undoers(held)
+  held.filter(entry => entry.fact.changed_span() is none or not undone.has(entry.id()))
 }
 
 pub spec fn are_deletions_of(held: [Entry], deleted: [Span]) -> Bool {

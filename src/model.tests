@@ -3,7 +3,7 @@
 import random
 import ./entries { Change, Entry, Fact, Sensor }
 import ./runs
-import ./samples { correction, piece, span, written_by }
+import ./samples { correction, piece, span, undo, written_by }
 import ./timeline
 import ./weeks
 
@@ -158,12 +158,11 @@ fn names_between(items: [Item], start: Int, end: Int) -> List<Text> {
   names
 }
 
-test "runs, sources, names and weekly totals match the model" (draws: List<Draw>) {
-  items = items_of(draws)
+fn expect_match(items: [Item], held: [Entry]) {
   live = items.filter(item => item.what is :record(_, _, _, _) and not is_suppressed(items, item))
 
   reaches = live.map(item => reach(items, item))
-  merged = timeline.merge(items.map(item => item.entry()))
+  merged = timeline.merge(held)
 
   var by_week = Map<Int, Int>(), found = List<(Int, Int, Int)>(), is_in_run = false
   for second in earliest..latest {
@@ -192,6 +191,29 @@ test "runs, sources, names and weekly totals match the model" (draws: List<Draw>
   totals = weeks.totals(merged.stretches)
   expect totals.size == by_week.size
   for week, meters in by_week { expect totals.get(week) == meters }
+}
+
+test "runs, sources, names and weekly totals match the model" (draws: List<Draw>) {
+  items = items_of(draws)
+  expect_match(items, items.map(item => item.entry()))
+}
+
+test "with undos, they match a model that never hears of the undone changes" (
+  draws: List<(Draw, Author?)>,
+  seed: u8,
+) {
+  var kept = List<Item>(), held = List<Entry>(), rng = random.new(seed)
+  for at, item in items_of(draws.map(((draw, _)) => draw)) {
+    held.push(item.entry())
+    if draws[at].1 is some(undoer) and item.what is not :record(_, _, _, _) {
+      held.push(Entry { author: undoer.name, number: draws.size + at, fact: undo(item.author, at) })
+    } else {
+      kept.push(item)
+    }
+  }
+
+  rng.shuffle(edit held)
+  expect_match(kept, held)
 }
 
 // The seconds after a recording's last piece that this piece of it says are to come.

@@ -2,7 +2,7 @@
 // and says when it loses power.
 part proofs/node
 
-import ./entries { Change, Correction, Entry, Fact, Sensor, Signed, are_numbered_apart }
+import ./entries { Change, Correction, Entry, Fact, Sensor, are_numbered_apart }
 import ./ledger { Counts, Ledger, Listed }
 import ./pieces { Piece }
 import ./rules
@@ -254,7 +254,7 @@ pub fn Node.correct(edit self, runner: Str, target: Target, change: Change) -> S
     }
   }
 
-  // It's saved, and is later than every correction that this device held.
+  // It's saved, and is later than every correction that this device held, undone or not.
   claim if succeeds {
     any stamp: Int {
       @just_saved(runner, :corrected(Correction { stamp, span: result, change }))
@@ -268,18 +268,25 @@ pub fn Node.correct(edit self, runner: Str, target: Target, change: Change) -> S
 
   claim if fails { identical(self, old self) }
 
-  merged = @timeline(runner)
-  span = span_to_correct(locate(merged, target), target, change)
-  stamp = next_stamp(merged)
-  proof is_above_all_held(@entries(runner), merged.corrections, stamp)
+  held = @entries(runner)
+  span = span_to_correct(locate(timeline.merge(held), target), target, change)
+  stamp = next_stamp(held)
   @write(runner, :corrected(Correction { stamp, span, change }))
   span
 }
 
-fn next_stamp(merged: Timeline) -> Int {
-  claim every signed in merged.corrections { signed.correction.stamp < result }
+// This goes by the entries and not by the timeline, since undone corrections count too.
+fn next_stamp(held: [Entry]) -> Int {
+  claim every entry in held {
+    if entry.fact is :corrected(seen) { seen.stamp < result }
+  }
 
-  if merged.corrections.first() is some(latest) { latest.correction.stamp + 1 } else { 1 }
+  var latest = 0
+  for entry in held {
+    if entry.fact is :corrected(seen) { latest = max(latest, seen.stamp) }
+  }
+
+  latest + 1
 }
 
 fn locate(merged: Timeline, target: Target) -> Run {

@@ -104,6 +104,6 @@ fn describe(change: Fact) -> Text {
       :distance(meters) => "entered {distance(meters)}"
       :name(name) => "named \"{name}\""
     }
-    :recorded(_, _, _, _) => panic("only changes are listed")
+    :recorded(_, _, _, _) | :undone(_) => panic("only changes are listed")
   }
 }

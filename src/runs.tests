@@ -1,5 +1,5 @@
 import ./entries { Entry }
-import ./samples { correction, piece, span, written_by }
+import ./samples { correction, piece, span, undo, written_by }
 
 fn shown(held: [Entry]) -> List<Text> {
   group(timeline.merge(held)).map(run => "{run.span.start}-{run.span.end} {run.meters()}")
@@ -113,4 +113,24 @@ test "naming one half of a split run leaves the other half its name" {
   expect names(split + written_by("r", [correction(2, 0, 1000, :name("Easy"))])) == ["Easy", "Long"]
   expect names(split + written_by("r", [correction(2, 1000, 2000, :name("Bus"))]))
     == ["Long", "Long"]
+}
+
+test "undoing a deletion rejoins a run, and brings back its suppressed recording and corrections" {
+  watch = written_by("w", [piece(:watch, 990, 2010, 2040), correction(1, 1000, 2000, :name("Bus"))])
+  held = written_by("p", [piece(:phone, 0, 3000, 3000)]) + watch + deletion(1000, 2000)
+  expect shown(held) == ["0-1000 1000", "2000-3000 1000"]
+  undone = written_by(each("a", "z"), [undo("t", 0)])
+  expect shown(held + undone) == ["0-3000 4020"]
+  expect names(held + undone) == ["Bus"]
+}
+
+test "a deletion is judged without the undone one that it touches" {
+  tablet = written_by("t", [:deleted(span(1000, 2000)), :deleted(span(2000, 3000)), undo("t", 1)])
+  expect shown(tablet + written_by("p", [piece(:phone, 990, 3010, 2020)]))
+    == ["990-1000 10", "2000-3010 1010"]
+}
+
+test "neither a recording nor an undo can be undone" {
+  watch = written_by("w", [piece(:watch, 0, 100, 400), undo("t", 0), undo("w", 0), undo("w", 1)])
+  expect shown(watch + deletion(0, 100)) == ["0-100 400"]
 }

@@ -1,5 +1,5 @@
 // Short ways to write entries in tests.
-import ./entries { Change, Correction, Entry, Fact, Sensor }
+import ./entries { Change, Correction, Entry, EntryId, Fact, Sensor }
 import ./pieces { Meters, Piece }
 import ./spans { Second, Span }
 
@@ -21,6 +21,8 @@ pub fn piece(
 pub fn correction(stamp: Int, start: Second, end: Second, change: Change) -> Fact {
   :corrected(Correction { stamp, span: span(start, end), change })
 }
+
+pub fn undo(author: Str, number: Size) -> Fact { :undone(EntryId { author, number }) }
 
 // Numbers the facts as their author would.
 pub fn written_by(author: Str, facts: [Fact]) -> List<Entry> {

@@ -17,7 +17,7 @@ pub fn Stretch.meters(self) -> Meters { @piece.meters_in(@span) }
 pub type Timeline {
   pub readonly recordings: List<Recording>,  // These leave out the ones that a deletion suppresses.
   pub readonly stretches: List<Stretch>,     // These are the seconds that count, in order of time.
-  pub readonly corrections: List<Signed>,    // The latest is first.
+  pub readonly corrections: List<Signed>,    // The latest is first, and none is undone.
   pub readonly deleted: List<Span>,
   pub readonly missing: List<Span>,  // What's still to come of each recording, suppressed or not.
 }
@@ -73,7 +73,7 @@ pub fn merge(held: [Entry]) -> Timeline {
   claim arriving.are_missing_parts_of(held, result.missing)
 
   // Sorting comes first, so that nothing below can depend on the order of arrival.
-  sorted = in_order(held)
+  sorted = in_order(entries.standing(held))
   deleted = entries.deletions(sorted)
   gathered = recordings.gather(sorted)
   missing = arriving.missing_parts(gathered)
@@ -91,10 +91,11 @@ pub fn merge(held: [Entry]) -> Timeline {
   Timeline { recordings: ranked, stretches, corrections, deleted, missing }
 }
 
-fn in_order(held: [Entry]) -> List<Entry> {
-  claim is_permutation(result, held), rules.is_by_author(result)
+fn in_order(take held: List<Entry>) -> List<Entry> {
+  claim is_permutation(result, old held), rules.is_by_author(result)
 
-  held.sorted_by(entry => (entry.author[..], entry.number))
+  held.sort_by(entry => (entry.author[..], entry.number))
+  held
 }
 
 spec fn is_near_deletion(held: [Entry], second: Int) -> Bool {
