@@ -42,6 +42,7 @@ comment is a line that begins with `#`, or whatever follows a `#` that stands al
 | `name DEVICE RUNNER TIME WORD...` | Names a run |
 | `prefer DEVICE RUNNER WHEN SOURCE` | Uses the device SOURCE for a run (a TIME) or a part of one (FROM-TO) |
 | `distance DEVICE RUNNER WHEN METERS` | Enters the distance of a run, or of a part, by hand |
+| `undo DEVICE RUNNER AUTHOR N` | Takes back the Nth change that the device AUTHOR made about that runner |
 | `show DEVICE` | Prints what that device shows now |
 | `changes DEVICE RUNNER` | Lists the deletions and corrections that it holds, each with its author and number |
 

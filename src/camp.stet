@@ -41,6 +41,7 @@ fn Camp.take_step(edit self, step: Step) {
 
       @out.push("{@nodes[device].name} {deed(change, "{runner}'s {clock.dated(span)}")}")
     }
+    :undo(device, runner, author, number) => @undo(device, runner, author, number)
     :show(device) => {
       @section("{@nodes[device].name} shows")
       for runner in @runners.filter(each => @nodes[device].role.follows(each)) {
@@ -79,6 +80,20 @@ fn when(target: Target) -> Text {
     :run_at(at) => "at {clock.date(at)} {clock.time_since(clock.midnight_before(at), at)}"
     :part(span) => "over all of {clock.dated(span)}"
   }
+}
+
+fn Camp.undo(edit self, device: Size, runner: Str, author: Str, number: Size) {
+  change = "{runner}'s change {author} {number}"
+  @nodes[device].undo(runner, author, number) catch refusal {
+    reason = match refusal {
+      :not_held => "it doesn't hold {change}"
+      :already_undone => "{change} is already undone"
+    }
+
+    return @out.push("{@nodes[device].name} changed nothing: {reason}")
+  }
+
+  @out.push("{@nodes[device].name} undid {change}")
 }
 
 fn Camp.section(edit self, title: Str) {

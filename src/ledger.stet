@@ -1,6 +1,6 @@
 // The entries that a device holds about one runner. It has each author's from 0 with none missing,
 // so a count for each author says exactly what it holds.
-import ./entries { Entry, Fact, are_numbered_apart }
+import ./entries { Entry, EntryId, Fact, are_numbered_apart }
 import ./spans { Span }
 
 pub type Counts = Map<Text, Size>
@@ -92,21 +92,23 @@ pub fn Ledger.entries(self) -> List<Entry> {
 
 // A deletion or a correction. `number` is its place among its author's changes, from 1. That
 // needn't be stored, since whoever holds an entry holds all of its author's earlier ones.
-pub data Listed { entry: Entry, number: Int, span: Span }
+pub data Listed { entry: Entry, number: Int, span: Span, undone_by: Text? }
 
 // Returns them by start, then by author and then by number.
 pub fn Ledger.changes(self) -> List<Listed> {
+  undoers = entries.undoers(@entries())
   var found = List<Listed>()
-  for author, facts in @by_author { found.append(changes_by(author, facts)) }
+  for author, facts in @by_author { found.append(changes_by(author, facts, undoers)) }
   found.sort_by(listed => (listed.span.start, listed.entry.author[..], listed.number))
   found
 }
 
-fn changes_by(author: Str, facts: [Fact]) -> List<Listed> {
+fn changes_by(author: Str, facts: [Fact], undoers: Map<EntryId, Text>) -> List<Listed> {
   var found = List<Listed>()
   for at, fact in facts {
     span = fact.changed_span() else continue
-    found.push(Listed { entry: Entry { author, number: at, fact }, number: found.size + 1, span })
+    entry = Entry { author, number: at, fact }
+    found.push(Listed { entry, number: found.size + 1, span, undone_by: undoers.get(entry.id()) })
   }
 
   found

@@ -63,6 +63,21 @@ test "a bad script plays nothing" with scenarios {
   })
 }
 
+test "an undo on another runner's device is a mistake in the script" with scenarios {
+  input = """
+    watch w amina
+    watch k kibet
+    day 2027-01-05
+    record w 06:00-07:00 12000
+    delete w amina 06:05
+    undo k amina w 1
+    """
+  with_tool(() => {
+    expect run_command("play -", input: input)
+      == CommandResult { exit_code: 1, stderr: "onerun: line 6: k isn't amina's\n" }
+  })
+}
+
 test "a damaged script is refused or played, and never panics" (position: u16, new_byte: u8?) {
   var input = copy tuesday
   at = Int(position) % input.size

@@ -5,13 +5,14 @@ import ./entries { Change, Correction, Entry, Fact, Sensor }
 import ./node { Message, Node, Target }
 import ./pieces { Piece }
 import ./runs
-import ./samples { span }
+import ./samples { span, undo }
 import ./spans { Span }
 
 type Runner = amina | kibet
 type Who = Int where 0 <= it <= 5
 type Slot = Int where 0 <= it <= 5
 type Turns = Int where 1 <= it <= 5
+type Number = Int where 1 <= it <= 3
 type Edit = prefer | distance(u16) | name(Slot)
 
 type Move =
@@ -19,6 +20,7 @@ type Move =
   | delete(Who, Runner, Slot)
   | trim(Who, Runner, start: Slot, extra: Slot)
   | correct(Who, Runner, Slot, Edit)
+  | undo(Who, Runner, author: Who, Number)
   | ask(from: Who, to: Who, Runner)
   | deliver(which: u8, Turns)
   | fetch(from: Who, to: Who, Runner)
@@ -83,6 +85,22 @@ fn Device.correct(edit self, runner: Str, second: Int, what: Edit) {
   if change is :distance(meters) { expect shown.map(run => run.meters()) == [meters] }
 }
 
+fn undoers(held: [Entry], change: Entry) -> List<Text> {
+  held.filter(entry => entry.fact == undo(change.author, change.number)).map(entry => entry.author)
+}
+
+fn Device.undo(edit self, runner: Str, author: Str, number: Int) {
+  theirs = @changes(runner).filter(entry => entry.author == author)
+  if number > theirs.size {
+    expect @node.undo(runner, author, number) fails :not_held
+  } else if not undoers(@about(runner), theirs[number - 1]).is_empty() {
+    expect @node.undo(runner, author, number) fails :already_undone
+  } else {
+    expect @node.undo(runner, author, number) succeeds
+    @wrote(runner, undo(author, theirs[number - 1].number))
+  }
+}
+
 fn Device.receive(edit self, message: Message) -> Message? {
   if message is :entry(runner, entry) and entry.number == @count(runner, entry.author) {
     is_anothers = @node.role is :watch(owner) | :phone(owner) and owner != runner
@@ -131,6 +149,10 @@ fn Network.make(edit self, move: Move) {
       @device(who).delete(@runner(whose), :part(span(start * 100, (start + extra + 1) * 100)))
     }
     :correct(who, whose, slot, what) => @device(who).correct(@runner(whose), slot * 200, what)
+    :undo(who, whose, author, number) => {
+      name = copy @device(author).node.name
+      @device(who).undo(@runner(whose), name, number)
+    }
     :ask(from, to, whose) => @ask(from, to, @runner(whose))
     :deliver(which, turns) => if not @air.is_empty() { @follow(Int(which) % @air.size, turns) }
     :fetch(from, to, whose) => @fetch(from, to, @runner(whose))
@@ -182,6 +204,11 @@ fn Network.check_changes(self, device: Device, runner: Str) {
   (list, expected) = (device.node.changes(runner), device.changes(runner))
   expect list.size == expected.size
   expect expected.all(entry => list.any(listed => listed.entry == entry))
+  held = device.about(runner)
+  for listed in list {
+    expect listed.undone_by == undoers(held, listed.entry).sorted().first()
+  }
+
   for author in @devices {
     made = author.own_changes(runner)
     for listed in list.filter(each => each.entry.author == author.node.name) {
@@ -228,8 +255,9 @@ fn check(nodes: [Node], runners: List<Text>, moves: [Move]) {
     }
 
     expect not runs.group(agreed).any(run => run.is_arriving)
+    standing = written.filter(entry => undoers(written, entry).is_empty())
     for stretch in agreed.stretches {
-      expect not written.any(entry => entry.fact is :deleted(gone) and gone.overlaps(stretch.span))
+      expect not standing.any(entry => entry.fact is :deleted(gone) and gone.overlaps(stretch.span))
     }
   }
 }
@@ -251,4 +279,21 @@ test "tablets keep apart two runners who train at the same time" (moves: List<Mo
   ]
 
   check(nodes, ["amina", "kibet"], moves)
+}
+
+test "devices may undo each other's changes at the same time" (moves: List<Move>) {
+  nodes = [Node("watch", :watch("amina")), Node("phone", :phone("amina")), Node("coach", :tablet)]
+
+  // Drawn moves alone seldom leave a device with another's change to undo.
+  opening: List<Move> = [
+    :correct(0, :amina, 0, :distance(4000)),
+    :trim(0, :amina, 0, 1),
+    :fetch(1, 0, :amina),
+    :correct(1, :amina, 2, :name(1)),
+    :fetch(2, 1, :amina),
+    :delete(2, :amina, 2),
+    :fetch(0, 2, :amina),
+  ]
+
+  check(nodes, ["amina"], opening + moves)
 }

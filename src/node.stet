@@ -37,6 +37,8 @@ pub type Refusal =
   // It shows only a part of the run, and can't tell whether that part or all of it was meant.
   | still_arriving(shown: Span)
 
+pub type UndoRefusal = not_held | already_undone
+
 data Filed { runner: Text, entry: Entry }
 
 spec fn is_indexed(ledgers: Map<Text, Ledger>, filed: Filed) -> Bool {
@@ -311,6 +313,15 @@ fn span_to_correct(run: Run, target: Target, change: Change) -> Span {
     :name(_) => run.span  // A name passes to the rest of its run, so it needn't wait.
     :prefer(_) | :distance(_) => whole_span(run)
   }
+}
+
+// Takes back the change that `changes` lists with this author and number.
+pub fn Node.undo(edit self, runner: Str, author: Str, number: Int) {
+  held = @changes(runner)
+  listed = held.first_where(each => each.entry.author == author and each.number == number)
+    else fail UndoRefusal.not_held
+  if listed.undone_by is not none { fail UndoRefusal.already_undone }
+  @write(runner, :undone(listed.entry.id()))
 }
 
 fn Node.next_number(self, runner: Str) -> Size {

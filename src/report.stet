@@ -93,7 +93,9 @@ pub fn change_lines(changes: [Listed]) -> List<Text> {
 
 fn change_line(listed: Listed) -> Text {
   what = describe(listed.entry.fact)
-  "  {clock.dated(listed.span)}  {listed.entry.author} {listed.number}: {what}"
+  var line = "  {clock.dated(listed.span)}  {listed.entry.author} {listed.number}: {what}"
+  if listed.undone_by is some(device) { line.add("  (undone on {device})") }
+  line
 }
 
 fn describe(change: Fact) -> Text {

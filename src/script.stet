@@ -17,6 +17,7 @@ pub type Step =
   | crash(device: Size)
   | delete(device: Size, runner: Text, target: Target)
   | correct(device: Size, runner: Text, target: Target, change: Change)
+  | undo(device: Size, runner: Text, author: Text, number: Size)
   | show(device: Size)
   | changes(device: Size, runner: Text)
 
@@ -37,6 +38,7 @@ table Keyword | operands: Str {
   name        | "DEVICE RUNNER TIME WORD..."
   prefer      | "DEVICE RUNNER TIME|FROM-TO SOURCE"
   distance    | "DEVICE RUNNER TIME|FROM-TO METERS"
+  undo        | "DEVICE RUNNER AUTHOR N"
   show        | "DEVICE"
   changes     | "DEVICE RUNNER"
 }
@@ -90,6 +92,10 @@ fn Parser.read(edit self, words: [Str]) -> Step? {
     }
     ["distance", device, runner, when, meters] => {
       return :correct(@holder(device, runner), runner, @target(when), :distance(@meters(meters)))
+    }
+    ["undo", device, runner, author, number] => {
+      (undoer, _) = (@holder(device, runner), @holder(author, runner))
+      return :undo(undoer, runner, author, @change_number(number))
     }
     ["show", device] => return :show(@device(device))
     ["changes", device, runner] => return :changes(@holder(device, runner), runner)
@@ -184,6 +190,12 @@ fn seconds_since_midnight(word: Str) -> Int? {
 fn Parser.count(self, word: Str) -> Size {
   number = word.parse_digits(10) else fail @mistake("{word} isn't a whole number")
   Size.of(number) else fail @mistake("{word} is too large")
+}
+
+fn Parser.change_number(self, word: Str) -> Size {
+  number = @count(word)
+  if number == 0 { fail @mistake("changes are numbered from 1") }
+  number
 }
 
 fn Parser.percent(self, word: Str) -> Percent {

@@ -21,6 +21,7 @@ test "each kind of line" {
   expect step("sync t p drop 3") == :sync(2, 1, 3)
   expect step("crash p") == :crash(1)
   expect step("show t") == :show(2)
+  expect step("undo t kibet p 3") == :undo(2, "kibet", "p", 3)
   expect step("changes t kibet") == :changes(2, "kibet")
   expect step("delete t amina 00:01") == :delete(2, "amina", :run_at(86_460))
   expect step("delete t amina 00:00-00:01") == :delete(2, "amina", :part(span(86_400, 86_460)))
@@ -45,6 +46,12 @@ test "each mistake says where it is and what's wrong" {
   expect complaint("prefer t amina 06:00 p") == "5: p isn't amina's"
   expect complaint("changes t") == "5: expected: changes DEVICE RUNNER"
   expect complaint("changes p amina") == "5: p isn't amina's"
+  expect complaint("undo t amina w") == "5: expected: undo DEVICE RUNNER AUTHOR N"
+  expect complaint(each("undo x amina w 1", "undo t amina x 1")) == "5: there's no device named x"
+  expect complaint(each("undo p amina w 1", "undo t amina p 1")) == "5: p isn't amina's"
+  expect complaint("undo t amina w 0") == "5: changes are numbered from 1"
+  expect complaint("undo t amina w -1") == "5: -1 isn't a whole number"
+  expect complaint("undo t amina w 1.5") == "5: 1.5 isn't a whole number"
   expect complaint("day 2027-02-29") == "5: 2027-02-29 isn't a date"
   expect complaint("delete t amina 06:60") == "5: 06:60 isn't a time like 06:05:30"
   expect complaint("record w 06:00 5") == "5: 06:00 isn't a stretch like 06:00-06:45"
