@@ -16,7 +16,24 @@ const run_names: List<Text> = ["Easy", "Tempo", "Fartlek", "Hills", "Long run", 
 const minute = 60
 const hour = 3600
 
-type Writer { rng: random.Rng, text: Text = "" }
+type Mishap = nothing | phone_left_on | slip_undone_on_watch | slip_undone_elsewhere
+
+// These come in turn and not by chance, so that even a short camp has some.
+table mishap_of(place_in_fourteen_runs: Int) -> Mishap {
+  0 or 7 => :phone_left_on
+  2      => :slip_undone_elsewhere
+  5      => :slip_undone_on_watch
+  else   => :nothing
+}
+
+type Writer {
+  rng: random.Rng,
+  text: Text = "",
+  run_count: Int = 0,
+  // By runner. A watch only changes what it has just recorded, so it's never refused, and the
+  // numbers of its changes are known without playing the script.
+  watch_changes: Map<Text, Int> = Map(),
+}
 
 // What really happened. Its times are seconds since midnight.
 data Outing { runner: Text, span: Span, seconds_per_km: Int }
@@ -54,7 +71,16 @@ fn Writer.happens(edit self, percent: Percent) -> Bool { @rng.below(100) < perce
 fn Writer.day(edit self, runner: Str) {
   if @happens(85) {
     run = @outing(runner, 6 * hour, seconds_per_km: @rng.between(200, 290))
-    @record(run)
+    mishap = mishap_of(@run_count % 14)
+    @run_count += 1
+    @record_on_watch(run)
+    @record_on_phone(run, is_left_on: mishap is :phone_left_on)
+    match mishap {
+      :slip_undone_on_watch => @slip(run, undoer: run.watch())
+      :slip_undone_elsewhere => @slip(run, undoer: if @happens(50) { "coach" } else { run.phone() })
+      :nothing | :phone_left_on => {}
+    }
+
     @meet(run)
     @correct(run)
     @meet(run)
@@ -65,7 +91,7 @@ fn Writer.day(edit self, runner: Str) {
     ride = @outing(runner, 14 * hour, seconds_per_km: 80)
     @line("record {ride.watch()} {@leg(ride, ride.span)}")
     @line("record {ride.phone()} {@leg(ride, @roughly(ride.span))}")
-    @line("delete {ride.watch()} {runner} {clock.time_since(0, ride.span.start)}")
+    _ = @change_on_watch(ride, "delete", clock.time_since(0, ride.span.start))
   }
 }
 
@@ -86,7 +112,7 @@ fn Writer.leg(edit self, run: Outing, span: Span) -> Text {
   "{clock.times_since(0, span)} {meters}"
 }
 
-fn Writer.record(edit self, run: Outing) {
+fn Writer.record_on_watch(edit self, run: Outing) {
   stop = run.span.start + @rng.between(10 * minute, 25 * minute)
   before = @leg(run, Span { start: run.span.start, end: stop })
   after = @leg(run, Span { start: stop + @rng.between(minute, 10 * minute), end: run.span.end })
@@ -97,10 +123,37 @@ fn Writer.record(edit self, run: Outing) {
     3 | 4 => @line("record {watch} {before}\ncrash {watch}\nrecord {watch} {after}")
     else => @line("record {watch} {@leg(run, run.span)}")
   }
+}
 
-  if @happens(80) {
+fn Writer.record_on_phone(edit self, run: Outing, is_left_on: Bool) {
+  if is_left_on {
+    span = Span { start: run.span.end, end: run.span.end + @rng.between(10 * minute, 30 * minute) }
+    ride = Outing { ..run, span, seconds_per_km: 80 }
+    @line("record {run.phone()} {@leg(run, run.span)} {@leg(ride, span)}  # and the ride home")
+    @line("delete {run.phone()} {run.runner} {clock.times_since(0, span)}")
+  } else if @happens(80) {
     @line("record {run.phone()} {@leg(run, @roughly(run.span))}")
   }
+}
+
+// Returns the change's number.
+fn Writer.change_on_watch(edit self, run: Outing, keyword: Str, operands: Str) -> Int {
+  @line("{keyword} {run.watch()} {run.runner} {operands}")
+  @watch_changes.increment(run.runner)
+  @watch_changes[run.runner]
+}
+
+// The run is deleted by mistake, or its distance is typed with a 0 too many, and that's undone.
+fn Writer.slip(edit self, run: Outing, undoer: Str) {
+  at = clock.time_since(0, run.span.start)
+  number = if @happens(50) {
+    @change_on_watch(run, "delete", at)
+  } else {
+    @change_on_watch(run, "distance", "{at} {run.span.seconds() * 1000 / run.seconds_per_km}0")
+  }
+
+  if undoer != run.watch() { @line("sync {run.watch()} {undoer}") }
+  @line("undo {undoer} {run.runner} {run.watch()} {number}")
 }
 
 fn Writer.meet(edit self, run: Outing) {

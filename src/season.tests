@@ -37,3 +37,25 @@ test "drops, noise and crashes make no difference to the final report" (seed: u3
   stormy = without(script(2, 1, noise, seed), ["delete", "name", "prefer", "distance"])
   expect outcome(stormy) == outcome(without(stormy, ["sync", "crash", "noise"]))
 }
+
+test "a camp trims runs, and undoes changes on their own device and on another" (seed: u32) {
+  text = script(2, 2, 0, seed)
+  played = camp.play(scripts.parse(text))
+  trims = text.lines().count(line => line.starts_with("delete ") and line.contains("-phone "))
+  expect trims >= 2 and played.count(line => line.contains("-phone deleted ")) == trims
+
+  undos = played.filter(line => line.contains(" undid "))
+  expect undos.size == text.lines().count(line => line.starts_with("undo "))
+  expect 0 < undos.count(line => line.contains("-watch undid ")) < undos.size
+}
+
+test "a camp's undos take back its slips, and never the deletion of a ride" (seed: u32) {
+  played = camp.play(scripts.parse("{script(2, 2, 0, seed)}changes kibet-watch kibet"))
+  undos = played.filter(line => line.contains(" undid "))
+  for line in played {
+    [_, times, "kibet-watch", number, ..] = line.words().list() else continue
+    if not number.ends_with(":") { continue }
+    is_undone = undos.any(undo => undo.ends_with("kibet-watch {number.trim_suffix(":")}"))
+    expect is_undone == times.starts_with("06:")
+  }
+}

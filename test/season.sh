@@ -5,6 +5,8 @@ set -eu
 "$PROGRAM" camp --runners 30 --weeks 26 --seed 3 > out
 grep -q 'lost contact' out
 grep -q 'crashed' out
+grep -q 'phone deleted' out
+grep -q 'coach undid' out
 
 sed -n '/^== After/,$p' out | tr -d , | awk '
   / week of /  { weeks += $5; week_count++ }
