@@ -55,10 +55,22 @@ pub spec fn are_numbered_apart(held: [Entry]) -> Bool {
   }
 }
 
+pub spec fn is_first_undoer(held: [Entry], id: EntryId, undoer: Text?) -> Bool {
+  match undoer {
+    some(name) => (any undo in held { undo.fact == :undone(id) and undo.author == name })
+      and every undo in held { not (undo.fact == :undone(id) and undo.author < name) }
+    none => every undo in held { undo.fact != :undone(id) }
+  }
+}
+
 // Who undid each entry. If several devices did, it's the name that sorts first.
 pub fn undoers(held: [Entry]) -> Map<EntryId, Text> {
+  claim every id: EntryId { is_first_undoer(held, id, result.get(id)) }
+
   var found = Map<EntryId, Text>()
-  for entry in held {
+  for at, entry in held {
+    invariant every id: EntryId { is_first_undoer(held[..at], id, found.get(id)) }
+
     :undone(id) = entry.fact else continue
     if found.get(id) is some(first) and first < entry.author { continue }
     found[id] = entry.author
@@ -67,10 +79,16 @@ pub fn undoers(held: [Entry]) -> Map<EntryId, Text> {
   found
 }
 
-// Leaves out the changes that are undone.
+// Leaves out the undos, and the changes that they take back.
 pub fn standing(held: [Entry]) -> List<Entry> {
+  claim result == rules.standing(held)
+
   undone = undoers(held)
-  held.filter(entry => entry.fact.changed_span() is none or not undone.has(entry.id()))
+  held.filter(entry => match entry.fact {
+    :recorded(_, _, _, _) => true
+    :deleted(_) | :corrected(_) => not undone.has(entry.id())
+    :undone(_) => false
+  })
 }
 
 pub spec fn are_deletions_of(held: [Entry], deleted: [Span]) -> Bool {

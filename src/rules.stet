@@ -1,9 +1,25 @@
 // The rules of NOTES.md for a merge, in terms of the entries that a device holds. Only claims use
 // these. They share no code with the merge, so that one slip can't change both.
-import ./entries { Entry, Signed }
+import ./entries { Entry, EntryId, Fact, Signed }
 import ./pieces { Piece }
 import ./recordings { Source }
 import ./spans { Second, Span }
+
+pub spec fn is_change(fact: Fact) -> Bool { fact is :deleted(_) | :corrected(_) }
+
+pub spec fn undoes(undo: Entry, change: Entry) -> Bool {
+  undo.fact == :undone(EntryId { author: change.author, number: change.number })
+}
+
+pub spec fn is_undone(held: [Entry], entry: Entry) -> Bool {
+  is_change(entry.fact) and any undo in held { undoes(undo, entry) }
+}
+
+// The recordings, and the changes that aren't undone. The rules for deletions and corrections below
+// are applied to these.
+pub spec fn standing(held: [Entry]) -> [Entry] {
+  held.filter(entry => entry.fact is not :undone(_) and not is_undone(held, entry))
+}
 
 pub data Measure { source: Source, piece: Piece }
 

@@ -58,18 +58,19 @@ spec fn lose_no_live_second(held: [Entry], stretches: [Stretch]) -> Bool {
 }
 
 pub fn merge(held: [Entry]) -> Timeline {
+  spec standing = rules.standing(held)
   claim every second: Second {
-    not (is_deleted(held, second) and counts(result.stretches, second))
+    not (is_deleted(standing, second) and counts(result.stretches, second))
   }
 
   // No meter is made up, and a suppressed recording leaves no scraps, even under a correction.
-  claim every stretch in result.stretches { lineup.is_held(held, stretch) }
+  claim every stretch in result.stretches { lineup.is_held(standing, stretch) }
 
   // Every second of any other recording counts, unless it's deleted.
-  claim lose_no_live_second(held, result.stretches)
+  claim lose_no_live_second(standing, result.stretches)
 
-  claim are_from_best_sources(held, result.stretches)
-  claim entries.are_corrections_of(held, result.corrections)
+  claim are_from_best_sources(standing, result.stretches)
+  claim entries.are_corrections_of(standing, result.corrections)
   claim arriving.are_missing_parts_of(held, result.missing)
 
   // Sorting comes first, so that nothing below can depend on the order of arrival.
@@ -79,15 +80,16 @@ pub fn merge(held: [Entry]) -> Timeline {
   missing = arriving.missing_parts(gathered)
   spec unfiltered = gathered
   ranked = recordings.surviving(gathered, deleted)
-  proof recordings.whole_in_any_order(held, sorted, unfiltered)
-  proof arriving.remainders_are_missing(held, unfiltered, missing)
-  proof recordings.survivors_are_live(held, unfiltered, deleted, ranked)
+  proof recordings.whole_in_any_order(standing, sorted, unfiltered)
+  proof arriving.remainders_are_missing(standing, unfiltered, missing)
+  proof recordings_stand(held)
+  proof recordings.survivors_are_live(standing, unfiltered, deleted, ranked)
   corrections = entries.corrections(sorted)
   offered = lineup.offers(ranked, corrections)
-  proof lineup.first_offer_is_best(held, ranked, corrections, offered)
+  proof lineup.first_offer_is_best(standing, ranked, corrections, offered)
   stretches = choose(deleted, offered)
-  proof winners_are_best(held, offered, stretches)
-  proof live_seconds_count(held, ranked, deleted, stretches)
+  proof winners_are_best(standing, offered, stretches)
+  proof live_seconds_count(standing, ranked, deleted, stretches)
   Timeline { recordings: ranked, stretches, corrections, deleted, missing }
 }
 
@@ -96,6 +98,18 @@ fn in_order(take held: List<Entry>) -> List<Entry> {
 
   held.sort_by(entry => (entry.author[..], entry.number))
   held
+}
+
+proof fn recordings_stand(held: [Entry]) {
+  claim every source: Source {
+    every piece: Piece {
+      rules.has_piece(rules.standing(held), source, piece) == rules.has_piece(held, source, piece)
+    }
+  }
+
+  claim every part: Span {
+    rules.is_missing_part(rules.standing(held), part) == rules.is_missing_part(held, part)
+  }
 }
 
 spec fn is_near_deletion(held: [Entry], second: Int) -> Bool {
@@ -107,16 +121,20 @@ spec fn is_near_deletion(held: [Entry], second: Int) -> Bool {
 // Whatever is suppressed, a deletion never costs a second that's over two minutes away from it.
 pub proof fn deletion_stays_near(held: [Entry], entry: Entry, second: Second) {
   require held.has(entry), entry.fact is :recorded(_, _, piece, _) and piece.span.covers(second)
-  claim counts(merge(held).stretches, second) or is_near_deletion(held, second)
 
+  spec standing = rules.standing(held)
+  claim counts(merge(held).stretches, second) or is_near_deletion(standing, second)
+
+  recordings_stand(held)
   if rules.measure_in(entry) is some(measure) {
     prove every gone: Span {
-      if rules.is_all_deleted(held, gone) and rules.is_recording_of(held, measure.source, gone) {
-        is_near_deletion(held, second)
+      if rules.is_all_deleted(standing, gone)
+          and rules.is_recording_of(standing, measure.source, gone) {
+        is_near_deletion(standing, second)
       }
     } by {
       // The nearest second of that span is deleted.
-      prove is_deleted(held, max(gone.start, min(second, gone.end - 1)))
+      prove is_deleted(standing, max(gone.start, min(second, gone.end - 1)))
     }
   }
 }
@@ -127,14 +145,15 @@ pub proof fn separate_run_is_kept(held: [Entry], source: Source, reach: Span) {
     if rules.has_piece(held, source, piece) { reach.contains(piece.span) }
   }
 
-  require every second in reach.start..reach.end { not is_deleted(held, second) }
+  require every second in reach.start..reach.end { not is_deleted(rules.standing(held), second) }
   claim every piece: Piece {
     if rules.has_piece(held, source, piece) {
       every second in piece.span.start..piece.span.end { counts(merge(held).stretches, second) }
     }
   }
 
-  prove not rules.is_suppressed(held, source)
+  recordings_stand(held)
+  prove not rules.is_suppressed(rules.standing(held), source)
 }
 
 // Devices that hold the same entries get the same timeline, whatever order they hold them in.
@@ -143,7 +162,40 @@ pub proof fn order_is_ignored(mine: [Entry], yours: [Entry]) {
   require entries.are_numbered_apart(mine)
   claim merge(mine) == merge(yours)
 
-  prove identical(in_order(mine), in_order(yours))
+  only_standing_counts(mine, yours)
+}
+
+// A device shows just what it would if an undone change and its undos had never been written. So
+// that change has no effect, and no other is taken back with it.
+pub proof fn undo_takes_back_one_change(held: [Entry], change: Entry, undo: Entry, rest: [Entry]) {
+  require entries.are_numbered_apart(held)
+  require held.has(change), rules.is_change(change.fact), held.has(undo), rules.undoes(undo, change)
+  require rest == held.filter(entry => entry != change and not rules.undoes(entry, change))
+  claim merge(held) == merge(rest)
+
+  only_standing_counts(held, rest)
+}
+
+// No undo of anything else brings back a second of a deletion.
+pub proof fn stays_deleted_until_undone(held: [Entry], deletion: Entry, second: Second) {
+  require held.has(deletion), deletion.fact is :deleted(span) and span.covers(second)
+  require every entry in held { not rules.undoes(entry, deletion) }
+  claim not counts(merge(held).stretches, second)
+}
+
+proof fn only_standing_counts(mine: [Entry], yours: [Entry]) {
+  require entries.are_numbered_apart(mine)
+  require is_permutation(rules.standing(mine), rules.standing(yours))
+  claim merge(mine) == merge(yours)
+
+  prove entries.are_numbered_apart(rules.standing(mine))
+
+  sort_alike(entries.standing(mine), entries.standing(yours))
+}
+
+proof fn sort_alike(mine: List<Entry>, yours: List<Entry>) {
+  require is_permutation(mine, yours), entries.are_numbered_apart(mine)
+  claim identical(in_order(mine), in_order(yours))
 }
 
 // The stretch is a part of this offer, and no better offer has any of its seconds.
