@@ -1,6 +1,7 @@
 // The entries that a device holds about one runner. It has each author's from 0 with none missing,
 // so a count for each author says exactly what it holds.
 import ./entries { Entry, EntryId, Fact, are_numbered_apart }
+import ./rules
 import ./spans { Span }
 
 pub type Counts = Map<Text, Size>
@@ -94,22 +95,104 @@ pub fn Ledger.entries(self) -> List<Entry> {
 // needn't be stored, since whoever holds an entry holds all of its author's earlier ones.
 pub data Listed { entry: Entry, number: Int, span: Span, undone_by: Text? }
 
+// The entry is a change, and these are its span and its number among the author's facts.
+spec fn is_listed_from(facts: [Fact], listed: Listed) -> Bool {
+  facts.get(listed.entry.number) == listed.entry.fact
+    and rules.is_change_of(listed.entry.fact, listed.span)
+    and listed.number == 1 + facts[..listed.entry.number].count(fact => rules.is_change(fact))
+}
+
+pub spec fn Ledger.lists(self, listed: Listed) -> Bool {
+  @by_author.get(listed.entry.author) is some(facts)
+    and is_listed_from(facts, listed)
+    and @is_first_undoer(listed.entry, listed.undone_by)
+}
+
+spec fn Ledger.is_first_undoer(self, change: Entry, undoer: Text?) -> Bool {
+  match undoer {
+    some(name) => (any undo: Entry {
+      @holds(undo) and rules.undoes(undo, change) and undo.author == name
+    })
+      and every undo: Entry {
+        not (@holds(undo) and rules.undoes(undo, change) and undo.author < name)
+      }
+    none => every undo: Entry { not (@holds(undo) and rules.undoes(undo, change)) }
+  }
+}
+
 // Returns them by start, then by author and then by number.
 pub fn Ledger.changes(self) -> List<Listed> {
+  claim every listed: Listed { result.has(listed) == @lists(listed) }
+
   undoers = entries.undoers(@entries())
   var found = List<Listed>()
-  for author, facts in @by_author { found.append(changes_by(author, facts, undoers)) }
+  for author, facts in @by_author {
+    invariant every listed: Listed {
+      found.has(listed) == (@lists(listed) and not _rest.has(listed.entry.author))
+    }
+
+    found.append(changes_by(author, facts, undoers))
+  }
+
   found.sort_by(listed => (listed.span.start, listed.entry.author[..], listed.number))
   found
 }
 
+spec fn is_listed_by(
+  author: Str,
+  facts: [Fact],
+  undoers: Map<EntryId, Text>,
+  listed: Listed,
+) -> Bool {
+  listed.entry.author == author
+    and is_listed_from(facts, listed)
+    and listed.undone_by == undoers.get(EntryId { author, number: listed.entry.number })
+}
+
 fn changes_by(author: Str, facts: [Fact], undoers: Map<EntryId, Text>) -> List<Listed> {
+  claim every listed: Listed {
+    result.has(listed) == is_listed_by(author, facts, undoers, listed)
+  }
+
   var found = List<Listed>()
   for at, fact in facts {
+    invariant found.size == facts[..at].count(done => rules.is_change(done))
+    invariant every listed: Listed {
+      found.has(listed)
+        == (is_listed_by(author, facts, undoers, listed) and listed.entry.number < at)
+    }
+
     span = fact.changed_span() else continue
     entry = Entry { author, number: at, fact }
     found.push(Listed { entry, number: found.size + 1, span, undone_by: undoers.get(entry.id()) })
   }
 
   found
+}
+
+// Two ledgers give a number to the same change, however much more of its author's one of them has.
+pub proof fn numbers_agree(fewer: Ledger, more: Ledger, one: Listed, other: Listed) {
+  require fewer.lists(one), more.lists(other), one.entry.author == other.entry.author
+  require every entry: Entry {
+    if entry.author == one.entry.author and fewer.holds(entry) { more.holds(entry) }
+  }
+
+  claim (one.number == other.number) == (one.entry == other.entry)
+
+  author = one.entry.author
+  prove every number, fact in fewer.by_author[author] { more.holds(Entry { author, number, fact }) }
+  prove fewer.by_author[author].is_prefix_of(more.by_author[author])
+  prove is_listed_from(more.by_author[author], one)
+  numbers_rise(more.by_author[author], one, other)
+  numbers_rise(more.by_author[author], other, one)
+}
+
+proof fn numbers_rise(facts: [Fact], one: Listed, other: Listed) {
+  require is_listed_from(facts, one), is_listed_from(facts, other)
+  claim if one.entry.number < other.entry.number { one.number < other.number }
+
+  (first, second) = (one.entry.number, other.entry.number)
+  if first < second {
+    prove facts[..second] == facts[..first] + [facts[first]] + facts[first + 1..second]
+  }
 }

@@ -2,7 +2,7 @@
 // and says when it loses power.
 part proofs/node
 
-import ./entries { Change, Correction, Entry, Fact, Sensor, are_numbered_apart }
+import ./entries { Change, Correction, Entry, EntryId, Fact, Sensor, are_numbered_apart }
 import ./ledger { Counts, Ledger, Listed }
 import ./pieces { Piece }
 import ./rules
@@ -110,7 +110,13 @@ pub fn Node.entries(self, runner: Str) -> List<Entry> {
 
 pub fn Node.timeline(self, runner: Str) -> Timeline { timeline.merge(@entries(runner)) }
 
+pub spec fn Node.lists(self, runner: Str, listed: Listed) -> Bool {
+  @ledgers.get(runner) is some(held) and held.lists(listed)
+}
+
 pub fn Node.changes(self, runner: Str) -> List<Listed> {
+  claim every listed: Listed { result.has(listed) == @lists(runner, listed) }
+
   if @ledgers.get(runner) is some(held) { held.changes() } else { [] }
 }
 
@@ -121,6 +127,27 @@ pub proof fn devices_agree(one: Node, other: Node, runner: Text) {
 
   same_entries_are_a_reordering(one.entries(runner), other.entries(runner))
   timeline.order_is_ignored(one.entries(runner), other.entries(runner))
+}
+
+// A number means the same change on any device that holds at least as much of its author's. The
+// author is such a device for ever, since it never loses an entry of its own.
+pub proof fn numbers_keep_their_meaning(
+  fewer: Node,
+  more: Node,
+  runner: Text,
+  one: Listed,
+  other: Listed,
+) {
+  require fewer.lists(runner, one),
+    more.lists(runner, other),
+    one.entry.author == other.entry.author
+  require every entry: Entry {
+    if entry.author == one.entry.author and fewer.holds(runner, entry) { more.holds(runner, entry) }
+  }
+
+  claim (one.number == other.number) == (one.entry == other.entry)
+
+  ledger.numbers_agree(fewer.ledgers[runner], more.ledgers[runner], one, other)
 }
 
 // A device marks just the runs that are still arriving, going by the entries that it holds.
@@ -315,8 +342,37 @@ fn span_to_correct(run: Run, target: Target, change: Change) -> Span {
   }
 }
 
+spec fn Node.lists_as(self, runner: Str, listed: Listed, author: Str, number: Int) -> Bool {
+  @lists(runner, listed) and listed.entry.author == author and listed.number == number
+}
+
 // Takes back the change that `changes` lists with this author and number.
 pub fn Node.undo(edit self, runner: Str, author: Str, number: Int) {
+  claim succeeds == any change: Listed {
+    (old self).lists_as(runner, change, author, number) and change.undone_by is none
+  }
+
+  // It saves one entry, which is an undo of that change.
+  claim if succeeds {
+    @disk.size == old @disk.size + old @unsaved.size + 1 and every change: Listed {
+      if (old self).lists_as(runner, change, author, number) {
+        @just_saved(runner, :undone(EntryId { author, number: change.entry.number }))
+      }
+    }
+  }
+
+  claim if fails { identical(self, old self) }
+
+  prove every one: Listed {
+    every other: Listed {
+      if @lists_as(runner, one, author, number) and @lists_as(runner, other, author, number) {
+        one.entry == other.entry
+      }
+    }
+  } by {
+    numbers_keep_their_meaning(self, self, runner, one, other)
+  }
+
   held = @changes(runner)
   listed = held.first_where(each => each.entry.author == author and each.number == number)
     else fail UndoRefusal.not_held

@@ -7,6 +7,10 @@ import ./spans { Second, Span }
 
 pub spec fn is_change(fact: Fact) -> Bool { fact is :deleted(_) | :corrected(_) }
 
+pub spec fn is_change_of(fact: Fact, span: Span) -> Bool {
+  fact == :deleted(span) or (fact is :corrected(correction) and correction.span == span)
+}
+
 pub spec fn undoes(undo: Entry, change: Entry) -> Bool {
   undo.fact == :undone(EntryId { author: change.author, number: change.number })
 }
