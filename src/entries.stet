@@ -68,9 +68,7 @@ pub fn undoers(held: [Entry]) -> Map<EntryId, Text> {
   claim every id: EntryId { is_first_undoer(held, id, result.get(id)) }
 
   var found = Map<EntryId, Text>()
-  for at, entry in held {
-    invariant every id: EntryId { is_first_undoer(held[..at], id, found.get(id)) }
-
+  for entry in held {
     :undone(id) = entry.fact else continue
     if found.get(id) is some(first) and first < entry.author { continue }
     found[id] = entry.author

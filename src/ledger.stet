@@ -157,10 +157,6 @@ fn changes_by(author: Str, facts: [Fact], undoers: Map<EntryId, Text>) -> List<L
   var found = List<Listed>()
   for at, fact in facts {
     invariant found.size == facts[..at].count(done => rules.is_change(done))
-    invariant every listed: Listed {
-      found.has(listed)
-        == (is_listed_by(author, facts, undoers, listed) and listed.entry.number < at)
-    }
 
     span = fact.changed_span() else continue
     entry = Entry { author, number: at, fact }
@@ -181,18 +177,13 @@ pub proof fn numbers_agree(fewer: Ledger, more: Ledger, one: Listed, other: List
 
   author = one.entry.author
   prove every number, fact in fewer.by_author[author] { more.holds(Entry { author, number, fact }) }
+
+  // So both ledgers count along the same facts.
   prove fewer.by_author[author].is_prefix_of(more.by_author[author])
-  prove is_listed_from(more.by_author[author], one)
   numbers_rise(more.by_author[author], one, other)
-  numbers_rise(more.by_author[author], other, one)
 }
 
 proof fn numbers_rise(facts: [Fact], one: Listed, other: Listed) {
   require is_listed_from(facts, one), is_listed_from(facts, other)
   claim if one.entry.number < other.entry.number { one.number < other.number }
-
-  (first, second) = (one.entry.number, other.entry.number)
-  if first < second {
-    prove facts[..second] == facts[..first] + [facts[first]] + facts[first + 1..second]
-  }
 }

@@ -188,8 +188,6 @@ proof fn only_standing_counts(mine: [Entry], yours: [Entry]) {
   require is_permutation(rules.standing(mine), rules.standing(yours))
   claim merge(mine) == merge(yours)
 
-  prove entries.are_numbered_apart(rules.standing(mine))
-
   sort_alike(entries.standing(mine), entries.standing(yours))
 }
 
