@@ -80,3 +80,4 @@ None.
 - A device that holds an undo but not its change doesn't list that change, and refuses to undo it as one
   that it doesn't hold.
 - Like a change, an undo also saves all that its device had received.
+- As with a script's other counts, an N over 2^56 is a mistake in the script.

@@ -34,7 +34,7 @@ comment is a line that begins with `#`, or whatever follows a `#` that stands al
 | `tablet NAME` | Declares one that holds everyone's |
 | `day YYYY-MM-DD` | The times below are on this day |
 | `record DEVICE FROM-TO METERS...` | Makes one recording, which is paused between its legs |
-| `sync A B` | They exchange what they lack, as entries: five-minute pieces, and corrections |
+| `sync A B` | They exchange what they lack, as entries: five-minute pieces, changes and undos |
 | `sync A B drop N` | The contact is dropped if another entry, even a repeat, follows the first N, and those aren't saved yet |
 | `noise PERCENT seed N` | From here on, messages are lost, repeated and reordered |
 | `crash DEVICE` | It restarts, without what it hadn't saved |
@@ -45,6 +45,22 @@ comment is a line that begins with `#`, or whatever follows a `#` that stands al
 | `undo DEVICE RUNNER AUTHOR N` | Takes back the Nth change that the device AUTHOR made about that runner |
 | `show DEVICE` | Prints what that device shows now |
 | `changes DEVICE RUNNER` | Lists the deletions and corrections that it holds, each with its author and number |
+
+## Changes and undos
+A *change* is a deletion, a name, a preference or a distance. Each device numbers its own changes about
+each runner from 1, so Amina's `coach 2` means the same everywhere. After `undo p amina coach 2`,
+`changes p amina` lists them by start, then author, then number:
+
+    == p lists amina's changes ==
+      2027-01-05 06:00:00-07:00:00  coach 1: named "Long run"
+      2027-01-05 06:00:00-07:00:00  coach 2: deleted  (undone on p)
+
+Runs are then worked out without that change, so what it hid or overrode comes back. Other changes
+stand, and a run that two devices deleted needs two undos. An undo can't be undone: make the change
+again. A device refuses to undo a change that it doesn't hold, or that it knows is already undone.
+
+A trim is a deletion like any other. So it can suppress a recording of which it would leave two minutes
+or less at each end, and it takes its seconds' share of a distance that was entered by hand.
 
 ## Runs that are still arriving
 After a dropped contact, a device may hold only the first pieces of a recording, but each says when the
@@ -66,13 +82,16 @@ that was entered by hand.
 ## How it works
 Devices only ever add entries and pass them on (src/node.stet). Runs and totals are worked out afresh
 from those (src/timeline.stet, runs.stet and weeks.stet), and a correction is tied to a stretch of
-time, so regrouping has nothing to lose. NOTES.md has the rules, and the choices that the spec left open.
+time, so regrouping has nothing to lose. An undo is one more entry, which names the one that it takes
+back. NOTES.md has the rules, and the choices that the spec left open.
 
 A year for 30 runners plays in 10 to 20 seconds. That grows with the square of the weeks, and nearly
-so with the runners, since each crash rereads a device's disk and each correction a runner's history.
+so with the runners, since each crash rereads a device's disk and each change a runner's history.
 
 ## What's proved
 **Of a merge,** for any entries. src/rules.stet defines the terms, and shares no code with the merge.
+- It gives just what it would if an undone change and its undos had never been written, so no other
+  change is taken back with it. The other claims on merges and runs leave out undone changes.
 - No second counts from two sources, and no deleted second counts at all.
 - Every stretch is part of a piece that was recorded or entered by hand, under that piece's source.
   It lies within a recording that isn't suppressed, so no correction brings one back.
@@ -105,10 +124,15 @@ so with the runners, since each crash rereads a device's disk and each correctio
   Its own entries go straight there, so a crash can't lose one or make it reuse a number.
 - Recording saves every second of each leg, as one recording, and nothing else.
 - A deletion or a correction is refused just when no run that the device shows has its time, or all of
-  its part, or when it would delete a run that's still arriving, or set its distance or source as a
-  whole. A refusal changes and saves nothing, and the reason that it gives is only tested.
+  its part, or when a single TIME would delete a run that's still arriving, or set its distance or
+  source. A refusal changes and saves nothing, and the reason that it gives is only tested.
 - Otherwise it's saved with that run's span, or that part. A correction is saved as later than all
-  those that the device held.
+  those that the device held, undone or not.
+- It lists just the changes that it holds, each with its number and the first by name of those that
+  undid it. The list's order, and that no line is repeated, are only tested.
+- A number means the same change on any device that holds at least the same entries of its author's.
+- An undo is refused just when the device doesn't list that change, or lists it as undone, and then
+  nothing changes. Otherwise the device saves one new entry, which undoes that change.
 - A save keeps all that it holds, and a restart brings back just what was saved, for every runner.
 - It asks with a true count of what it holds, and answers with an entry that the asker lacks whenever
   it has one. It takes an entry just when that's another author's next, about a runner that it follows.
@@ -119,6 +143,7 @@ steps, and don't cover the radio, the playing of a script or what's printed.
 ## What's only tested
 - That devices end up with the same entries, whatever is lost, repeated, late or crashed. That's tried
   with up to five devices and two runners, and their agreement is checked at the end of every play.
+- That what a device holds of another's entries is what that one wrote, so that they number changes alike.
 - Grouping, the order of names and each week's total, against a model that goes second by second.
 - Contacts on the radio, reading scripts, and the printed report.
 

@@ -480,7 +480,7 @@ pub fn Node.restart(edit self) -> Size {
     every entry: Entry { @holds(runner, entry) == (old self).has_saved(runner, entry) }
   }
 
-  // Nothing that was recorded or corrected on this device is lost.
+  // Nothing that was recorded, changed or undone on this device is lost.
   claim every runner: Text {
     every entry: Entry {
       if entry.author == @name and (old self).holds(runner, entry) { @holds(runner, entry) }
