@@ -1,7 +1,12 @@
 # Notes
 
 ## Open questions about the spec
-None.
+1. **Should a run that's added over deleted time show?** The ticket says that an added run shows, but
+   rule 3 keeps a deleted run deleted until the deletion is undone. So the add is saved, printed and
+   listed, but its deleted seconds don't count. To replace a bad recording, use `distance`. To redo an
+   add, `undo` it and don't `delete` it.
+2. **Should an added run beat a recording of the same seconds?** Rules 1 and 2 count each once, from the
+   best source. A watch or a phone is taken to be better, so fewer meters may count than were added.
 
 ## Rules that must always hold
 1. No second of my training is counted twice.
@@ -22,6 +27,8 @@ None.
     came first.
 11. An undo takes back that one change and no other.
 12. No crash or dropped contact loses my undo, or alters which change a number means.
+13. A run that I add reaches all my devices and the coach's once they've met, whatever is dropped or
+    crashes.
 
 ## Other rules
 ### Runs
@@ -33,6 +40,18 @@ None.
 - A piece's meters are spread evenly over its seconds, in whole meters that add up to the piece.
 - The clocks are taken to agree. Every time is on the camp's wall clock, with no daylight saving time.
 - A week begins on Monday at 00:00. A run that crosses that moment is shared between the two weeks.
+
+### Runs that are added by hand
+- An added run is a recording of one piece, and the rules here for recordings apply to it. So it joins
+  runs, a deletion can suppress it, and corrections of its stretch apply to it, even earlier ones.
+- It ranks below every watch and phone, whichever came first. It counts only the seconds that they
+  lack, pauses included, with those seconds' share of its meters.
+- Where added runs overlap, the later one wins each second. "Later" is as for corrections, but added
+  runs have chains of their own, in which undone ones still count.
+- Preferring a device means its recordings, and not a run that was added on it.
+- An add is never refused. It has no missing part, but its run can wait for a recording's.
+- Undoing an add leaves the corrections and deletions of its stretch. They apply to whatever else is
+  recorded or added there, and to nothing otherwise.
 
 ### Runs that are still arriving
 - A device that holds any piece of a recording knows when it ends, with no extra entry.
@@ -69,8 +88,8 @@ None.
   If they're then joined again, the run has only the new name.
 
 ### Changes and undos
-- A *change* is a deletion or a correction. Each device numbers its own changes about each runner from 1.
-  Recordings, undos and refusals take no number.
+- A *change* is an added run, a deletion or a correction. Each device numbers its own changes about each
+  runner from 1. What a watch or a phone records, undos and refusals take no number.
 - Any device that holds a change can undo it, even if its run is deleted or still arriving, unless it
   already holds an undo of it. An undo can't be undone.
 - Runs are worked out as if an undone change weren't there. The other deletions are judged without it,
