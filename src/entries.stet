@@ -8,7 +8,7 @@ import ./spans { Second, Span }
 pub table Sensor | rank: Int {
   watch          | 1
   phone          | 2
-  hand           | 3  // It wins by being a correction, and not by its rank.
+  hand           | 3  // An added run has this rank. A distance wins by being a correction.
 }
 
 pub type Change =
@@ -26,15 +26,18 @@ pub type Fact =
   // `recording` is the number of the recording's first entry. Every piece says when the whole
   // recording ends, so a device that holds any of them can tell whether more are coming.
   | recorded(sensor: Sensor, recording: Size, piece: Piece, ends_at: Second)
+  // A whole run that nothing recorded. `stamp` is above that of every one that the author had seen.
+  | added(stamp: Size, piece: Piece)
   // These two name a stretch of time and not a run, so they outlive any regrouping.
   | deleted(Span)
   | corrected(Correction)
-  // Takes back one deletion or correction, which may reach a device before or after this does.
+  // Takes back one change, which may reach a device before or after this does.
   | undone(EntryId)
 
-// The time that a change is about, or none if this is neither a deletion nor a correction.
+// The time that a change is about, or none if this isn't a change.
 pub fn Fact.changed_span(self) -> Span? {
   match self {
+    :added(_, piece) => piece.span
     :deleted(span) => span
     :corrected(correction) => correction.span
     :recorded(_, _, _, _) | :undone(_) => none
@@ -84,7 +87,7 @@ pub fn standing(held: [Entry]) -> List<Entry> {
   undone = undoers(held)
   held.filter(entry => match entry.fact {
     :recorded(_, _, _, _) => true
-    :deleted(_) | :corrected(_) => not undone.has(entry.id())
+    :added(_, _) | :deleted(_) | :corrected(_) => not undone.has(entry.id())
     :undone(_) => false
   })
 }

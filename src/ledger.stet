@@ -91,8 +91,8 @@ pub fn Ledger.entries(self) -> List<Entry> {
   held
 }
 
-// A deletion or a correction. `number` is its place among its author's changes, from 1. That
-// needn't be stored, since whoever holds an entry holds all of its author's earlier ones.
+// An added run, a deletion or a correction. `number` is its place among its author's changes, from
+// 1. That needn't be stored, since whoever holds an entry holds all of its author's earlier ones.
 pub data Listed { entry: Entry, number: Int, span: Span, undone_by: Text? }
 
 // The entry is a change, and these are its span and its number among the author's facts.

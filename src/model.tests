@@ -3,7 +3,7 @@
 import random
 import ./entries { Change, Entry, Fact, Sensor }
 import ./runs
-import ./samples { correction, piece, span, undo, written_by }
+import ./samples { added, correction, piece, span, undo, written_by }
 import ./timeline
 import ./weeks
 
@@ -23,6 +23,7 @@ type ToCome = Int where 0 <= it <= 12
 
 type Drawn =
   | record(is_watch: Bool, recording: Few, meters: u16, ToCome)
+  | add(stamp: Few, meters: u16)
   | delete
   | prefer(stamp: Few, device: Author)
   | distance(stamp: Few, meters: u16)
@@ -53,6 +54,7 @@ fn Item.entry(self) -> Entry {
       sensor: Sensor = if is_watch { :watch } else { :phone }
       piece(sensor, @start, @end, meters, recording, to_come * step)
     }
+    :add(stamp, meters) => added(stamp, @start, @end, meters)
     :delete => :deleted(span(@start, @end))
     :prefer(stamp, device) => correction(stamp, @start, @end, :prefer(device.name))
     :distance(stamp, meters) => correction(stamp, @start, @end, :distance(meters))
@@ -64,9 +66,12 @@ fn Item.entry(self) -> Entry {
 
 fn Item.has(self, second: Int) -> Bool { @start <= second < @end }
 
+// It was recorded or added, so it needs nothing else in order to count.
+fn Item.is_run(self) -> Bool { @what is :record(_, _, _, _) | :add(_, _) }
+
 fn Item.meters_at(self, second: Int) -> Int {
   meters = match @what {
-    :record(_, _, meters, _) | :distance(_, meters) => Int(meters)
+    :record(_, _, meters, _) | :add(_, meters) | :distance(_, meters) => Int(meters)
     else => panic("only a recording has meters")
   }
 
@@ -122,7 +127,7 @@ fn best(items: [Item], pieces: [Item]) -> Item? {
 
 fn source_at(items: [Item], live: [Item], second: Int, is_under_way: Bool) -> Item? {
   if is_deleted(items, second) or not is_under_way { return none }
-  recorded = live.filter(item => item.has(second))
+  recorded = live.filter(item => item.what is :record(_, _, _, _) and item.has(second))
   for stamp in reverse 0..=2 {
     for item in items.filter(each => each.has(second)).sorted_by(each => each.author[..]) {
       if item.what is :distance(at, _) and at == stamp { return item }
@@ -133,7 +138,17 @@ fn source_at(items: [Item], live: [Item], second: Int, is_under_way: Bool) -> It
     }
   }
 
-  best(items, recorded)
+  best(items, recorded) else latest_added(live, second)
+}
+
+fn latest_added(live: [Item], second: Int) -> Item? {
+  for stamp in reverse 0..=2 {
+    for item in live.filter(each => each.has(second)).sorted_by(each => each.author[..]) {
+      if item.what is :add(at, _) and at == stamp { return item }
+    }
+  }
+
+  none
 }
 
 // A run has each name that's the latest at every second that the two share, in order of time.
@@ -159,7 +174,7 @@ fn names_between(items: [Item], start: Int, end: Int) -> List<Text> {
 }
 
 fn expect_match(items: [Item], held: [Entry]) {
-  live = items.filter(item => item.what is :record(_, _, _, _) and not is_suppressed(items, item))
+  live = items.filter(item => item.is_run() and not is_suppressed(items, item))
 
   reaches = live.map(item => reach(items, item))
   merged = timeline.merge(held)
@@ -176,6 +191,7 @@ fn expect_match(items: [Item], held: [Entry]) {
     }
 
     expect counted.map(stretch => stretch.source.device) == [source.author]
+    expect counted[0].source.is_added() == (source.what is :add(_, _))
     meters = source.meters_at(second)
     by_week.get_or_insert(if second < monday { monday - 7 * 86_400 } else { monday }, 0) += meters
     if not is_in_run { found.push((second, second, 0)) }
@@ -239,7 +255,7 @@ test "the runs that are still arriving match the model" (draws: List<Draw>) {
 test "no recording loses more seconds outside the deletions than in them" (draws: List<Draw>) {
   items = items_of(draws)
   counted = timeline.merge(items.map(item => item.entry())).stretches
-  for item in items.filter(each => each.what is :record(_, _, _, _)) {
+  for item in items.filter(each => each.is_run()) {
     var deleted = 0, lost = 0
     for part in items.filter(other => is_same_recording(item, other)) {
       for second in part.start..part.end by step {

@@ -1,4 +1,4 @@
-// Puts pieces back together as recordings.
+// Puts pieces back together as recordings. An added run is a recording of one piece.
 part proofs/recordings
 
 import ./entries { Entry, Sensor, are_deletions_of }
@@ -6,8 +6,13 @@ import ./pieces { Piece }
 import ./rules { has_piece, measure_in }
 import ./spans { Second, Span }
 
-// Identifies one recording, or one distance that was entered by hand.
-pub data Source { device: Text, sensor: Sensor, number: Size }
+// Identifies one recording, or one distance entered by hand. Only an added run has a stamp.
+pub data Source { device: Text, sensor: Sensor, number: Size, stamp: Size? = none }
+
+pub fn Source.is_added(self) -> Bool { @stamp is not none }
+
+// The lowest is the best, so the later of two added runs comes first.
+fn Source.rank(self) -> (Int, Int) { (@sensor.rank, -(@stamp else 0)) }
 
 // The pieces of a recording that have arrived so far. `span` includes the pauses between them, and
 // `ends_at` is where it will end once they've all arrived.
@@ -62,7 +67,7 @@ pub fn gather(entries: [Entry]) -> List<Recording> {
   claim has_every_source(entries, result), know_their_ends(entries, result)
   claim if rules.is_by_author(entries) { is_best_first(result) }
 
-  assemble(entries).sorted_by(recording => recording.source.sensor.rank)
+  assemble(entries).sorted_by(recording => recording.source.rank())
 }
 
 fn assemble(entries: [Entry]) -> List<Recording> {
@@ -87,8 +92,7 @@ fn assemble(entries: [Entry]) -> List<Recording> {
 
     invariant if rules.is_by_author(entries) { is_by_device(found.values()) }
 
-    :recorded(sensor, number, piece, ends_at) = entry.fact else continue
-    source = Source { device: entry.author, sensor, number }
+    (source, piece, ends_at) = piece_in(entry) else continue
     edit recording =
       found.get_or_insert(source, Recording { source, span: piece.span, pieces: [], ends_at })
     recording.span = recording.span.hull(piece.span)
@@ -97,6 +101,18 @@ fn assemble(entries: [Entry]) -> List<Recording> {
   }
 
   found.values()
+}
+
+// The recording that an entry is a piece of, that piece, and when the recording ends.
+fn piece_in(entry: Entry) -> (Source, Piece, Second)? {
+  device = entry.author
+  match entry.fact {
+    :recorded(sensor, number, piece, ends_at) => (Source { device, sensor, number }, piece, ends_at)
+    :added(stamp, piece) => {
+      (Source { device, sensor: :hand, number: entry.number, stamp }, piece, piece.span.end)
+    }
+    :deleted(_) | :corrected(_) | :undone(_) => none
+  }
 }
 
 // How far apart a runner may start, or stop, two devices for one run.

@@ -82,6 +82,7 @@ fn columns(times: Str, meters: Str, source: Str) -> Text {
 
 fn origin(stretch: Stretch) -> Text {
   device = stretch.source.device
+  if stretch.source.is_added() { return "added by hand on {device}" }
   if stretch.source.sensor is :hand { return "entered by hand on {device}" }
   if stretch.chosen_by is some(chooser) { "{device}, preferred on {chooser}" } else { device }
 }
@@ -100,6 +101,7 @@ fn change_line(listed: Listed) -> Text {
 
 fn describe(change: Fact) -> Text {
   match change {
+    :added(_, piece) => "added {distance(piece.meters)}"
     :deleted(_) => "deleted"
     :corrected(correction) => match correction.change {
       :prefer(device) => "preferred {device}"

@@ -1,4 +1,4 @@
-import ./samples { correction, piece, written_by }
+import ./samples { added, correction, piece, written_by }
 
 const monday = 4 * 86_400  // 1970-01-05
 
@@ -45,5 +45,13 @@ test "the preferred part of a recording has a line of its own" {
   expect lines("amina", timeline.merge(watch))[2..] == [
     "             00:00:00-00:01:00     200 m  w",
     "             00:01:00-00:02:00     200 m  w, preferred on w",
+  ]
+}
+
+test "an added run is told apart from a distance that was entered for a part of it" {
+  coach = written_by("t", [added(1, 0, 120, 400), correction(1, 60, 120, :distance(250))])
+  expect lines("amina", timeline.merge(coach))[2..] == [
+    "             00:00:00-00:01:00     200 m  added by hand on t",
+    "             00:01:00-00:02:00     250 m  entered by hand on t",
   ]
 }

@@ -18,6 +18,10 @@ pub fn piece(
   :recorded(sensor, recording, Piece { span: span(start, end), meters }, end + to_come)
 }
 
+pub fn added(stamp: Size, start: Second, end: Second, meters: Meters) -> Fact {
+  :added(stamp, Piece { span: span(start, end), meters })
+}
+
 pub fn correction(stamp: Int, start: Second, end: Second, change: Change) -> Fact {
   :corrected(Correction { stamp, span: span(start, end), change })
 }

@@ -1,5 +1,5 @@
 import ./entries { Change }
-import ./samples { correction, piece, span, written_by }
+import ./samples { added, correction, piece, span, written_by }
 
 fn chosen(entries: [Entry]) -> List<Text> {
   merge(entries).stretches.map(each => {
@@ -83,4 +83,25 @@ test "a distance doesn't bring back the edge of a suppressed recording" {
 
   runner = written_by("r", [:deleted(span(60, 1000))])
   expect chosen(phone + runner) == ["1000-3000 p 4000"]
+}
+
+test "an added run counts only the seconds that no watch or phone has" {
+  coach = written_by("a", [added(1, 100, 400, 900)])
+  expect chosen(coach) == ["100-400 a 900"]
+  expect chosen(coach + watch_and_phone())
+    == ["0-100 w 400", "100-200 w 400", "200-300 w 400", "300-400 a 300"]
+}
+
+test "the later of two added runs wins where they overlap, and the name settles a tie" {
+  first = written_by("a", [added(1, 0, 200, 800)])
+  expect chosen(first + written_by("b", [added(2, 100, 300, 1000)]))
+    == ["0-100 a 400", "100-200 b 500", "200-300 b 500"]
+  expect chosen(written_by("b", [added(1, 100, 300, 1000)]) + first)
+    == ["0-100 a 400", "100-200 a 400", "200-300 b 500"]
+}
+
+test "preferring a phone doesn't mean a run that was added on it" {
+  phone = written_by("p", [added(1, 0, 200, 2000), correction(1, 0, 200, :prefer("p"))])
+  watch = written_by("w", [piece(:watch, 0, 200, 800)])
+  expect chosen(phone + watch) == ["0-200 w 800"]
 }
