@@ -17,6 +17,7 @@ type Edit = prefer | distance(u16) | name(Slot)
 
 type Move =
   | record(Who, start: Slot, extra: Slot, meters: u16)
+  | add(Who, Runner, start: Slot, extra: Slot, meters: u16)
   | delete(Who, Runner, Slot)
   | trim(Who, Runner, start: Slot, extra: Slot)
   | correct(Who, Runner, Slot, Edit)
@@ -60,6 +61,23 @@ fn Device.record(edit self, leg: Piece) {
   recording = @count(runner, @node.name)
   for piece in leg.split() {
     @wrote(runner, :recorded(sensor, recording, piece, leg.span.end))
+  }
+}
+
+fn Device.add(edit self, runner: Str, run: Piece) {
+  if not @node.role.follows(runner) { return }
+  @node.add(runner, run)
+  stamps = @about(runner).map(entry => if entry.fact is :added(seen, _) { seen } else { 0 })
+  @wrote(runner, :added((stamps.max() else 0) + 1, run))
+
+  // Whatever was added before, the device that added a run shows no other added run in its place.
+  shown = @node.timeline(runner)
+  mine = @count(runner, @node.name) - 1
+  is_deleted = shown.deleted.any(gone => gone.overlaps(run.span))
+  for stretch in shown.stretches.filter(each => each.span.overlaps(run.span)) {
+    if stretch.source.is_added() and not is_deleted {
+      expect (stretch.source.device, stretch.source.number) == (@node.name, mine)
+    }
   }
 }
 
@@ -144,6 +162,10 @@ fn Network.make(edit self, move: Move) {
     :record(who, start, extra, meters) => {
       @device(who).record(Piece { span: span(start * 200, (start + extra + 1) * 200), meters })
     }
+    :add(who, whose, start, extra, meters) => {
+      run = Piece { span: span(start * 300, (start + extra + 1) * 300), meters }
+      @device(who).add(@runner(whose), run)
+    }
     :delete(who, whose, slot) => @device(who).delete(@runner(whose), :run_at(slot * 200))
     :trim(who, whose, start, extra) => {
       @device(who).delete(@runner(whose), :part(span(start * 100, (start + extra + 1) * 100)))
@@ -192,7 +214,7 @@ fn Network.is_arriving(self, device: Device, runner: Str, run: Span) -> Bool {
 }
 
 fn Device.changes(self, runner: Str) -> List<Entry> {
-  @about(runner).filter(entry => entry.fact is :deleted(_) | :corrected(_))
+  @about(runner).filter(entry => entry.fact is :added(_, _) | :deleted(_) | :corrected(_))
 }
 
 fn Device.own_changes(self, runner: Str) -> List<Entry> {
@@ -292,6 +314,18 @@ test "devices may undo each other's changes at the same time" (moves: List<Move>
     :correct(1, :amina, 2, :name(1)),
     :fetch(2, 1, :amina),
     :delete(2, :amina, 2),
+    :fetch(0, 2, :amina),
+  ]
+
+  check(nodes, ["amina"], opening + moves)
+}
+
+test "devices may add, correct and undo the same run at the same time" (moves: List<Move>) {
+  nodes = [Node("watch", :watch("amina")), Node("phone", :phone("amina")), Node("coach", :tablet)]
+  opening: List<Move> = [
+    :add(1, :amina, 3, 1, 2500),
+    :add(2, :amina, 2, 2, 3500),
+    :crash(2),
     :fetch(0, 2, :amina),
   ]
 

@@ -237,6 +237,24 @@ pub fn Node.record(edit self, legs: [Piece]) {
   }
 }
 
+// Adds a run that nothing recorded.
+pub fn Node.add(edit self, runner: Str, run: Piece) {
+  require @role.follows(runner)
+
+  stamp = next_added_stamp(@entries(runner))
+  @write(runner, :added(stamp, run))
+}
+
+// Added runs have chains of their own, so an add never changes which correction is later.
+fn next_added_stamp(held: [Entry]) -> Size {
+  var latest: Size = 0
+  for entry in held {
+    if entry.fact is :added(seen, _) { latest = max(latest, seen) }
+  }
+
+  latest + 1
+}
+
 // The target is this run, or lies within it.
 spec fn is_aimed_at(target: Target, run: Span) -> Bool {
   match target {

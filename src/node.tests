@@ -141,3 +141,20 @@ test "a run is changed as a whole just when no more than two minutes of it are s
   pull(edit coach, edit relay)
   expect coach.attempt(deed) == whole
 }
+
+test "an added run is one entry however long it is, and outlasts a crash" {
+  var coach = Node("coach", :tablet), phone = Node("phone", :phone("amina"))
+  coach.add("amina", leg(0, 99 * 3600, 500_000))
+  expect coach.restart() == 0
+  pull(edit phone, edit coach, at_most: 1)
+  expect (coach.entries("amina").size, phone.meters()) == (1, 500_000)
+}
+
+test "an added run beats one that its device had seen, whatever their names" {
+  var phone = Node("phone", :phone("amina")), coach = Node(each("a", "z"), :tablet)
+  phone.add("amina", leg(0, 900, 4000))
+  pull(edit coach, edit phone)
+  coach.add("amina", leg(0, 900, 5000))
+  pull(edit phone, edit coach)
+  expect (phone.meters(), coach.meters()) == (5000, 5000)
+}
