@@ -22,6 +22,11 @@ fn Camp.take_step(edit self, step: Step) {
   match step {
     :noise(percent, seed) => @radio = Radio(percent, seed)
     :record(device, legs) => @nodes[device].record(legs)
+    :add(device, runner, run) => {
+      @nodes[device].add(runner, run)
+      what = "{runner}'s {clock.dated(run.span)}"
+      @out.push("{@nodes[device].name} added {run.meters.with_commas()} m for {what}")
+    }
     :sync(first, second, drop_after) => @sync(first, second, drop_after)
     :crash(device) => {
       lost = @nodes[device].restart().with_noun("unsaved entry", "unsaved entries")

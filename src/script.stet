@@ -13,6 +13,7 @@ pub data Device { name: Text, role: Role }
 pub type Step =
   | noise(percent: Percent, seed: Int)
   | record(device: Size, legs: List<Piece>)
+  | add(device: Size, runner: Text, run: Piece)
   | sync(first: Size, second: Size, drop_after: Size?)
   | crash(device: Size)
   | delete(device: Size, runner: Text, target: Target)
@@ -32,6 +33,7 @@ table Keyword | operands: Str {
   day         | "YYYY-MM-DD"
   noise       | "PERCENT seed N"
   record      | "DEVICE FROM-TO METERS [FROM-TO METERS]..."
+  add         | "DEVICE RUNNER FROM-TO METERS"
   sync        | "DEVICE DEVICE [drop N]"
   crash       | "DEVICE"
   delete      | "DEVICE RUNNER TIME|FROM-TO"
@@ -75,6 +77,10 @@ fn Parser.read(edit self, words: [Str]) -> Step? {
     ["noise", percent, "seed", seed] => return :noise(@percent(percent), @count(seed))
     ["record", device, _, _, ..] if words.size % 2 == 0 => {
       return :record(@recorder(device), @legs(words[2..]))
+    }
+    ["add", device, runner, when, meters] => {
+      adder = @holder(device, runner)
+      return :add(adder, runner, Piece { span: @span(when), meters: @meters(meters) })
     }
     ["sync", first, second] => return @sync(first, second, none)
     ["sync", first, second, "drop", count] => return @sync(first, second, @count(count))

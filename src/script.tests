@@ -16,6 +16,8 @@ test "each kind of line" {
     Piece { span: span(172_740, 172_860), meters: 7 },
   ])
 
+  expect step("add t kibet 23:59-24:01 0")
+    == :add(2, "kibet", Piece { span: span(172_740, 172_860), meters: 0 })
   expect step("noise 20 seed 7") == :noise(20, 7)
   expect step("#first\n\n  sync w t  # a comment") == :sync(0, 2, none)
   expect step("sync t p drop 3") == :sync(2, 1, 3)
@@ -63,4 +65,17 @@ test "each mistake says where it is and what's wrong" {
   expect complaint("day 9999-12-31\ndelete t amina 24:00")
     == "6: 24:00 on 9999-12-31 is outside the years 1 to 9999"
   expect parse("watch w a\nrecord w 06:00-07:00 5") fails Mistake { line: 2, .. }
+}
+
+test "an add needs FROM-TO, and has the mistakes that a distance has" {
+  expect complaint("add t amina 16:00 8000") == "5: 16:00 isn't a stretch like 06:00-06:45"
+  expect complaint("add p amina 16:00-16:40 8000") == "5: p isn't amina's"
+  expect complaint(each("add t amina 16:00-16:40", "add t amina 16:00-16:20 5 16:30-16:40 5"))
+    == "5: expected: add DEVICE RUNNER FROM-TO METERS"
+  expect parse("watch w a\nadd w a 06:00-07:00 5") fails Mistake { line: 2, .. }
+
+  whose = each("t amina", "x amina", "t nobody", "p amina")
+  when = each("16:00-16:40", "16:00-16:00", "16:00-16:60", "16:00-")
+  meters = each("0", "1000000000", "1000000001", "-5", "8,000")
+  expect complaint("add {whose} {when} {meters}") == complaint("distance {whose} {when} {meters}")
 }

@@ -1,0 +1,188 @@
+// Plays scripts that add a run by hand.
+import ./camp
+import ./script
+
+fn play(input: Str) -> Text { camp.play(script.parse(input)).join("\n") }
+
+test "an added run shows on its device, and on the others once they've met" {
+  input = """
+    watch w amina
+    phone p amina
+    tablet coach
+    day 2027-01-05
+    record w 06:00-07:00 15000
+    sync w coach
+    add coach amina 16:00-16:40 8000
+    show coach
+    show w
+    """
+  expect play(input) == """
+    coach added 8,000 m for amina's 2027-01-05 16:00:00-16:40:00
+
+    == coach shows ==
+    amina, week of 2027-01-04: 23,000 m
+      2027-01-05 06:00:00-07:00:00  15,000 m
+                 06:00:00-07:00:00  15,000 m  w
+      2027-01-05 16:00:00-16:40:00   8,000 m
+                 16:00:00-16:40:00   8,000 m  added by hand on coach
+
+    == w shows ==
+    amina, week of 2027-01-04: 15,000 m
+      2027-01-05 06:00:00-07:00:00  15,000 m
+                 06:00:00-07:00:00  15,000 m  w
+
+    == After all devices have met, they agree ==
+    amina, week of 2027-01-04: 23,000 m
+      2027-01-05 06:00:00-07:00:00  15,000 m
+                 06:00:00-07:00:00  15,000 m  w
+      2027-01-05 16:00:00-16:40:00   8,000 m
+                 16:00:00-16:40:00   8,000 m  added by hand on coach
+    """
+}
+
+test "an added run outlasts a crash, and is passed on as one entry" {
+  input = """
+    watch w amina
+    phone p amina
+    tablet coach
+    day 2027-01-05
+    add p amina 06:00-08:00 30000
+    crash p
+    sync p coach drop 0
+    show coach
+    sync p coach drop 1
+    crash coach
+    show coach
+    """
+  expect play(input) == """
+    p added 30,000 m for amina's 2027-01-05 06:00:00-08:00:00
+    p crashed, and lost 0 unsaved entries
+    p lost contact with coach after 0 entries
+
+    == coach shows ==
+    amina: no runs
+
+    coach crashed, and lost 0 unsaved entries
+
+    == coach shows ==
+    amina, week of 2027-01-04: 30,000 m
+      2027-01-05 06:00:00-08:00:00  30,000 m
+                 06:00:00-08:00:00  30,000 m  added by hand on p
+
+    == After all devices have met, they agree ==
+    amina, week of 2027-01-04: 30,000 m
+      2027-01-05 06:00:00-08:00:00  30,000 m
+                 06:00:00-08:00:00  30,000 m  added by hand on p
+    """
+}
+
+test "an add takes the device's next number, is listed and can be undone" {
+  input = """
+    watch w amina
+    phone p amina
+    tablet coach
+    day 2027-01-05
+    record w 06:00-07:00 15000
+    sync w coach
+    name coach amina 06:30 Tempo
+    add coach amina 16:00-16:40 8000
+    add coach amina 18:00-18:20 3000
+    sync coach p
+    undo p amina coach 2
+    changes p amina
+    """
+  expect play(input) == """
+    coach named amina's 2027-01-05 06:00:00-07:00:00 "Tempo"
+    coach added 8,000 m for amina's 2027-01-05 16:00:00-16:40:00
+    coach added 3,000 m for amina's 2027-01-05 18:00:00-18:20:00
+    p undid amina's change coach 2
+
+    == p lists amina's changes ==
+      2027-01-05 06:00:00-07:00:00  coach 1: named "Tempo"
+      2027-01-05 16:00:00-16:40:00  coach 2: added 8,000 m  (undone on p)
+      2027-01-05 18:00:00-18:20:00  coach 3: added 3,000 m
+
+    == After all devices have met, they agree ==
+    amina, week of 2027-01-04: 18,000 m
+      2027-01-05 06:00:00-07:00:00  15,000 m  Tempo
+                 06:00:00-07:00:00  15,000 m  w
+      2027-01-05 18:00:00-18:20:00   3,000 m
+                 18:00:00-18:20:00   3,000 m  added by hand on coach
+    """
+}
+
+test "an added run can be named, trimmed, deleted and given another distance" {
+  input = """
+    watch w amina
+    phone p amina
+    tablet coach
+    day 2027-01-05
+    add p amina 06:00-07:00 12000
+    add p amina 11:00-11:30 5000
+    add p amina 16:00-16:40 8000
+    sync p coach
+    name coach amina 06:10 Forest loop
+    delete coach amina 06:40-07:00
+    delete coach amina 11:15
+    distance coach amina 16:20 8400
+    """
+  expect play(input) == """
+    p added 12,000 m for amina's 2027-01-05 06:00:00-07:00:00
+    p added 5,000 m for amina's 2027-01-05 11:00:00-11:30:00
+    p added 8,000 m for amina's 2027-01-05 16:00:00-16:40:00
+    coach named amina's 2027-01-05 06:00:00-07:00:00 "Forest loop"
+    coach deleted amina's 2027-01-05 06:40:00-07:00:00
+    coach deleted amina's 2027-01-05 11:00:00-11:30:00
+    coach entered 8,400 m for amina's 2027-01-05 16:00:00-16:40:00
+
+    == After all devices have met, they agree ==
+    amina, week of 2027-01-04: 16,400 m
+      2027-01-05 06:00:00-06:40:00   8,000 m  Forest loop
+                 06:00:00-06:40:00   8,000 m  added by hand on p
+      2027-01-05 16:00:00-16:40:00   8,400 m
+                 16:00:00-16:40:00   8,400 m  entered by hand on coach
+    """
+}
+
+test "an added run joins the part before the battery died" {
+  input = """
+    watch w amina
+    phone p amina
+    tablet coach
+    day 2027-01-05
+    record w 06:00-06:30 7500
+    sync w p
+    add p amina 06:30-07:00 7000
+    name p amina 06:45 Flat battery
+    """
+  expect play(input) == """
+    p added 7,000 m for amina's 2027-01-05 06:30:00-07:00:00
+    p named amina's 2027-01-05 06:00:00-07:00:00 "Flat battery"
+
+    == After all devices have met, they agree ==
+    amina, week of 2027-01-04: 14,500 m
+      2027-01-05 06:00:00-07:00:00  14,500 m  Flat battery
+                 06:00:00-06:30:00   7,500 m  w
+                 06:30:00-07:00:00   7,000 m  added by hand on p
+    """
+}
+
+test "an added run that crosses into Monday is shared between the weeks" {
+  input = """
+    watch w amina
+    watch kw kibet
+    tablet coach
+    day 2027-01-10
+    add coach kibet 23:45-24:25 8001
+    """
+  expect play(input) == """
+    coach added 8,001 m for kibet's 2027-01-10 23:45:00-24:25:00
+
+    == After all devices have met, they agree ==
+    amina: no runs
+    kibet, week of 2027-01-04: 3,000 m
+      2027-01-10 23:45:00-24:25:00   8,001 m  (3,000 m of it in this week)
+                 23:45:00-24:25:00   8,001 m  added by hand on coach
+    kibet, week of 2027-01-11: 5,001 m
+    """
+}
