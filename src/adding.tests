@@ -186,3 +186,92 @@ test "an added run that crosses into Monday is shared between the weeks" {
     kibet, week of 2027-01-11: 5,001 m
     """
 }
+
+// The refusals, and the runs and stretches that the devices agree on, with no dates.
+fn summary(lines: [Str]) -> List<Text> {
+  cast = "watch w amina\nphone p amina\ntablet coach\nday 2027-01-05"
+  play("{cast}\n{lines.join("\n")}")
+    .lines()
+    .filter(line => line.contains("changed nothing") or line.starts_with("  "))
+    .map(line => line.trim().replace("2027-01-05 ", ""))
+}
+
+test "a recording that turns up late beats an added run, which still fills its pause" {
+  expect summary([
+    "add coach amina 06:00-07:00 12000",
+    "record p 06:10-06:20 2500 06:30-06:50 5000",
+  ])
+    == [
+      "06:00:00-07:00:00  13,500 m",
+      "06:00:00-06:10:00   2,000 m  added by hand on coach",
+      "06:10:00-06:20:00   2,500 m  p",
+      "06:20:00-06:30:00   2,000 m  added by hand on coach",
+      "06:30:00-06:50:00   5,000 m  p",
+      "06:50:00-07:00:00   2,000 m  added by hand on coach",
+    ]
+}
+
+test "a run that two devices added counts once, and one deletion takes both" {
+  adds = ["add p amina 16:00-16:41 8200", "add coach amina 16:00-16:40 7900"]
+  expect summary(adds) == [
+    "16:00:00-16:41:00   8,100 m",
+    "16:00:00-16:40:00   7,900 m  added by hand on coach",
+    "16:40:00-16:41:00     200 m  added by hand on p",
+  ]
+  expect summary(copy adds[..] + ["delete coach amina 16:10"]).is_empty()
+}
+
+test "a run that's added over deleted time counts there only once the deletion is undone" {
+  lines: List<Str> = [
+    "record w 16:00-16:30 34000",
+    "delete w amina 16:00",
+    "add w amina 16:00-16:40 8000",
+  ]
+
+  expect summary(lines)
+    == ["16:30:00-16:40:00   2,000 m", "16:30:00-16:40:00   2,000 m  added by hand on w"]
+  expect summary(lines + ["undo w amina w 1"])[0] == "16:00:00-16:40:00  36,000 m"
+}
+
+test "an add is redone after an undo, but not after a deletion" {
+  (wrong, right) = ("add p amina 16:00-16:40 80000", "add p amina 16:00-16:40 8000")
+  expect summary([wrong, "undo p amina p 1", right])[0] == "16:00:00-16:40:00   8,000 m"
+  expect summary([wrong, right])[0] == "16:00:00-16:40:00   8,000 m"
+  expect summary([wrong, "delete p amina 16:00", right]).is_empty()
+}
+
+test "the corrections of an undone add apply to whatever else is there" {
+  lines: List<Str> = [
+    "add p amina 16:00-16:40 8000",
+    "name p amina 16:00 Easy",
+    "distance p amina 16:00 8400",
+    "undo p amina p 1",
+  ]
+
+  expect summary(lines).is_empty()
+  expect summary(lines + ["add p amina 16:00-16:20 5000"])
+    == ["16:00:00-16:20:00   4,200 m  Easy", "16:00:00-16:20:00   4,200 m  entered by hand on p"]
+}
+
+test "a run can be added beside one that's still arriving, and then waits with it" {
+  expect summary([
+    "record w 06:00-07:00 12000",
+    "sync w coach drop 3",
+    "add coach amina 07:00-07:20 4000",
+    "delete coach amina 07:10",
+  ])[..2]
+    == [
+      "coach changed nothing: amina's 07:00:00-07:20:00 is still arriving",
+      "06:00:00-07:20:00  16,000 m",
+    ]
+}
+
+test "an add doesn't make its device's next correction later than another's" {
+  expect summary([
+    "record w 06:00-07:00 12000",
+    "sync w coach",
+    "add w amina 16:00-16:40 8000",
+    "distance w amina 06:00 12500",
+    "distance coach amina 06:00 12300",
+  ])[0] == "06:00:00-07:00:00  12,300 m"
+}
