@@ -1,6 +1,6 @@
 // Tells which runs a device has only a part of, as it may after a dropped contact.
 import ./entries { Entry }
-import ./recordings { Recording }
+import ./recordings { Recording, Source }
 import ./rules
 import ./spans { Span }
 
@@ -47,5 +47,16 @@ pub proof fn remainders_are_missing(held: [Entry], gathered: [Recording], missin
 
   prove every recording in gathered {
     rules.is_held_up_to(held, recording.source, recording.span.end)
+  }
+}
+
+// An added run is one entry, so no run ever waits for more of it.
+pub proof fn added_runs_are_whole(held: [Entry]) {
+  claim every source: Source {
+    every part: Span {
+      not (source.is_added()
+        and rules.is_held_up_to(held, source, part.start)
+        and rules.is_end_of(held, source, part.end))
+    }
   }
 }

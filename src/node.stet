@@ -2,6 +2,7 @@
 // and says when it loses power.
 part proofs/node
 
+import ./arriving
 import ./entries { Change, Correction, Entry, EntryId, Fact, Sensor, are_numbered_apart }
 import ./ledger { Counts, Ledger, Listed }
 import ./pieces { Piece }
@@ -241,12 +242,24 @@ pub fn Node.record(edit self, legs: [Piece]) {
 pub fn Node.add(edit self, runner: Str, run: Piece) {
   require @role.follows(runner)
 
+  // It saves one entry, which is later than every added run that this device held, undone or not.
+  claim @disk.size == old @disk.size + old @unsaved.size + 1
+  claim any stamp: Size {
+    @just_saved(runner, :added(stamp, run)) and every entry: Entry {
+      if (old self).holds(runner, entry) and entry.fact is :added(seen, _) { seen < stamp }
+    }
+  }
+
   stamp = next_added_stamp(@entries(runner))
   @write(runner, :added(stamp, run))
 }
 
 // Added runs have chains of their own, so an add never changes which correction is later.
 fn next_added_stamp(held: [Entry]) -> Size {
+  claim every entry in held {
+    if entry.fact is :added(seen, _) { seen < result }
+  }
+
   var latest: Size = 0
   for entry in held {
     if entry.fact is :added(seen, _) { latest = max(latest, seen) }

@@ -5,10 +5,12 @@ import ./pieces { Piece }
 import ./recordings { Source }
 import ./spans { Second, Span }
 
-pub spec fn is_change(fact: Fact) -> Bool { fact is :deleted(_) | :corrected(_) }
+pub spec fn is_change(fact: Fact) -> Bool { fact is :added(_, _) | :deleted(_) | :corrected(_) }
 
 pub spec fn is_change_of(fact: Fact, span: Span) -> Bool {
-  fact == :deleted(span) or (fact is :corrected(correction) and correction.span == span)
+  (fact is :added(_, piece) and piece.span == span)
+    or fact == :deleted(span)
+    or (fact is :corrected(correction) and correction.span == span)
 }
 
 pub spec fn undoes(undo: Entry, change: Entry) -> Bool {
@@ -19,16 +21,20 @@ pub spec fn is_undone(held: [Entry], entry: Entry) -> Bool {
   is_change(entry.fact) and any undo in held { undoes(undo, entry) }
 }
 
-// The recordings, and the changes that aren't undone. The rules for deletions and corrections below
-// are applied to these.
+// The recordings, and the changes that aren't undone. The rules below are applied to these.
 pub spec fn standing(held: [Entry]) -> [Entry] {
   held.filter(entry => entry.fact is not :undone(_) and not is_undone(held, entry))
 }
 
 pub data Measure { source: Source, piece: Piece }
 
-// The piece that an entry records, if it's of that kind.
+// The piece that an entry records or adds. So below, an added run is one of the recordings.
 pub spec fn measure_in(entry: Entry) -> Measure? {
+  if entry.fact is :added(stamp, whole) {
+    source = Source { device: entry.author, sensor: :hand, number: entry.number, stamp }
+    return Measure { source, piece: whole }
+  }
+
   :recorded(sensor, number, piece, _) = entry.fact else return none
   Measure { source: Source { device: entry.author, sensor, number }, piece }
 }
@@ -93,10 +99,12 @@ pub spec fn is_live(held: [Entry], source: Source, piece: Piece) -> Bool {
   has_piece(held, source, piece) and not is_suppressed(held, source)
 }
 
-// A watch beats a phone. Between two of a kind, the name that sorts first wins.
+// A watch beats a phone, and both beat an added run. The later of two added runs wins. Otherwise,
+// between two of a kind, the name that sorts first does.
 pub spec fn outranks(one: Source, other: Source) -> Bool {
-  if one.sensor == other.sensor { return one.device < other.device }
-  one.sensor is :watch or other.sensor is :hand
+  if one.sensor != other.sensor { return one.sensor is :watch or other.sensor is :hand }
+  (ones, others) = (one.stamp else 0, other.stamp else 0)
+  if ones == others { one.device < other.device } else { ones > others }
 }
 
 pub spec fn has_correction(held: [Entry], signed: Signed) -> Bool {
@@ -115,9 +123,7 @@ pub spec fn is_later(one: Signed, other: Signed) -> Bool {
 pub spec fn asks_for(signed: Signed, source: Source) -> Bool {
   match signed.correction.change {
     :prefer(device) => source.device == device and source.sensor is :watch | :phone
-    :distance(_) => {
-      source.device == signed.author and source.sensor is :hand and source.number == signed.number
-    }
+    :distance(_) => source == Source { device: signed.author, sensor: :hand, number: signed.number }
     :name(_) => false
   }
 }
@@ -187,8 +193,8 @@ pub spec fn is_by_author(held: [Entry]) -> Bool {
 
 // When an entry says that this recording ends, if it's a piece of it.
 pub spec fn end_told_by(entry: Entry, source: Source) -> Second? {
-  :recorded(sensor, number, _, ends_at) = entry.fact else return none
-  if source == (Source { device: entry.author, sensor, number }) { ends_at } else { none }
+  piece = try piece_from(entry, source)
+  if entry.fact is :recorded(_, _, _, ends_at) { ends_at } else { piece.span.end }
 }
 
 // A device gives all the pieces of a recording one end. Among any other entries, the latest counts.

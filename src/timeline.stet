@@ -103,13 +103,18 @@ fn in_order(take held: List<Entry>) -> List<Entry> {
 proof fn recordings_stand(held: [Entry]) {
   claim every source: Source {
     every piece: Piece {
-      rules.has_piece(rules.standing(held), source, piece) == rules.has_piece(held, source, piece)
+      source.is_added()
+        or rules.has_piece(rules.standing(held), source, piece)
+          == rules.has_piece(held, source, piece)
     }
   }
 
   claim every part: Span {
     rules.is_missing_part(rules.standing(held), part) == rules.is_missing_part(held, part)
   }
+
+  arriving.added_runs_are_whole(held)
+  arriving.added_runs_are_whole(rules.standing(held))
 }
 
 spec fn is_near_deletion(held: [Entry], second: Int) -> Bool {
@@ -120,7 +125,8 @@ spec fn is_near_deletion(held: [Entry], second: Int) -> Bool {
 
 // Whatever is suppressed, a deletion never costs a second that's over two minutes away from it.
 pub proof fn deletion_stays_near(held: [Entry], entry: Entry, second: Second) {
-  require held.has(entry), entry.fact is :recorded(_, _, piece, _) and piece.span.covers(second)
+  require held.has(entry), not rules.is_undone(held, entry)
+  require rules.measure_in(entry) is some(counted) and counted.piece.span.covers(second)
 
   spec standing = rules.standing(held)
   claim counts(merge(held).stretches, second) or is_near_deletion(standing, second)
@@ -146,6 +152,7 @@ pub proof fn separate_run_is_kept(held: [Entry], source: Source, reach: Span) {
   }
 
   require every second in reach.start..reach.end { not is_deleted(rules.standing(held), second) }
+  require not source.is_added()  // That may be undone, so `added_run_counts` covers it.
   claim every piece: Piece {
     if rules.has_piece(held, source, piece) {
       every second in piece.span.start..piece.span.end { counts(merge(held).stretches, second) }
@@ -154,6 +161,34 @@ pub proof fn separate_run_is_kept(held: [Entry], source: Source, reach: Span) {
 
   recordings_stand(held)
   prove not rules.is_suppressed(rules.standing(held), source)
+}
+
+// An added run needs no recording. Unless it's undone or a deletion overlaps it, each of its
+// seconds counts, from it or from a better source.
+pub proof fn added_run_counts(held: [Entry], entry: Entry, stamp: Size, run: Piece) {
+  require entries.are_numbered_apart(held)
+  require held.has(entry), entry.fact == :added(stamp, run), not rules.is_undone(held, entry)
+  require every second in run.span.start..run.span.end {
+    not is_deleted(rules.standing(held), second)
+  }
+
+  claim every second in run.span.start..run.span.end { counts(merge(held).stretches, second) }
+
+  source = Source { device: entry.author, sensor: :hand, number: entry.number, stamp }
+  prove every piece: Piece {
+    rules.has_piece(rules.standing(held), source, piece) == (piece == run)
+  }
+
+  prove not rules.is_suppressed(rules.standing(held), source)
+}
+
+// No added run takes a second from a watch or a phone, whatever is corrected.
+pub proof fn recording_beats_added_run(held: [Entry], recorded: Source, second: Second) {
+  require recorded.sensor is :watch | :phone,
+    rules.has_second(rules.standing(held), recorded, second)
+  claim every stretch in merge(held).stretches {
+    not (stretch.span.covers(second) and stretch.source.is_added())
+  }
 }
 
 // Devices that hold the same entries get the same timeline, whatever order they hold them in.

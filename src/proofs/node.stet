@@ -10,4 +10,6 @@ proof fn same_entries_are_a_reordering(mine: [Entry], yours: [Entry]) {
 proof fn nothing_is_missing(held: [Entry]) {
   require has_every_last_piece(held)
   claim every part: Span { not rules.is_missing_part(held, part) }
+
+  arriving.added_runs_are_whole(held)
 }
