@@ -44,10 +44,6 @@ pub proof fn remainders_are_missing(held: [Entry], gathered: [Recording], missin
   require recordings.know_their_ends(held, gathered), recordings.has_every_source(held, gathered)
   require are_remainders(gathered, missing)
   claim are_missing_parts_of(held, missing)
-
-  prove every recording in gathered {
-    rules.is_held_up_to(held, recording.source, recording.span.end)
-  }
 }
 
 // An added run is one entry, so no run ever waits for more of it.

@@ -131,7 +131,6 @@ pub proof fn deletion_stays_near(held: [Entry], entry: Entry, second: Second) {
   spec standing = rules.standing(held)
   claim counts(merge(held).stretches, second) or is_near_deletion(standing, second)
 
-  recordings_stand(held)
   if rules.measure_in(entry) is some(measure) {
     prove every gone: Span {
       if rules.is_all_deleted(standing, gone)
