@@ -34,6 +34,7 @@ comment is a line that begins with `#`, or whatever follows a `#` that stands al
 | `tablet NAME` | Declares one that holds everyone's |
 | `day YYYY-MM-DD` | The times below are on this day |
 | `record DEVICE FROM-TO METERS...` | Makes one recording, which is paused between its legs |
+| `add DEVICE RUNNER FROM-TO METERS` | Adds a run by hand, with no recording |
 | `sync A B` | They exchange what they lack, as entries: five-minute pieces, changes and undos |
 | `sync A B drop N` | The contact is dropped if another entry, even a repeat, follows the first N, and those aren't saved yet |
 | `noise PERCENT seed N` | From here on, messages are lost, repeated and reordered |
@@ -44,16 +45,33 @@ comment is a line that begins with `#`, or whatever follows a `#` that stands al
 | `distance DEVICE RUNNER WHEN METERS` | Enters the distance of a run, or of a part, by hand |
 | `undo DEVICE RUNNER AUTHOR N` | Takes back the Nth change that the device AUTHOR made about that runner |
 | `show DEVICE` | Prints what that device shows now |
-| `changes DEVICE RUNNER` | Lists the deletions and corrections that it holds, each with its author and number |
+| `changes DEVICE RUNNER` | Lists the changes that it holds, each with its author and number |
+
+## Runs without a watch
+`add coach amina 16:00-16:40 8000` adds a run on a tablet, or on any of that runner's devices:
+
+    2027-01-05 16:00:00-16:40:00   8,000 m
+               16:00:00-16:40:00   8,000 m  added by hand on coach
+
+Its meters are spread evenly over its seconds, and it joins any run that it touches. It can be named,
+given another distance, trimmed and deleted, as a recorded run can. It's one entry however long it is.
+
+**Fewer meters may count than were added,** though the line that's printed gives them all.
+- A second that a watch or a phone recorded counts from that recording, and not from the added run.
+- Where two added runs overlap, the later one counts.
+- Deleted time stays deleted, even if a run is added there afterwards. So `undo` a wrong add, and don't
+  `delete` it. To replace a bad recording, use `distance`.
+- A distance that was entered for those seconds still applies, even one from before the add.
 
 ## Changes and undos
-A *change* is a deletion, a name, a preference or a distance. Each device numbers its own changes about
-each runner from 1, so Amina's `coach 2` means the same everywhere. After `undo p amina coach 2`,
-`changes p amina` lists them by start, then author, then number:
+A *change* is an added run, a deletion, a name, a preference or a distance. Each device numbers its own
+changes about each runner from 1, so Amina's `coach 2` means the same everywhere. After
+`undo p amina coach 2`, `changes p amina` lists them by start, then author, then number:
 
     == p lists amina's changes ==
       2027-01-05 06:00:00-07:00:00  coach 1: named "Long run"
       2027-01-05 06:00:00-07:00:00  coach 2: deleted  (undone on p)
+      2027-01-05 16:00:00-16:40:00  coach 3: added 8,000 m
 
 Runs are then worked out without that change, so what it hid or overrode comes back. Other changes
 stand, and a run that two devices deleted needs two undos. An undo can't be undone: make the change
@@ -90,16 +108,20 @@ so with the runners, since each crash rereads a device's disk and each change a 
 
 ## What's proved
 **Of a merge,** for any entries. src/rules.stet defines the terms, and shares no code with the merge.
+Here an added run is one of the recordings, unless it's undone.
 - It gives just what it would if an undone change and its undos had never been written, so no other
   change is taken back with it. The other claims on merges and runs leave out undone changes.
 - No second counts from two sources, and no deleted second counts at all.
-- Every stretch is part of a piece that was recorded or entered by hand, under that piece's source.
+- Every stretch is part of a piece that was recorded, added or entered by hand, under that piece's source.
   It lies within a recording that isn't suppressed, so no correction brings one back.
 - A recording that a deletion suppresses goes whole. Any other loses only its deleted seconds, so one
   that no deletion overlaps loses none, however near one is.
 - Each second goes to the source that the latest correction asks for, of those whose source has it.
-  With no such correction, a watch beats a phone, and then the name that sorts first wins. The choice
-  between overlapping pieces of one device is only tested.
+  With no such correction, a watch beats a phone, both beat an added run, a later added run beats an
+  earlier, and then the name that sorts first wins. The choice between overlapping pieces that one
+  device recorded is only tested.
+- Every second of an added run that no deletion overlaps counts, from it or from a better source. It
+  never takes a second from a watch's or a phone's recording that isn't suppressed.
 
 **Of runs and meters.**
 - Each stretch is in exactly one run, and no two runs overlap. Where one run ends and the next begins
@@ -115,6 +137,7 @@ so with the runners, since each crash rereads a device's disk and each change a 
 - Each piece that a device records says when the recording's last leg ends.
 - A device takes a run to be still arriving just when the rule above says so of the entries that it
   holds, whatever is deleted or suppressed. Printing the mark is only tested.
+- No run waits for more of an added run.
 - No run is still arriving on a device that has the last piece of each recording that it knows of. That
   it has those once all devices have met is only tested.
 
@@ -123,6 +146,8 @@ so with the runners, since each crash rereads a device's disk and each change a 
 - It never has two entries about a runner with one author and number, and takes nothing off its disk.
   Its own entries go straight there, so a crash can't lose one or make it reuse a number.
 - Recording saves every second of each leg, as one recording, and nothing else.
+- Adding a run writes one entry, with that run's span and meters, and saves it as later than all the
+  added runs that the device held, undone or not.
 - A deletion or a correction is refused just when no run that the device shows has its time, or all of
   its part, or when a single TIME would delete a run that's still arriving, or set its distance or
   source. A refusal changes and saves nothing, and the reason that it gives is only tested.
