@@ -58,7 +58,8 @@ given another distance, trimmed and deleted, as a recorded run can. It's one ent
 
 **Fewer meters may count than were added,** though the line that's printed gives them all.
 - A second that a watch or a phone recorded counts from that recording, and not from the added run.
-- Where two added runs overlap, the later one counts.
+- Where two added runs overlap, the later one counts. If the second device hadn't heard of the first
+  add, either may win.
 - Deleted time stays deleted, even if a run is added there afterwards. So `undo` a wrong add, and don't
   `delete` it. To replace a bad recording, use `distance`.
 - A distance that was entered for those seconds still applies, even one from before the add.
@@ -107,21 +108,28 @@ A year for 30 runners plays in 10 to 20 seconds. That grows with the square of t
 so with the runners, since each crash rereads a device's disk and each change a runner's history.
 
 ## What's proved
-**Of a merge,** for any entries. src/rules.stet defines the terms, and shares no code with the merge.
-Here an added run is one of the recordings, unless it's undone.
-- It gives just what it would if an undone change and its undos had never been written, so no other
-  change is taken back with it. The other claims on merges and runs leave out undone changes.
+These words are used below.
+- A *recording* is a watch's or a phone's, or an added run. A *stretch* is some seconds from one source.
+- A deletion *suppresses* a recording if it covers at least half of its recorded seconds, and leaves
+  two minutes or less at each end. Deletions that overlap or touch count as one.
+- A change is *later* than those that its device held when it was made. **That isn't the order of the
+  script:** of two changes made before their devices met, the one made first may win (see NOTES.md).
+
+**Of which seconds count,** whatever entries a device holds. The claims use the rules in src/rules.stet,
+which shares no code with the merge.
+- An undo takes back its one change and no other, and the rules below then leave that change out. One
+  trace is left: having been made, it can still decide which of two other changes is the later.
 - No second counts from two sources, and no deleted second counts at all.
-- Every stretch is part of a piece that was recorded, added or entered by hand, under that piece's source.
-  It lies within a recording that isn't suppressed, so no correction brings one back.
-- A recording that a deletion suppresses goes whole. Any other loses only its deleted seconds, so one
-  that no deletion overlaps loses none, however near one is.
-- Each second goes to the source that the latest correction asks for, of those whose source has it.
-  With no such correction, a watch beats a phone, both beat an added run, a later added run beats an
-  earlier, and then the name that sorts first wins. The choice between overlapping pieces that one
-  device recorded is only tested.
-- Every second of an added run that no deletion overlaps counts, from it or from a better source. It
-  never takes a second from a watch's or a phone's recording that isn't suppressed.
+- Every stretch is part of something that was recorded, added or entered by hand, and has that source.
+  A distance entered by hand counts only within a recording that isn't suppressed.
+- A suppressed recording goes whole, and no correction brings it back. Every other recorded second
+  counts unless it's deleted. A recording that no deletion overlaps loses none, however near one is.
+- Each second goes to the source that the latest correction asks for, passing over any whose source
+  lacks that second. With no such correction, a watch beats a phone, both beat an added run, a later
+  added run beats an earlier, and then the device whose name sorts first wins. The choice between
+  overlapping pieces that one device recorded is only tested.
+- If no deletion overlaps any of an added run, all its seconds count, from it or from a better source.
+- An added run never takes a second from a watch's or a phone's recording that isn't suppressed.
 
 **Of runs and meters.**
 - Each stretch is in exactly one run, and no two runs overlap. Where one run ends and the next begins
@@ -130,40 +138,41 @@ Here an added run is one of the recordings, unless it's undone.
   shows no other name. The order of its names is only tested.
 - Splitting a leg into pieces, or cutting a piece in two, loses or gains no meter, and each part is
   within a meter of its even share.
-- The weeks add up to the stretches. That a stretch reports its part's meters, and which week a second
-  falls in, are only tested.
+- The weeks add up to the stretches. That each stretch and each run has the right meters, and which week
+  a second falls in, are only tested.
 
 **Of runs that are still arriving.**
 - Each piece that a device records says when the recording's last leg ends.
-- A device takes a run to be still arriving just when the rule above says so of the entries that it
-  holds, whatever is deleted or suppressed. Printing the mark is only tested.
+- A device takes a run to be still arriving just when the rule under "Runs that are still arriving" says
+  so, even if the missing part is deleted or its recording is suppressed.
 - No run waits for more of an added run.
 - No run is still arriving on a device that has the last piece of each recording that it knows of. That
   it has those once all devices have met is only tested.
 
-**Of a device,** whatever it receives and whenever it restarts between two steps.
+**Of a device,** whatever it receives and whenever it restarts, except in the middle of an action.
 - Two devices that hold the same entries about a runner work out the same stretches and corrections.
 - It never has two entries about a runner with one author and number, and takes nothing off its disk.
   Its own entries go straight there, so a crash can't lose one or make it reuse a number.
 - Recording saves every second of each leg, as one recording, and nothing else.
 - Adding a run writes one entry, with that run's span and meters, and saves it as later than all the
   added runs that the device held, undone or not.
-- A deletion or a correction is refused just when no run that the device shows has its time, or all of
-  its part, or when a single TIME would delete a run that's still arriving, or set its distance or
-  source. A refusal changes and saves nothing, and the reason that it gives is only tested.
-- Otherwise it's saved with that run's span, or that part. A correction is saved as later than all
+- A deletion or a correction is refused in just two cases. Either the device shows no run at that TIME,
+  or over all of that FROM-TO. Or it's a `delete`, `distance` or `prefer` with a single TIME, and the run
+  is still arriving. A refusal changes and saves nothing, and the reason that it gives is only tested.
+- Otherwise it's saved for that whole run, or for that FROM-TO. A correction is saved as later than all
   those that the device held, undone or not.
-- It lists just the changes that it holds, each with its number and the first by name of those that
-  undid it. The list's order, and that no line is repeated, are only tested.
-- A number means the same change on any device that holds at least the same entries of its author's.
+- It lists just the changes that it holds, each with its number and who undid it (the first by name, if
+  several did). The list's order, and that no line is repeated, are only tested.
+- A number means the same change on two devices, if one holds all that the other has from that author.
 - An undo is refused just when the device doesn't list that change, or lists it as undone, and then
   nothing changes. Otherwise the device saves one new entry, which undoes that change.
 - A save keeps all that it holds, and a restart brings back just what was saved, for every runner.
-- It asks with a true count of what it holds, and answers with an entry that the asker lacks whenever
-  it has one. It takes an entry just when that's another author's next, about a runner that it follows.
+- It opens a contact with a true count of what it holds, and answers with an entry that the asker lacks
+  whenever it has one. It takes an entry just when that's the next that it needs from another device,
+  about a runner whose training it holds.
 
 The proofs are about calls that return, so they don't rule out a panic. They stop at one device's
-steps, and don't cover the radio, the playing of a script or what's printed.
+actions, and don't cover the radio, the playing of a script or what's printed.
 
 ## What's only tested
 - That devices end up with the same entries, whatever is lost, repeated, late or crashed. That's tried
