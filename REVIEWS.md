@@ -55,3 +55,80 @@ first. `w` and `p` are Amina's watch and phone, and a `;` separates lines.
    07:00-07:30 20000; distance w amina 06:05 12000; delete w amina 07:00-07:30` shows 8,000 m.
 10. **A deleted ride comes back in part** if another device recorded it for longer.
     `record w 14:00-14:20 15000; record p 14:00-14:45 34000; delete w amina 14:05` ends with 18,889 m.
+
+## 2027-01-08, again, at d553bb9
+I looked where the review above didn't. I found two wrong answers, each where two rules meet, and more
+cases of its slow bug. There was no panic or lost entry. The scripts below are written as above.
+
+### What I tried
+- 8,000 drawn histories, of which 6,177 ended with a run on show. On each I made one change of each kind
+  but `add` and `prefer`, and compared the runs before and after, going by what NOTES.md promises and
+  not by a model. A whole run's distance or name always showed as typed, and an undo always restored
+  the runs, even after a crash. Only bug 2 below and gap 6 above broke a promise.
+- This build against the one before `add` (3d3682a). Those histories without their adds, and 300 camps
+  with and without `--script`, print the same. A year's camp takes as long in both.
+- A script cut short at every byte, doubled, in UTF-16, and read through a link, a loop of links, a
+  named pipe and a name that isn't UTF-8. The report piped back into `play`. Options out of range, and
+  names that look like comments or like the report's own marks.
+
+### Bug 1: deleted rides come back as a run that's nothing but a pause
+There's a ride out and a ride back. The watch is paused between them, and the phone is stopped.
+
+    record w 14:00-14:20 15000 15:00-15:20 15000
+    record p 14:00-14:20 15000
+    record p 15:00-15:20 15000
+    distance w amina 14:05 31000
+    delete p amina 14:05
+    delete p amina 15:05
+
+It should end with `amina: no runs`, as it does without the `distance` line. Every recorded second is
+deleted, and NOTES.md says that a distance "never outlives the recordings that it corrects". Instead the
+week has 15,500 m, from a run at 14:20-15:00, when neither device recorded anything. Trimming both legs
+on the watch also leaves the pause as a run. NOTES.md's rules for pauses and for suppression allow this,
+so they don't keep that promise.
+
+### Bug 2: a trim loses a run's name, or brings back a name that had lost
+
+    record w 06:00-07:00 12000
+    sync w coach drop 1
+    name coach amina 06:02 Tempo
+    sync w coach
+    show coach
+    delete coach amina 06:00-06:05
+
+The coach shows 06:00-07:00 as "Tempo", so 06:05-07:00 should still be "Tempo". SPEC.md keeps corrections
+through regrouping, and README.md says that `name` works on a run that's still arriving. Instead it has
+no name, on any device. Without `drop 1` it keeps the name.
+
+NOTES.md also says "Both halves of a named run that's split keep its name". In each of these, the watch
+shows one run named "Tempo" just before the trim:
+- `record w 06:00-06:20 4000; record p 06:00-07:00 12000; name w amina 06:05 Tempo; sync w p;
+  delete w amina 06:30-06:35` leaves the second half with no name.
+- `record w 06:00-07:00 12000; record p 06:00-06:20 4000; name w amina 06:05 Easy;
+  name p amina 06:05 Tempo; sync w p; delete w amina 06:30-06:35` names the second half "Easy".
+
+### More cases of the slow bug above
+- A year of 30 runners, with one run a day, plays in 2 s. It takes 44 s if the coach trims each run, and
+  74 s if the coach prefers the phone for each.
+- `camp --runners 100 --weeks 52` took 317 s. With 30 runners it took 48 s, where README.md says 10 to 20
+  and the review above measured 13 for the same code, so this machine may be slower.
+
+### More for the owner to decide
+These follow README.md and NOTES.md, but each can make a total wrong with no warning. The worst are first.
+
+11. **Deleting an add deletes the real run too,** though the device never showed the recording.
+    `record w 06:00-07:00 12000; add coach amina 06:00-07:00 12000; delete coach amina 06:05` leaves no runs.
+12. **Deleting a paused ride deletes the run in its pause,** also unseen. `record w 06:00-07:30 20000;
+    record p 05:30-05:50 15000 08:00-08:20 15000; delete p amina 05:35` leaves no runs.
+13. **A slip in an hour hides the next days' runs.** Hours go up to 99, and a recording can't be undone.
+    `record w 06:00-70:00 12000; record w 30:00-31:00 12000; record w 54:00-55:00 12000` shows 12,000 m.
+14. **Two right distances make a wrong one.** `record w 06:00-06:30 4000 06:30-07:00 9000;
+    distance w amina 06:05 13000; distance w amina 06:30-07:00 9000` shows 15,500 m.
+15. **A trim can end "still arriving",** so a deleted run comes back. `record w 06:00-06:20 4000
+    06:21-07:00 8000; sync w coach drop 4; delete coach amina 06:18-06:20; delete coach amina 06:05` ends
+    with 8,000 m.
+16. **A ride that's deleted in two parts leaves scraps.** `record w 14:00-14:20 15000;
+    record w 14:21-14:40 14000; record p 13:59-14:41 31500; delete w amina 14:05; delete w amina 14:25`
+    ends with three runs of 750 m.
+17. **A phone whose clock is five minutes off adds five minutes of running.**
+    `record w 06:00-07:00 12000; record p 06:05-07:05 12000` shows 13,000 m.
