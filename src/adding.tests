@@ -275,3 +275,134 @@ test "an add doesn't make its device's next correction later than another's" {
     "distance coach amina 06:00 12300",
   ])[0] == "06:00:00-07:00:00  12,300 m"
 }
+
+test "an added run fills time that its device knew was deleted, and no other" {
+  input = """
+    watch w amina
+    phone p amina
+    tablet coach
+    day 2027-01-05
+    record w 06:00-07:00 30000
+    record p 05:59:30-07:00:30 29000
+    sync w coach
+    delete coach amina 06:10
+    add coach amina 06:00-07:00 14000
+    show coach
+    record w 16:00-16:40 25000
+    delete w amina 16:10
+    add coach amina 16:00-16:40 8000
+    """
+  expect play(input) == """
+    coach deleted amina's 2027-01-05 06:00:00-07:00:00
+    coach added 14,000 m for amina's 2027-01-05 06:00:00-07:00:00
+
+    == coach shows ==
+    amina, week of 2027-01-04: 14,000 m
+      2027-01-05 06:00:00-07:00:00  14,000 m
+                 06:00:00-07:00:00  14,000 m  added by hand on coach
+
+    w deleted amina's 2027-01-05 16:00:00-16:40:00
+    coach added 8,000 m for amina's 2027-01-05 16:00:00-16:40:00
+
+    == After all devices have met, they agree ==
+    amina, week of 2027-01-04: 14,000 m
+      2027-01-05 06:00:00-07:00:00  14,000 m
+                 06:00:00-07:00:00  14,000 m  added by hand on coach
+    """
+}
+
+test "a run that's added over a deletion can be trimmed, corrected and deleted" {
+  input = """
+    watch w amina
+    phone p amina
+    tablet coach
+    day 2027-01-05
+    add p amina 16:00-16:40 80000
+    delete p amina 16:10
+    add p amina 16:00-16:40 8000
+    crash p
+    show p
+    delete p amina 16:00-16:05
+    show p
+    distance p amina 16:10 7200
+    delete p amina 16:10
+    show p
+    undo p amina p 6
+    """
+  expect play(input) == """
+    p added 80,000 m for amina's 2027-01-05 16:00:00-16:40:00
+    p deleted amina's 2027-01-05 16:00:00-16:40:00
+    p added 8,000 m for amina's 2027-01-05 16:00:00-16:40:00
+    p crashed, and lost 0 unsaved entries
+
+    == p shows ==
+    amina, week of 2027-01-04: 8,000 m
+      2027-01-05 16:00:00-16:40:00   8,000 m
+                 16:00:00-16:40:00   8,000 m  added by hand on p
+
+    p deleted amina's 2027-01-05 16:00:00-16:05:00
+
+    == p shows ==
+    amina, week of 2027-01-04: 7,000 m
+      2027-01-05 16:05:00-16:40:00   7,000 m
+                 16:05:00-16:40:00   7,000 m  added by hand on p
+
+    p entered 7,200 m for amina's 2027-01-05 16:05:00-16:40:00
+    p deleted amina's 2027-01-05 16:05:00-16:40:00
+
+    == p shows ==
+    amina: no runs
+
+    p undid amina's change p 6
+
+    == After all devices have met, they agree ==
+    amina, week of 2027-01-04: 7,200 m
+      2027-01-05 16:05:00-16:40:00   7,200 m
+                 16:05:00-16:40:00   7,200 m  entered by hand on p
+    """
+}
+
+test "a run that's added over a trim joins both parts, and no recording comes back with it" {
+  input = """
+    watch w amina
+    phone p amina
+    tablet coach
+    day 2027-01-05
+    record w 06:00-07:00 12000
+    delete w amina 06:20-06:30
+    add w amina 06:20-06:30 2500
+    show w
+    prefer w amina 06:05 w
+    show w
+    undo w amina w 3
+    undo w amina w 1
+    """
+  expect play(input) == """
+    w deleted amina's 2027-01-05 06:20:00-06:30:00
+    w added 2,500 m for amina's 2027-01-05 06:20:00-06:30:00
+
+    == w shows ==
+    amina, week of 2027-01-04: 12,500 m
+      2027-01-05 06:00:00-07:00:00  12,500 m
+                 06:00:00-06:20:00   4,000 m  w
+                 06:20:00-06:30:00   2,500 m  added by hand on w
+                 06:30:00-07:00:00   6,000 m  w
+
+    w preferred w for amina's 2027-01-05 06:00:00-07:00:00
+
+    == w shows ==
+    amina, week of 2027-01-04: 12,500 m
+      2027-01-05 06:00:00-07:00:00  12,500 m
+                 06:00:00-06:20:00   4,000 m  w, preferred on w
+                 06:20:00-06:30:00   2,500 m  added by hand on w
+                 06:30:00-07:00:00   6,000 m  w, preferred on w
+
+    w undid amina's change w 3
+    w undid amina's change w 1
+
+    == After all devices have met, they agree ==
+    amina, week of 2027-01-04: 12,000 m
+      2027-01-05 06:00:00-07:00:00  12,000 m
+                 06:00:00-07:00:00  12,000 m  w
+    """
+}
