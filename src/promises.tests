@@ -1,0 +1,141 @@
+// Checks what a runner is promised, all through drawn histories in which three devices record and
+// change one crowded hour. These go by what the devices held and showed, and not by the merge's
+// rules.
+import random
+import ./entries { Entry }
+import ./node { Node }
+import ./pieces { Piece }
+import ./radio { Radio }
+import ./runs { Run }
+import ./samples { span }
+import ./spans { Span }
+
+// Every time is a multiple of this, so spans often touch, or stick out by under two minutes.
+const step = 100
+const moves = 40
+
+// An added run, and what its device held at the time.
+data Added { device: Text, number: Size, held: List<Entry> }
+
+data History { rng: random.Rng, nodes: List<Node>, added: List<Added> = [], name_count: Int = 0 }
+
+fn History.new(seed: u16) -> History {
+  History {
+    rng: random.new(seed),
+    nodes: [Node("w", :watch("amina")), Node("p", :phone("amina")), Node("coach", :tablet)],
+  }
+}
+
+fn shown(device: Node) -> List<Run> { runs.group(device.timeline("amina")) }
+
+fn History.leg(edit self, start: Int) -> Piece {
+  Piece { span: span(start, start + step * @rng.between(1, 9)), meters: @rng.between(1, 9000) }
+}
+
+fn History.any_leg(edit self) -> Piece { @leg(step * @rng.below(30)) }
+
+fn History.part_of(edit self, run: Span) -> Span {
+  start = run.start + step * @rng.below(run.seconds() / step)
+  span(start, start + step * (1 + @rng.below((run.end - start) / step)))
+}
+
+fn History.add(edit self, who: Size, run: Piece) {
+  edit device = @nodes[who]
+  held = device.entries("amina")
+  number = held.count(entry => entry.author == device.name)
+  @added.push(Added { device: device.name, number, held })
+  device.add("amina", run)
+}
+
+fn History.record(edit self, who: Size) {
+  var legs: List<Piece> = [@any_leg()]
+  if @rng.below(2) == 0 { legs.push(@leg(legs[0].span.end + step * @rng.below(8))) }
+  @nodes[who].record(legs)
+}
+
+fn History.change(edit self, who: Size) {
+  run = @rng.choice(shown(@nodes[who]))?.span else return
+  part = @part_of(run)
+  @name_count += 1
+  edit device = @nodes[who]
+  _ = match @rng.below(10) {
+    0 => device.delete("amina", :run_at(run.start))
+    1..=3 => device.delete("amina", :part(part))
+    4 => device.correct("amina", :part(part), :prefer("p"))
+    5 => device.correct("amina", :part(part), :distance(5000))
+    6 => device.correct("amina", :run_at(run.start), :distance(7000))
+    else => device.correct("amina", :run_at(run.start), :name("Run {@name_count}"))
+  } catch :still_arriving(_) {
+    return
+  }
+}
+
+fn History.undo(edit self, who: Size) {
+  standing = @nodes[who].changes("amina").filter(listed => listed.undone_by is none)
+  change = @rng.choice(standing) else return
+  @nodes[who].undo("amina", change.entry.author, change.number)
+}
+
+fn History.sync(edit self, who: Size) {
+  drop_after: Size? = if @rng.below(3) == 0 { @rng.below(5) } else { none }
+  var quiet = Radio()
+  _ = @nodes.edit_two(who, (who + 1) % 3, (a, b) => {
+    quiet.contact(edit a, edit b, ["amina"], drop_after)
+  })
+}
+
+// Returns the device that moved.
+fn History.move(edit self) -> Size {
+  who = @rng.below(3)
+  match @rng.below(12) {
+    0 | 1 => @record(who % 2)
+    2 => @add(who, @any_leg())
+    3..=5 => @sync(who)
+    6 => @undo(who)
+    else => @change(who)
+  }
+
+  who
+}
+
+test "just after I add a run, its device counts every one of its seconds, once" (seed: u16) {
+  var history = History(seed)
+  for _ in 0..moves {
+    who = history.move()
+    var device = copy history.nodes[who]
+    run = history.any_leg()
+    device.add("amina", run)
+    around = shown(device).filter(each => each.span.overlaps(run.span))
+    expect around.size == 1
+    for second in run.span.start..run.span.end by step {
+      expect around[0].stretches.count(stretch => stretch.span.covers(second)) == 1
+    }
+  }
+}
+
+test "only a run added by a device that held a deletion can fill its time" (seed: u16) {
+  var history = History(seed)
+  for _ in 0..moves {
+    who = history.move()
+    standing = entries.standing(history.nodes[who].entries("amina"))
+    for stretch in history.nodes[who].timeline("amina").stretches {
+      for deletion in standing {
+        :deleted(gone) = deletion.fact else continue
+        filled = gone.intersection(stretch.span) else continue
+        fillers = history.added.filter(add => {
+          add.held.has(deletion) and standing.any(entry => {
+            (entry.author, entry.number) == (add.device, add.number)
+              and entry.fact.changed_span()?.contains(filled) == true
+          })
+        })
+
+        // A distance may stand in for the added run that it corrects.
+        source = stretch.source
+        expect source.sensor is :hand
+        expect fillers.any(add => {
+          not source.is_added() or (add.device, add.number) == (source.device, source.number)
+        })
+      }
+    }
+  }
+}
