@@ -1,19 +1,14 @@
 # Notes
 
 ## Open questions about the spec
-1. **Should a run that's added over deleted time show?** The ticket says that an added run shows, but
-   rule 3 keeps a deleted run deleted until the deletion is undone. So the add is saved, printed and
-   listed, but its deleted seconds don't count. To replace a bad recording, use `distance`. To redo an
-   add, `undo` it and don't `delete` it.
-2. **Should an added run beat a recording of the same seconds?** Rules 1 and 2 count each once, from the
-   best source. A watch or a phone is taken to be better, so fewer meters may count than were added.
+None.
 
 ## Rules that must always hold
 1. No second of my training is counted twice.
 2. Every second that I recorded and didn't delete is counted, from the best source that has it, except
    that a recording which a deletion suppresses goes whole, undeleted seconds and all.
-3. A run that I deleted stays deleted until its deletion is undone, whichever recording of it turns up
-   later.
+3. What I deleted stays deleted until its deletion is undone, whichever recording of it turns up later.
+   Only a run added by a device that held the deletion can fill its time.
 4. Devices with the same recordings, changes and undos show the same whole meters, in whatever order
    they got them.
 5. My corrections still apply after runs are regrouped.
@@ -29,11 +24,12 @@
 12. No crash or dropped contact loses my undo, or alters which change a number means.
 13. A run that I add reaches all my devices and the coach's once they've met, whatever is dropped or
     crashes.
+14. Just after I add a run, its device counts every one of its seconds, once.
 
 ## Other rules
 ### Runs
 - Recordings that overlap or touch are one run. A recording reaches from its first known piece to its
-  last, so a pause doesn't split it. Deleted time does split a run.
+  last, so a pause doesn't split it. Deleted time does split a run, unless an added run fills it.
 - A pause is a gap in one source, and another source fills it.
 - A watch beats a phone. Between two of a kind, the name that sorts first wins, and on one device the
   piece that it wrote first.
@@ -44,6 +40,8 @@
 ### Runs that are added by hand
 - An added run is a recording of one piece, and the rules here for recordings apply to it. So it joins
   runs, a deletion can suppress it, and corrections of its stretch apply to it, even earlier ones.
+- A deletion that the adding device held doesn't take that run's seconds, split it or help to suppress
+  it. It still applies to every other recording, and every other deletion applies to the added run.
 - It ranks below every watch and phone, whichever came first. It counts only the seconds that they
   lack, pauses included, with those seconds' share of its meters.
 - Where added runs overlap, the later one wins each second. "Later" is as for corrections, but added
@@ -70,7 +68,8 @@
 - A deletion suppresses a recording if at least half of its recorded seconds are in that stretch, and it
   sticks out by at most two minutes at each end. Any other recording keeps its outer seconds.
 - Deletions that overlap or touch act as one. With a gap between them, each is judged alone.
-- A deletion beats every correction. So a trim takes its seconds' share of a distance entered by hand.
+- No correction brings back a deleted second. So a trim takes its seconds' share of a distance entered
+  by hand. Where an added run fills deleted time, a distance can correct that run.
 
 ### Corrections
 - There are three: prefer a device for a stretch, enter a stretch's distance by hand, and name a run.

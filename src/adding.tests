@@ -221,7 +221,7 @@ test "a run that two devices added counts once, and one deletion takes both" {
   expect summary(copy adds[..] + ["delete coach amina 16:10"]).is_empty()
 }
 
-test "a run that's added over deleted time counts there only once the deletion is undone" {
+test "a run that's added over deleted time counts there until the deletion is undone" {
   lines: List<Str> = [
     "record w 16:00-16:30 34000",
     "delete w amina 16:00",
@@ -229,15 +229,15 @@ test "a run that's added over deleted time counts there only once the deletion i
   ]
 
   expect summary(lines)
-    == ["16:30:00-16:40:00   2,000 m", "16:30:00-16:40:00   2,000 m  added by hand on w"]
+    == ["16:00:00-16:40:00   8,000 m", "16:00:00-16:40:00   8,000 m  added by hand on w"]
   expect summary(lines + ["undo w amina w 1"])[0] == "16:00:00-16:40:00  36,000 m"
 }
 
-test "an add is redone after an undo, but not after a deletion" {
+test "an add is redone after an undo, or after a deletion" {
   (wrong, right) = ("add p amina 16:00-16:40 80000", "add p amina 16:00-16:40 8000")
   expect summary([wrong, "undo p amina p 1", right])[0] == "16:00:00-16:40:00   8,000 m"
   expect summary([wrong, right])[0] == "16:00:00-16:40:00   8,000 m"
-  expect summary([wrong, "delete p amina 16:00", right]).is_empty()
+  expect summary([wrong, "delete p amina 16:00", right])[0] == "16:00:00-16:40:00   8,000 m"
 }
 
 test "the corrections of an undone add apply to whatever else is there" {
@@ -405,4 +405,26 @@ test "a run that's added over a trim joins both parts, and no recording comes ba
       2027-01-05 06:00:00-07:00:00  12,000 m
                  06:00:00-07:00:00  12,000 m  w
     """
+}
+
+test "a deletion that the adding device held doesn't help a later one to suppress the run" {
+  expect summary([
+    "record w 06:00-07:00 30000",
+    "delete w amina 06:10",
+    "add w amina 06:00-07:00 12000",
+    "delete w amina 06:59-07:00",
+  ])[0] == "06:00:00-06:59:00  11,800 m"
+}
+
+test "an added run stays deleted if its device held just one of two deletions" {
+  lines: List<Str> = [
+    "record w 06:00-07:00 30000",
+    "sync w coach",
+    "delete coach amina 06:10",
+    "delete w amina 06:10",
+    "add w amina 06:00-07:00 12000",
+  ]
+
+  expect summary(lines).is_empty()
+  expect summary(lines + ["undo coach amina coach 1"])[0] == "06:00:00-07:00:00  12,000 m"
 }

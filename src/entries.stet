@@ -22,12 +22,22 @@ pub data Correction { stamp: Int, span: Span, change: Change }
 // Which of a runner's entries is meant.
 pub data EntryId { author: Text, number: Size }
 
+// The entries that a device held at some moment. It has each author's from 0 with none missing, so
+// it's enough to give the next of each.
+pub data Seen { next: List<EntryId> = [] }
+
+pub fn Seen.has(self, id: EntryId) -> Bool {
+  claim result == rules.had_seen(self, id.author, id.number)
+
+  @next.any(next => next.author == id.author and id.number < next.number)
+}
+
 pub type Fact =
   // `recording` is the number of the recording's first entry. Every piece says when the whole
   // recording ends, so a device that holds any of them can tell whether more are coming.
   | recorded(sensor: Sensor, recording: Size, piece: Piece, ends_at: Second)
   // A whole run that nothing recorded. `stamp` is above that of every one that the author had seen.
-  | added(stamp: Size, piece: Piece)
+  | added(stamp: Size, piece: Piece, seen: Seen)
   // These two name a stretch of time and not a run, so they outlive any regrouping.
   | deleted(Span)
   | corrected(Correction)
@@ -37,7 +47,7 @@ pub type Fact =
 // The time that a change is about, or none if this isn't a change.
 pub fn Fact.changed_span(self) -> Span? {
   match self {
-    :added(_, piece) => piece.span
+    :added(_, piece, _) => piece.span
     :deleted(span) => span
     :corrected(correction) => correction.span
     :recorded(_, _, _, _) | :undone(_) => none
@@ -87,24 +97,30 @@ pub fn standing(held: [Entry]) -> List<Entry> {
   undone = undoers(held)
   held.filter(entry => match entry.fact {
     :recorded(_, _, _, _) => true
-    :added(_, _) | :deleted(_) | :corrected(_) => not undone.has(entry.id())
+    :added(_, _, _) | :deleted(_) | :corrected(_) => not undone.has(entry.id())
     :undone(_) => false
   })
 }
 
-pub spec fn are_deletions_of(held: [Entry], deleted: [Span]) -> Bool {
-  (every entry in held {
-    if entry.fact is :deleted(span) { deleted.has(span) }
-  })
-    and every span in deleted {
-      any entry in held { entry.fact == :deleted(span) }
-    }
+// A deleted stretch, and the entry that it came from.
+pub data Deletion { id: EntryId, span: Span }
+
+spec fn is_deletion_in(entry: Entry, deletion: Deletion) -> Bool {
+  entry.fact is :deleted(span) and deletion == Deletion { id: entry.id(), span }
 }
 
-pub fn deletions(entries: [Entry]) -> List<Span> {
+pub spec fn are_deletions_of(held: [Entry], found: [Deletion]) -> Bool {
+  every deletion: Deletion {
+    found.has(deletion) == any entry in held { is_deletion_in(entry, deletion) }
+  }
+}
+
+pub fn deletions(entries: [Entry]) -> List<Deletion> {
   claim are_deletions_of(entries, result)
 
-  entries.filter_map(entry => if entry.fact is :deleted(span) { span } else { none })
+  entries.filter_map(entry => {
+    if entry.fact is :deleted(span) { Deletion { id: entry.id(), span } } else { none }
+  })
 }
 
 // A correction, and the entry that it came from.

@@ -1,6 +1,6 @@
 // The entries that a device holds about one runner. It has each author's from 0 with none missing,
 // so a count for each author says exactly what it holds.
-import ./entries { Entry, EntryId, Fact, are_numbered_apart }
+import ./entries { Entry, EntryId, Fact, Seen, are_numbered_apart }
 import ./rules
 import ./spans { Span }
 
@@ -25,6 +25,14 @@ pub fn Ledger.counts(self) -> Counts {
   var counts = Counts()
   for author, facts in @by_author { counts[author] = facts.size }
   counts
+}
+
+pub fn Ledger.seen(self) -> Seen {
+  claim every id: EntryId {
+    rules.had_seen(result, id.author, id.number) == (id.number < @count(id.author))
+  }
+
+  Seen { next: @by_author.map((author, facts) => EntryId { author, number: facts.size }) }
 }
 
 // Takes an entry only if it's its author's next, so that a repeat or one out of turn does nothing.

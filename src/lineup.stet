@@ -1,28 +1,23 @@
 // Lines up the candidates for a runner's seconds, by correction and then by rank.
 import ./entries { Entry, Signed }
 import ./pieces { Meters, Piece }
-import ./recordings { Recording, Source }
+import ./recordings { Source }
+import ./remnants { Remnant, holds_its_stretches, reaches }
 import ./rules
 import ./spans { Second }
 import ./timeline { Stretch, counts }
 
-spec fn reaches(ranked: [Recording], source: Source, second: Int) -> Bool {
-  any recording in ranked {
-    recording.source == source and any piece in recording.pieces { piece.span.covers(second) }
-  }
+spec fn is_under_way(ranked: [Remnant], second: Int) -> Bool {
+  any remnant in ranked { remnant.span.covers(second) }
 }
 
-spec fn is_under_way(ranked: [Recording], second: Int) -> Bool {
-  any recording in ranked { recording.span.covers(second) }
-}
-
-spec fn wants(signed: Signed, ranked: [Recording], second: Int) -> Bool {
+spec fn wants(signed: Signed, ranked: [Remnant], second: Int) -> Bool {
   signed.correction.span.covers(second) and any source: Source {
     rules.asks_for(signed, source) and can_have(ranked, source, second)
   }
 }
 
-spec fn can_have(ranked: [Recording], source: Source, second: Int) -> Bool {
+spec fn can_have(ranked: [Remnant], source: Source, second: Int) -> Bool {
   if source.sensor is :hand {
     is_under_way(ranked, second)
   } else {
@@ -31,15 +26,24 @@ spec fn can_have(ranked: [Recording], source: Source, second: Int) -> Bool {
 }
 
 // It's part of a recorded piece, or the part of a distance that lies within one recording.
-spec fn is_genuine(offer: Stretch, ranked: [Recording], corrections: [Signed]) -> Bool {
-  recordings.include(ranked, offer.source, offer.piece)
-    or any signed in corrections { is_entered_by(offer, signed, ranked) }
+spec fn is_genuine(offer: Stretch, ranked: [Remnant], corrections: [Signed]) -> Bool {
+  is_recorded(offer, ranked) or any signed in corrections { is_entered_by(offer, signed, ranked) }
 }
 
-spec fn is_entered_by(offer: Stretch, signed: Signed, ranked: [Recording]) -> Bool {
+spec fn is_recorded(offer: Stretch, ranked: [Remnant]) -> Bool {
+  any remnant in ranked {
+    any whole in remnant.stretches {
+      whole.source == offer.source
+        and whole.piece == offer.piece
+        and whole.span.contains(offer.span)
+    }
+  }
+}
+
+spec fn is_entered_by(offer: Stretch, signed: Signed, ranked: [Remnant]) -> Bool {
   offer.chosen_by is not none
     and rules.enters(signed, offer.source, offer.piece)
-    and any recording in ranked { recording.span.contains(offer.span) }
+    and any remnant in ranked { remnant.span.contains(offer.span) }
 }
 
 spec fn is_asked_by(offer: Stretch, signed: Signed) -> Bool {
@@ -55,7 +59,7 @@ pub spec fn leads(offered: [Stretch], at: Int, second: Int) -> Bool {
     and every ahead in 0..at { not offered[ahead].span.covers(second) }
 }
 
-spec fn deserves(offer: Stretch, ranked: [Recording], corrections: [Signed], second: Int) -> Bool {
+spec fn deserves(offer: Stretch, ranked: [Remnant], corrections: [Signed], second: Int) -> Bool {
   if offer.chosen_by is none {
     (every signed in corrections { not wants(signed, ranked, second) })
       and is_top_ranked(offer, ranked, second)
@@ -68,13 +72,13 @@ spec fn deserves(offer: Stretch, ranked: [Recording], corrections: [Signed], sec
   }
 }
 
-spec fn is_top_ranked(offer: Stretch, ranked: [Recording], second: Int) -> Bool {
+spec fn is_top_ranked(offer: Stretch, ranked: [Remnant], second: Int) -> Bool {
   every other: Source {
     not (reaches(ranked, other, second) and rules.outranks(other, offer.source))
   }
 }
 
-spec fn are_lined_up(offered: [Stretch], ranked: [Recording], corrections: [Signed]) -> Bool {
+spec fn are_lined_up(offered: [Stretch], ranked: [Remnant], corrections: [Signed]) -> Bool {
   every at, offer in offered {
     every second: Second {
       if leads(offered, at, second) { deserves(offer, ranked, corrections, second) }
@@ -82,11 +86,15 @@ spec fn are_lined_up(offered: [Stretch], ranked: [Recording], corrections: [Sign
   }
 }
 
-// It was recorded or entered by hand, and a recording was going for all of it.
+// It's an undeleted part of a recording, or it was entered by hand for time that belongs to one.
 pub spec fn is_held(held: [Entry], stretch: Stretch) -> Bool {
-  (rules.is_live(held, stretch.source, stretch.piece)
-      or (stretch.chosen_by is not none and rules.was_entered(held, stretch.source, stretch.piece)))
-    and every second in stretch.span.start..stretch.span.end { rules.is_under_way(held, second) }
+  every second in stretch.span.start..stretch.span.end {
+    rules.is_under_way(held, second)
+      and ((rules.is_live(held, stretch.source, stretch.piece)
+          and not rules.is_deleted_from(held, stretch.source, second))
+        or (stretch.chosen_by is not none
+          and rules.was_entered(held, stretch.source, stretch.piece)))
+  }
 }
 
 pub spec fn has_best_first(held: [Entry], offered: [Stretch]) -> Bool {
@@ -100,37 +108,24 @@ pub spec fn has_best_first(held: [Entry], offered: [Stretch]) -> Bool {
 // Restates the offers and their order in terms of the entries, as src/rules.stet has it.
 pub proof fn first_offer_is_best(
   held: [Entry],
-  ranked: [Recording],
+  ranked: [Remnant],
   corrections: [Signed],
   offered: [Stretch],
 ) {
-  require recordings.are_live(held, ranked), entries.are_corrections_of(held, corrections)
-  require every recording in ranked { recordings.fits_its_pieces(recording) }
+  require remnants.are_left_of(held, ranked), entries.are_corrections_of(held, corrections)
   require every offer in offered { is_genuine(offer, ranked, corrections) }
   require are_lined_up(offered, ranked, corrections)
   claim has_best_first(held, offered)
   claim every offer in offered { is_held(held, offer) }
-
-  prove every recording in ranked {
-    every piece in recording.pieces { rules.is_live(held, recording.source, piece) }
-  }
-
-  prove every second: Second {
-    every source: Source {
-      reaches(ranked, source, second) == rules.has_second(held, source, second)
-    }
-  }
 }
 
 // Every stretch that could count, with the best first: what the corrections ask for, from the
 // latest back, and then every piece by its rank.
-pub fn offers(ranked: [Recording], latest_first: [Signed]) -> List<Stretch> {
-  proved require every recording in ranked { recordings.fits_its_pieces(recording) }
-  proved require recordings.is_best_first(ranked), entries.is_latest_first(latest_first)
-  claim every recording in ranked {
-    every piece in recording.pieces {
-      any offer in result { offer.span == piece.span }
-    }
+pub fn offers(ranked: [Remnant], latest_first: [Signed]) -> List<Stretch> {
+  proved require every remnant in ranked { holds_its_stretches(remnant) }
+  proved require remnants.is_best_first(ranked), entries.is_latest_first(latest_first)
+  claim every remnant in ranked {
+    every stretch in remnant.stretches { result.has(stretch) }
   }
 
   claim every offer in result { is_genuine(offer, ranked, latest_first) }
@@ -158,7 +153,7 @@ pub fn offers(ranked: [Recording], latest_first: [Signed]) -> List<Stretch> {
 
 // A distance corrects recordings and isn't one itself. So it's never suppressed, and it counts only
 // where a recording is left, pauses included.
-fn entered(signed: Signed, meters: Meters, ranked: [Recording]) -> List<Stretch> {
+fn entered(signed: Signed, meters: Meters, ranked: [Remnant]) -> List<Stretch> {
   proved require signed.correction.change == :distance(meters)
   claim every offer in result {
     is_entered_by(offer, signed, ranked) and is_asked_by(offer, signed)
@@ -170,29 +165,27 @@ fn entered(signed: Signed, meters: Meters, ranked: [Recording]) -> List<Stretch>
 
   source = Source { device: signed.author, sensor: :hand, number: signed.number }
   piece = Piece { span: signed.correction.span, meters }
-  ranked.filter_map(recording => {
-    span = try recording.span.intersection(piece.span)
+  ranked.filter_map(remnant => {
+    span = try remnant.span.intersection(piece.span)
     Stretch { span, source, piece, chosen_by: signed.author }
   })
 }
 
-fn preferred(signed: Signed, device: Str, ranked: [Recording]) -> List<Stretch> {
+fn preferred(signed: Signed, device: Str, ranked: [Remnant]) -> List<Stretch> {
   proved require signed.correction.change == :prefer(device)
-  proved require every recording in ranked { recordings.fits_its_pieces(recording) }
-  claim every offer in result {
-    recordings.include(ranked, offer.source, offer.piece) and is_asked_by(offer, signed)
-  }
+  proved require every remnant in ranked { holds_its_stretches(remnant) }
+  claim every offer in result { is_recorded(offer, ranked) and is_asked_by(offer, signed) }
 
   claim every second: Second {
     if wants(signed, ranked, second) { counts(result, second) }
   }
 
   var offered = List<Stretch>()
-  for recording in ranked {
-    if not recording.span.overlaps(signed.correction.span) { continue }
-    if recording.source.device != device or recording.source.sensor is :hand { continue }
-    for number, piece in recording.pieces {
-      invariant every done in recording.pieces[..number] {
+  for remnant in ranked {
+    if not remnant.span.overlaps(signed.correction.span) { continue }
+    if remnant.source.device != device or remnant.source.sensor is :hand { continue }
+    for number, stretch in remnant.stretches {
+      invariant every done in remnant.stretches[..number] {
         every second: Second {
           if done.span.covers(second) and signed.correction.span.covers(second) {
             counts(offered, second)
@@ -200,25 +193,22 @@ fn preferred(signed: Signed, device: Str, ranked: [Recording]) -> List<Stretch> 
         }
       }
 
-      span = piece.span.intersection(signed.correction.span) else continue
-      offered.push(Stretch { span, source: recording.source, piece, chosen_by: signed.author })
+      span = stretch.span.intersection(signed.correction.span) else continue
+      offered.push(Stretch { ..stretch, span, chosen_by: signed.author })
     }
   }
 
   offered
 }
 
-fn by_rank(ranked: [Recording]) -> List<Stretch> {
-  proved require recordings.is_best_first(ranked)
-  claim every recording in ranked {
-    every piece in recording.pieces {
-      any offer in result { offer.span == piece.span }
-    }
+fn by_rank(ranked: [Remnant]) -> List<Stretch> {
+  proved require every remnant in ranked { holds_its_stretches(remnant) }
+  proved require remnants.is_best_first(ranked)
+  claim every remnant in ranked {
+    every stretch in remnant.stretches { result.has(stretch) }
   }
 
-  claim every offer in result {
-    recordings.include(ranked, offer.source, offer.piece) and offer.chosen_by is none
-  }
+  claim every offer in result { is_recorded(offer, ranked) and offer.chosen_by is none }
 
   claim every at, offer in result {
     every second: Second {
@@ -227,11 +217,6 @@ fn by_rank(ranked: [Recording]) -> List<Stretch> {
   }
 
   var offered = List<Stretch>()
-  for recording in ranked {
-    for piece in recording.pieces {
-      offered.push(Stretch { span: piece.span, source: recording.source, piece })
-    }
-  }
-
+  for remnant in ranked { offered.extend(remnant.stretches) }
   offered
 }

@@ -1,7 +1,7 @@
 // Compares the merge with a slow model of NOTES.md, which looks at one second at a time and shares
 // no code with it.
 import random
-import ./entries { Change, Entry, Fact, Sensor }
+import ./entries { Change, Entry, EntryId, Fact, Seen, Sensor }
 import ./runs
 import ./samples { added, correction, piece, span, undo, written_by }
 import ./timeline
@@ -23,7 +23,7 @@ type ToCome = Int where 0 <= it <= 12
 
 type Drawn =
   | record(is_watch: Bool, recording: Few, meters: u16, ToCome)
-  | add(stamp: Few, meters: u16)
+  | add(stamp: Few, meters: u16, heard: List<Author>)  // It held their draws that come before it.
   | delete
   | prefer(stamp: Few, device: Author)
   | distance(stamp: Few, meters: u16)
@@ -54,7 +54,10 @@ fn Item.entry(self) -> Entry {
       sensor: Sensor = if is_watch { :watch } else { :phone }
       piece(sensor, @start, @end, meters, recording, to_come * step)
     }
-    :add(stamp, meters) => added(stamp, @start, @end, meters)
+    :add(stamp, meters, heard) => {
+      next = heard.map(author => EntryId { author: author.name, number: @number })
+      added(stamp, @start, @end, meters, Seen { next })
+    }
     :delete => :deleted(span(@start, @end))
     :prefer(stamp, device) => correction(stamp, @start, @end, :prefer(device.name))
     :distance(stamp, meters) => correction(stamp, @start, @end, :distance(meters))
@@ -67,11 +70,11 @@ fn Item.entry(self) -> Entry {
 fn Item.has(self, second: Int) -> Bool { @start <= second < @end }
 
 // It was recorded or added, so it needs nothing else in order to count.
-fn Item.is_run(self) -> Bool { @what is :record(_, _, _, _) | :add(_, _) }
+fn Item.is_run(self) -> Bool { @what is :record(_, _, _, _) | :add(_, _, _) }
 
 fn Item.meters_at(self, second: Int) -> Int {
   meters = match @what {
-    :record(_, _, meters, _) | :add(_, meters) | :distance(_, meters) => Int(meters)
+    :record(_, _, meters, _) | :add(_, meters, _) | :distance(_, meters) => Int(meters)
     else => panic("only a recording has meters")
   }
 
@@ -92,17 +95,33 @@ fn reach(items: [Item], item: Item) -> (Int, Int) {
   (parts.map(part => part.start).sorted()[0], parts.map(part => part.end).sorted()[parts.size - 1])
 }
 
-fn is_deleted(items: [Item], second: Int) -> Bool {
-  items.any(item => item.what is :delete and item.has(second))
+fn Item.had_held(self, other: Item) -> Bool {
+  @what is :add(_, _, heard)
+    and other.number < @number
+    and heard.any(author => author.name == other.author)
+}
+
+fn is_deleted(items: [Item], from: Item, second: Int) -> Bool {
+  items.any(item => item.what is :delete and item.has(second) and not from.had_held(item))
+}
+
+// The second is part of this item's recording, though it may be paused.
+fn belongs_to(items: [Item], item: Item, second: Int) -> Bool {
+  (start, end) = reach(items, item)
+  start <= second < end and not is_deleted(items, item, second)
+}
+
+fn live_runs(items: [Item]) -> List<Item> {
+  items.filter(item => item.is_run() and not is_suppressed(items, item))
 }
 
 fn is_suppressed(items: [Item], item: Item) -> Bool {
   (start, end) = reach(items, item)
   for second in start..end by step {
-    if not is_deleted(items, second) { continue }
+    if not is_deleted(items, item, second) { continue }
     var from = second, to = second
-    while is_deleted(items, from - 1) { from -= 1 }
-    while is_deleted(items, to) { to += 1 }
+    while is_deleted(items, item, from - 1) { from -= 1 }
+    while is_deleted(items, item, to) { to += 1 }
     var inside = 0, outside = 0
     for part in items.filter(other => is_same_recording(item, other)) {
       for at in part.start..part.end by step {
@@ -126,8 +145,9 @@ fn best(items: [Item], pieces: [Item]) -> Item? {
 }
 
 fn source_at(items: [Item], live: [Item], second: Int, is_under_way: Bool) -> Item? {
-  if is_deleted(items, second) or not is_under_way { return none }
-  recorded = live.filter(item => item.what is :record(_, _, _, _) and item.has(second))
+  if not is_under_way { return none }
+  left = live.filter(item => item.has(second) and not is_deleted(items, item, second))
+  recorded = left.filter(item => item.what is :record(_, _, _, _))
   for stamp in reverse 0..=2 {
     for item in items.filter(each => each.has(second)).sorted_by(each => each.author[..]) {
       if item.what is :distance(at, _) and at == stamp { return item }
@@ -138,13 +158,13 @@ fn source_at(items: [Item], live: [Item], second: Int, is_under_way: Bool) -> It
     }
   }
 
-  best(items, recorded) else latest_added(live, second)
+  best(items, recorded) else latest_added(left, second)
 }
 
 fn latest_added(live: [Item], second: Int) -> Item? {
   for stamp in reverse 0..=2 {
     for item in live.filter(each => each.has(second)).sorted_by(each => each.author[..]) {
-      if item.what is :add(at, _) and at == stamp { return item }
+      if item.what is :add(at, _, _) and at == stamp { return item }
     }
   }
 
@@ -174,16 +194,17 @@ fn names_between(items: [Item], start: Int, end: Int) -> List<Text> {
 }
 
 fn expect_match(items: [Item], held: [Entry]) {
-  live = items.filter(item => item.is_run() and not is_suppressed(items, item))
-
-  reaches = live.map(item => reach(items, item))
+  live = live_runs(items)
   merged = timeline.merge(held)
 
   var by_week = Map<Int, Int>(), found = List<(Int, Int, Int)>(), is_in_run = false
+  var is_under_way = false
   for second in earliest..latest {
-    is_under_way = reaches.any(((start, end)) => start <= second < end)
+    if second % step == 0 {
+      is_under_way = live.any(item => belongs_to(items, item, second))
+    }
+
     if not is_under_way { is_in_run = false }
-    if is_deleted(items, second) { is_in_run = false }
     counted = merged.stretches.filter(stretch => stretch.span.start <= second < stretch.span.end)
     source = source_at(items, live, second, is_under_way) else {
       expect counted.is_empty()
@@ -191,7 +212,7 @@ fn expect_match(items: [Item], held: [Entry]) {
     }
 
     expect counted.map(stretch => stretch.source.device) == [source.author]
-    expect counted[0].source.is_added() == (source.what is :add(_, _))
+    expect counted[0].source.is_added() == (source.what is :add(_, _, _))
     meters = source.meters_at(second)
     by_week.get_or_insert(if second < monday { monday - 7 * 86_400 } else { monday }, 0) += meters
     if not is_in_run { found.push((second, second, 0)) }
@@ -259,7 +280,7 @@ test "no recording loses more seconds outside the deletions than in them" (draws
     var deleted = 0, lost = 0
     for part in items.filter(other => is_same_recording(item, other)) {
       for second in part.start..part.end by step {
-        if is_deleted(items, second) {
+        if is_deleted(items, item, second) {
           deleted += step
         } else if not counted.any(stretch => stretch.span.covers(second)) {
           lost += step
@@ -276,13 +297,12 @@ test "whatever is deleted, a distance counts just where a recording of its run i
   start: Start,
   length: Length,
 ) {
-  held = items_of(draws.filter(draw => draw.what is not :distance(_, _))).map(item => item.entry())
+  items = items_of(draws.filter(draw => draw.what is not :distance(_, _)))
   entered = span(earliest + start * step, earliest + (start + length) * step)
   coach = written_by("coach", [correction(3, entered.start, entered.end, :distance(1000))])
-  (before, after) = (timeline.merge(held), timeline.merge(held + coach))
+  (live, after) = (live_runs(items), timeline.merge(items.map(item => item.entry()) + coach))
   for second in earliest..latest by step {
-    is_left = before.recordings.any(recording => recording.span.covers(second))
-      and not before.deleted.any(gone => gone.covers(second))
+    is_left = live.any(item => belongs_to(items, item, second))
     device = after.stretches.first_where(stretch => stretch.span.covers(second))?.source.device
     expect (device == "coach") == (is_left and entered.covers(second))
   }

@@ -1,7 +1,7 @@
 // Has devices act between each other's messages, and checks them against a plain record of what
 // each one wrote, took and saved. No message is ever taken out of the air, so any of them can
 // arrive never, twice or after a crash.
-import ./entries { Change, Correction, Entry, Fact, Sensor }
+import ./entries { Change, Correction, Entry, EntryId, Fact, Seen, Sensor }
 import ./node { Message, Node, Target }
 import ./pieces { Piece }
 import ./runs
@@ -67,15 +67,17 @@ fn Device.record(edit self, leg: Piece) {
 fn Device.add(edit self, runner: Str, run: Piece) {
   if not @node.role.follows(runner) { return }
   @node.add(runner, run)
-  stamps = @about(runner).map(entry => if entry.fact is :added(seen, _) { seen } else { 0 })
-  @wrote(runner, :added((stamps.max() else 0) + 1, run))
+  stamps = @about(runner).map(entry => if entry.fact is :added(stamp, _, _) { stamp } else { 0 })
+  next = @about(runner)
+    .group_by(entry => copy entry.author)
+    .map((author, theirs) => EntryId { author, number: theirs.size })
+  @wrote(runner, :added((stamps.max() else 0) + 1, run, Seen { next }))
 
   // Whatever was added before, the device that added a run shows no other added run in its place.
   shown = @node.timeline(runner)
   mine = @count(runner, @node.name) - 1
-  is_deleted = shown.deleted.any(gone => gone.overlaps(run.span))
   for stretch in shown.stretches.filter(each => each.span.overlaps(run.span)) {
-    if stretch.source.is_added() and not is_deleted {
+    if stretch.source.is_added() {
       expect (stretch.source.device, stretch.source.number) == (@node.name, mine)
     }
   }
@@ -214,7 +216,7 @@ fn Network.is_arriving(self, device: Device, runner: Str, run: Span) -> Bool {
 }
 
 fn Device.changes(self, runner: Str) -> List<Entry> {
-  @about(runner).filter(entry => entry.fact is :added(_, _) | :deleted(_) | :corrected(_))
+  @about(runner).filter(entry => entry.fact is :added(_, _, _) | :deleted(_) | :corrected(_))
 }
 
 fn Device.own_changes(self, runner: Str) -> List<Entry> {
@@ -278,8 +280,17 @@ fn check(nodes: [Node], runners: List<Text>, moves: [Move]) {
 
     expect not runs.group(agreed).any(run => run.is_arriving)
     standing = written.filter(entry => undoers(written, entry).is_empty())
-    for stretch in agreed.stretches {
-      expect not standing.any(entry => entry.fact is :deleted(gone) and gone.overlaps(stretch.span))
+    for deletion in standing {
+      :deleted(gone) = deletion.fact else continue
+      for stretch in agreed.stretches {
+        filled = gone.intersection(stretch.span) else continue
+        expect stretch.source.sensor is :hand
+        expect standing.any(entry => {
+          entry.fact is :added(_, run, seen)
+            and run.span.contains(filled)
+            and seen.has(deletion.id())
+        })
+      }
     }
   }
 }

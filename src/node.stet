@@ -3,7 +3,7 @@
 part proofs/node
 
 import ./arriving
-import ./entries { Change, Correction, Entry, EntryId, Fact, Sensor, are_numbered_apart }
+import ./entries { Change, Correction, Entry, EntryId, Fact, Seen, Sensor, are_numbered_apart }
 import ./ledger { Counts, Ledger, Listed }
 import ./pieces { Piece }
 import ./rules
@@ -245,24 +245,36 @@ pub fn Node.add(edit self, runner: Str, run: Piece) {
   // It saves one entry, which is later than every added run that this device held, undone or not.
   claim @disk.size == old @disk.size + old @unsaved.size + 1
   claim any stamp: Size {
-    @just_saved(runner, :added(stamp, run)) and every entry: Entry {
-      if (old self).holds(runner, entry) and entry.fact is :added(seen, _) { seen < stamp }
+    any seen: Seen {
+      @just_saved(runner, :added(stamp, run, seen))
+        and (old self).holds_just(runner, seen)
+        and every entry: Entry {
+          if (old self).holds(runner, entry) and entry.fact is :added(other, _, _) { other < stamp }
+        }
     }
   }
 
   stamp = next_added_stamp(@entries(runner))
-  @write(runner, :added(stamp, run))
+  seen = @ledgers.get(runner)?.seen() else Seen {}
+  @write(runner, :added(stamp, run, seen))
+}
+
+spec fn Node.holds_just(self, runner: Str, seen: Seen) -> Bool {
+  every id: EntryId {
+    rules.had_seen(seen, id.author, id.number)
+      == (id.number < indexed_count(@ledgers, runner, id.author))
+  }
 }
 
 // Added runs have chains of their own, so an add never changes which correction is later.
 fn next_added_stamp(held: [Entry]) -> Size {
   claim every entry in held {
-    if entry.fact is :added(seen, _) { seen < result }
+    if entry.fact is :added(seen, _, _) { seen < result }
   }
 
   var latest: Size = 0
   for entry in held {
-    if entry.fact is :added(seen, _) { latest = max(latest, seen) }
+    if entry.fact is :added(seen, _, _) { latest = max(latest, seen) }
   }
 
   latest + 1

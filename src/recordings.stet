@@ -1,13 +1,20 @@
 // Puts pieces back together as recordings. An added run is a recording of one piece.
 part proofs/recordings
 
-import ./entries { Entry, Sensor, are_deletions_of }
+import ./entries { Entry, Seen, Sensor }
 import ./pieces { Piece }
 import ./rules { has_piece, measure_in }
 import ./spans { Second, Span }
 
-// Identifies one recording, or one distance entered by hand. Only an added run has a stamp.
-pub data Source { device: Text, sensor: Sensor, number: Size, stamp: Size? = none }
+// Identifies one recording, or one distance entered by hand. Only an added run has a stamp, or has
+// seen anything.
+pub data Source {
+  device: Text,
+  sensor: Sensor,
+  number: Size,
+  stamp: Size? = none,
+  seen: Seen = Seen {},
+}
 
 pub fn Source.is_added(self) -> Bool { @stamp is not none }
 
@@ -108,8 +115,8 @@ fn piece_in(entry: Entry) -> (Source, Piece, Second)? {
   device = entry.author
   match entry.fact {
     :recorded(sensor, number, piece, ends_at) => (Source { device, sensor, number }, piece, ends_at)
-    :added(stamp, piece) => {
-      (Source { device, sensor: :hand, number: entry.number, stamp }, piece, piece.span.end)
+    :added(stamp, piece, seen) => {
+      (Source { device, sensor: :hand, number: entry.number, stamp, seen }, piece, piece.span.end)
     }
     :deleted(_) | :corrected(_) | :undone(_) => none
   }
@@ -146,19 +153,13 @@ fn Recording.is_half_in(self, span: Span) -> Bool {
   2 * inside >= @pieces.sum(piece => piece.span.seconds())
 }
 
-spec fn is_gone(recording: Recording, deleted: [Span]) -> Bool {
+pub spec fn is_gone(recording: Recording, deleted: [Span]) -> Bool {
   any gone: Span { spans.is_covered(gone, deleted) and is_of(recording, gone) }
 }
 
-pub spec fn are_survivors(kept: [Recording], found: [Recording], deleted: [Span]) -> Bool {
-  (every recording in kept { found.has(recording) and not is_gone(recording, deleted) })
-    and every recording in found { kept.has(recording) or is_gone(recording, deleted) }
-}
-
 // Deletions that overlap or touch suppress as one.
-pub fn surviving(take ranked: List<Recording>, deleted: [Span]) -> List<Recording> {
-  claim are_survivors(result, old ranked, deleted)
-  claim if is_best_first(old ranked) { is_best_first(result) }
+pub fn Recording.is_suppressed(self, deleted: [Span]) -> Bool {
+  claim result == is_gone(self, deleted)
 
   joined = spans.union(deleted)
   prove every gone: Span {
@@ -169,54 +170,11 @@ pub fn surviving(take ranked: List<Recording>, deleted: [Span]) -> List<Recordin
     spans.one_part_covers(gone, joined)
   }
 
-  prove every recording in ranked {
-    every gone: Span {
-      every span in joined {
-        if span.contains(gone) and is_of(recording, gone) { is_of(recording, span) }
-      }
-    }
-  }
-
-  ranked.retain(recording => not joined.any(span => recording.is_suppressed_by(span)))
-  ranked
-}
-
-proof fn gone_means_suppressed(held: [Entry], recording: Recording, deleted: [Span]) {
-  require is_whole(held, recording), are_deletions_of(held, deleted)
-  claim is_gone(recording, deleted) == rules.is_suppressed(held, recording.source)
-
   prove every gone: Span {
-    is_of(recording, gone) == rules.is_recording_of(held, recording.source, gone)
-  }
-}
-
-pub spec fn include(found: [Recording], source: Source, piece: Piece) -> Bool {
-  any recording in found { recording.source == source and recording.pieces.has(piece) }
-}
-
-pub spec fn are_live(held: [Entry], kept: [Recording]) -> Bool {
-  every source: Source {
-    every piece: Piece {
-      include(kept, source, piece) == rules.is_live(held, source, piece)
+    every span in joined {
+      if span.contains(gone) and is_of(self, gone) { is_of(self, span) }
     }
   }
-}
 
-// What's left after `gather` and `surviving` is just the pieces that the rules call live.
-pub proof fn survivors_are_live(
-  held: [Entry],
-  found: [Recording],
-  deleted: [Span],
-  kept: [Recording],
-) {
-  require every recording in found { is_whole(held, recording) }
-  require has_every_source(held, found), are_deletions_of(held, deleted)
-  require are_survivors(kept, found, deleted)
-  claim are_live(held, kept)
-
-  prove every recording in found {
-    is_gone(recording, deleted) == rules.is_suppressed(held, recording.source)
-  } by {
-    gone_means_suppressed(held, recording, deleted)
-  }
+  joined.any(span => @is_suppressed_by(span))
 }

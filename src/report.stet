@@ -101,7 +101,7 @@ fn change_line(listed: Listed) -> Text {
 
 fn describe(change: Fact) -> Text {
   match change {
-    :added(_, piece) => "added {distance(piece.meters)}"
+    :added(_, piece, _) => "added {distance(piece.meters)}"
     :deleted(_) => "deleted"
     :corrected(correction) => match correction.change {
       :prefer(device) => "preferred {device}"

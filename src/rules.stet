@@ -1,14 +1,14 @@
 // The rules of NOTES.md for a merge, in terms of the entries that a device holds. Only claims use
 // these. They share no code with the merge, so that one slip can't change both.
-import ./entries { Entry, EntryId, Fact, Signed }
+import ./entries { Entry, EntryId, Fact, Seen, Signed }
 import ./pieces { Piece }
 import ./recordings { Source }
 import ./spans { Second, Span }
 
-pub spec fn is_change(fact: Fact) -> Bool { fact is :added(_, _) | :deleted(_) | :corrected(_) }
+pub spec fn is_change(fact: Fact) -> Bool { fact is :added(_, _, _) | :deleted(_) | :corrected(_) }
 
 pub spec fn is_change_of(fact: Fact, span: Span) -> Bool {
-  (fact is :added(_, piece) and piece.span == span)
+  (fact is :added(_, piece, _) and piece.span == span)
     or fact == :deleted(span)
     or (fact is :corrected(correction) and correction.span == span)
 }
@@ -30,8 +30,8 @@ pub data Measure { source: Source, piece: Piece }
 
 // The piece that an entry records or adds. So below, an added run is one of the recordings.
 pub spec fn measure_in(entry: Entry) -> Measure? {
-  if entry.fact is :added(stamp, whole) {
-    source = Source { device: entry.author, sensor: :hand, number: entry.number, stamp }
+  if entry.fact is :added(stamp, whole, seen) {
+    source = Source { device: entry.author, sensor: :hand, number: entry.number, stamp, seen }
     return Measure { source, piece: whole }
   }
 
@@ -46,6 +46,19 @@ pub spec fn has_piece(held: [Entry], source: Source, piece: Piece) -> Bool {
 pub spec fn is_deleted(held: [Entry], second: Int) -> Bool {
   any entry in held {
     entry.fact is :deleted(span) and span.start <= second < span.end
+  }
+}
+
+pub spec fn had_seen(seen: Seen, author: Text, number: Int) -> Bool {
+  any next in seen.next { next.author == author and number < next.number }
+}
+
+// A deletion applies to every recording, but for a run that was added by a device that held it.
+pub spec fn is_deleted_from(held: [Entry], source: Source, second: Int) -> Bool {
+  any entry in held {
+    entry.fact is :deleted(span)
+      and span.start <= second < span.end
+      and not had_seen(source.seen, entry.author, entry.number)
   }
 }
 
@@ -84,13 +97,13 @@ pub spec fn is_recording_of(held: [Entry], source: Source, span: Span) -> Bool {
     }
 }
 
-pub spec fn is_all_deleted(held: [Entry], span: Span) -> Bool {
-  every second in span.start..span.end { is_deleted(held, second) }
+pub spec fn is_all_deleted(held: [Entry], source: Source, span: Span) -> Bool {
+  every second in span.start..span.end { is_deleted_from(held, source, second) }
 }
 
 pub spec fn is_suppressed(held: [Entry], source: Source) -> Bool {
   any gone: Span {
-    is_all_deleted(held, gone) and is_recording_of(held, source, gone)
+    is_all_deleted(held, source, gone) and is_recording_of(held, source, gone)
   }
 }
 
@@ -129,17 +142,20 @@ pub spec fn asks_for(signed: Signed, source: Source) -> Bool {
 }
 
 pub spec fn has_second(held: [Entry], source: Source, second: Int) -> Bool {
-  any piece: Piece {
+  not is_deleted_from(held, source, second) and any piece: Piece {
     is_live(held, source, piece) and piece.span.start <= second < piece.span.end
   }
 }
 
-// A recording that isn't suppressed was going at this second, though it may have been paused.
+// The recording isn't suppressed, and was going at this second, though it may have been paused.
+pub spec fn belongs_to(held: [Entry], source: Source, second: Int) -> Bool {
+  (any piece: Piece { is_live(held, source, piece) and piece.span.start <= second })
+    and (any piece: Piece { is_live(held, source, piece) and second < piece.span.end })
+    and not is_deleted_from(held, source, second)
+}
+
 pub spec fn is_under_way(held: [Entry], second: Int) -> Bool {
-  any source: Source {
-    (any piece: Piece { is_live(held, source, piece) and piece.span.start <= second })
-      and any piece: Piece { is_live(held, source, piece) and second < piece.span.end }
-  }
+  any source: Source { belongs_to(held, source, second) }
 }
 
 // The correction is a distance, and this is its source, its span and its meters.

@@ -28,8 +28,8 @@ spec fn are_in_order(runs: [Run]) -> Bool {
   }
 }
 
-// Recordings that overlap or touch, directly or through others, are one run. Deleted time ends
-// a run, so that a correction to a run never reaches over seconds that can't count.
+// Remnants that overlap or touch, directly or through others, are one run. So deleted time ends a
+// run unless an added run fills it, and a correction never reaches over seconds that can't count.
 pub fn group(merged: Timeline) -> List<Run> {
   // Each stretch is in exactly one run.
   claim result.flat_map(run => run.stretches) == merged.stretches
@@ -46,16 +46,15 @@ pub fn group(merged: Timeline) -> List<Run> {
     run.is_arriving == any part in merged.missing { rules.waits_for(run.span, part) }
   }
 
-  sessions = spans.union(merged.recordings.map(recording => recording.span))
-  deleted = spans.union(merged.deleted)
-  var runs = List<Run>(), current: (Int, Int)? = none
+  sessions = spans.union(merged.remnants.map(remnant => remnant.span))
+  var runs = List<Run>(), current: Int? = none
   for at, stretch in merged.stretches {
     invariant runs.flat_map(run => run.stretches) == merged.stretches[..at]
     invariant every run in runs { fits_its_stretches(run) }
     invariant are_in_order(runs)
     invariant every run in runs { at > 0 and run.span.end <= merged.stretches[at - 1].span.end }
 
-    place = (ended_before(sessions, stretch), ended_before(deleted, stretch))
+    place = ended_before(sessions, stretch)
     if place != current { runs.push(Run { span: stretch.span, stretches: [] }) }
     current = place
 

@@ -1,5 +1,5 @@
 // Short ways to write entries in tests.
-import ./entries { Change, Correction, Entry, EntryId, Fact, Sensor }
+import ./entries { Change, Correction, Entry, EntryId, Fact, Seen, Sensor }
 import ./pieces { Meters, Piece }
 import ./spans { Second, Span }
 
@@ -18,8 +18,14 @@ pub fn piece(
   :recorded(sensor, recording, Piece { span: span(start, end), meters }, end + to_come)
 }
 
-pub fn added(stamp: Size, start: Second, end: Second, meters: Meters) -> Fact {
-  :added(stamp, Piece { span: span(start, end), meters })
+pub fn added(
+  stamp: Size,
+  start: Second,
+  end: Second,
+  meters: Meters,
+  seen: Seen = Seen {},
+) -> Fact {
+  :added(stamp, Piece { span: span(start, end), meters }, seen)
 }
 
 pub fn correction(stamp: Int, start: Second, end: Second, change: Change) -> Fact {

@@ -85,3 +85,27 @@ pub fn union(spans: [Span]) -> List<Span> {
 
   joined
 }
+
+pub spec fn is_clear_of(span: Span, holes: [Span]) -> Bool {
+  every hole in holes { not hole.overlaps(span) }
+}
+
+// The longest parts of this span that no hole overlaps, in order of time.
+pub fn Span.without(self, holes: [Span]) -> List<Span> {
+  claim every part in result { @contains(part) and is_clear_of(part, holes) }
+  claim every clear: Span {
+    if @contains(clear) and is_clear_of(clear, holes) {
+      any part in result { part.contains(clear) }
+    }
+  }
+
+  var parts = List<Span>(), start = @start
+  for hole in union(holes) {
+    end = min(hole.start, @end)
+    if start < end { parts.push(Span { start, end }) }
+    start = max(start, hole.end)
+  }
+
+  if start < @end { parts.push(Span { start, end: @end }) }
+  parts
+}

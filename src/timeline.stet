@@ -1,11 +1,12 @@
 // Chooses the source of each second of one runner's training.
 import ./arriving
 import ./contest
-import ./entries { Entry, Signed }
+import ./entries { Entry, Seen, Signed }
 import ./lineup
 import ./pieces { Meters, Piece }
-import ./recordings { Recording, Source }
-import ./rules { is_deleted, is_live }
+import ./recordings { Source }
+import ./remnants { Remnant }
+import ./rules { is_deleted, is_deleted_from, is_live }
 import ./spans { Second, Span }
 
 // Some seconds of one piece. `chosen_by` is the device whose correction put it ahead of its rank.
@@ -15,17 +16,13 @@ pub data Stretch { span: Span, source: Source, piece: Piece, chosen_by: Text? = 
 pub fn Stretch.meters(self) -> Meters { @piece.meters_in(@span) }
 
 pub type Timeline {
-  pub readonly recordings: List<Recording>,  // These leave out the ones that a deletion suppresses.
-  pub readonly stretches: List<Stretch>,     // These are the seconds that count, in order of time.
-  pub readonly corrections: List<Signed>,    // The latest is first, and none is undone.
-  pub readonly deleted: List<Span>,
+  pub readonly remnants: List<Remnant>,  // What the deletions leave of the recordings.
+  pub readonly stretches: List<Stretch>,  // These are the seconds that count, in order of time.
+  pub readonly corrections: List<Signed>,  // The latest is first, and none is undone.
   pub readonly missing: List<Span>,  // What's still to come of each recording, suppressed or not.
 }
   claim entries.is_latest_first(@corrections)
   claim counts_no_second_twice(@stretches)
-  claim every stretch in @stretches {
-    every span in @deleted { not span.overlaps(stretch.span) }
-  }
 
 pub spec fn counts(stretches: [Stretch], second: Int) -> Bool {
   any stretch in stretches { stretch.span.start <= second < stretch.span.end }
@@ -50,18 +47,24 @@ spec fn lose_no_live_second(held: [Entry], stretches: [Stretch]) -> Bool {
     every piece: Piece {
       if is_live(held, source, piece) {
         every second in piece.span.start..piece.span.end {
-          counts(stretches, second) or is_deleted(held, second)
+          counts(stretches, second) or is_deleted_from(held, source, second)
         }
       }
     }
   }
 }
 
+// A run was added over this second, by a device that held the deletion.
+spec fn is_filled(held: [Entry], deletion: Entry, second: Int) -> Bool {
+  any entry in held {
+    entry.fact is :added(_, run, seen)
+      and run.span.covers(second)
+      and rules.had_seen(seen, deletion.author, deletion.number)
+  }
+}
+
 pub fn merge(held: [Entry]) -> Timeline {
   spec standing = rules.standing(held)
-  claim every second: Second {
-    not (is_deleted(standing, second) and counts(result.stretches, second))
-  }
 
   // No meter is made up, and a suppressed recording leaves no scraps, even under a correction.
   claim every stretch in result.stretches { lineup.is_held(standing, stretch) }
@@ -75,22 +78,19 @@ pub fn merge(held: [Entry]) -> Timeline {
 
   // Sorting comes first, so that nothing below can depend on the order of arrival.
   sorted = in_order(entries.standing(held))
-  deleted = entries.deletions(sorted)
   gathered = recordings.gather(sorted)
   missing = arriving.missing_parts(gathered)
-  spec unfiltered = gathered
-  ranked = recordings.surviving(gathered, deleted)
-  proof recordings.whole_in_any_order(standing, sorted, unfiltered)
-  proof arriving.remainders_are_missing(standing, unfiltered, missing)
+  proof recordings.whole_in_any_order(standing, sorted, gathered)
+  proof arriving.remainders_are_missing(standing, gathered, missing)
   proof recordings_stand(held)
-  proof recordings.survivors_are_live(standing, unfiltered, deleted, ranked)
+  ranked = remnants.after(gathered, entries.deletions(sorted))
   corrections = entries.corrections(sorted)
   offered = lineup.offers(ranked, corrections)
   proof lineup.first_offer_is_best(standing, ranked, corrections, offered)
-  stretches = choose(deleted, offered)
+  stretches = choose(offered)
   proof winners_are_best(standing, offered, stretches)
-  proof live_seconds_count(standing, ranked, deleted, stretches)
-  Timeline { recordings: ranked, stretches, corrections, deleted, missing }
+  proof live_seconds_count(standing, ranked, stretches)
+  Timeline { remnants: ranked, stretches, corrections, missing }
 }
 
 fn in_order(take held: List<Entry>) -> List<Entry> {
@@ -133,7 +133,7 @@ pub proof fn deletion_stays_near(held: [Entry], entry: Entry, second: Second) {
 
   if rules.measure_in(entry) is some(measure) {
     prove every gone: Span {
-      if rules.is_all_deleted(standing, gone)
+      if rules.is_all_deleted(standing, measure.source, gone)
           and rules.is_recording_of(standing, measure.source, gone) {
         is_near_deletion(standing, second)
       }
@@ -162,18 +162,20 @@ pub proof fn separate_run_is_kept(held: [Entry], source: Source, reach: Span) {
   prove not rules.is_suppressed(rules.standing(held), source)
 }
 
-// An added run needs no recording. Unless it's undone or a deletion overlaps it, each of its
-// seconds counts, from it or from a better source.
-pub proof fn added_run_counts(held: [Entry], entry: Entry, stamp: Size, run: Piece) {
+// An added run needs no recording. Unless it's undone, or a deletion that its device didn't hold
+// overlaps it, each of its seconds counts, from it or from a better source.
+pub proof fn added_run_counts(held: [Entry], entry: Entry, stamp: Size, run: Piece, seen: Seen) {
   require entries.are_numbered_apart(held)
-  require held.has(entry), entry.fact == :added(stamp, run), not rules.is_undone(held, entry)
-  require every second in run.span.start..run.span.end {
-    not is_deleted(rules.standing(held), second)
+  require held.has(entry), entry.fact == :added(stamp, run, seen), not rules.is_undone(held, entry)
+  require every other in rules.standing(held) {
+    if other.fact is :deleted(span) and span.overlaps(run.span) {
+      rules.had_seen(seen, other.author, other.number)
+    }
   }
 
   claim every second in run.span.start..run.span.end { counts(merge(held).stretches, second) }
 
-  source = Source { device: entry.author, sensor: :hand, number: entry.number, stamp }
+  source = Source { device: entry.author, sensor: :hand, number: entry.number, stamp, seen }
   prove every piece: Piece {
     rules.has_piece(rules.standing(held), source, piece) == (piece == run)
   }
@@ -210,11 +212,13 @@ pub proof fn undo_takes_back_one_change(held: [Entry], change: Entry, undo: Entr
   only_standing_counts(held, rest)
 }
 
-// No undo of anything else brings back a second of a deletion.
+// No undo of anything else brings back a second of a deletion, and nor does a late recording.
 pub proof fn stays_deleted_until_undone(held: [Entry], deletion: Entry, second: Second) {
+  require entries.are_numbered_apart(held)
   require held.has(deletion), deletion.fact is :deleted(span) and span.covers(second)
   require every entry in held { not rules.undoes(entry, deletion) }
   claim not counts(merge(held).stretches, second)
+    or is_filled(rules.standing(held), deletion, second)
 }
 
 proof fn only_standing_counts(mine: [Entry], yours: [Entry]) {
@@ -249,53 +253,28 @@ proof fn winners_are_best(held: [Entry], offered: [Stretch], chosen: [Stretch]) 
   claim are_from_best_sources(held, chosen)
 }
 
-proof fn live_seconds_count(
-  held: [Entry],
-  ranked: [Recording],
-  deleted: [Span],
-  chosen: [Stretch],
-) {
-  require recordings.are_live(held, ranked), entries.are_deletions_of(held, deleted)
-  require every recording in ranked {
-    every piece in recording.pieces {
-      every second in piece.span.start..piece.span.end {
-        counts(chosen, second) or any span in deleted { span.covers(second) }
-      }
+proof fn live_seconds_count(held: [Entry], ranked: [Remnant], chosen: [Stretch]) {
+  require remnants.are_left_of(held, ranked)
+  require every remnant in ranked {
+    every stretch in remnant.stretches {
+      every second in stretch.span.start..stretch.span.end { counts(chosen, second) }
     }
   }
 
   claim lose_no_live_second(held, chosen)
 }
 
-// Gives each second to the first offer that covers it, unless it's deleted.
-fn choose(deleted: [Span], offered: [Stretch]) -> List<Stretch> {
+// Gives each second to the first offer that covers it.
+fn choose(offered: [Stretch]) -> List<Stretch> {
   claim counts_no_second_twice(result)
-  claim every stretch in result {
-    every span in deleted { not span.overlaps(stretch.span) }
-  }
-
   claim every stretch in result {
     any at in 0..offered.size { is_won_by(stretch, offered, at) }
   }
 
   claim every offer in offered {
-    every second in offer.span.start..offer.span.end {
-      counts(result, second) or any span in deleted { span.covers(second) }
-    }
+    every second in offer.span.start..offer.span.end { counts(result, second) }
   }
 
-  entrants = copy deleted + offered.map(offer => offer.span)
-  wins = contest.decide(entrants)
-  var chosen = List<Stretch>()
-  for at, win in wins {
-    invariant every done in wins[..at] {
-      done.entrant < deleted.size or any stretch in chosen { stretch.span == done.span }
-    }
-
-    if win.entrant >= deleted.size {
-      chosen.push(Stretch { ..offered[win.entrant - deleted.size], span: win.span })
-    }
-  }
-
-  chosen
+  wins = contest.decide(offered.map(offer => offer.span))
+  wins.map(win => Stretch { ..offered[win.entrant], span: win.span })
 }
