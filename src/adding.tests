@@ -428,3 +428,62 @@ test "an added run stays deleted if its device held just one of two deletions" {
   expect summary(lines).is_empty()
   expect summary(lines + ["undo coach amina coach 1"])[0] == "06:00:00-07:00:00  12,000 m"
 }
+
+test "an added run beats a distance that its device held, with or without an undo" {
+  expect summary([
+    "add p amina 16:00-16:40 8000",
+    "distance p amina 16:10 80000",
+    each("undo p amina p 1", ""),
+    "add p amina 16:00-16:40 7000",
+  ]) == ["16:00:00-16:40:00   7,000 m", "16:00:00-16:40:00   7,000 m  added by hand on p"]
+}
+
+test "an older distance still applies where a recording beats the added run" {
+  input = """
+    watch w amina
+    phone p amina
+    tablet coach
+    day 2027-01-05
+    record w 06:00-06:30 6000
+    distance w amina 06:10 6500
+    add w amina 06:00-07:00 14000
+    add p amina 16:00-16:40 8000
+    distance p amina 16:10 80000
+    undo p amina p 1
+    add p amina 16:00-16:40 7000
+    show p
+    distance p amina 16:10 9000
+    show p
+    add p amina 16:00-16:40 7500
+    """
+  expect play(input) == """
+    w entered 6,500 m for amina's 2027-01-05 06:00:00-06:30:00
+    w added 14,000 m for amina's 2027-01-05 06:00:00-07:00:00
+    p added 8,000 m for amina's 2027-01-05 16:00:00-16:40:00
+    p entered 80,000 m for amina's 2027-01-05 16:00:00-16:40:00
+    p undid amina's change p 1
+    p added 7,000 m for amina's 2027-01-05 16:00:00-16:40:00
+
+    == p shows ==
+    amina, week of 2027-01-04: 7,000 m
+      2027-01-05 16:00:00-16:40:00   7,000 m
+                 16:00:00-16:40:00   7,000 m  added by hand on p
+
+    p entered 9,000 m for amina's 2027-01-05 16:00:00-16:40:00
+
+    == p shows ==
+    amina, week of 2027-01-04: 9,000 m
+      2027-01-05 16:00:00-16:40:00   9,000 m
+                 16:00:00-16:40:00   9,000 m  entered by hand on p
+
+    p added 7,500 m for amina's 2027-01-05 16:00:00-16:40:00
+
+    == After all devices have met, they agree ==
+    amina, week of 2027-01-04: 21,000 m
+      2027-01-05 06:00:00-07:00:00  13,500 m
+                 06:00:00-06:30:00   6,500 m  entered by hand on w
+                 06:30:00-07:00:00   7,000 m  added by hand on w
+      2027-01-05 16:00:00-16:40:00   7,500 m
+                 16:00:00-16:40:00   7,500 m  added by hand on p
+    """
+}
