@@ -9,6 +9,7 @@ import ./radio { Radio }
 import ./runs { Run }
 import ./samples { span }
 import ./spans { Span }
+import ./timeline { Stretch }
 
 // Every time is a multiple of this, so spans often touch, or stick out by under two minutes.
 const step = 100
@@ -138,4 +139,28 @@ test "only a run added by a device that held a deletion can fill its time" (seed
       }
     }
   }
+}
+
+test "just after I add a run, nothing but a watch or a phone keeps its meters from counting" (
+  seed: u16,
+) {
+  var history = History(seed)
+  for _ in 0..moves {
+    who = history.move()
+    var device = copy history.nodes[who]
+    before = device.timeline("amina").stretches
+    uncorrected = device.entries("amina").filter(entry => entry.fact is not :corrected(_))
+    recorded = timeline.merge(uncorrected).stretches.filter(each => not each.source.is_added())
+    run = history.any_leg()
+    device.add("amina", run)
+    after = device.timeline("amina").stretches
+    for second in run.span.start..run.span.end by step {
+      is_recorded = piece_at(recorded, second) is not none
+      expect piece_at(after, second) == if is_recorded { piece_at(before, second) } else { run }
+    }
+  }
+}
+
+fn piece_at(stretches: [Stretch], second: Int) -> Piece? {
+  stretches.first_where(stretch => stretch.span.covers(second))?.piece
 }
