@@ -39,7 +39,9 @@ None.
 
 ### Runs that are added by hand
 - An added run is a recording of one piece, and the rules here for recordings apply to it. So it joins
-  runs, a deletion can suppress it, and corrections of its stretch apply to it, even earlier ones.
+  runs, a deletion can suppress it, and corrections of its stretch apply to it, even earlier names.
+- In seconds where an added run is the best-ranked source, the distances that its device held are passed
+  over. Other distances apply to it, even one that was entered first on a device that it hadn't met.
 - A deletion that the adding device held doesn't take that run's seconds, split it or help to suppress
   it. It still applies to every other recording, and every other deletion applies to the added run.
 - It ranks below every watch and phone, whichever came first. It counts only the seconds that they
@@ -49,7 +51,7 @@ None.
 - Preferring a device means its recordings, and not a run that was added on it.
 - An add is never refused. It has no missing part, but its run can wait for a recording's.
 - Undoing an add leaves the corrections and deletions of its stretch. They apply to whatever else is
-  recorded or added there, and to nothing otherwise.
+  recorded or added there, by the rules above, and to nothing otherwise.
 
 ### Runs that are still arriving
 - A device that holds any piece of a recording knows when it ends, with no extra entry.

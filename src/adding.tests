@@ -249,8 +249,12 @@ test "the corrections of an undone add apply to whatever else is there" {
   ]
 
   expect summary(lines).is_empty()
-  expect summary(lines + ["add p amina 16:00-16:20 5000"])
+  expect summary(lines + [each("record p 16:00-16:20 5000", "add w amina 16:00-16:20 5000")])
     == ["16:00:00-16:20:00   4,200 m  Easy", "16:00:00-16:20:00   4,200 m  entered by hand on p"]
+
+  // This device held the distance, so just the name applies.
+  expect summary(lines + ["add p amina 16:00-16:20 5000"])
+    == ["16:00:00-16:20:00   5,000 m  Easy", "16:00:00-16:20:00   5,000 m  added by hand on p"]
 }
 
 test "a run can be added beside one that's still arriving, and then waits with it" {

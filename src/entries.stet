@@ -126,6 +126,8 @@ pub fn deletions(entries: [Entry]) -> List<Deletion> {
 // A correction, and the entry that it came from.
 pub data Signed { author: Text, number: Size, correction: Correction }
 
+pub fn Signed.id(self) -> EntryId { EntryId { author: @author, number: @number } }
+
 pub spec fn are_corrections_of(held: [Entry], found: [Signed]) -> Bool {
   every signed: Signed { found.has(signed) == rules.has_correction(held, signed) }
 }

@@ -4,7 +4,7 @@ import ./pieces { Meters, Piece }
 import ./recordings { Source }
 import ./remnants { Remnant, holds_its_stretches, reaches }
 import ./rules
-import ./spans { Second }
+import ./spans { Second, Span }
 import ./timeline { Stretch, counts }
 
 spec fn is_under_way(ranked: [Remnant], second: Int) -> Bool {
@@ -13,13 +13,20 @@ spec fn is_under_way(ranked: [Remnant], second: Int) -> Bool {
 
 spec fn wants(signed: Signed, ranked: [Remnant], second: Int) -> Bool {
   signed.correction.span.covers(second) and any source: Source {
-    rules.asks_for(signed, source) and can_have(ranked, source, second)
+    rules.asks_for(signed, source) and can_have(signed, ranked, source, second)
   }
 }
 
-spec fn can_have(ranked: [Remnant], source: Source, second: Int) -> Bool {
+spec fn is_leading_add(ranked: [Remnant], source: Source, second: Int) -> Bool {
+  source.is_added() and reaches(ranked, source, second) and is_top_ranked(source, ranked, second)
+}
+
+spec fn can_have(signed: Signed, ranked: [Remnant], source: Source, second: Int) -> Bool {
   if source.sensor is :hand {
-    is_under_way(ranked, second)
+    is_under_way(ranked, second) and every added: Source {
+      not (is_leading_add(ranked, added, second)
+        and rules.had_seen(added.seen, signed.author, signed.number))
+    }
   } else {
     reaches(ranked, source, second)
   }
@@ -62,7 +69,7 @@ pub spec fn leads(offered: [Stretch], at: Int, second: Int) -> Bool {
 spec fn deserves(offer: Stretch, ranked: [Remnant], corrections: [Signed], second: Int) -> Bool {
   if offer.chosen_by is none {
     (every signed in corrections { not wants(signed, ranked, second) })
-      and is_top_ranked(offer, ranked, second)
+      and is_top_ranked(offer.source, ranked, second)
   } else {
     any signed in corrections {
       is_asked_by(offer, signed) and every rival in corrections {
@@ -72,9 +79,9 @@ spec fn deserves(offer: Stretch, ranked: [Remnant], corrections: [Signed], secon
   }
 }
 
-spec fn is_top_ranked(offer: Stretch, ranked: [Remnant], second: Int) -> Bool {
+spec fn is_top_ranked(source: Source, ranked: [Remnant], second: Int) -> Bool {
   every other: Source {
-    not (reaches(ranked, other, second) and rules.outranks(other, offer.source))
+    not (reaches(ranked, other, second) and rules.outranks(other, source))
   }
 }
 
@@ -131,6 +138,7 @@ pub fn offers(ranked: [Remnant], latest_first: [Signed]) -> List<Stretch> {
   claim every offer in result { is_genuine(offer, ranked, latest_first) }
   claim are_lined_up(result, ranked, latest_first)
 
+  leading = leading_adds(ranked)
   var offered = List<Stretch>()
   for at, signed in latest_first {
     invariant are_lined_up(offered, ranked, latest_first)
@@ -142,7 +150,7 @@ pub fn offers(ranked: [Remnant], latest_first: [Signed]) -> List<Stretch> {
 
     match signed.correction.change {
       :prefer(device) => offered.append(preferred(signed, device, ranked))
-      :distance(meters) => offered.append(entered(signed, meters, ranked))
+      :distance(meters) => offered.append(entered(signed, meters, ranked, leading))
       :name(_) => {}
     }
   }
@@ -151,10 +159,55 @@ pub fn offers(ranked: [Remnant], latest_first: [Signed]) -> List<Stretch> {
   offered
 }
 
+spec fn has_from(stretches: [Stretch], source: Source, second: Int) -> Bool {
+  any stretch in stretches { stretch.source == source and stretch.span.covers(second) }
+}
+
+spec fn are_leading_adds(leading: [Stretch], ranked: [Remnant]) -> Bool {
+  every source: Source {
+    every second: Second {
+      has_from(leading, source, second) == is_leading_add(ranked, source, second)
+    }
+  }
+}
+
+// The stretches in which an added run is the best-ranked source.
+fn leading_adds(ranked: [Remnant]) -> List<Stretch> {
+  proved require every remnant in ranked { holds_its_stretches(remnant) }
+  claim are_leading_adds(result, ranked)
+
+  var leading = List<Stretch>()
+  for remnant in ranked {
+    if not remnant.source.is_added() { continue }
+    for stretch in remnant.stretches { leading.append(unbeaten_parts(stretch, ranked)) }
+  }
+
+  leading
+}
+
+fn unbeaten_parts(stretch: Stretch, ranked: [Remnant]) -> List<Stretch> {
+  proved require every remnant in ranked { holds_its_stretches(remnant) }
+  claim every part in result { part.source == stretch.source }
+  claim every second: Second {
+    counts(result, second)
+      == (stretch.span.covers(second) and is_top_ranked(stretch.source, ranked, second))
+  }
+
+  var beaten = List<Span>()
+  for rival in ranked {
+    if rival.span.overlaps(stretch.span) and rival.source.outranks(stretch.source) {
+      beaten.append(rival.stretches.map(better => better.span))
+    }
+  }
+
+  stretch.span.without(beaten).map(span => Stretch { ..stretch, span })
+}
+
 // A distance corrects recordings and isn't one itself. So it's never suppressed, and it counts only
-// where a recording is left, pauses included.
-fn entered(signed: Signed, meters: Meters, ranked: [Remnant]) -> List<Stretch> {
-  proved require signed.correction.change == :distance(meters)
+// where a recording is left, pauses included. A run that was added in the knowledge of it replaces
+// it, wherever that run leads.
+fn entered(signed: Signed, meters: Meters, ranked: [Remnant], leading: [Stretch]) -> List<Stretch> {
+  proved require signed.correction.change == :distance(meters), are_leading_adds(leading, ranked)
   claim every offer in result {
     is_entered_by(offer, signed, ranked) and is_asked_by(offer, signed)
   }
@@ -165,9 +218,15 @@ fn entered(signed: Signed, meters: Meters, ranked: [Remnant]) -> List<Stretch> {
 
   source = Source { device: signed.author, sensor: :hand, number: signed.number }
   piece = Piece { span: signed.correction.span, meters }
-  ranked.filter_map(remnant => {
-    span = try remnant.span.intersection(piece.span)
-    Stretch { span, source, piece, chosen_by: signed.author }
+  replaced = leading.filter_map(added => {
+    is_newer = added.span.overlaps(piece.span) and added.source.seen.has(signed.id())
+    if is_newer { added.span } else { none }
+  })
+
+  piece.span.without(replaced).flat_map(part => {
+    ranked.filter_map(remnant => {
+      Stretch { span: try remnant.span.intersection(part), source, piece, chosen_by: signed.author }
+    })
   })
 }
 
@@ -212,7 +271,7 @@ fn by_rank(ranked: [Remnant]) -> List<Stretch> {
 
   claim every at, offer in result {
     every second: Second {
-      if leads(result, at, second) { is_top_ranked(offer, ranked, second) }
+      if leads(result, at, second) { is_top_ranked(offer.source, ranked, second) }
     }
   }
 

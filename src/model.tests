@@ -144,13 +144,22 @@ fn best(items: [Item], pieces: [Item]) -> Item? {
   })
 }
 
+// A device never gives two added runs one stamp, but the draws can, and then they share a rank.
+fn Item.ranks_with(self, other: Item) -> Bool {
+  (@what, other.what) is (:add(mine, _, _), :add(theirs, _, _))
+    and (mine, @author) == (theirs, other.author)
+}
+
 fn source_at(items: [Item], live: [Item], second: Int, is_under_way: Bool) -> Item? {
   if not is_under_way { return none }
   left = live.filter(item => item.has(second) and not is_deleted(items, item, second))
   recorded = left.filter(item => item.what is :record(_, _, _, _))
+  by_rank = best(items, recorded) else latest_added(left, second)
   for stamp in reverse 0..=2 {
     for item in items.filter(each => each.has(second)).sorted_by(each => each.author[..]) {
-      if item.what is :distance(at, _) and at == stamp { return item }
+      is_passed_over =
+        by_rank is some(leader) and left.any(add => add.ranks_with(leader) and add.had_held(item))
+      if item.what is :distance(at, _) and at == stamp and not is_passed_over { return item }
       if item.what is :prefer(at, device) and at == stamp {
         found = best(items, recorded.filter(each => each.author == device.name))
         if found is not none { return found }
@@ -158,7 +167,7 @@ fn source_at(items: [Item], live: [Item], second: Int, is_under_way: Bool) -> It
     }
   }
 
-  best(items, recorded) else latest_added(left, second)
+  by_rank
 }
 
 fn latest_added(live: [Item], second: Int) -> Item? {

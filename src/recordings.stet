@@ -21,6 +21,12 @@ pub fn Source.is_added(self) -> Bool { @stamp is not none }
 // The lowest is the best, so the later of two added runs comes first.
 fn Source.rank(self) -> (Int, Int) { (@sensor.rank, -(@stamp else 0)) }
 
+pub fn Source.outranks(self, other: Source) -> Bool {
+  claim result == rules.outranks(self, other)
+
+  (@rank(), @device[..]) < (other.rank(), other.device[..])
+}
+
 // The pieces of a recording that have arrived so far. `span` includes the pauses between them, and
 // `ends_at` is where it will end once they've all arrived.
 pub data Recording { source: Source, span: Span, pieces: List<Piece>, ends_at: Second }

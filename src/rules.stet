@@ -171,14 +171,26 @@ pub spec fn was_entered(held: [Entry], source: Source, piece: Piece) -> Bool {
   }
 }
 
+// The best-ranked source of this second is a run that was added by a device that held the distance.
+pub spec fn is_passed_over(held: [Entry], distance: Signed, second: Int) -> Bool {
+  any added: Source {
+    added.is_added()
+      and had_seen(added.seen, distance.author, distance.number)
+      and has_second(held, added, second)
+      and every other: Source {
+        not (has_second(held, other, second) and outranks(other, added))
+      }
+  }
+}
+
 // The correction asks for this source at this second, and the source has it. A distance has every
-// second of a recording.
+// second of a recording, but for those in which it's passed over.
 pub spec fn applies(held: [Entry], signed: Signed, source: Source, second: Int) -> Bool {
   has_correction(held, signed)
     and signed.correction.span.start <= second < signed.correction.span.end
     and asks_for(signed, source)
     and if source.sensor is :hand {
-      is_under_way(held, second)
+      is_under_way(held, second) and not is_passed_over(held, signed, second)
     } else {
       has_second(held, source, second)
     }

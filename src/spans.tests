@@ -15,3 +15,7 @@ test "a union has the same seconds, with a gap after each span" (drawn: List<(Sm
 
   for at in 1..joined.size { expect joined[at - 1].end < joined[at].start }
 }
+
+expect span(0, 9).without([span(7, 12), span(2, 4), span(3, 5)]) == [span(0, 2), span(5, 7)]
+expect span(3, 6).without([span(0, 3), span(8, 9)]) == [span(3, 6)]
+expect span(3, 6).without([span(0, 4), span(4, 6)]).is_empty()
