@@ -164,3 +164,36 @@ test "just after I add a run, nothing but a watch or a phone keeps its meters fr
 fn piece_at(stretches: [Stretch], second: Int) -> Piece? {
   stretches.first_where(stretch => stretch.span.covers(second))?.piece
 }
+
+// Whether a deletion takes this second from a recorded piece or an added run.
+fn History.is_deleted(self, standing: [Entry], from: Entry, second: Int) -> Bool {
+  standing.any(deletion => {
+    deletion.fact is :deleted(gone) and gone.covers(second) and not @added.any(add => {
+      (add.device, add.number) == (from.author, from.number) and add.held.has(deletion)
+    })
+  })
+}
+
+test "every run has an undeleted second that was recorded or added" (seed: u16) {
+  var history = History(seed)
+
+  // Drawn moves alone seldom enter a distance over a long pause.
+  history.nodes[0].record([history.leg(0), history.leg(2500)])
+  _ = history.nodes[0].correct("amina", :run_at(0), :distance(9000))
+  for _ in 0..moves {
+    who = history.move()
+    standing = entries.standing(history.nodes[who].entries("amina"))
+    for run in shown(history.nodes[who]) {
+      var left = 0
+      for entry in standing {
+        :recorded(_, _, piece, _) | :added(_, piece, _) = entry.fact else continue
+        both = piece.span.intersection(run.span) else continue
+        for second in both.start..both.end by step {
+          if not history.is_deleted(standing, entry, second) { left += 1 }
+        }
+      }
+
+      expect left > 0
+    }
+  }
+}
