@@ -25,12 +25,15 @@ None.
 13. A run that I add reaches all my devices and the coach's once they've met, whatever is dropped or
     crashes.
 14. Just after I add a run, its device counts every one of its seconds, once.
+15. Every run has an undeleted second that was recorded or added.
 
 ## Other rules
 ### Runs
 - Recordings that overlap or touch are one run. A recording reaches from its first known piece to its
   last, so a pause doesn't split it. Deleted time does split a run, unless an added run fills it.
 - A pause is a gap in one source, and another source fills it.
+- Paused time that deletions cut off from every recorded second of its recording no longer belongs to
+  that recording. It joins no runs, and no distance counts there on its account.
 - A watch beats a phone. Between two of a kind, the name that sorts first wins, and on one device the
   piece that it wrote first.
 - A piece's meters are spread evenly over its seconds, in whole meters that add up to the piece.
@@ -81,8 +84,8 @@ None.
   made by a device that had seen the other. Otherwise it's the one at the end of the longer chain of
   corrections, and then the one whose device's name sorts first.
 - A distance entered by hand is spread over its whole stretch, pauses included. If the run grows later,
-  the new seconds add to it. It counts only where a recording has arrived and isn't suppressed, so it
-  never outlives the recordings that it corrects.
+  the new seconds add to it. It counts only in time that belongs to a recording that has arrived and
+  isn't suppressed, so it never outlives the recordings that it corrects.
 - Preferring a device after a distance was entered leaves the distance's share of the pauses.
 - Runs that were named apart and then joined keep both names, until the joined run is named.
 - Both halves of a named run that's split keep its name, and naming one half leaves the other alone.

@@ -108,7 +108,11 @@ fn is_deleted(items: [Item], from: Item, second: Int) -> Bool {
 // The second is part of this item's recording, though it may be paused.
 fn belongs_to(items: [Item], item: Item, second: Int) -> Bool {
   (start, end) = reach(items, item)
-  start <= second < end and not is_deleted(items, item, second)
+  if not start <= second < end or is_deleted(items, item, second) { return false }
+  var from = second, to = second
+  while from > start and not is_deleted(items, item, from - step) { from -= step }
+  while to < end and not is_deleted(items, item, to) { to += step }
+  items.any(part => is_same_recording(item, part) and part.start < to and from < part.end)
 }
 
 fn live_runs(items: [Item]) -> List<Item> {

@@ -7,7 +7,7 @@ import ./spans { Second, Span }
 import ./timeline { Stretch }
 
 // A part of a recording with no deleted time in it. `span` includes pauses, and `stretches` has the
-// seconds that were recorded.
+// seconds that were recorded, of which there's at least one.
 pub data Remnant { source: Source, span: Span, stretches: List<Stretch> }
 
 pub spec fn is_best_first(ranked: [Remnant]) -> Bool {
@@ -73,13 +73,15 @@ fn deleted_from(recording: Recording, deletions: [Deletion]) -> List<Span> {
 }
 
 fn cut(recording: Recording, deleted: [Span]) -> List<Remnant> {
-  recording.span.without(deleted).map(span => part_of(recording, span))
+  recording.span.without(deleted).filter_map(span => part_of(recording, span))
 }
 
-fn part_of(recording: Recording, span: Span) -> Remnant {
+// Returns none for paused time that's cut off from every recorded second.
+fn part_of(recording: Recording, span: Span) -> Remnant? {
   stretches = recording.pieces.filter_map(piece => {
     Stretch { span: try piece.span.intersection(span), source: recording.source, piece }
   })
 
+  if stretches.is_empty() { return none }
   Remnant { source: recording.source, span, stretches }
 }

@@ -147,11 +147,22 @@ pub spec fn has_second(held: [Entry], source: Source, second: Int) -> Bool {
   }
 }
 
-// The recording isn't suppressed, and was going at this second, though it may have been paused.
+// The recording isn't suppressed, and was going at this second, though it may have been paused. No
+// deletion lies between this second and one that it recorded.
 pub spec fn belongs_to(held: [Entry], source: Source, second: Int) -> Bool {
   (any piece: Piece { is_live(held, source, piece) and piece.span.start <= second })
     and (any piece: Piece { is_live(held, source, piece) and second < piece.span.end })
-    and not is_deleted_from(held, source, second)
+    and any link: Span {
+      link.start <= second < link.end and is_unbroken(held, source, link)
+    }
+}
+
+// None of these seconds is deleted from the recording, and it recorded at least one.
+pub spec fn is_unbroken(held: [Entry], source: Source, link: Span) -> Bool {
+  (every second in link.start..link.end { not is_deleted_from(held, source, second) })
+    and any piece: Piece {
+      has_piece(held, source, piece) and piece.span.start < link.end and link.start < piece.span.end
+    }
 }
 
 pub spec fn is_under_way(held: [Entry], second: Int) -> Bool {
