@@ -197,3 +197,40 @@ test "every run has an undeleted second that was recorded or added" (seed: u16) 
     }
   }
 }
+
+// No two names in a history are the same.
+fn was_given_over(device: Node, name: Text, part: Span) -> Bool {
+  device.entries("amina").any(entry => {
+    entry.fact is :corrected(given) and given.change == :name(name) and given.span.overlaps(part)
+  })
+}
+
+test "just after a trim, each part has the run's names that were given over it, or else all" (
+  seed: u16,
+) {
+  var history = History(seed)
+  for _ in 0..moves {
+    who = history.move()
+    for run in shown(history.nodes[who]) {
+      var device = copy history.nodes[who]
+      _ = device.delete("amina", :part(history.part_of(run.span)))
+      for part in shown(device).filter(each => each.span.overlaps(run.span)) {
+        own = run.names.filter(name => was_given_over(device, name, part.span))
+        expect part.names == if own.is_empty() { run.names } else { own }
+      }
+    }
+  }
+}
+
+test "naming a run gives it just that name, and leaves every other run alone" (seed: u16) {
+  var history = History(seed)
+  for _ in 0..moves {
+    who = history.move()
+    var device = copy history.nodes[who]
+    before = shown(device)
+    named = history.rng.choice(before)?.span else continue
+    _ = device.correct("amina", :run_at(named.start), :name("New"))
+    expect shown(device)
+      == before.map(run => if run.span == named { Run { ..run, names: ["New"] } } else { run })
+  }
+}
