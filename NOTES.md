@@ -1,7 +1,9 @@
 # Notes
 
 ## Open questions about the spec
-None.
+1. **Does a name count as "given over" a part that an earlier trim passed it to?** It's taken not to: a
+   name is given over just the time that `changes` lists for it. So if such a part joins another named
+   run, it shows both names, but a further trim leaves a part that overlaps both with just the other's.
 
 ## Rules that must always hold
 1. No second of my training is counted twice.
@@ -26,6 +28,8 @@ None.
     crashes.
 14. Just after I add a run, its device counts every one of its seconds, once.
 15. Every run has an undeleted second that was recorded or added.
+16. Just after I trim a named run, each part that my device shows has a name, and only names that the
+    run had.
 
 ## Other rules
 ### Runs
@@ -88,8 +92,14 @@ None.
   isn't suppressed, so it never outlives the recordings that it corrects.
 - Preferring a device after a distance was entered leaves the distance's share of the pauses.
 - Runs that were named apart and then joined keep both names, until the joined run is named.
-- Both halves of a named run that's split keep its name, and naming one half leaves the other alone.
-  If they're then joined again, the run has only the new name.
+- Of the names that the trimming device showed on a run, each remaining part keeps those that were given
+  over some of its time, or all of them if none was. A name that had lost stays lost.
+- Once a name is undone, the parts have the names that they would have had without it. Undoing a trim
+  doesn't alter what a later trim passed on.
+- Naming one part leaves the others alone. If they're then joined again, the run has the new name, and
+  any older one that wasn't given over the renamed part.
+- A run that's added within deleted time has the names that were given over that time. It gets no other
+  from a trim, unless it joins a remaining part.
 
 ### Changes and undos
 - A *change* is an added run, a deletion or a correction. Each device numbers its own changes about each

@@ -32,6 +32,13 @@ pub fn Seen.has(self, id: EntryId) -> Bool {
   @next.any(next => next.author == id.author and id.number < next.number)
 }
 
+// A name that's on a run, and the time that it was given over. `parts` is the time that trims have
+// passed it to since. It shows for their sake only if no unbeaten name was given over any of that.
+pub data Passed { name: EntryId, given: Span, parts: List<Span> }
+
+// The named run that a part was deleted from, as the trimming device had it.
+pub data Trim { run: Span, names: List<Passed>, seen: Seen }
+
 pub type Fact =
   // `recording` is the number of the recording's first entry. Every piece says when the whole
   // recording ends, so a device that holds any of them can tell whether more are coming.
@@ -39,7 +46,7 @@ pub type Fact =
   // A whole run that nothing recorded. `stamp` is above that of every one that the author had seen.
   | added(stamp: Size, piece: Piece, seen: Seen)
   // These two name a stretch of time and not a run, so they outlive any regrouping.
-  | deleted(Span)
+  | deleted(Span, Trim?)
   | corrected(Correction)
   // Takes back one change, which may reach a device before or after this does.
   | undone(EntryId)
@@ -48,7 +55,7 @@ pub type Fact =
 pub fn Fact.changed_span(self) -> Span? {
   match self {
     :added(_, piece, _) => piece.span
-    :deleted(span) => span
+    :deleted(span, _) => span
     :corrected(correction) => correction.span
     :recorded(_, _, _, _) | :undone(_) => none
   }
@@ -97,16 +104,16 @@ pub fn standing(held: [Entry]) -> List<Entry> {
   undone = undoers(held)
   held.filter(entry => match entry.fact {
     :recorded(_, _, _, _) => true
-    :added(_, _, _) | :deleted(_) | :corrected(_) => not undone.has(entry.id())
+    :added(_, _, _) | :deleted(_, _) | :corrected(_) => not undone.has(entry.id())
     :undone(_) => false
   })
 }
 
 // A deleted stretch, and the entry that it came from.
-pub data Deletion { id: EntryId, span: Span }
+pub data Deletion { id: EntryId, span: Span, trim: Trim? }
 
 spec fn is_deletion_in(entry: Entry, deletion: Deletion) -> Bool {
-  entry.fact is :deleted(span) and deletion == Deletion { id: entry.id(), span }
+  entry.fact is :deleted(span, trim) and deletion == Deletion { id: entry.id(), span, trim }
 }
 
 pub spec fn are_deletions_of(held: [Entry], found: [Deletion]) -> Bool {
@@ -119,7 +126,7 @@ pub fn deletions(entries: [Entry]) -> List<Deletion> {
   claim are_deletions_of(entries, result)
 
   entries.filter_map(entry => {
-    if entry.fact is :deleted(span) { Deletion { id: entry.id(), span } } else { none }
+    if entry.fact is :deleted(span, trim) { Deletion { id: entry.id(), span, trim } } else { none }
   })
 }
 

@@ -58,7 +58,7 @@ fn Item.entry(self) -> Entry {
       next = heard.map(author => EntryId { author: author.name, number: @number })
       added(stamp, @start, @end, meters, Seen { next })
     }
-    :delete => :deleted(span(@start, @end))
+    :delete => :deleted(span(@start, @end), none)
     :prefer(stamp, device) => correction(stamp, @start, @end, :prefer(device.name))
     :distance(stamp, meters) => correction(stamp, @start, @end, :distance(meters))
     :name(stamp, word) => correction(stamp, @start, @end, :name(word.name))

@@ -1,93 +1,150 @@
-// Works out a run's names. Each is tied to a stretch of time, so it outlives any regrouping.
-import ./entries { Signed }
+// Works out a run's names. Each is tied to the time that it was given over, so it outlives any
+// regrouping, and a trim passes it on to the parts that it cuts off from that time.
+import ./entries { Deletion, Passed, Signed }
 import ./rules { is_later }
 import ./spans { Span }
 
-// Both are names, and some second of the run is under both.
-spec fn compete(one: Signed, other: Signed, run: Span) -> Bool {
-  (a, b) = (one.correction, other.correction)
-  a.change is :name(_)
-    and b.change is :name(_)
-    and max(run.start, max(a.span.start, b.span.start)) < min(run.end, min(a.span.end, b.span.end))
+spec fn is_passed(signed: Signed, heir: Passed) -> Bool {
+  heir.name.author == signed.author and heir.name.number == signed.number
 }
 
-spec fn gives_name(signed: Signed, run: Span, name: Text) -> Bool {
-  signed.correction.change == :name(name) and signed.correction.span.overlaps(run)
+// It's a name that was given over the run or passed to it, though it may not show.
+spec fn is_on(signed: Signed, run: Span, passed: [Passed]) -> Bool {
+  signed.correction.change is :name(_)
+    and (signed.correction.span.overlaps(run) or any heir in passed { is_passed(signed, heir) })
 }
 
-// A name that's later than all its rivals is shown.
-pub spec fn loses_no_name(run: Span, names: [Text], corrections: [Signed]) -> Bool {
+// Both names are on the run, and some second is under both.
+spec fn compete(one: Signed, other: Signed, run: Span, passed: [Passed]) -> Bool {
+  is_on(one, run, passed)
+    and is_on(other, run, passed)
+    and one.correction.span.overlaps(other.correction.span)
+}
+
+// A name that was given over the run, and is later than all its rivals, is shown.
+pub spec fn loses_no_name(
+  run: Span,
+  names: [Text],
+  corrections: [Signed],
+  passed: [Passed],
+) -> Bool {
   every signed in corrections {
     if signed.correction.change is :name(name) and signed.correction.span.overlaps(run) {
       names.has(name) or any rival in corrections {
-        rival != signed and compete(signed, rival, run) and not is_later(signed, rival)
+        rival != signed and compete(signed, rival, run, passed) and not is_later(signed, rival)
       }
     }
   }
 }
 
-spec fn is_unbeaten(signed: Signed, run: Span, corrections: [Signed]) -> Bool {
-  every rival in corrections {
-    not (compete(signed, rival, run) and is_later(rival, signed))
+spec fn is_unbeaten(signed: Signed, run: Span, corrections: [Signed], passed: [Passed]) -> Bool {
+  is_on(signed, run, passed) and every rival in corrections {
+    not (compete(signed, rival, run, passed) and is_later(rival, signed))
   }
 }
 
-pub spec fn has_no_stale_name(run: Span, names: [Text], corrections: [Signed]) -> Bool {
+pub spec fn has_no_stale_name(
+  run: Span,
+  names: [Text],
+  corrections: [Signed],
+  passed: [Passed],
+) -> Bool {
   every name in names {
     any signed in corrections {
-      gives_name(signed, run, name) and is_unbeaten(signed, run, corrections)
+      signed.correction.change == :name(name) and is_unbeaten(signed, run, corrections, passed)
     }
   }
 }
 
-data Label { span: Span, name: Text }
-
-// The names over this run, in order of time, but for those that a later one overlaps. A later name
-// elsewhere has no say, or naming one half of a split run would leave the other half with none.
-pub fn names_of(run: Span, latest_first: [Signed]) -> List<Text> {
+// The names that a run shows, in order of time. `passed` is what `passed_to` gives for it.
+pub fn names_of(run: Span, latest_first: [Signed], passed: [Passed]) -> List<Text> {
   proved require entries.is_latest_first(latest_first)
-  claim loses_no_name(run, result, latest_first), has_no_stale_name(run, result, latest_first)
+  claim loses_no_name(run, result, latest_first, passed)
+  claim has_no_stale_name(run, result, latest_first, passed)
 
-  var labels = List<Label>(), named = List<Span>()
-  for at, signed in latest_first {
-    invariant every done in latest_first[..at] {
-      if done.correction.change is :name(name) and done.correction.span.overlaps(run) {
-        named.has(done.correction.span)
-          and ((any label in labels { label.name == name }) or any rival in latest_first {
-            rival != done and compete(done, rival, run) and not is_later(done, rival)
-          })
-      }
-    }
-
-    invariant every later in named {
-      later.overlaps(run) and any done in latest_first[..at] {
-        done.correction.span == later and done.correction.change is :name(_)
-      }
-    }
-
-    invariant every label in labels {
-      any done in latest_first {
-        gives_name(done, run, label.name) and is_unbeaten(done, run, latest_first)
-      }
-    }
-
-    span = signed.correction.span
-    if not span.overlaps(run) { continue }
-    :name(name) = signed.correction.change else continue
-    if not named.any(later => later.overlaps(span)) { labels.push(Label { span, name }) }
-    named.push(span)
-  }
-
-  in_order_of_time(labels)
+  leaders = unbeaten(names_on(run, latest_first, passed))
+  in_order_of_time(leaders.filter(signed => {
+    signed.correction.span.overlaps(run)
+      or passed.any(heir => heir.name == signed.id() and not gives_way(heir, leaders))
+  }))
 }
 
-fn in_order_of_time(labels: [Label]) -> List<Text> {
-  claim every label in labels { result.has(label.name) }
-  claim every name in result {
-    any label in labels { label.name == name }
+// A later name elsewhere has no say, or naming one half of a split run would leave the other half
+// with none.
+fn names_on(run: Span, latest_first: [Signed], passed: [Passed]) -> List<Signed> {
+  latest_first.filter(signed => {
+    signed.correction.change is :name(_)
+      and (signed.correction.span.overlaps(run) or passed.any(heir => heir.name == signed.id()))
+  })
+}
+
+// The names that no later one overlaps.
+fn unbeaten(latest_first: [Signed]) -> List<Signed> {
+  var leaders = List<Signed>()
+  for at, signed in latest_first {
+    span = signed.correction.span
+    if not latest_first[..at].any(later => later.correction.span.overlaps(span)) {
+      leaders.push(signed)
+    }
+  }
+
+  leaders
+}
+
+// Whether a part that the name was passed to has a name of its own.
+fn gives_way(heir: Passed, leaders: [Signed]) -> Bool {
+  heir.parts.any(part => leaders.any(own => own.correction.span.overlaps(part)))
+}
+
+fn in_order_of_time(shown: [Signed]) -> List<Text> {
+  claim every name: Text {
+    result.has(name) == any signed in shown { signed.correction.change == :name(name) }
   }
 
   var names = List<Text>()
-  for label in labels.sorted_by(each => each.span.start) { names.push_unique(label.name) }
+  for signed in shown.sorted_by(each => each.correction.span.start) {
+    if signed.correction.change is :name(name) { names.push_unique(name) }
+  }
+
   names
+}
+
+// What trims pass to this run. One that held another has the last word where both apply, since it
+// went by what that one left.
+pub fn passed_to(run: Span, deletions: [Deletion]) -> List<Passed> {
+  claim every heir in result {
+    any deletion in deletions {
+      deletion.trim is some(trim)
+        and trim.run.overlaps(run)
+        and any handed in trim.names { handed.name == heir.name }
+    }
+  }
+
+  reaching = deletions.filter_map(deletion => {
+    trim = try deletion.trim
+    part = try trim.run.intersection(run)
+
+    // A run that was added within the trimmed time is no part of the one that was trimmed.
+    if deletion.span.contains(part) { none } else { (deletion.id, trim, part) }
+  })
+
+  var passed = List<Passed>()
+  for (id, trim, part) in reaching {
+    if reaching.any(((_, later, _)) => later.run.overlaps(part) and later.seen.has(id)) { continue }
+    for heir in trim.names {
+      passed.push_unique(Passed { ..heir, parts: spans.union(heir.parts + [part]) })
+    }
+  }
+
+  passed
+}
+
+// What a trim of this run passes on. That includes the names that don't show, which have to stay
+// beaten until the ones ahead of them are undone.
+pub fn to_pass_on(run: Span, corrections: [Signed], passed: [Passed]) -> List<Passed> {
+  own = names_on(run, corrections, []).map(signed => {
+    Passed { name: signed.id(), given: signed.correction.span, parts: [] }
+  })
+
+  own + passed.filter(heir => not own.any(each => each.name == heir.name))
 }

@@ -85,7 +85,9 @@ fn Device.add(edit self, runner: Str, run: Piece) {
 
 fn Device.delete(edit self, runner: Str, target: Target) {
   gone = @node.delete(runner, target) catch _ { return }
-  @wrote(runner, :deleted(gone))
+  written = @node.entries(runner).last_where(entry => entry.author == @node.name)?.fact
+  some(:deleted(_, trim)) = written else panic("it didn't write a deletion")
+  @wrote(runner, :deleted(gone, trim))
 }
 
 fn Device.correct(edit self, runner: Str, second: Int, what: Edit) {
@@ -216,7 +218,7 @@ fn Network.is_arriving(self, device: Device, runner: Str, run: Span) -> Bool {
 }
 
 fn Device.changes(self, runner: Str) -> List<Entry> {
-  @about(runner).filter(entry => entry.fact is :added(_, _, _) | :deleted(_) | :corrected(_))
+  @about(runner).filter(entry => entry.fact is :added(_, _, _) | :deleted(_, _) | :corrected(_))
 }
 
 fn Device.own_changes(self, runner: Str) -> List<Entry> {
@@ -281,7 +283,7 @@ fn check(nodes: [Node], runners: List<Text>, moves: [Move]) {
     expect not runs.group(agreed).any(run => run.is_arriving)
     standing = written.filter(entry => undoers(written, entry).is_empty())
     for deletion in standing {
-      :deleted(gone) = deletion.fact else continue
+      :deleted(gone, _) = deletion.fact else continue
       for stretch in agreed.stretches {
         filled = gone.intersection(stretch.span) else continue
         expect stretch.source.sensor is :hand

@@ -3,8 +3,11 @@
 part proofs/node
 
 import ./arriving
-import ./entries { Change, Correction, Entry, EntryId, Fact, Seen, Sensor, are_numbered_apart }
+import ./entries {
+  Change, Correction, Entry, EntryId, Fact, Seen, Sensor, Trim, are_numbered_apart,
+}
 import ./ledger { Counts, Ledger, Listed }
+import ./naming
 import ./pieces { Piece }
 import ./rules
 import ./runs { Run }
@@ -255,8 +258,13 @@ pub fn Node.add(edit self, runner: Str, run: Piece) {
   }
 
   stamp = next_added_stamp(@entries(runner))
-  seen = @ledgers.get(runner)?.seen() else Seen {}
-  @write(runner, :added(stamp, run, seen))
+  @write(runner, :added(stamp, run, @seen(runner)))
+}
+
+fn Node.seen(self, runner: Str) -> Seen {
+  claim @holds_just(runner, result)
+
+  @ledgers.get(runner)?.seen() else Seen {}
 }
 
 spec fn Node.holds_just(self, runner: Str, seen: Seen) -> Bool {
@@ -294,7 +302,10 @@ pub fn Node.delete(edit self, runner: Str, target: Target) -> Span {
     is_aimed_at(target, run.span) and (not run.is_arriving or target is :part(_))
   }
 
-  claim if succeeds { @just_saved(runner, :deleted(result)) }
+  claim if succeeds {
+    any trim: Trim? { @just_saved(runner, :deleted(result, trim)) }
+  }
+
   claim if succeeds {
     match target {
       :run_at(at) => result.covers(at)
@@ -305,10 +316,17 @@ pub fn Node.delete(edit self, runner: Str, target: Target) -> Span {
 
   claim if fails { identical(self, old self) }
 
-  run = locate(@timeline(runner), target)
+  merged = @timeline(runner)
+  run = locate(merged, target)
   span = if target is :part(part) { part } else { whole_span(run) }
-  @write(runner, :deleted(span))
+  @write(runner, :deleted(span, trim_of(run.span, span, merged, @seen(runner))))
   span
+}
+
+// Returns none if there's no name to keep, or nothing left to keep it.
+fn trim_of(run: Span, deleted: Span, merged: Timeline, take seen: Seen) -> Trim? {
+  names = naming.to_pass_on(run, merged.corrections, naming.passed_to(run, merged.deletions))
+  if names.is_empty() or deleted == run { none } else { Trim { run, names, seen } }
 }
 
 // Returns the span that the correction is tied to.

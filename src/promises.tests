@@ -121,7 +121,7 @@ test "only a run added by a device that held a deletion can fill its time" (seed
     standing = entries.standing(history.nodes[who].entries("amina"))
     for stretch in history.nodes[who].timeline("amina").stretches {
       for deletion in standing {
-        :deleted(gone) = deletion.fact else continue
+        :deleted(gone, _) = deletion.fact else continue
         filled = gone.intersection(stretch.span) else continue
         fillers = history.added.filter(add => {
           add.held.has(deletion) and standing.any(entry => {
@@ -168,7 +168,7 @@ fn piece_at(stretches: [Stretch], second: Int) -> Piece? {
 // Whether a deletion takes this second from a recorded piece or an added run.
 fn History.is_deleted(self, standing: [Entry], from: Entry, second: Int) -> Bool {
   standing.any(deletion => {
-    deletion.fact is :deleted(gone) and gone.covers(second) and not @added.any(add => {
+    deletion.fact is :deleted(gone, _) and gone.covers(second) and not @added.any(add => {
       (add.device, add.number) == (from.author, from.number) and add.held.has(deletion)
     })
   })
@@ -232,5 +232,31 @@ test "naming a run gives it just that name, and leaves every other run alone" (s
     _ = device.correct("amina", :run_at(named.start), :name("New"))
     expect shown(device)
       == before.map(run => if run.span == named { Run { ..run, names: ["New"] } } else { run })
+  }
+}
+
+test "a name that's undone after some trims has no more effect than one undone before them" (
+  seed: u16,
+) {
+  var history = History(seed)
+  for _ in 0..moves {
+    who = history.move()
+    var early = copy history.nodes[who], late = copy history.nodes[who]
+    names = early.changes("amina").filter(listed => {
+      listed.undone_by is none
+        and listed.entry.fact is :corrected(given)
+        and given.change is :name(_)
+    })
+
+    name = history.rng.choice(names) else continue
+    early.undo("amina", name.entry.author, name.number)
+    for _ in 0..3 {
+      run = history.rng.choice(shown(early))?.span else break
+      part = history.part_of(run)
+      _ = (early.delete("amina", :part(part)), late.delete("amina", :part(part)))
+    }
+
+    late.undo("amina", name.entry.author, name.number)
+    expect shown(late) == shown(early)
   }
 }

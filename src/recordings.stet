@@ -124,7 +124,7 @@ fn piece_in(entry: Entry) -> (Source, Piece, Second)? {
     :added(stamp, piece, seen) => {
       (Source { device, sensor: :hand, number: entry.number, stamp, seen }, piece, piece.span.end)
     }
-    :deleted(_) | :corrected(_) | :undone(_) => none
+    :deleted(_, _) | :corrected(_) | :undone(_) => none
   }
 }
 

@@ -102,7 +102,7 @@ fn change_line(listed: Listed) -> Text {
 fn describe(change: Fact) -> Text {
   match change {
     :added(_, piece, _) => "added {distance(piece.meters)}"
-    :deleted(_) => "deleted"
+    :deleted(_, _) => "deleted"
     :corrected(correction) => match correction.change {
       :prefer(device) => "preferred {device}"
       :distance(meters) => "entered {distance(meters)}"

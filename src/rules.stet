@@ -5,11 +5,13 @@ import ./pieces { Piece }
 import ./recordings { Source }
 import ./spans { Second, Span }
 
-pub spec fn is_change(fact: Fact) -> Bool { fact is :added(_, _, _) | :deleted(_) | :corrected(_) }
+pub spec fn is_change(fact: Fact) -> Bool {
+  fact is :added(_, _, _) | :deleted(_, _) | :corrected(_)
+}
 
 pub spec fn is_change_of(fact: Fact, span: Span) -> Bool {
   (fact is :added(_, piece, _) and piece.span == span)
-    or fact == :deleted(span)
+    or (fact is :deleted(gone, _) and gone == span)
     or (fact is :corrected(correction) and correction.span == span)
 }
 
@@ -45,7 +47,7 @@ pub spec fn has_piece(held: [Entry], source: Source, piece: Piece) -> Bool {
 
 pub spec fn is_deleted(held: [Entry], second: Int) -> Bool {
   any entry in held {
-    entry.fact is :deleted(span) and span.start <= second < span.end
+    entry.fact is :deleted(span, _) and span.start <= second < span.end
   }
 }
 
@@ -56,7 +58,7 @@ pub spec fn had_seen(seen: Seen, author: Text, number: Int) -> Bool {
 // A deletion applies to every recording, but for a run that was added by a device that held it.
 pub spec fn is_deleted_from(held: [Entry], source: Source, second: Int) -> Bool {
   any entry in held {
-    entry.fact is :deleted(span)
+    entry.fact is :deleted(span, _)
       and span.start <= second < span.end
       and not had_seen(source.seen, entry.author, entry.number)
   }

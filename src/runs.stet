@@ -1,7 +1,7 @@
 // Groups a timeline into the runs that people see. A run has no identity of its own, since the next
 // piece to arrive may join it to another.
 import ./arriving
-import ./naming { has_no_stale_name, loses_no_name, names_of }
+import ./naming { has_no_stale_name, loses_no_name, names_of, passed_to }
 import ./rules
 import ./spans { Span }
 import ./timeline { Stretch, Timeline }
@@ -39,8 +39,18 @@ pub fn group(merged: Timeline) -> List<Run> {
   claim are_in_order(result)
 
   // However the runs fall, a name stays on each one that it overlaps until that run is renamed.
-  claim every run in result { loses_no_name(run.span, run.names, merged.corrections) }
-  claim every run in result { has_no_stale_name(run.span, run.names, merged.corrections) }
+  claim every run in result {
+    loses_no_name(run.span, run.names, merged.corrections, passed_to(run.span, merged.deletions))
+  }
+
+  claim every run in result {
+    has_no_stale_name(
+      run.span,
+      run.names,
+      merged.corrections,
+      passed_to(run.span, merged.deletions),
+    )
+  }
 
   claim every run in result {
     run.is_arriving == any part in merged.missing { rules.waits_for(run.span, part) }
@@ -65,7 +75,7 @@ pub fn group(merged: Timeline) -> List<Run> {
 
   namings = merged.corrections.filter(signed => signed.correction.change is :name(_))
   for edit run in runs {
-    run.names = names_of(run.span, namings)
+    run.names = names_of(run.span, namings, passed_to(run.span, merged.deletions))
     run.is_arriving = arriving.is_still_arriving(run.span, merged.missing)
   }
 

@@ -24,7 +24,9 @@ test "a late piece joins two apparent runs" {
   expect shown(watch + phone) == ["0-300 1100"]
 }
 
-fn deletion(start: Int, end: Int) -> List<Entry> { written_by("t", [:deleted(span(start, end))]) }
+fn deletion(start: Int, end: Int) -> List<Entry> {
+  written_by("t", [:deleted(span(start, end), none)])
+}
 
 test "a deletion suppresses a late recording that sticks out by up to two minutes" {
   phone = written_by("p", [piece(:phone, 1000 - each(-5, 0, 120), 2000 + each(-5, 0, 120), 4000)])
@@ -66,7 +68,7 @@ test "a short recording is suppressed once half of it is deleted" {
 }
 
 test "two deletions that touch suppress a recording of both" {
-  tablet = written_by("t", [:deleted(span(1000, 2000)), :deleted(span(2000, 3000))])
+  tablet = written_by("t", [:deleted(span(1000, 2000), none), :deleted(span(2000, 3000), none)])
   expect shown(tablet + written_by("p", [piece(:phone, 990, 3010, 8000)])).is_empty()
 }
 
@@ -125,7 +127,11 @@ test "undoing a deletion rejoins a run, and brings back its suppressed recording
 }
 
 test "a deletion is judged without the undone one that it touches" {
-  tablet = written_by("t", [:deleted(span(1000, 2000)), :deleted(span(2000, 3000)), undo("t", 1)])
+  tablet = written_by("t", [
+    :deleted(span(1000, 2000), none),
+    :deleted(span(2000, 3000), none),
+    undo("t", 1),
+  ])
   expect shown(tablet + written_by("p", [piece(:phone, 990, 3010, 2020)]))
     == ["990-1000 10", "2000-3010 1010"]
 }

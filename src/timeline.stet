@@ -1,7 +1,7 @@
 // Chooses the source of each second of one runner's training.
 import ./arriving
 import ./contest
-import ./entries { Entry, Seen, Signed }
+import ./entries { Deletion, Entry, Seen, Signed }
 import ./lineup
 import ./pieces { Meters, Piece }
 import ./recordings { Source }
@@ -16,9 +16,10 @@ pub data Stretch { span: Span, source: Source, piece: Piece, chosen_by: Text? = 
 pub fn Stretch.meters(self) -> Meters { @piece.meters_in(@span) }
 
 pub type Timeline {
-  pub readonly remnants: List<Remnant>,  // What the deletions leave of the recordings.
-  pub readonly stretches: List<Stretch>,  // These are the seconds that count, in order of time.
+  pub readonly remnants: List<Remnant>,    // What the deletions leave of the recordings.
+  pub readonly stretches: List<Stretch>,   // These are the seconds that count, in order of time.
   pub readonly corrections: List<Signed>,  // The latest is first, and none is undone.
+  pub readonly deletions: List<Deletion>,
   pub readonly missing: List<Span>,  // What's still to come of each recording, suppressed or not.
 }
   claim entries.is_latest_first(@corrections)
@@ -83,14 +84,15 @@ pub fn merge(held: [Entry]) -> Timeline {
   proof recordings.whole_in_any_order(standing, sorted, gathered)
   proof arriving.remainders_are_missing(standing, gathered, missing)
   proof recordings_stand(held)
-  ranked = remnants.after(gathered, entries.deletions(sorted))
+  deletions = entries.deletions(sorted)
+  ranked = remnants.after(gathered, deletions)
   corrections = entries.corrections(sorted)
   offered = lineup.offers(ranked, corrections)
   proof lineup.first_offer_is_best(standing, ranked, corrections, offered)
   stretches = choose(offered)
   proof winners_are_best(standing, offered, stretches)
   proof live_seconds_count(standing, ranked, stretches)
-  Timeline { remnants: ranked, stretches, corrections, missing }
+  Timeline { remnants: ranked, stretches, corrections, deletions, missing }
 }
 
 fn in_order(take held: List<Entry>) -> List<Entry> {
@@ -119,7 +121,7 @@ proof fn recordings_stand(held: [Entry]) {
 
 spec fn is_near_deletion(held: [Entry], second: Int) -> Bool {
   any entry in held {
-    entry.fact is :deleted(span) and span.start - 120 <= second < span.end + 120
+    entry.fact is :deleted(span, _) and span.start - 120 <= second < span.end + 120
   }
 }
 
@@ -168,7 +170,7 @@ pub proof fn added_run_counts(held: [Entry], entry: Entry, stamp: Size, run: Pie
   require entries.are_numbered_apart(held)
   require held.has(entry), entry.fact == :added(stamp, run, seen), not rules.is_undone(held, entry)
   require every other in rules.standing(held) {
-    if other.fact is :deleted(span) and span.overlaps(run.span) {
+    if other.fact is :deleted(span, _) and span.overlaps(run.span) {
       rules.had_seen(seen, other.author, other.number)
     }
   }
@@ -215,7 +217,7 @@ pub proof fn undo_takes_back_one_change(held: [Entry], change: Entry, undo: Entr
 // No undo of anything else brings back a second of a deletion, and nor does a late recording.
 pub proof fn stays_deleted_until_undone(held: [Entry], deletion: Entry, second: Second) {
   require entries.are_numbered_apart(held)
-  require held.has(deletion), deletion.fact is :deleted(span) and span.covers(second)
+  require held.has(deletion), deletion.fact is :deleted(span, _) and span.covers(second)
   require every entry in held { not rules.undoes(entry, deletion) }
   claim not counts(merge(held).stretches, second)
     or is_filled(rules.standing(held), deletion, second)

@@ -63,14 +63,14 @@ test "preferring a phone means its recording, and not a distance that was typed 
 }
 
 test "no correction brings back a deleted run" {
-  runner = written_by("r", [:deleted(span(0, 300))])
+  runner = written_by("r", [:deleted(span(0, 300), none)])
   coach = written_by("t", [correction(9, 0, 310, each(Change.prefer("p"), :distance(900)))])
   expect chosen(watch_and_phone() + runner + coach).is_empty()
 }
 
 test "a distance that reaches just past a deleted run still counts for the run that's left" {
   phone = written_by("p", [piece(:phone, 0, 3000, 3000), correction(1, 520, 1120, :distance(3000))])
-  runner = written_by("r", [:deleted(span(0, 1000))])
+  runner = written_by("r", [:deleted(span(0, 1000), none)])
   expect chosen(phone + runner) == ["1000-1120 p 600", "1120-3000 p 1880"]
 }
 
@@ -81,7 +81,7 @@ test "a distance doesn't bring back the edge of a suppressed recording" {
     correction(1, 0, 3000, :distance(6000)),
   ])
 
-  runner = written_by("r", [:deleted(span(60, 1000))])
+  runner = written_by("r", [:deleted(span(60, 1000), none)])
   expect chosen(phone + runner) == ["1000-3000 p 4000"]
 }
 
