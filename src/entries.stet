@@ -46,7 +46,7 @@ pub type Fact =
   // A whole run that nothing recorded. `stamp` is above that of every one that the author had seen.
   | added(stamp: Size, piece: Piece, seen: Seen)
   // These two name a stretch of time and not a run, so they outlive any regrouping.
-  | deleted(Span, Trim?)
+  | deleted(Span, Frozen<Trim>?)
   | corrected(Correction)
   // Takes back one change, which may reach a device before or after this does.
   | undone(EntryId)
@@ -102,15 +102,19 @@ pub fn standing(held: [Entry]) -> List<Entry> {
   claim result == rules.standing(held)
 
   undone = undoers(held)
-  held.filter(entry => match entry.fact {
+  held.filter(entry => entry.stands(undone.has(entry.id())))
+}
+
+pub fn Entry.stands(self, has_undo: Bool) -> Bool {
+  match @fact {
     :recorded(_, _, _, _) => true
-    :added(_, _, _) | :deleted(_, _) | :corrected(_) => not undone.has(entry.id())
+    :added(_, _, _) | :deleted(_, _) | :corrected(_) => not has_undo
     :undone(_) => false
-  })
+  }
 }
 
 // A deleted stretch, and the entry that it came from.
-pub data Deletion { id: EntryId, span: Span, trim: Trim? }
+pub data Deletion { id: EntryId, span: Span, trim: Frozen<Trim>? }
 
 spec fn is_deletion_in(entry: Entry, deletion: Deletion) -> Bool {
   entry.fact is :deleted(span, trim) and deletion == Deletion { id: entry.id(), span, trim }

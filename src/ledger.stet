@@ -1,12 +1,24 @@
 // The entries that a device holds about one runner. It has each author's from 0 with none missing,
 // so a count for each author says exactly what it holds.
+import ./calendar { Booking, Calendar }
 import ./entries { Entry, EntryId, Fact, Seen, are_numbered_apart }
 import ./rules
-import ./spans { Span }
+import ./spans { Second, Span }
 
 pub type Counts = Map<Text, Size>
 
-pub type Ledger { by_author: Map<Text, List<Fact>> }
+// The highest stamps, undone or not. Added runs have chains of their own, so an add never changes
+// which correction is later.
+pub data Stamps { added: Size = 0, corrected: Int = 0 }
+
+pub type Ledger {
+  by_author: Map<Text, List<Fact>>,
+  // These three are worked out from the entries as they come, so that a change needn't read them
+  // all.
+  bookings: Calendar = Map(),
+  undone: Set<EntryId> = Set(),
+  pub readonly stamps: Stamps = Stamps {},
+}
 
 pub fn Ledger.new() -> Ledger { Ledger { by_author: Map() } }
 
@@ -52,6 +64,14 @@ pub fn Ledger.accept(edit self, entry: Entry) -> Bool {
 
   if entry.number != @count(entry.author) { return false }
   @by_author.get_or_insert(entry.author, []).push(entry.fact)
+  calendar.book(edit @bookings, entry)
+  match entry.fact {
+    :added(stamp, _, _) => @stamps.added = max(@stamps.added, stamp)
+    :corrected(correction) => @stamps.corrected = max(@stamps.corrected, correction.stamp)
+    :undone(id) => @undone.add(id)
+    :recorded(_, _, _, _) | :deleted(_, _) => {}
+  }
+
   true
 }
 
@@ -99,6 +119,32 @@ pub fn Ledger.entries(self) -> List<Entry> {
   held
 }
 
+pub fn Ledger.is_undone(self, change: EntryId) -> Bool { @undone.has(change) }
+
+// The recordings and the standing changes that can bear on a run at this second.
+pub fn Ledger.near(self, second: Second) -> List<Entry> {
+  window = calendar.window_at(@bookings, second)
+  var found = List<Entry>()
+  for subject, booking in @bookings {
+    if window.meets(booking.reach) { found.append(@standing_in(subject, booking)) }
+  }
+
+  found
+}
+
+fn Ledger.standing_in(self, subject: EntryId, booking: Booking) -> List<Entry> {
+  facts = @by_author[subject.author]
+  var found = List<Entry>()
+  for number in booking.first..booking.last + 1 {
+    entry = Entry { author: subject.author, number, fact: facts[number] }
+    if calendar.subject_of(entry) == subject and entry.stands(@is_undone(entry.id())) {
+      found.push(entry)
+    }
+  }
+
+  found
+}
+
 // An added run, a deletion or a correction. `number` is its place among its author's changes, from
 // 1. That needn't be stored, since whoever holds an entry holds all of its author's earlier ones.
 pub data Listed { entry: Entry, number: Int, span: Span, undone_by: Text? }
@@ -144,6 +190,18 @@ pub fn Ledger.changes(self) -> List<Listed> {
 
   found.sort_by(listed => (listed.span.start, listed.entry.author[..], listed.number))
   found
+}
+
+// The change that's listed with this author and number.
+pub fn Ledger.find_change(self, author: Str, number: Int) -> EntryId? {
+  var count = 0
+  for at, fact in try @by_author.get(author) {
+    if fact.changed_span() is none { continue }
+    count += 1
+    if count == number { return EntryId { author, number: at } }
+  }
+
+  none
 }
 
 spec fn is_listed_by(

@@ -130,7 +130,9 @@ pub fn passed_to(run: Span, deletions: [Deletion]) -> List<Passed> {
 
   var passed = List<Passed>()
   for (id, trim, part) in reaching {
-    if reaching.any(((_, later, _)) => later.run.overlaps(part) and later.seen.has(id)) { continue }
+    overruling =
+      reaching.find_last_where(((_, later, _)) => later.run.overlaps(part) and later.seen.has(id))
+    if overruling is not none { continue }
     for heir in trim.names {
       passed.push_unique(Passed { ..heir, parts: spans.union(heir.parts + [part]) })
     }

@@ -6,7 +6,7 @@ import ./arriving
 import ./entries {
   Change, Correction, Entry, EntryId, Fact, Seen, Sensor, Trim, are_numbered_apart,
 }
-import ./ledger { Counts, Ledger, Listed }
+import ./ledger { Counts, Ledger, Listed, Stamps }
 import ./naming
 import ./pieces { Piece }
 import ./rules
@@ -34,6 +34,13 @@ pub type Message =
 
 // What's deleted or corrected: the whole run that's going on at some second, or a part of one.
 pub type Target = run_at(Second) | part(Span)
+
+fn Target.start(self) -> Second {
+  match self {
+    :run_at(second) => second
+    :part(span) => span.start
+  }
+}
 
 pub type Refusal =
   // The device doesn't show such a run, perhaps because it hasn't arrived yet.
@@ -257,7 +264,7 @@ pub fn Node.add(edit self, runner: Str, run: Piece) {
     }
   }
 
-  stamp = next_added_stamp(@entries(runner))
+  stamp = @stamps(runner).added + 1
   @write(runner, :added(stamp, run, @seen(runner)))
 }
 
@@ -274,19 +281,7 @@ spec fn Node.holds_just(self, runner: Str, seen: Seen) -> Bool {
   }
 }
 
-// Added runs have chains of their own, so an add never changes which correction is later.
-fn next_added_stamp(held: [Entry]) -> Size {
-  claim every entry in held {
-    if entry.fact is :added(seen, _, _) { seen < result }
-  }
-
-  var latest: Size = 0
-  for entry in held {
-    if entry.fact is :added(seen, _, _) { latest = max(latest, seen) }
-  }
-
-  latest + 1
-}
+fn Node.stamps(self, runner: Str) -> Stamps { @ledgers.get(runner)?.stamps else Stamps {} }
 
 // The target is this run, or lies within it.
 spec fn is_aimed_at(target: Target, run: Span) -> Bool {
@@ -303,7 +298,7 @@ pub fn Node.delete(edit self, runner: Str, target: Target) -> Span {
   }
 
   claim if succeeds {
-    any trim: Trim? { @just_saved(runner, :deleted(result, trim)) }
+    any trim: Frozen<Trim>? { @just_saved(runner, :deleted(result, trim)) }
   }
 
   claim if succeeds {
@@ -316,7 +311,7 @@ pub fn Node.delete(edit self, runner: Str, target: Target) -> Span {
 
   claim if fails { identical(self, old self) }
 
-  merged = @timeline(runner)
+  merged = @timeline_near(runner, target)
   run = locate(merged, target)
   span = if target is :part(part) { part } else { whole_span(run) }
   @write(runner, :deleted(span, trim_of(run.span, span, merged, @seen(runner))))
@@ -324,9 +319,9 @@ pub fn Node.delete(edit self, runner: Str, target: Target) -> Span {
 }
 
 // Returns none if there's no name to keep, or nothing left to keep it.
-fn trim_of(run: Span, deleted: Span, merged: Timeline, take seen: Seen) -> Trim? {
+fn trim_of(run: Span, deleted: Span, merged: Timeline, take seen: Seen) -> Frozen<Trim>? {
   names = naming.to_pass_on(run, merged.corrections, naming.passed_to(run, merged.deletions))
-  if names.is_empty() or deleted == run { none } else { Trim { run, names, seen } }
+  if names.is_empty() or deleted == run { none } else { Frozen.of(Trim { run, names, seen }) }
 }
 
 // Returns the span that the correction is tied to.
@@ -358,29 +353,19 @@ pub fn Node.correct(edit self, runner: Str, target: Target, change: Change) -> S
 
   claim if fails { identical(self, old self) }
 
-  held = @entries(runner)
-  span = span_to_correct(locate(timeline.merge(held), target), target, change)
-  stamp = next_stamp(held)
+  span = span_to_correct(locate(@timeline_near(runner, target), target), target, change)
+  stamp = @stamps(runner).corrected + 1
   @write(runner, :corrected(Correction { stamp, span, change }))
   span
 }
 
-// This goes by the entries and not by the timeline, since undone corrections count too.
-fn next_stamp(held: [Entry]) -> Int {
-  claim every entry in held {
-    if entry.fact is :corrected(seen) { seen.stamp < result }
-  }
-
-  var latest = 0
-  for entry in held {
-    if entry.fact is :corrected(seen) { latest = max(latest, seen.stamp) }
-  }
-
-  latest + 1
+// Enough of the runner's timeline to show the target's run as the whole of it does.
+fn Node.timeline_near(self, runner: Str, target: Target) -> Timeline {
+  timeline.merge(@ledgers.get(runner)?.near(target.start()) else [])
 }
 
 fn locate(merged: Timeline, target: Target) -> Run {
-  for run in runs.group(merged) {
+  for run in runs.unnamed(merged) {
     match target {
       :run_at(second) => if run.span.covers(second) { return run }
       :part(span) => if run.span.contains(span) { return run }
@@ -424,21 +409,10 @@ pub fn Node.undo(edit self, runner: Str, author: Str, number: Int) {
 
   claim if fails { identical(self, old self) }
 
-  prove every one: Listed {
-    every other: Listed {
-      if @lists_as(runner, one, author, number) and @lists_as(runner, other, author, number) {
-        one.entry == other.entry
-      }
-    }
-  } by {
-    numbers_keep_their_meaning(self, self, runner, one, other)
-  }
-
-  held = @changes(runner)
-  listed = held.first_where(each => each.entry.author == author and each.number == number)
-    else fail UndoRefusal.not_held
-  if listed.undone_by is not none { fail UndoRefusal.already_undone }
-  @write(runner, :undone(listed.entry.id()))
+  held = @ledgers.get(runner) else fail UndoRefusal.not_held
+  id = held.find_change(author, number) else fail UndoRefusal.not_held
+  if held.is_undone(id) { fail UndoRefusal.already_undone }
+  @write(runner, :undone(id))
 }
 
 fn Node.next_number(self, runner: Str) -> Size {
@@ -463,7 +437,7 @@ fn index(edit ledgers: Map<Text, Ledger>, filed: Filed, log: ProofOnly<List<File
   claim if result { indexes(ledgers, log + [filed]) } else { indexes(ledgers, log) }
   claim if result and is_in_turn(log) { is_in_turn(log + [filed]) }
 
-  ledgers.get_or_insert(filed.runner, Ledger()).accept(filed.entry)
+  ledgers.get_or_insert_by(filed.runner, () => Ledger()).accept(filed.entry)
 }
 
 // The message that opens a contact, or reopens one that has gone quiet.

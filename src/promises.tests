@@ -3,6 +3,7 @@
 // rules.
 import random
 import ./entries { Entry }
+import ./ledger { Ledger }
 import ./node { Node }
 import ./pieces { Piece }
 import ./radio { Radio }
@@ -258,5 +259,25 @@ test "a name that's undone after some trims has no more effect than one undone b
 
     late.undo("amina", name.entry.author, name.number)
     expect shown(late) == shown(early)
+  }
+}
+
+test "the entries near a run show it just as all of them do" (seed: u16) {
+  var history = History(seed)
+  for _ in 0..moves {
+    who = history.move()
+
+    // A dropped contact can leave a device with any number of each author's entries.
+    var held = Ledger()
+    for entry in history.nodes[who].entries("amina") {
+      if history.rng.below(10) > 0 { _ = held.accept(entry) }
+    }
+
+    all = runs.group(timeline.merge(held.entries()))
+    for second in 0..50 * step by 3 * step {
+      near = runs.group(timeline.merge(held.near(second)))
+      expect near.first_where(run => run.span.covers(second))
+        == all.first_where(run => run.span.covers(second))
+    }
   }
 }

@@ -56,6 +56,24 @@ pub fn group(merged: Timeline) -> List<Run> {
     run.is_arriving == any part in merged.missing { rules.waits_for(run.span, part) }
   }
 
+  namings = merged.corrections.filter(signed => signed.correction.change is :name(_))
+  var runs = unnamed(merged)
+  for edit run in runs {
+    run.names = names_of(run.span, namings, passed_to(run.span, merged.deletions))
+  }
+
+  runs
+}
+
+// The same runs, for a caller that has no use for their names.
+pub fn unnamed(merged: Timeline) -> List<Run> {
+  claim result.flat_map(run => run.stretches) == merged.stretches
+  claim every run in result { fits_its_stretches(run) }
+  claim are_in_order(result)
+  claim every run in result {
+    run.is_arriving == any part in merged.missing { rules.waits_for(run.span, part) }
+  }
+
   sessions = spans.union(merged.remnants.map(remnant => remnant.span))
   var runs = List<Run>(), current: Int? = none
   for at, stretch in merged.stretches {
@@ -73,9 +91,7 @@ pub fn group(merged: Timeline) -> List<Run> {
     run.stretches.push(stretch)
   }
 
-  namings = merged.corrections.filter(signed => signed.correction.change is :name(_))
   for edit run in runs {
-    run.names = names_of(run.span, namings, passed_to(run.span, merged.deletions))
     run.is_arriving = arriving.is_still_arriving(run.span, merged.missing)
   }
 
