@@ -2,34 +2,34 @@
 import ./entries { Entry, Signed }
 import ./pieces { Meters, Piece }
 import ./recordings { Source }
-import ./remnants { Remnant, holds_its_stretches, reaches }
+import ./remnants { Remnant, holds_its_stretches, is_under_way, reaches }
 import ./rules
 import ./spans { Second, Span }
 import ./timeline { Stretch, counts }
 
-spec fn is_under_way(ranked: [Remnant], second: Int) -> Bool {
-  any remnant in ranked { remnant.span.covers(second) }
+spec fn wants(signed: Signed, ranked: [Remnant], second: Int) -> Bool {
+  any source: Source { wants_from(signed, source, ranked, second) }
 }
 
-spec fn wants(signed: Signed, ranked: [Remnant], second: Int) -> Bool {
-  signed.correction.span.covers(second) and any source: Source {
-    rules.asks_for(signed, source) and can_have(signed, ranked, source, second)
+spec fn wants_from(signed: Signed, source: Source, ranked: [Remnant], second: Int) -> Bool {
+  signed.correction.span.covers(second)
+    and rules.asks_for(signed, source)
+    and if source.sensor is :hand {
+      is_under_way(ranked, second) and not is_passed_over(signed, ranked, second)
+    } else {
+      reaches(ranked, source, second)
+    }
+}
+
+spec fn is_passed_over(signed: Signed, ranked: [Remnant], second: Int) -> Bool {
+  any added: Source {
+    is_leading_add(ranked, added, second)
+      and rules.had_seen(added.seen, signed.author, signed.number)
   }
 }
 
 spec fn is_leading_add(ranked: [Remnant], source: Source, second: Int) -> Bool {
   source.is_added() and reaches(ranked, source, second) and is_top_ranked(source, ranked, second)
-}
-
-spec fn can_have(signed: Signed, ranked: [Remnant], source: Source, second: Int) -> Bool {
-  if source.sensor is :hand {
-    is_under_way(ranked, second) and every added: Source {
-      not (is_leading_add(ranked, added, second)
-        and rules.had_seen(added.seen, signed.author, signed.number))
-    }
-  } else {
-    reaches(ranked, source, second)
-  }
 }
 
 // It's part of a recorded piece, or the part of a distance that lies within one recording.
@@ -72,9 +72,11 @@ spec fn deserves(offer: Stretch, ranked: [Remnant], corrections: [Signed], secon
       and is_top_ranked(offer.source, ranked, second)
   } else {
     any signed in corrections {
-      is_asked_by(offer, signed) and every rival in corrections {
-        not (wants(rival, ranked, second) and rules.is_later(rival, signed))
-      }
+      offer.chosen_by == signed.author
+        and wants_from(signed, offer.source, ranked, second)
+        and every rival in corrections {
+          not (wants(rival, ranked, second) and rules.is_later(rival, signed))
+        }
     }
   }
 }
@@ -124,6 +126,78 @@ pub proof fn first_offer_is_best(
   require are_lined_up(offered, ranked, corrections)
   claim has_best_first(held, offered)
   claim every offer in offered { is_held(held, offer) }
+
+  remnants.match_the_rules(held, ranked)
+  wanted_means_applied(held, ranked, corrections)
+}
+
+proof fn wanted_means_applied(held: [Entry], ranked: [Remnant], corrections: [Signed]) {
+  require remnants.are_left_of(held, ranked), entries.are_corrections_of(held, corrections)
+  claim every signed: Signed {
+    every source: Source {
+      every second: Second {
+        rules.applies(held, signed, source, second)
+          == (corrections.has(signed) and wants_from(signed, source, ranked, second))
+      }
+    }
+  }
+
+  remnants.match_the_rules(held, ranked)
+  prove every signed: Signed {
+    every second: Second {
+      is_passed_over(signed, ranked, second) == rules.is_passed_over(held, signed, second)
+    }
+  }
+}
+
+spec fn have_all_wanted(offered: [Stretch], ranked: [Remnant], corrections: [Signed]) -> Bool {
+  every signed in corrections {
+    every second: Second {
+      if wants(signed, ranked, second) { counts(offered, second) }
+    }
+  }
+}
+
+// Just the seconds that count by the rules are offered.
+pub proof fn offered_seconds_count(
+  held: [Entry],
+  ranked: [Remnant],
+  corrections: [Signed],
+  offered: [Stretch],
+) {
+  require remnants.are_left_of(held, ranked), entries.are_corrections_of(held, corrections)
+  require have_all_wanted(offered, ranked, corrections),
+    every offer in offered { is_held(held, offer) }
+  require every remnant in ranked {
+    every stretch in remnant.stretches { offered.has(stretch) }
+  }
+
+  claim every second: Second { counts(offered, second) == rules.is_counted(held, second) }
+
+  remnants.match_the_rules(held, ranked)
+  prove every second: Second {
+    if counts(offered, second) { rules.is_counted(held, second) }
+  }
+
+  prove every second: Second {
+    every source: Source {
+      if reaches(ranked, source, second) { counts(offered, second) }
+    }
+  }
+
+  prove every signed in corrections {
+    every second: Second {
+      if rules.is_distance_at(signed, second) and is_under_way(ranked, second) {
+        is_passed_over(signed, ranked, second)
+          or wants_from(
+            signed,
+            Source { device: signed.author, sensor: :hand, number: signed.number },
+            ranked,
+            second,
+          )
+      }
+    }
+  }
 }
 
 // Every stretch that could count, with the best first: what the corrections ask for, from the
@@ -137,16 +211,13 @@ pub fn offers(ranked: [Remnant], latest_first: [Signed]) -> List<Stretch> {
 
   claim every offer in result { is_genuine(offer, ranked, latest_first) }
   claim are_lined_up(result, ranked, latest_first)
+  claim have_all_wanted(result, ranked, latest_first)
 
   leading = leading_adds(ranked)
   var offered = List<Stretch>()
   for at, signed in latest_first {
     invariant are_lined_up(offered, ranked, latest_first)
-    invariant every done in latest_first[..at] {
-      every second: Second {
-        if wants(done, ranked, second) { counts(offered, second) }
-      }
-    }
+    invariant have_all_wanted(offered, ranked, latest_first[..at])
 
     match signed.correction.change {
       :prefer(device) => offered.append(preferred(signed, device, ranked))
@@ -176,10 +247,23 @@ fn leading_adds(ranked: [Remnant]) -> List<Stretch> {
   proved require every remnant in ranked { holds_its_stretches(remnant) }
   claim are_leading_adds(result, ranked)
 
+  added = ranked.filter(remnant => remnant.source.is_added()).flat_map(remnant => remnant.stretches)
+  prove every source: Source {
+    every second: Second {
+      has_from(added, source, second) == (source.is_added() and reaches(ranked, source, second))
+    }
+  }
+
   var leading = List<Stretch>()
-  for remnant in ranked {
-    if not remnant.source.is_added() { continue }
-    for stretch in remnant.stretches { leading.append(unbeaten_parts(stretch, ranked)) }
+  for at, stretch in added {
+    invariant every source: Source {
+      every second: Second {
+        has_from(leading, source, second)
+          == (has_from(added[..at], source, second) and is_top_ranked(source, ranked, second))
+      }
+    }
+
+    leading.append(unbeaten_parts(stretch, ranked))
   }
 
   leading
@@ -194,7 +278,13 @@ fn unbeaten_parts(stretch: Stretch, ranked: [Remnant]) -> List<Stretch> {
   }
 
   var beaten = List<Span>()
-  for rival in ranked {
+  for at, rival in ranked {
+    invariant every second in stretch.span.start..stretch.span.end {
+      spans.covers(beaten, second) == any done in ranked[..at] {
+        rules.outranks(done.source, stretch.source) and counts(done.stretches, second)
+      }
+    }
+
     if rival.span.overlaps(stretch.span) and rival.source.outranks(stretch.source) {
       beaten.append(rival.stretches.map(better => better.span))
     }
@@ -212,9 +302,7 @@ fn entered(signed: Signed, meters: Meters, ranked: [Remnant], leading: [Stretch]
     is_entered_by(offer, signed, ranked) and is_asked_by(offer, signed)
   }
 
-  claim every second: Second {
-    if wants(signed, ranked, second) { counts(result, second) }
-  }
+  claim every second: Second { wants(signed, ranked, second) == counts(result, second) }
 
   source = Source { device: signed.author, sensor: :hand, number: signed.number }
   piece = Piece { span: signed.correction.span, meters }
@@ -223,11 +311,45 @@ fn entered(signed: Signed, meters: Meters, ranked: [Remnant], leading: [Stretch]
     if is_newer { added.span } else { none }
   })
 
-  piece.span.without(replaced).flat_map(part => {
-    ranked.filter_map(remnant => {
-      Stretch { span: try remnant.span.intersection(part), source, piece, chosen_by: signed.author }
-    })
-  })
+  prove every second in piece.span.start..piece.span.end {
+    spans.covers(replaced, second) == is_passed_over(signed, ranked, second)
+  }
+
+  prove every second: Second {
+    wants(signed, ranked, second) == wants_from(signed, source, ranked, second)
+  }
+
+  whole = Stretch { span: piece.span, source, piece, chosen_by: signed.author }
+  parts = piece.span.without(replaced)
+  var offered = List<Stretch>()
+  for at, part in parts {
+    invariant every offer in offered {
+      is_entered_by(offer, signed, ranked) and is_asked_by(offer, signed)
+    }
+
+    invariant every second: Second {
+      counts(offered, second)
+        == (spans.covers(parts[..at], second) and is_under_way(ranked, second))
+    }
+
+    offered.append(while_under_way(whole, part, ranked))
+  }
+
+  offered
+}
+
+fn while_under_way(whole: Stretch, part: Span, ranked: [Remnant]) -> List<Stretch> {
+  claim every offer in result {
+    part.contains(offer.span)
+      and offer == Stretch { ..whole, span: offer.span }
+      and any remnant in ranked { remnant.span.contains(offer.span) }
+  }
+
+  claim every second: Second {
+    counts(result, second) == (part.covers(second) and is_under_way(ranked, second))
+  }
+
+  ranked.filter_map(remnant => Stretch { ..whole, span: try remnant.span.intersection(part) })
 }
 
 fn preferred(signed: Signed, device: Str, ranked: [Remnant]) -> List<Stretch> {

@@ -72,16 +72,48 @@ pub fn names_of(run: Span, latest_first: [Signed], passed: [Passed]) -> List<Tex
 // A later name elsewhere has no say, or naming one half of a split run would leave the other half
 // with none.
 fn names_on(run: Span, latest_first: [Signed], passed: [Passed]) -> List<Signed> {
+  claim every signed: Signed {
+    result.has(signed) == (latest_first.has(signed) and is_on(signed, run, passed))
+  }
+
+  claim if entries.is_latest_first(latest_first) { entries.is_latest_first(result) }
+
   latest_first.filter(signed => {
     signed.correction.change is :name(_)
       and (signed.correction.span.overlaps(run) or passed.any(heir => heir.name == signed.id()))
   })
 }
 
+spec fn is_challenged(signed: Signed, rivals: [Signed]) -> Bool {
+  any rival in rivals {
+    rival != signed
+      and signed.correction.span.overlaps(rival.correction.span)
+      and not is_later(signed, rival)
+  }
+}
+
+spec fn is_beaten(signed: Signed, rivals: [Signed]) -> Bool {
+  any rival in rivals {
+    signed.correction.span.overlaps(rival.correction.span) and is_later(rival, signed)
+  }
+}
+
 // The names that no later one overlaps.
 fn unbeaten(latest_first: [Signed]) -> List<Signed> {
+  proved require entries.is_latest_first(latest_first)
+  claim every signed in latest_first { result.has(signed) or is_challenged(signed, latest_first) }
+  claim every signed in result {
+    latest_first.has(signed) and not is_beaten(signed, latest_first)
+  }
+
   var leaders = List<Signed>()
   for at, signed in latest_first {
+    invariant every done in latest_first[..at] {
+      leaders.has(done) or is_challenged(done, latest_first)
+    }
+
+    invariant every done in leaders { latest_first.has(done) and not is_beaten(done, latest_first) }
+
     span = signed.correction.span
     if not latest_first[..at].any(later => later.correction.span.overlaps(span)) {
       leaders.push(signed)

@@ -132,7 +132,7 @@ fn piece_in(entry: Entry) -> (Source, Piece, Second)? {
 const slack_seconds = 120
 
 // Proofs use this in place of `is_suppressed_by`, since a spec's sums can't overflow.
-spec fn is_of(recording: Recording, gone: Span) -> Bool {
+pub spec fn is_of(recording: Recording, gone: Span) -> Bool {
   recording.span.overlaps(gone)
     and gone.start - slack_seconds <= recording.span.start
     and recording.span.end <= gone.end + slack_seconds

@@ -226,6 +226,35 @@ pub spec fn is_best(held: [Entry], source: Source, chosen_by: Text?, second: Int
   }
 }
 
+pub spec fn is_distance_at(signed: Signed, second: Int) -> Bool {
+  signed.correction.change is :distance(_)
+    and signed.correction.span.start <= second < signed.correction.span.end
+}
+
+// It was recorded or added, or it's in a pause that a distance is spread over.
+pub spec fn is_counted(held: [Entry], second: Int) -> Bool {
+  (any source: Source { has_second(held, source, second) })
+    or (is_under_way(held, second) and any signed: Signed {
+      has_correction(held, signed) and is_distance_at(signed, second)
+    })
+}
+
+// Its first and last seconds count, and a recording was going all the while.
+pub spec fn is_linked(held: [Entry], span: Span) -> Bool {
+  is_counted(held, span.start)
+    and is_counted(held, span.end - 1)
+    and every second in span.start..span.end { is_under_way(held, second) }
+}
+
+// A run is a linked span that no other sticks out of.
+pub spec fn is_run(held: [Entry], run: Span) -> Bool {
+  is_linked(held, run) and every other: Span {
+    if is_linked(held, other) and other.start < run.end and run.start < other.end {
+      run.start <= other.start and other.end <= run.end
+    }
+  }
+}
+
 pub spec fn is_by_author(held: [Entry]) -> Bool {
   every j in 0..held.size {
     every i in 0..j { not held[j].author < held[i].author }

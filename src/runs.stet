@@ -1,9 +1,15 @@
 // Groups a timeline into the runs that people see. A run has no identity of its own, since the next
 // piece to arrive may join it to another.
+part proofs/runs
+
 import ./arriving
+import ./entries { Entry }
 import ./naming { has_no_stale_name, loses_no_name, names_of, passed_to }
+import ./pieces { Piece }
+import ./recordings { Source }
+import ./remnants
 import ./rules
-import ./spans { Span }
+import ./spans { Second, Span }
 import ./timeline { Stretch, Timeline }
 
 // `span` reaches from the first second that counts to the last. Runs that were named apart and then
@@ -28,6 +34,39 @@ spec fn are_in_order(runs: [Run]) -> Bool {
   }
 }
 
+spec fn is_linked(merged: Timeline, span: Span) -> Bool {
+  timeline.counts(merged.stretches, span.start)
+    and timeline.counts(merged.stretches, span.end - 1)
+    and every second in span.start..span.end { remnants.is_under_way(merged.remnants, second) }
+}
+
+spec fn are_longest_links(runs: [Run], merged: Timeline) -> Bool {
+  (every run in runs { is_linked(merged, run.span) }) and every span: Span {
+    if is_linked(merged, span) {
+      any run in runs { run.span.contains(span) }
+    }
+  }
+}
+
+pub spec fn are_outlined_by(runs: [Run], merged: Timeline) -> Bool {
+  are_in_order(runs) and are_longest_links(runs, merged) and every run in runs {
+    run.is_arriving == any part in merged.missing { rules.waits_for(run.span, part) }
+  }
+}
+
+// They start and end just where the rules say, and are marked as the rules say.
+pub spec fn are_runs_of(held: [Entry], runs: [Run]) -> Bool {
+  (every run in runs {
+    rules.is_run(rules.standing(held), run.span)
+      and run.is_arriving == rules.is_still_arriving(held, run.span)
+  })
+    and every span: Span {
+      if rules.is_run(rules.standing(held), span) {
+        any run in runs { run.span == span }
+      }
+    }
+}
+
 // Remnants that overlap or touch, directly or through others, are one run. So deleted time ends a
 // run unless an added run fills it, and a correction never reaches over seconds that can't count.
 pub fn group(merged: Timeline) -> List<Run> {
@@ -36,7 +75,7 @@ pub fn group(merged: Timeline) -> List<Run> {
   claim every run in result { fits_its_stretches(run) }
 
   // So the span of a deletion or a correction of one run has none of another's seconds.
-  claim are_in_order(result)
+  claim are_in_order(result), are_longest_links(result, merged)
 
   // However the runs fall, a name stays on each one that it overlaps until that run is renamed.
   claim every run in result {
@@ -69,18 +108,42 @@ pub fn group(merged: Timeline) -> List<Run> {
 pub fn unnamed(merged: Timeline) -> List<Run> {
   claim result.flat_map(run => run.stretches) == merged.stretches
   claim every run in result { fits_its_stretches(run) }
-  claim are_in_order(result)
+  claim are_in_order(result), are_longest_links(result, merged)
   claim every run in result {
     run.is_arriving == any part in merged.missing { rules.waits_for(run.span, part) }
   }
 
   sessions = spans.union(merged.remnants.map(remnant => remnant.span))
+  prove every second: Second {
+    spans.covers(sessions, second) == remnants.is_under_way(merged.remnants, second)
+  }
+
+  prove every stretch in merged.stretches {
+    any session in sessions { session.contains(stretch.span) }
+  } by {
+    spans.one_part_covers(stretch.span, sessions)
+  }
+
   var runs = List<Run>(), current: Int? = none
   for at, stretch in merged.stretches {
     invariant runs.flat_map(run => run.stretches) == merged.stretches[..at]
     invariant every run in runs { fits_its_stretches(run) }
     invariant are_in_order(runs)
     invariant every run in runs { at > 0 and run.span.end <= merged.stretches[at - 1].span.end }
+    invariant every done in merged.stretches[..at] {
+      any run in runs { run.span.contains(done.span) }
+    }
+
+    invariant every run in runs {
+      timeline.counts(merged.stretches, run.span.start)
+        and timeline.counts(merged.stretches, run.span.end - 1)
+    }
+
+    invariant have_a_session_each(runs, sessions)
+    invariant (current is none) == runs.is_empty()
+    invariant if current is some(last) {
+      0 <= last < sessions.size and sessions[last].contains(runs[runs.size - 1].span)
+    }
 
     place = ended_before(sessions, stretch)
     if place != current { runs.push(Run { span: stretch.span, stretches: [] }) }
@@ -91,6 +154,7 @@ pub fn unnamed(merged: Timeline) -> List<Run> {
     run.stretches.push(stretch)
   }
 
+  proof sessions_make_runs(runs, merged, sessions)
   for edit run in runs {
     run.is_arriving = arriving.is_still_arriving(run.span, merged.missing)
   }
@@ -99,5 +163,38 @@ pub fn unnamed(merged: Timeline) -> List<Run> {
 }
 
 fn ended_before(in_order: [Span], stretch: Stretch) -> Int {
+  proved require spans.are_apart(in_order), any span in in_order { span.contains(stretch.span) }
+  claim 0 <= result < in_order.size and in_order[result].contains(stretch.span)
+
   in_order.partition_point(span => span.end <= stretch.span.start)
+}
+
+// No run is only a pause: each has an undeleted second that was recorded or added.
+pub proof fn every_run_was_run(held: [Entry], run: Span) {
+  require rules.is_run(held, run)
+  claim any source: Source {
+    any second in run.start..run.end { rules.has_second(held, source, second) }
+  }
+
+  prove every source: Source {
+    every link: Span {
+      every piece: Piece {
+        if rules.belongs_to(held, source, run.start)
+            and link.covers(run.start)
+            and rules.is_unbroken(held, source, link)
+            and rules.has_piece(held, source, piece)
+            and piece.span.overlaps(link) {
+          any second in run.start..run.end { rules.has_second(held, source, second) }
+        }
+      }
+    }
+  } by {
+    // This second is linked to the run's first, so it can't lie outside the run.
+    recorded = max(piece.span.start, link.start)
+    prove rules.has_second(held, source, recorded)
+    between = Span { start: min(recorded, run.start), end: max(recorded, run.start) + 1 }
+    prove every second in between.start..between.end { rules.belongs_to(held, source, second) }
+    prove rules.is_linked(held, between)
+    prove run.covers(recorded)
+  }
 }

@@ -86,6 +86,10 @@ pub fn union(spans: [Span]) -> List<Span> {
   joined
 }
 
+pub spec fn covers(parts: [Span], second: Int) -> Bool {
+  any part in parts { part.covers(second) }
+}
+
 pub spec fn is_clear_of(span: Span, holes: [Span]) -> Bool {
   every hole in holes { not hole.overlaps(span) }
 }
@@ -99,8 +103,26 @@ pub fn Span.without(self, holes: [Span]) -> List<Span> {
     }
   }
 
+  claim every second: Second {
+    covers(result, second) == (@covers(second) and not covers(holes, second))
+  } by {
+    prove if @covers(second) and not covers(holes, second) {
+      is_clear_of(Span { start: second, end: second + 1 }, holes)
+    }
+  }
+
+  joined = union(holes)
+  prove every clear: Span { is_clear_of(clear, holes) == is_clear_of(clear, joined) }
   var parts = List<Span>(), start = @start
-  for hole in union(holes) {
+  for at, hole in joined {
+    invariant @start <= start and every done in joined[..at] { done.end <= start }
+    invariant every part in parts { @contains(part) and is_clear_of(part, joined) }
+    invariant every clear: Span {
+      if @contains(clear) and is_clear_of(clear, joined) {
+        start <= clear.start or any part in parts { part.contains(clear) }
+      }
+    }
+
     end = min(hole.start, @end)
     if start < end { parts.push(Span { start, end }) }
     start = max(start, hole.end)

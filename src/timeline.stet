@@ -24,6 +24,9 @@ pub type Timeline {
 }
   claim entries.is_latest_first(@corrections)
   claim counts_no_second_twice(@stretches)
+  claim every second: Second {
+    if counts(@stretches, second) { remnants.is_under_way(@remnants, second) }
+  }
 
 pub spec fn counts(stretches: [Stretch], second: Int) -> Bool {
   any stretch in stretches { stretch.span.start <= second < stretch.span.end }
@@ -57,10 +60,19 @@ spec fn lose_no_live_second(held: [Entry], stretches: [Stretch]) -> Bool {
 
 // A run was added over this second, by a device that held the deletion.
 spec fn is_filled(held: [Entry], deletion: Entry, second: Int) -> Bool {
-  any entry in held {
-    entry.fact is :added(_, run, seen)
-      and run.span.covers(second)
-      and rules.had_seen(seen, deletion.author, deletion.number)
+  any source: Source {
+    source.is_added()
+      and rules.belongs_to(held, source, second)
+      and rules.had_seen(source.seen, deletion.author, deletion.number)
+  }
+}
+
+// It has just the seconds that count, that belong to a recording and that are still to come.
+pub spec fn is_outline_of(held: [Entry], merged: Timeline) -> Bool {
+  arriving.are_missing_parts_of(held, merged.missing) and every second: Second {
+    counts(merged.stretches, second) == rules.is_counted(rules.standing(held), second)
+      and remnants.is_under_way(merged.remnants, second)
+        == rules.is_under_way(rules.standing(held), second)
   }
 }
 
@@ -75,7 +87,7 @@ pub fn merge(held: [Entry]) -> Timeline {
 
   claim are_from_best_sources(standing, result.stretches)
   claim entries.are_corrections_of(standing, result.corrections)
-  claim arriving.are_missing_parts_of(held, result.missing)
+  claim is_outline_of(held, result)
 
   // Sorting comes first, so that nothing below can depend on the order of arrival.
   sorted = in_order(entries.standing(held))
@@ -85,13 +97,16 @@ pub fn merge(held: [Entry]) -> Timeline {
   proof arriving.remainders_are_missing(standing, gathered, missing)
   proof recordings_stand(held)
   deletions = entries.deletions(sorted)
-  ranked = remnants.after(gathered, deletions)
+  ranked = remnants.after(gathered, deletions, proof_only(sorted))
+  proof remnants.left_in_any_order(standing, sorted, ranked)
   corrections = entries.corrections(sorted)
   offered = lineup.offers(ranked, corrections)
   proof lineup.first_offer_is_best(standing, ranked, corrections, offered)
+  proof lineup.offered_seconds_count(standing, ranked, corrections, offered)
+  proof remnants.match_the_rules(standing, ranked)
   stretches = choose(offered)
   proof winners_are_best(standing, offered, stretches)
-  proof live_seconds_count(standing, ranked, stretches)
+  proof live_seconds_count(standing, stretches)
   Timeline { remnants: ranked, stretches, corrections, deletions, missing }
 }
 
@@ -161,7 +176,22 @@ pub proof fn separate_run_is_kept(held: [Entry], source: Source, reach: Span) {
   }
 
   recordings_stand(held)
-  prove not rules.is_suppressed(rules.standing(held), source)
+  only_an_overlap_suppresses(rules.standing(held), source, reach)
+}
+
+proof fn only_an_overlap_suppresses(held: [Entry], source: Source, reach: Span) {
+  require every piece: Piece {
+    if rules.has_piece(held, source, piece) { reach.contains(piece.span) }
+  }
+
+  require every second in reach.start..reach.end { not is_deleted_from(held, source, second) }
+  claim not rules.is_suppressed(held, source)
+
+  prove every gone: Span {
+    if gone.overlaps(reach) { not rules.is_all_deleted(held, source, gone) }
+  } by {
+    prove not is_deleted_from(held, source, max(gone.start, reach.start))
+  }
 }
 
 // An added run needs no recording. Unless it's undone, or a deletion that its device didn't hold
@@ -182,7 +212,7 @@ pub proof fn added_run_counts(held: [Entry], entry: Entry, stamp: Size, run: Pie
     rules.has_piece(rules.standing(held), source, piece) == (piece == run)
   }
 
-  prove not rules.is_suppressed(rules.standing(held), source)
+  only_an_overlap_suppresses(rules.standing(held), source, run.span)
 }
 
 // No added run takes a second from a watch or a phone, whatever is corrected.
@@ -216,11 +246,16 @@ pub proof fn undo_takes_back_one_change(held: [Entry], change: Entry, undo: Entr
 
 // No undo of anything else brings back a second of a deletion, and nor does a late recording.
 pub proof fn stays_deleted_until_undone(held: [Entry], deletion: Entry, second: Second) {
-  require entries.are_numbered_apart(held)
   require held.has(deletion), deletion.fact is :deleted(span, _) and span.covers(second)
   require every entry in held { not rules.undoes(entry, deletion) }
   claim not counts(merge(held).stretches, second)
     or is_filled(rules.standing(held), deletion, second)
+
+  prove every source: Source {
+    if rules.belongs_to(rules.standing(held), source, second) {
+      not is_deleted_from(rules.standing(held), source, second)
+    }
+  }
 }
 
 proof fn only_standing_counts(mine: [Entry], yours: [Entry]) {
@@ -255,14 +290,8 @@ proof fn winners_are_best(held: [Entry], offered: [Stretch], chosen: [Stretch]) 
   claim are_from_best_sources(held, chosen)
 }
 
-proof fn live_seconds_count(held: [Entry], ranked: [Remnant], chosen: [Stretch]) {
-  require remnants.are_left_of(held, ranked)
-  require every remnant in ranked {
-    every stretch in remnant.stretches {
-      every second in stretch.span.start..stretch.span.end { counts(chosen, second) }
-    }
-  }
-
+proof fn live_seconds_count(held: [Entry], chosen: [Stretch]) {
+  require every second: Second { counts(chosen, second) == rules.is_counted(held, second) }
   claim lose_no_live_second(held, chosen)
 }
 
@@ -273,9 +302,7 @@ fn choose(offered: [Stretch]) -> List<Stretch> {
     any at in 0..offered.size { is_won_by(stretch, offered, at) }
   }
 
-  claim every offer in offered {
-    every second in offer.span.start..offer.span.end { counts(result, second) }
-  }
+  claim every second: Second { counts(result, second) == counts(offered, second) }
 
   wins = contest.decide(offered.map(offer => offer.span))
   wins.map(win => Stretch { ..offered[win.entrant], span: win.span })

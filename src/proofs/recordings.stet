@@ -10,7 +10,7 @@ proof fn each_piece_has_an_entry(held: [Entry], source: Source, piece: Piece) {
   }
 }
 
-proof fn same_pieces_in_any_order(held: [Entry], sorted: [Entry], source: Source) {
+pub proof fn same_pieces_in_any_order(held: [Entry], sorted: [Entry], source: Source) {
   require is_permutation(sorted, held)
   claim is_permutation(rules.pieces_of(sorted, source), rules.pieces_of(held, source))
 
