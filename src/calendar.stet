@@ -1,10 +1,35 @@
 // An index of a ledger by time, so that a change to one run needn't look at all of a runner's
 // history.
+part proofs/calendar
+
 import ./entries { Entry, EntryId, Fact, Trim }
+import ./pieces { Piece }
+import ./recordings { Source }
+import ./remnants
+import ./rules
 import ./spans { Second, Span }
+import ./timeline
+
+// All the time that the rules read in this fact is between these two.
+spec fn lies_in(fact: Fact, start: Int, end: Int) -> Bool {
+  match fact {
+    :recorded(_, _, piece, ends_at) =>
+      start <= piece.span.start and max(piece.span.end, ends_at) <= end
+    :added(_, piece, _) => start <= piece.span.start and piece.span.end <= end
+    :deleted(span, _) => start <= span.start and span.end <= end
+    :corrected(correction) => start <= correction.span.start and correction.span.end <= end
+    :undone(_) => false
+  }
+}
 
 // All the time in which a fact has a say, or on which it depends. An undo has no time of its own.
-pub fn reach_of(fact: Fact) -> Span? {
+fn reach_of(fact: Fact) -> Span? {
+  claim if result is some(reach) {
+    lies_in(fact, reach.start, reach.end)
+  } else {
+    fact is :undone(_)
+  }
+
   match fact {
     :recorded(_, _, piece, ends_at) => Span { ..piece.span, end: max(piece.span.end, ends_at) }
     :added(_, piece, _) => piece.span
@@ -32,7 +57,19 @@ pub data Booking { reach: Span, first: Size, last: Size }
 
 pub type Calendar = Map<EntryId, Booking>
 
+pub spec fn is_booked(calendar: Calendar, entry: Entry) -> Bool {
+  entry.fact is :undone(_)
+    or (calendar.get(subject_of(entry)) is some(booking)
+      and lies_in(entry.fact, booking.reach.start, booking.reach.end)
+      and booking.first <= entry.number <= booking.last)
+}
+
 pub fn book(edit calendar: Calendar, entry: Entry) {
+  claim is_booked(calendar, entry)
+  claim every other: Entry {
+    if is_booked(old calendar, other) { is_booked(calendar, other) }
+  }
+
   reach = reach_of(entry.fact) else return
   edit booking = calendar.get_or_insert(subject_of(entry), Booking {
     reach,
@@ -46,14 +83,26 @@ pub fn book(edit calendar: Calendar, entry: Entry) {
 }
 
 // Unlike a span, it may be empty.
-pub data Window { start: Second, end: Second }
+pub data Window { start: Second, end: Second } where start <= end
 
 pub fn Window.meets(self, span: Span) -> Bool { span.start <= @end and @start <= span.end }
 
-pub fn Window.contains(self, span: Span) -> Bool { @start <= span.start and span.end <= @end }
+pub spec fn is_booked_in(calendar: Calendar, entry: Entry, window: Window) -> Bool {
+  calendar.get(subject_of(entry)) is some(booking) and window.meets(booking.reach)
+}
+
+spec fn Window.contains(self, span: Span) -> Bool { @start <= span.start and span.end <= @end }
+
+pub spec fn is_closed(calendar: Calendar, window: Window) -> Bool {
+  every _, booking in calendar {
+    window.contains(booking.reach) or not window.meets(booking.reach)
+  }
+}
 
 // The time around this second that no booking reaches into or touches from outside.
 pub fn window_at(calendar: Calendar, second: Second) -> Window {
+  claim result.start <= second <= result.end, is_closed(calendar, result)
+
   var window = Window { start: second, end: second }
   loop {
     wider = widen(window, calendar)
@@ -63,6 +112,11 @@ pub fn window_at(calendar: Calendar, second: Second) -> Window {
 }
 
 fn widen(window: Window, calendar: Calendar) -> Window {
+  claim result.start <= window.start, window.end <= result.end
+  claim every _, booking in calendar {
+    result.contains(booking.reach) or not window.meets(booking.reach)
+  }
+
   var wider = window
   for _, booking in calendar {
     if not wider.meets(booking.reach) { continue }
@@ -71,4 +125,15 @@ fn widen(window: Window, calendar: Calendar) -> Window {
   }
 
   wider
+}
+
+// Both have the same run at this second, if any, and agree on whether it's still arriving.
+pub spec fn agree_at(held: [Entry], near: [Entry], second: Int) -> Bool {
+  every run: Span {
+    if run.covers(second) {
+      rules.is_run(rules.standing(held), run) == rules.is_run(rules.standing(near), run)
+        and (not rules.is_run(rules.standing(near), run)
+          or rules.is_still_arriving(held, run) == rules.is_still_arriving(near, run))
+    }
+  }
 }

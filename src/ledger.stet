@@ -1,6 +1,6 @@
 // The entries that a device holds about one runner. It has each author's from 0 with none missing,
 // so a count for each author says exactly what it holds.
-import ./calendar { Booking, Calendar }
+import ./calendar { Booking, Calendar, Window }
 import ./entries { Entry, EntryId, Fact, Seen, are_numbered_apart }
 import ./rules
 import ./spans { Second, Span }
@@ -11,6 +11,14 @@ pub type Counts = Map<Text, Size>
 // which correction is later.
 pub data Stamps { added: Size = 0, corrected: Int = 0 }
 
+pub spec fn Stamps.reach(self, fact: Fact) -> Bool {
+  match fact {
+    :added(stamp, _, _) => stamp <= @added
+    :corrected(correction) => correction.stamp <= @corrected
+    else => true
+  }
+}
+
 pub type Ledger {
   by_author: Map<Text, List<Fact>>,
   // These three are worked out from the entries as they come, so that a change needn't read them
@@ -19,6 +27,14 @@ pub type Ledger {
   undone: Set<EntryId> = Set(),
   pub readonly stamps: Stamps = Stamps {},
 }
+  claim every entry: Entry {
+    if @holds(entry) {
+      calendar.is_booked(@bookings, entry) and @stamps.reach(entry.fact)
+    }
+  }
+  claim every id: EntryId {
+    @undone.has(id) == any undo: Entry { @holds(undo) and undo.fact == :undone(id) }
+  }
 
 pub fn Ledger.new() -> Ledger { Ledger { by_author: Map() } }
 
@@ -119,25 +135,92 @@ pub fn Ledger.entries(self) -> List<Entry> {
   held
 }
 
-pub fn Ledger.is_undone(self, change: EntryId) -> Bool { @undone.has(change) }
+pub fn Ledger.is_undone(self, change: EntryId) -> Bool {
+  claim result == any undo: Entry { @holds(undo) and undo.fact == :undone(change) }
+
+  @undone.has(change)
+}
 
 // The recordings and the standing changes that can bear on a run at this second.
 pub fn Ledger.near(self, second: Second) -> List<Entry> {
+  claim are_numbered_apart(result)
+  claim any window: Window {
+    window.start <= second <= window.end and @has_within(window, result)
+  }
+
   window = calendar.window_at(@bookings, second)
   var found = List<Entry>()
   for subject, booking in @bookings {
+    invariant are_numbered_apart(found)
+    invariant every entry: Entry {
+      found.has(entry)
+        == (@has_standing(entry)
+          and calendar.is_booked_in(@bookings, entry, window)
+          and not _rest.has(calendar.subject_of(entry)))
+    }
+
     if window.meets(booking.reach) { found.append(@standing_in(subject, booking)) }
   }
 
+  prove @has_within(window, found)
   found
 }
 
+spec fn Ledger.has_standing(self, entry: Entry) -> Bool {
+  @holds(entry) and entry.stands(@undone.has(entry.id()))
+}
+
+pub spec fn Ledger.has_within(self, window: Window, found: [Entry]) -> Bool {
+  calendar.is_closed(@bookings, window) and every entry: Entry {
+    found.has(entry) == (@has_standing(entry) and calendar.is_booked_in(@bookings, entry, window))
+  }
+}
+
+// The entries that are near a second have the same run there as all of them do.
+pub proof fn near_is_enough(ledger: Ledger, held: [Entry], near: [Entry], second: Second) {
+  require are_numbered_apart(held), every entry: Entry { held.has(entry) == ledger.holds(entry) }
+  require are_numbered_apart(near)
+  require any window: Window {
+    window.start <= second <= window.end and ledger.has_within(window, near)
+  }
+
+  claim calendar.agree_at(held, near, second)
+
+  prove every entry: Entry {
+    ledger.undone.has(entry.id()) == any undo in held { rules.undoes(undo, entry) }
+  }
+
+  prove every entry: Entry {
+    rules.standing(held).has(entry) == ledger.has_standing(entry)
+  }
+
+  prove every window: Window {
+    if window.start <= second <= window.end and ledger.has_within(window, near) {
+      calendar.agree_at(held, near, second)
+    }
+  } by {
+    calendar.window_is_enough(held, near, ledger.bookings, window, second)
+  }
+}
+
 fn Ledger.standing_in(self, subject: EntryId, booking: Booking) -> List<Entry> {
+  proved require @bookings.get(subject) == booking
+  claim are_numbered_apart(result)
+  claim every entry: Entry {
+    result.has(entry) == (@has_standing(entry) and calendar.subject_of(entry) == subject)
+  }
+
   facts = @by_author[subject.author]
   var found = List<Entry>()
   for number in booking.first..booking.last + 1 {
+    invariant are_numbered_apart(found)
+    invariant every done: Entry {
+      found.has(done)
+        == (@has_standing(done) and calendar.subject_of(done) == subject and done.number < number)
+    }
+
     entry = Entry { author: subject.author, number, fact: facts[number] }
-    if calendar.subject_of(entry) == subject and entry.stands(@is_undone(entry.id())) {
+    if calendar.subject_of(entry) == subject and entry.stands(@undone.has(entry.id())) {
       found.push(entry)
     }
   }
@@ -192,10 +275,53 @@ pub fn Ledger.changes(self) -> List<Listed> {
   found
 }
 
+pub spec fn Ledger.numbers(self, id: EntryId, number: Int) -> Bool {
+  @by_author.get(id.author) is some(facts)
+    and facts.get(id.number) is some(fact)
+    and rules.is_change(fact)
+    and number == 1 + facts[..id.number].count(done => rules.is_change(done))
+}
+
+pub proof fn numbered_change_is_listed(held: Ledger, id: EntryId, number: Int) {
+  require held.numbers(id, number)
+  claim any listed: Listed {
+    held.lists(listed) and listed.entry.id() == id and listed.number == number
+  }
+
+  entry = Entry { author: id.author, number: id.number, fact: held.by_author[id.author][id.number] }
+  undoers = held.by_author.keys().filter(author => held.by_author[author].has(:undone(id)))
+  prove every undo: Entry {
+    if held.holds(undo) and rules.undoes(undo, entry) { undoers.has(undo.author) }
+  }
+
+  if undoers.min() is some(author) and held.by_author[author].find(:undone(id)) is some(at) {
+    prove held.holds(Entry { author, number: at, fact: :undone(id) })
+  }
+
+  prove held.is_first_undoer(entry, undoers.min())
+  if entry.fact.changed_span() is some(span) {
+    prove held.lists(Listed { entry, number, span, undone_by: undoers.min() })
+  }
+}
+
 // The change that's listed with this author and number.
 pub fn Ledger.find_change(self, author: Str, number: Int) -> EntryId? {
+  claim every listed: Listed {
+    if @lists(listed) and listed.entry.author == author and listed.number == number {
+      result == listed.entry.id()
+    }
+  }
+
+  claim if result is some(id) { @numbers(id, number) and id.author == author }
+
+  facts = try @by_author.get(author)
   var count = 0
-  for at, fact in try @by_author.get(author) {
+  for at, fact in facts {
+    invariant count == facts[..at].count(done => rules.is_change(done))
+    invariant every listed: Listed {
+      if is_listed_from(facts, listed) and listed.number == number { at <= listed.entry.number }
+    }
+
     if fact.changed_span() is none { continue }
     count += 1
     if count == number { return EntryId { author, number: at } }

@@ -3,6 +3,7 @@
 part proofs/node
 
 import ./arriving
+import ./calendar
 import ./entries {
   Change, Correction, Entry, EntryId, Fact, Seen, Sensor, Trim, are_numbered_apart,
 }
@@ -281,7 +282,13 @@ spec fn Node.holds_just(self, runner: Str, seen: Seen) -> Bool {
   }
 }
 
-fn Node.stamps(self, runner: Str) -> Stamps { @ledgers.get(runner)?.stamps else Stamps {} }
+fn Node.stamps(self, runner: Str) -> Stamps {
+  claim every entry: Entry {
+    if @holds(runner, entry) { result.reach(entry.fact) }
+  }
+
+  @ledgers.get(runner)?.stamps else Stamps {}
+}
 
 // The target is this run, or lies within it.
 spec fn is_aimed_at(target: Target, run: Span) -> Bool {
@@ -311,7 +318,7 @@ pub fn Node.delete(edit self, runner: Str, target: Target) -> Span {
 
   claim if fails { identical(self, old self) }
 
-  merged = @timeline_near(runner, target)
+  merged = timeline.merge(@entries_near(runner, target.start()))
   run = locate(merged, target)
   span = if target is :part(part) { part } else { whole_span(run) }
   @write(runner, :deleted(span, trim_of(run.span, span, merged, @seen(runner))))
@@ -353,18 +360,46 @@ pub fn Node.correct(edit self, runner: Str, target: Target, change: Change) -> S
 
   claim if fails { identical(self, old self) }
 
-  span = span_to_correct(locate(@timeline_near(runner, target), target), target, change)
+  merged = timeline.merge(@entries_near(runner, target.start()))
+  span = span_to_correct(locate(merged, target), target, change)
   stamp = @stamps(runner).corrected + 1
   @write(runner, :corrected(Correction { stamp, span, change }))
   span
 }
 
-// Enough of the runner's timeline to show the target's run as the whole of it does.
-fn Node.timeline_near(self, runner: Str, target: Target) -> Timeline {
-  timeline.merge(@ledgers.get(runner)?.near(target.start()) else [])
+// Enough of the runner's entries to show the run at this second as all of them do.
+fn Node.entries_near(self, runner: Str, second: Second) -> List<Entry> {
+  claim every held: List<Entry> {
+    if are_numbered_apart(held)
+        and (every entry: Entry { held.has(entry) == @holds(runner, entry) }) {
+      calendar.agree_at(held, result, second)
+    }
+  } by {
+    if @ledgers.get(runner) is some(whole) {
+      ledger.near_is_enough(whole, held, result, second)
+    } else {
+      prove held.is_empty()
+    }
+  }
+
+  @ledgers.get(runner)?.near(second) else []
 }
 
 fn locate(merged: Timeline, target: Target) -> Run {
+  claim every held: List<Entry> {
+    if timeline.is_outline_of(held, merged) {
+      if succeeds {
+        is_aimed_at(target, result.span)
+          and rules.is_run(rules.standing(held), result.span)
+          and result.is_arriving == rules.is_still_arriving(held, result.span)
+      } else {
+        every run: Span {
+          not (is_aimed_at(target, run) and rules.is_run(rules.standing(held), run))
+        }
+      }
+    }
+  }
+
   for run in runs.unnamed(merged) {
     match target {
       :run_at(second) => if run.span.covers(second) { return run }
@@ -411,6 +446,7 @@ pub fn Node.undo(edit self, runner: Str, author: Str, number: Int) {
 
   held = @ledgers.get(runner) else fail UndoRefusal.not_held
   id = held.find_change(author, number) else fail UndoRefusal.not_held
+  proof ledger.numbered_change_is_listed(held, id, number)
   if held.is_undone(id) { fail UndoRefusal.already_undone }
   @write(runner, :undone(id))
 }

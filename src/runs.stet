@@ -76,6 +76,11 @@ pub fn group(merged: Timeline) -> List<Run> {
 
   // So the span of a deletion or a correction of one run has none of another's seconds.
   claim are_in_order(result), are_longest_links(result, merged)
+  claim every held: List<Entry> {
+    if timeline.is_outline_of(held, merged) { are_runs_of(held, result) }
+  } by {
+    match_the_rules(held, merged, result)
+  }
 
   // However the runs fall, a name stays on each one that it overlaps until that run is renamed.
   claim every run in result {
@@ -109,6 +114,12 @@ pub fn unnamed(merged: Timeline) -> List<Run> {
   claim result.flat_map(run => run.stretches) == merged.stretches
   claim every run in result { fits_its_stretches(run) }
   claim are_in_order(result), are_longest_links(result, merged)
+  claim every held: List<Entry> {
+    if timeline.is_outline_of(held, merged) { are_runs_of(held, result) }
+  } by {
+    match_the_rules(held, merged, result)
+  }
+
   claim every run in result {
     run.is_arriving == any part in merged.missing { rules.waits_for(run.span, part) }
   }

@@ -117,7 +117,7 @@ fn in_order(take held: List<Entry>) -> List<Entry> {
   held
 }
 
-proof fn recordings_stand(held: [Entry]) {
+pub proof fn recordings_stand(held: [Entry]) {
   claim every source: Source {
     every piece: Piece {
       source.is_added()
