@@ -176,9 +176,14 @@ pub fn passed_to(run: Span, deletions: [Deletion]) -> List<Passed> {
 // What a trim of this run passes on. That includes the names that don't show, which have to stay
 // beaten until the ones ahead of them are undone.
 pub fn to_pass_on(run: Span, corrections: [Signed], passed: [Passed]) -> List<Passed> {
-  own = names_on(run, corrections, []).map(signed => {
+  var names = names_on(run, corrections, []).map(signed => {
     Passed { name: signed.id(), given: signed.correction.span, parts: [] }
   })
 
-  own + passed.filter(heir => not own.any(each => each.name == heir.name))
+  // A name that was given over this run is its own, even if only a trim has brought word of it.
+  for heir in passed {
+    names.push_unique(if heir.given.overlaps(run) { Passed { ..heir, parts: [] } } else { heir })
+  }
+
+  names
 }

@@ -207,3 +207,16 @@ test "a trim that passes on names is one entry, and outlasts a crash" {
     "undo coach amina p 1",
   ]) == ["06:00 Warm-up + Tempo", "07:10 Warm-up + Tempo"]
 }
+
+test "a name that a device knew of only from an earlier trim outlives its own trim" {
+  expect names([
+    "record w 06:00-06:05 1000",
+    "sync w p",
+    "name p amina 06:00 Tempo",
+    "record w 06:05-06:15 2000",
+    "sync w p",
+    "delete w amina 06:14-06:15",
+    "sync w coach drop 4",
+    "delete coach amina 06:06-06:07",
+  ]) == ["06:00 Tempo", "06:07 Tempo"]
+}
