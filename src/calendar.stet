@@ -117,14 +117,17 @@ fn widen(window: Window, calendar: Calendar) -> Window {
     result.contains(booking.reach) or not window.meets(booking.reach)
   }
 
+  // Bookings come roughly in order of time, so going both ways follows a chain of them to its ends.
   var wider = window
-  for _, booking in calendar {
-    if not wider.meets(booking.reach) { continue }
-    wider.start = min(wider.start, booking.reach.start)
-    wider.end = max(wider.end, booking.reach.end)
-  }
-
+  for _, booking in calendar { wider.take_in(booking.reach) }
+  for _, booking in reverse calendar { wider.take_in(booking.reach) }
   wider
+}
+
+fn Window.take_in(edit self, reach: Span) {
+  if @meets(reach) {
+    self = Window { start: min(@start, reach.start), end: max(@end, reach.end) }
+  }
 }
 
 // Both have the same run at this second, if any, and agree on whether it's still arriving.
