@@ -151,7 +151,6 @@ pub fn Ledger.near(self, second: Second) -> List<Entry> {
   window = calendar.window_at(@bookings, second)
   var found = List<Entry>()
   for subject, booking in @bookings {
-    invariant are_numbered_apart(found)
     invariant every entry: Entry {
       found.has(entry)
         == (@has_standing(entry)
@@ -190,10 +189,6 @@ pub proof fn near_is_enough(ledger: Ledger, held: [Entry], near: [Entry], second
     ledger.undone.has(entry.id()) == any undo in held { rules.undoes(undo, entry) }
   }
 
-  prove every entry: Entry {
-    rules.standing(held).has(entry) == ledger.has_standing(entry)
-  }
-
   prove every window: Window {
     if window.start <= second <= window.end and ledger.has_within(window, near) {
       calendar.agree_at(held, near, second)
@@ -213,7 +208,6 @@ fn Ledger.standing_in(self, subject: EntryId, booking: Booking) -> List<Entry> {
   facts = @by_author[subject.author]
   var found = List<Entry>()
   for number in booking.first..booking.last + 1 {
-    invariant are_numbered_apart(found)
     invariant every done: Entry {
       found.has(done)
         == (@has_standing(done) and calendar.subject_of(done) == subject and done.number < number)

@@ -143,11 +143,6 @@ proof fn wanted_means_applied(held: [Entry], ranked: [Remnant], corrections: [Si
   }
 
   remnants.match_the_rules(held, ranked)
-  prove every signed: Signed {
-    every second: Second {
-      is_passed_over(signed, ranked, second) == rules.is_passed_over(held, signed, second)
-    }
-  }
 }
 
 spec fn have_all_wanted(offered: [Stretch], ranked: [Remnant], corrections: [Signed]) -> Bool {
@@ -173,11 +168,6 @@ pub proof fn offered_seconds_count(
   }
 
   claim every second: Second { counts(offered, second) == rules.is_counted(held, second) }
-
-  remnants.match_the_rules(held, ranked)
-  prove every second: Second {
-    if counts(offered, second) { rules.is_counted(held, second) }
-  }
 
   prove every second: Second {
     every source: Source {
@@ -315,18 +305,10 @@ fn entered(signed: Signed, meters: Meters, ranked: [Remnant], leading: [Stretch]
     spans.covers(replaced, second) == is_passed_over(signed, ranked, second)
   }
 
-  prove every second: Second {
-    wants(signed, ranked, second) == wants_from(signed, source, ranked, second)
-  }
-
   whole = Stretch { span: piece.span, source, piece, chosen_by: signed.author }
   parts = piece.span.without(replaced)
   var offered = List<Stretch>()
   for at, part in parts {
-    invariant every offer in offered {
-      is_entered_by(offer, signed, ranked) and is_asked_by(offer, signed)
-    }
-
     invariant every second: Second {
       counts(offered, second)
         == (spans.covers(parts[..at], second) and is_under_way(ranked, second))

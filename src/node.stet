@@ -375,11 +375,7 @@ fn Node.entries_near(self, runner: Str, second: Second) -> List<Entry> {
       calendar.agree_at(held, result, second)
     }
   } by {
-    if @ledgers.get(runner) is some(whole) {
-      ledger.near_is_enough(whole, held, result, second)
-    } else {
-      prove held.is_empty()
-    }
+    if @ledgers.get(runner) is some(whole) { ledger.near_is_enough(whole, held, result, second) }
   }
 
   @ledgers.get(runner)?.near(second) else []

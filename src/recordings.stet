@@ -176,11 +176,5 @@ pub fn Recording.is_suppressed(self, deleted: [Span]) -> Bool {
     spans.one_part_covers(gone, joined)
   }
 
-  prove every gone: Span {
-    every span in joined {
-      if span.contains(gone) and is_of(self, gone) { is_of(self, span) }
-    }
-  }
-
   joined.any(span => @is_suppressed_by(span))
 }

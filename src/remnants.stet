@@ -104,7 +104,6 @@ fn left_of(
     if entry.fact is :deleted(span, trim) { deletions.has(Deletion { id: entry.id(), span, trim }) }
   }
 
-  prove are_deleted_from(held, recording, deleted)
   proof gone_means_suppressed(held, recording, deleted)
   if recording.is_suppressed(deleted) { return [] }
   left = cut(recording, deleted)

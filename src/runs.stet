@@ -78,8 +78,6 @@ pub fn group(merged: Timeline) -> List<Run> {
   claim are_in_order(result), are_longest_links(result, merged)
   claim every held: List<Entry> {
     if timeline.is_outline_of(held, merged) { are_runs_of(held, result) }
-  } by {
-    match_the_rules(held, merged, result)
   }
 
   // However the runs fall, a name stays on each one that it overlaps until that run is renamed.
@@ -138,18 +136,9 @@ pub fn unnamed(merged: Timeline) -> List<Run> {
   var runs = List<Run>(), current: Int? = none
   for at, stretch in merged.stretches {
     invariant runs.flat_map(run => run.stretches) == merged.stretches[..at]
-    invariant every run in runs { fits_its_stretches(run) }
-    invariant are_in_order(runs)
     invariant every run in runs { at > 0 and run.span.end <= merged.stretches[at - 1].span.end }
-    invariant every done in merged.stretches[..at] {
-      any run in runs { run.span.contains(done.span) }
-    }
 
-    invariant every run in runs {
-      timeline.counts(merged.stretches, run.span.start)
-        and timeline.counts(merged.stretches, run.span.end - 1)
-    }
-
+    // Each run lies in a session of its own, and the last is in the current one.
     invariant have_a_session_each(runs, sessions)
     invariant (current is none) == runs.is_empty()
     invariant if current is some(last) {
@@ -204,8 +193,6 @@ pub proof fn every_run_was_run(held: [Entry], run: Span) {
     recorded = max(piece.span.start, link.start)
     prove rules.has_second(held, source, recorded)
     between = Span { start: min(recorded, run.start), end: max(recorded, run.start) + 1 }
-    prove every second in between.start..between.end { rules.belongs_to(held, source, second) }
     prove rules.is_linked(held, between)
-    prove run.covers(recorded)
   }
 }

@@ -116,7 +116,8 @@ pub fn Span.without(self, holes: [Span]) -> List<Span> {
   var parts = List<Span>(), start = @start
   for at, hole in joined {
     invariant @start <= start and every done in joined[..at] { done.end <= start }
-    invariant every part in parts { @contains(part) and is_clear_of(part, joined) }
+
+    // All the clear time before `start` has been found.
     invariant every clear: Span {
       if @contains(clear) and is_clear_of(clear, joined) {
         start <= clear.start or any part in parts { part.contains(clear) }

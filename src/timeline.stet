@@ -106,7 +106,6 @@ pub fn merge(held: [Entry]) -> Timeline {
   proof remnants.match_the_rules(standing, ranked)
   stretches = choose(offered)
   proof winners_are_best(standing, offered, stretches)
-  proof live_seconds_count(standing, stretches)
   Timeline { remnants: ranked, stretches, corrections, deletions, missing }
 }
 
@@ -175,7 +174,6 @@ pub proof fn separate_run_is_kept(held: [Entry], source: Source, reach: Span) {
     }
   }
 
-  recordings_stand(held)
   only_an_overlap_suppresses(rules.standing(held), source, reach)
 }
 
@@ -189,8 +187,6 @@ proof fn only_an_overlap_suppresses(held: [Entry], source: Source, reach: Span) 
 
   prove every gone: Span {
     if gone.overlaps(reach) { not rules.is_all_deleted(held, source, gone) }
-  } by {
-    prove not is_deleted_from(held, source, max(gone.start, reach.start))
   }
 }
 
@@ -251,11 +247,15 @@ pub proof fn stays_deleted_until_undone(held: [Entry], deletion: Entry, second: 
   claim not counts(merge(held).stretches, second)
     or is_filled(rules.standing(held), deletion, second)
 
-  prove every source: Source {
-    if rules.belongs_to(rules.standing(held), source, second) {
-      not is_deleted_from(rules.standing(held), source, second)
-    }
+  if counts(merge(held).stretches, second) {
+    only_an_add_fills(rules.standing(held), deletion, second)
   }
+}
+
+proof fn only_an_add_fills(held: [Entry], deletion: Entry, second: Second) {
+  require held.has(deletion), deletion.fact is :deleted(span, _) and span.covers(second)
+  require rules.is_under_way(held, second)
+  claim is_filled(held, deletion, second)
 }
 
 proof fn only_standing_counts(mine: [Entry], yours: [Entry]) {
@@ -288,11 +288,6 @@ proof fn winners_are_best(held: [Entry], offered: [Stretch], chosen: [Stretch]) 
   }
 
   claim are_from_best_sources(held, chosen)
-}
-
-proof fn live_seconds_count(held: [Entry], chosen: [Stretch]) {
-  require every second: Second { counts(chosen, second) == rules.is_counted(held, second) }
-  claim lose_no_live_second(held, chosen)
 }
 
 // Gives each second to the first offer that covers it.

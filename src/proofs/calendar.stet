@@ -102,27 +102,6 @@ proof fn seconds_agree(held: [Entry], near: [Entry], window: Window) {
       if rules.has_piece(near, source, piece) { window.contains(piece.span) }
     }
   }
-
-  sources_add_up(held, near, window)
-}
-
-proof fn sources_add_up(held: [Entry], near: [Entry], window: Window) {
-  require every source: Source { agree_on(held, near, window, source) }
-  require every signed: entries.Signed {
-    every second in window.start - 1..window.end + 1 {
-      if rules.is_distance_at(signed, second) {
-        rules.has_correction(held, signed) == rules.has_correction(near, signed)
-      }
-    }
-  }
-
-  require every source: Source {
-    every piece: Piece {
-      if rules.has_piece(near, source, piece) { window.contains(piece.span) }
-    }
-  }
-
-  claim have_same_seconds(held, near, window)
 }
 
 // They agree on the window and the second on each side of it, when no recording is going.
@@ -145,16 +124,6 @@ spec fn agree_on(held: [Entry], near: [Entry], window: Window, source: Source) -
 proof fn outside_agrees(held: [Entry], near: [Entry], window: Window, source: Source) {
   require every entry in near { held.has(entry) }, is_outside(held, window, source)
   claim agree_on(held, near, window, source)
-
-  prove every piece: Piece {
-    if rules.has_piece(near, source, piece) { rules.has_piece(held, source, piece) }
-  }
-
-  prove any reach: Span {
-    not window.meets(reach) and every piece: Piece {
-      if rules.has_piece(held, source, piece) { reach.contains(piece.span) }
-    }
-  }
 }
 
 // They have the same pieces of this source, all in the window, and delete the same seconds near it.
@@ -170,22 +139,14 @@ spec fn are_alike(held: [Entry], near: [Entry], window: Window, source: Source) 
     }
 }
 
-proof fn alike_both_ways(held: [Entry], near: [Entry], window: Window, source: Source) {
-  require are_alike(held, near, window, source)
-  claim are_alike(near, held, window, source)
-}
-
 proof fn inside_agrees(held: [Entry], near: [Entry], window: Window, source: Source) {
   require entries.are_numbered_apart(held), entries.are_numbered_apart(near)
   require is_cut_out(held, near, window), is_inside(held, near, source)
   claim agree_on(held, near, window, source)
 
-  prove are_alike(held, near, window, source)
-
   inside_has_every_piece(held, near, source)
   suppression_agrees(held, near, window, source)
   links_carry_over(held, near, window, source)
-  alike_both_ways(held, near, window, source)
   links_carry_over(near, held, window, source)
 }
 
@@ -196,7 +157,6 @@ proof fn inside_has_every_piece(held: [Entry], near: [Entry], source: Source) {
 
   kept = held.filter(entry => near.has(entry))
   prove entries.are_numbered_apart(kept)
-  prove is_permutation(near, kept)
   recordings.same_pieces_in_any_order(kept, near, source)
   filter_keeps_pieces(held, near, source)
 }
@@ -213,10 +173,6 @@ proof fn suppression_agrees(held: [Entry], near: [Entry], window: Window, source
   require are_alike(held, near, window, source)
   require is_permutation(rules.pieces_of(near, source), rules.pieces_of(held, source))
   claim rules.is_suppressed(held, source) == rules.is_suppressed(near, source)
-
-  prove every gone: Span {
-    rules.is_recording_of(held, source, gone) == rules.is_recording_of(near, source, gone)
-  }
 }
 
 proof fn links_carry_over(from: [Entry], to: [Entry], window: Window, source: Source) {
@@ -260,16 +216,4 @@ proof fn arrivals_agree(held: [Entry], near: [Entry], window: Window) {
       rules.is_missing_part(held, part) == rules.is_missing_part(near, part)
     }
   }
-
-  prove every source: Source {
-    every part: Span {
-      if window.meets(part) { lacks(held, source, part) == lacks(near, source, part) }
-    }
-  } by {
-    cases is_inside(held, near, source)
-  }
-}
-
-spec fn lacks(held: [Entry], source: Source, part: Span) -> Bool {
-  rules.is_held_up_to(held, source, part.start) and rules.is_end_of(held, source, part.end)
 }

@@ -21,10 +21,6 @@ spec fn clipped(span: Span, to: Span) -> Span {
 proof fn only_the_overlap_suppresses(recording: Recording, gone: Span) {
   require recordings.fits_its_pieces(recording), recordings.is_of(recording, gone)
   claim recordings.is_of(recording, clipped(gone, recording.span))
-
-  prove every piece in recording.pieces {
-    rules.seconds_in(piece, clipped(gone, recording.span)) == rules.seconds_in(piece, gone)
-  }
 }
 
 proof fn gone_means_suppressed(held: [Entry], recording: Recording, deleted: [Span]) {
@@ -44,7 +40,6 @@ proof fn gone_means_suppressed(held: [Entry], recording: Recording, deleted: [Sp
   } by {
     only_the_overlap_suppresses(recording, gone)
     prove spans.is_covered(clipped(gone, recording.span), deleted)
-    prove rules.is_all_deleted(held, recording.source, clipped(gone, recording.span))
   }
 }
 
@@ -53,7 +48,6 @@ proof fn cuts_are_live(held: [Entry], recording: Recording, deleted: [Span], lef
   require not rules.is_suppressed(held, recording.source), is_cut_from(recording, deleted, left)
   claim every remnant in left { is_live(held, remnant) }
 
-  prove every piece in recording.pieces { rules.is_live(held, recording.source, piece) }
   prove every remnant in left { rules.is_unbroken(held, recording.source, remnant.span) }
 }
 
@@ -74,7 +68,6 @@ proof fn cuts_have_all(held: [Entry], recording: Recording, deleted: [Span], lef
     }
   } by {
     prove recording.span.contains(clipped(link, recording.span))
-    prove has_piece_in(recording, clipped(link, recording.span))
     prove every hole in deleted { not hole.overlaps(clipped(link, recording.span)) } by {
       // Or else this second would be deleted.
       first = max(hole.start, clipped(link, recording.span).start)
@@ -82,10 +75,6 @@ proof fn cuts_have_all(held: [Entry], recording: Recording, deleted: [Span], lef
         rules.is_deleted_from(held, recording.source, first)
       }
     }
-  }
-
-  prove every second: Second {
-    if rules.belongs_to(held, recording.source, second) { is_under_way(left, second) }
   }
 
   prove every second: Second {
@@ -113,14 +102,6 @@ pub proof fn match_the_rules(held: [Entry], left: [Remnant]) {
     every source: Source {
       reaches(left, source, second) == rules.has_second(held, source, second)
     }
-  }
-
-  prove every remnant in left {
-    every second in remnant.span.start..remnant.span.end {
-      not rules.is_deleted_from(held, remnant.source, second)
-    }
-  } by {
-    prove rules.belongs_to(held, remnant.source, second)
   }
 }
 

@@ -28,15 +28,6 @@ proof fn sessions_make_runs(runs: [Run], merged: Timeline, sessions: [Span]) {
 
   // So no link reaches from one session into another.
   prove every session in sessions { not spans.covers(sessions, session.start - 1) }
-  prove every span: Span {
-    every j in 0..runs.size {
-      every i in 0..j {
-        not (is_linked(merged, span)
-          and runs[i].span.overlaps(span)
-          and runs[j].span.overlaps(span))
-      }
-    }
-  }
 }
 
 // Restates the runs in terms of the entries, as src/rules.stet has it.
