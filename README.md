@@ -60,9 +60,11 @@ given another distance, trimmed and deleted, as a recorded run can. It's one ent
 - A second that a watch or a phone recorded counts from that recording, and not from the added run.
 - Where two added runs overlap, the later one counts. If the second device hadn't heard of the first
   add, either may win.
-- Deleted time stays deleted, even if a run is added there afterwards. So `undo` a wrong add, and don't
-  `delete` it. To replace a bad recording, use `distance`.
-- A distance that was entered for those seconds still applies, even one from before the add.
+- A deletion that the adding device didn't hold yet takes its seconds, even if it was made first.
+- A distance that it didn't hold replaces its meters. One that it held applies only where a recording or
+  a later added run beats this one.
+
+To replace a bad recording or a wrong add, `delete` it and then `add` the run on the same device.
 
 ## Changes and undos
 A *change* is an added run, a deletion, a name, a preference or a distance. Each device numbers its own
@@ -80,6 +82,12 @@ again. A device refuses to undo a change that it doesn't hold, or that it knows 
 
 A trim is a deletion like any other. So it can suppress a recording of which it would leave two minutes
 or less at each end, and it takes its seconds' share of a distance that was entered by hand.
+
+Each part that a trim leaves keeps those of the run's names that were given over some of its time, or
+all of them if none was. **A trim passes on only what its device knew.** A name that it hadn't heard of
+stays just on the parts that it was given over. A part that lies wholly outside the run that it showed
+gets only the names given over that part. Either can leave a part with no name, or with one that lost
+elsewhere, so name that part again.
 
 ## Runs that are still arriving
 After a dropped contact, a device may hold only the first pieces of a recording, but each says when the
@@ -104,38 +112,50 @@ from those (src/timeline.stet, runs.stet and weeks.stet), and a correction is ti
 time, so regrouping has nothing to lose. An undo is one more entry, which names the one that it takes
 back. NOTES.md has the rules, and the choices that the spec left open.
 
-A year for 30 runners plays in 10 to 20 seconds. That grows with the square of the weeks, and nearly
-so with the runners, since each crash rereads a device's disk and each change a runner's history.
+An added run says which entries its device held, and a trim which names were on its run. To make a
+change, a device merges only the entries near that run (src/calendar.stet).
+
+A year of 30 runners, with two runs a day and every run corrected, plays in a second or two. A year's
+`camp` for them takes 10 to 20 seconds. That grows with the square of the weeks, and nearly so with the
+runners, since each crash rereads a device's disk.
 
 ## What's proved
 These words are used below.
 - A *recording* is a watch's or a phone's, or an added run. A *stretch* is some seconds from one source.
 - A deletion *suppresses* a recording if it covers at least half of its recorded seconds, and leaves
   two minutes or less at each end. Deletions that overlap or touch count as one.
+- For an added run, "deleted" and "suppressed" leave out the deletions that its device held.
+- A second *belongs* to a recording that isn't suppressed if it's undeleted, and was recorded or is in a
+  pause that no deletion cuts off from every recorded second.
 - A change is *later* than those that its device held when it was made. **That isn't the order of the
   script:** of two changes made before their devices met, the one made first may win (see NOTES.md).
 
 **Of which seconds count,** whatever entries a device holds. The claims use the rules in src/rules.stet,
 which shares no code with the merge.
-- An undo takes back its one change and no other, and the rules below then leave that change out. One
-  trace is left: having been made, it can still decide which of two other changes is the later.
-- No second counts from two sources, and no deleted second counts at all.
-- Every stretch is part of something that was recorded, added or entered by hand, and has that source.
-  A distance entered by hand counts only within a recording that isn't suppressed.
+- An undo takes back its one change and no other, and the rules below then leave that change out. Having
+  been made, it can still decide which of two other changes is the later, and what a later trim passed on.
+- No second counts from two sources. A deletion's second counts only if it belongs to a run that was
+  added by a device that held that deletion.
+- Every stretch is an undeleted part of a recording, or part of a distance entered by hand, and has that
+  source. A distance counts only in seconds that belong to a recording.
 - A suppressed recording goes whole, and no correction brings it back. Every other recorded second
   counts unless it's deleted. A recording that no deletion overlaps loses none, however near one is.
 - Each second goes to the source that the latest correction asks for, passing over any whose source
   lacks that second. With no such correction, a watch beats a phone, both beat an added run, a later
   added run beats an earlier, and then the device whose name sorts first wins. The choice between
   overlapping pieces that one device recorded is only tested.
-- If no deletion overlaps any of an added run, all its seconds count, from it or from a better source.
+- Where an added run is the best-ranked source, the distances that its device held are passed over too.
+- If its device held every deletion that overlaps an added run, all its seconds count, from it or from a
+  better source.
 - An added run never takes a second from a watch's or a phone's recording that isn't suppressed.
 
 **Of runs and meters.**
-- Each stretch is in exactly one run, and no two runs overlap. Where one run ends and the next begins
-  is only tested.
-- A run shows each name that overlaps it, unless a later name overlaps that one within the run, and
-  shows no other name. The order of its names is only tested.
+- Each stretch is in exactly one run, and no two runs overlap. Two seconds that count are in one run just
+  when every second between them belongs to a recording.
+- Every run has an undeleted second that was recorded or added.
+- A name is *on* a run if it was given over some of it, or a trim passes it there. A run shows only names
+  that are on it and that no later one on it overlaps, and shows each of those that was given over it.
+  Which names a trim passes on, which of those show, and their order are only tested.
 - Splitting a leg into pieces, or cutting a piece in two, loses or gains no meter, and each part is
   within a meter of its even share.
 - The weeks add up to the stretches. That each stretch and each run has the right meters, and which week
@@ -154,8 +174,8 @@ which shares no code with the merge.
 - It never has two entries about a runner with one author and number, and takes nothing off its disk.
   Its own entries go straight there, so a crash can't lose one or make it reuse a number.
 - Recording saves every second of each leg, as one recording, and nothing else.
-- Adding a run writes one entry, with that run's span and meters, and saves it as later than all the
-  added runs that the device held, undone or not.
+- Adding a run writes one entry, with that run's span and meters and just which entries the device held.
+  It's saved as later than all the added runs that the device held, undone or not.
 - A deletion or a correction is refused in just two cases. Either the device shows no run at that TIME,
   or over all of that FROM-TO. Or it's a `delete`, `distance` or `prefer` with a single TIME, and the run
   is still arriving. A refusal changes and saves nothing, and the reason that it gives is only tested.
@@ -178,7 +198,10 @@ actions, and don't cover the radio, the playing of a script or what's printed.
 - That devices end up with the same entries, whatever is lost, repeated, late or crashed. That's tried
   with up to five devices and two runners, and their agreement is checked at the end of every play.
 - That what a device holds of another's entries is what that one wrote, so that they number changes alike.
-- Grouping, the order of names and each week's total, against a model that goes second by second.
+- The order of names and each week's total, against a model that goes second by second.
+- The names of a trimmed run's parts, in drawn histories: just after a trim, after naming one part, and
+  after undoing a name.
+- That a season in which every run is changed plays in seconds, for each kind of change and for undos.
 - Contacts on the radio, reading scripts, and the printed report.
 
 The simulated disk saves whole entries or none, and devices are trusted not to lie.
