@@ -1,10 +1,5 @@
 # Notes
 
-## Open questions about the spec
-1. **Does a name count as "given over" a part that an earlier trim passed it to?** It's taken not to: a
-   name is given over just the time that `changes` lists for it. So if such a part joins another named
-   run, it shows both names, but a further trim leaves a part that overlaps both with just the other's.
-
 ## Rules that must always hold
 1. No second of my training is counted twice.
 2. Every second that I recorded and didn't delete is counted, from the best source that has it, except
@@ -94,6 +89,7 @@
 - Runs that were named apart and then joined keep both names, until the joined run is named.
 - Of the names that the trimming device showed on a run, each remaining part keeps those that were given
   over some of its time, or all of them if none was. A name that had lost stays lost.
+- A name is *given over* just the time that `changes` lists for it, and not time that a trim passed it to.
 - Once a name is undone, the parts have the names that they would have had without it. Undoing a trim
   doesn't alter what a later trim passed on.
 - Naming one part leaves the others alone. If they're then joined again, the run has the new name, and
