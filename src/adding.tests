@@ -1,15 +1,8 @@
 // Plays scripts that add a run by hand.
-import ./camp
-import ./script
-
-fn play(input: Str) -> Text { camp.play(script.parse(input)).join("\n") }
+import ./plays { play, summary, summary_with }
 
 test "an added run shows on its device, and on the others once they've met" {
   input = """
-    watch w amina
-    phone p amina
-    tablet coach
-    day 2027-01-05
     record w 06:00-07:00 15000
     sync w coach
     add coach amina 16:00-16:40 8000
@@ -42,10 +35,6 @@ test "an added run shows on its device, and on the others once they've met" {
 
 test "an added run outlasts a crash, and is passed on as one entry" {
   input = """
-    watch w amina
-    phone p amina
-    tablet coach
-    day 2027-01-05
     add p amina 06:00-08:00 30000
     crash p
     sync p coach drop 0
@@ -78,10 +67,6 @@ test "an added run outlasts a crash, and is passed on as one entry" {
 
 test "an add takes the device's next number, is listed and can be undone" {
   input = """
-    watch w amina
-    phone p amina
-    tablet coach
-    day 2027-01-05
     record w 06:00-07:00 15000
     sync w coach
     name coach amina 06:30 Tempo
@@ -113,10 +98,6 @@ test "an add takes the device's next number, is listed and can be undone" {
 
 test "an added run can be named, trimmed, deleted and given another distance" {
   input = """
-    watch w amina
-    phone p amina
-    tablet coach
-    day 2027-01-05
     add p amina 06:00-07:00 12000
     add p amina 11:00-11:30 5000
     add p amina 16:00-16:40 8000
@@ -146,10 +127,6 @@ test "an added run can be named, trimmed, deleted and given another distance" {
 
 test "an added run joins the part before the battery died" {
   input = """
-    watch w amina
-    phone p amina
-    tablet coach
-    day 2027-01-05
     record w 06:00-06:30 7500
     sync w p
     add p amina 06:30-07:00 7000
@@ -169,9 +146,7 @@ test "an added run joins the part before the battery died" {
 
 test "an added run that crosses into Monday is shared between the weeks" {
   input = """
-    watch w amina
     watch kw kibet
-    tablet coach
     day 2027-01-10
     add coach kibet 23:45-24:25 8001
     """
@@ -187,17 +162,8 @@ test "an added run that crosses into Monday is shared between the weeks" {
     """
 }
 
-// The refusals, and the runs and stretches that the devices agree on, with no dates.
-fn summary(lines: [Str]) -> List<Text> {
-  cast = "watch w amina\nphone p amina\ntablet coach\nday 2027-01-05"
-  play("{cast}\n{lines.join("\n")}")
-    .lines()
-    .filter(line => line.contains("changed nothing") or line.starts_with("  "))
-    .map(line => line.trim().replace("2027-01-05 ", ""))
-}
-
 test "a recording that turns up late beats an added run, which still fills its pause" {
-  expect summary([
+  expect summary_with(:stretch, [
     "add coach amina 06:00-07:00 12000",
     "record p 06:10-06:20 2500 06:30-06:50 5000",
   ])
@@ -213,7 +179,7 @@ test "a recording that turns up late beats an added run, which still fills its p
 
 test "a run that two devices added counts once, and one deletion takes both" {
   adds = ["add p amina 16:00-16:41 8200", "add coach amina 16:00-16:40 7900"]
-  expect summary(adds) == [
+  expect summary_with(:stretch, adds) == [
     "16:00:00-16:41:00   8,100 m",
     "16:00:00-16:40:00   7,900 m  added by hand on coach",
     "16:40:00-16:41:00     200 m  added by hand on p",
@@ -228,7 +194,7 @@ test "a run that's added over deleted time counts there until the deletion is un
     "add w amina 16:00-16:40 8000",
   ]
 
-  expect summary(lines)
+  expect summary_with(:stretch, lines)
     == ["16:00:00-16:40:00   8,000 m", "16:00:00-16:40:00   8,000 m  added by hand on w"]
   expect summary(lines + ["undo w amina w 1"])[0] == "16:00:00-16:40:00  36,000 m"
 }
@@ -249,11 +215,12 @@ test "the corrections of an undone add apply to whatever else is there" {
   ]
 
   expect summary(lines).is_empty()
-  expect summary(lines + [each("record p 16:00-16:20 5000", "add w amina 16:00-16:20 5000")])
+  other = each("record p 16:00-16:20 5000", "add w amina 16:00-16:20 5000")
+  expect summary_with(:stretch, lines + [other])
     == ["16:00:00-16:20:00   4,200 m  Easy", "16:00:00-16:20:00   4,200 m  entered by hand on p"]
 
   // This device held the distance, so just the name applies.
-  expect summary(lines + ["add p amina 16:00-16:20 5000"])
+  expect summary_with(:stretch, lines + ["add p amina 16:00-16:20 5000"])
     == ["16:00:00-16:20:00   5,000 m  Easy", "16:00:00-16:20:00   5,000 m  added by hand on p"]
 }
 
@@ -282,10 +249,6 @@ test "an add doesn't make its device's next correction later than another's" {
 
 test "an added run fills time that its device knew was deleted, and no other" {
   input = """
-    watch w amina
-    phone p amina
-    tablet coach
-    day 2027-01-05
     record w 06:00-07:00 30000
     record p 05:59:30-07:00:30 29000
     sync w coach
@@ -317,10 +280,6 @@ test "an added run fills time that its device knew was deleted, and no other" {
 
 test "a run that's added over a deletion can be trimmed, corrected and deleted" {
   input = """
-    watch w amina
-    phone p amina
-    tablet coach
-    day 2027-01-05
     add p amina 16:00-16:40 80000
     delete p amina 16:10
     add p amina 16:00-16:40 8000
@@ -368,10 +327,6 @@ test "a run that's added over a deletion can be trimmed, corrected and deleted" 
 
 test "a run that's added over a trim joins both parts, and no recording comes back with it" {
   input = """
-    watch w amina
-    phone p amina
-    tablet coach
-    day 2027-01-05
     record w 06:00-07:00 12000
     delete w amina 06:20-06:30
     add w amina 06:20-06:30 2500
@@ -434,7 +389,7 @@ test "an added run stays deleted if its device held just one of two deletions" {
 }
 
 test "an added run beats a distance that its device held, with or without an undo" {
-  expect summary([
+  expect summary_with(:stretch, [
     "add p amina 16:00-16:40 8000",
     "distance p amina 16:10 80000",
     each("undo p amina p 1", ""),
@@ -444,10 +399,6 @@ test "an added run beats a distance that its device held, with or without an und
 
 test "an older distance still applies where a recording beats the added run" {
   input = """
-    watch w amina
-    phone p amina
-    tablet coach
-    day 2027-01-05
     record w 06:00-06:30 6000
     distance w amina 06:10 6500
     add w amina 06:00-07:00 14000

@@ -1,15 +1,8 @@
 // Plays scripts in which a dropped contact leaves a device with only a part of a recording.
-import ./camp
-import ./script
-
-fn play(input: Str) -> Text { camp.play(script.parse(input)).join("\n") }
+import ./plays { play, summary_with }
 
 test "a distance for a half-synced run is refused until the rest has come" {
   input = """
-    watch w amina
-    phone p amina
-    tablet coach
-    day 2027-01-05
     record w 06:00-07:00 12000
     sync w coach drop 3
     show coach
@@ -37,10 +30,6 @@ test "a distance for a half-synced run is refused until the rest has come" {
 
 test "a half-synced ride can't be deleted, though its pieces came through another device" {
   input = """
-    watch w amina
-    phone p amina
-    tablet coach
-    day 2027-01-05
     record w 14:00-14:45 34000
     sync w p drop 3
     sync p coach
@@ -60,10 +49,6 @@ test "a half-synced ride can't be deleted, though its pieces came through anothe
 
 test "a run that's cut off at a pause can be named, and corrected in parts" {
   input = """
-    watch w amina
-    phone p amina
-    tablet coach
-    day 2027-01-05
     record w 06:00-06:20 4000 06:30-06:50 4000
     sync w coach drop 4
     prefer coach amina 06:05 w
@@ -97,10 +82,7 @@ test "a run that's cut off at a pause can be named, and corrected in parts" {
 
 test "two minutes aren't waited for, and a second more is" {
   input = """
-    watch w amina
     watch k kibet
-    tablet coach
-    day 2027-01-05
     record w 06:00-06:17 3400
     record k 06:00-06:17:01 4084
     sync w coach drop 3
@@ -134,10 +116,6 @@ test "two minutes aren't waited for, and a second more is" {
 
 test "a missing part holds up the runs at both of its ends, and no other" {
   input = """
-    watch w amina
-    phone p amina
-    tablet coach
-    day 2027-01-05
     record w 06:00-06:20 4000
     record w 06:35-06:50 3000
     record w 17:00-17:30 6000
@@ -177,10 +155,6 @@ test "a missing part holds up the runs at both of its ends, and no other" {
 
 test "a run isn't held up by pieces that would hardly lengthen it" {
   input = """
-    watch w amina
-    phone p amina
-    tablet coach
-    day 2027-01-05
     record p 14:00-14:45 34200
     sync p coach
     sync p w
@@ -207,10 +181,6 @@ test "a run isn't held up by pieces that would hardly lengthen it" {
 
 test "a refusal saves nothing" {
   input = """
-    watch w amina
-    phone p amina
-    tablet coach
-    day 2027-01-05
     record w 06:00-07:00 12000
     sync w coach drop 3
     delete coach amina 06:05
@@ -234,9 +204,6 @@ test "a refusal saves nothing" {
 
 test "the mark comes after a run's name and its share of the week" {
   input = """
-    watch w amina
-    phone p amina
-    tablet coach
     day 2027-01-10
     record w 23:50-24:30 8000
     sync w coach drop 3
@@ -261,17 +228,8 @@ test "the mark comes after a run's name and its share of the week" {
     """
 }
 
-// What the coach did, and the first line of each run, with no dates.
-fn summary(lines: [Str]) -> List<Text> {
-  cast = "watch w amina\nphone p amina\ntablet coach\nday 2027-01-05"
-  play("{cast}\n{lines.join("\n")}")
-    .lines()
-    .filter(line => line.starts_with("coach ") or line.starts_with("  2027"))
-    .map(line => line.trim().replace("2027-01-05 ", ""))
-}
-
 test "a suppressed recording holds up a run that its missing part touches" {
-  expect summary([
+  expect summary_with(:event, [
     "record w 06:00-06:15 3000",
     "record w 07:00-07:10 2000",
     "record w 07:10:01-07:20 2000",
@@ -283,6 +241,8 @@ test "a suppressed recording holds up a run that its missing part touches" {
     "show coach",
   ])
     == [
+      "w deleted amina's 06:00:00-06:15:00",
+      "p lost contact with coach after 3 entries",
       "07:00:00-07:10:00   2,000 m  (still arriving)",
       "07:10:01-07:20:00   2,000 m",
       "06:15:00-07:10:00  11,000 m",
@@ -291,7 +251,7 @@ test "a suppressed recording holds up a run that its missing part touches" {
 }
 
 test "a missing part holds up a run though all of it is deleted" {
-  expect summary([
+  expect summary_with(:event, [
     "record p 06:15-07:00 9000",
     "delete p amina 06:15",
     "sync p w",
@@ -301,13 +261,15 @@ test "a missing part holds up a run though all of it is deleted" {
     "delete coach amina 06:00",
   ])
     == [
+      "p deleted amina's 06:15:00-07:00:00",
+      "w lost contact with coach after 3 entries",
       "coach changed nothing: amina's 06:00:00-06:15:00 is still arriving",
       "06:00:00-06:15:00   3,000 m",
     ]
 }
 
 test "another device's correction applies to a run that's still arriving" {
-  expect summary([
+  expect summary_with(:event, [
     "record p 06:00-06:10 2000",
     "distance p amina 06:00 2500",
     "sync p w",
@@ -315,11 +277,17 @@ test "another device's correction applies to a run that's still arriving" {
     "record w 06:00-07:00 12000",
     "sync w coach drop 3",
     "show coach",
-  ]) == ["06:00:00-06:15:00   3,500 m  (still arriving)", "06:00:00-07:00:00  12,500 m"]
+  ])
+    == [
+      "p entered 2,500 m for amina's 06:00:00-06:10:00",
+      "w lost contact with coach after 3 entries",
+      "06:00:00-06:15:00   3,500 m  (still arriving)",
+      "06:00:00-07:00:00  12,500 m",
+    ]
 }
 
 test "FROM-TO may cover all that's shown, and the run is still arriving after a crash" {
-  expect summary([
+  expect summary_with(:event, [
     "record w 06:00-07:00 12000",
     "sync w coach drop 3",
     "distance coach amina 06:00-06:15 3100",
@@ -328,6 +296,7 @@ test "FROM-TO may cover all that's shown, and the run is still arriving after a 
     "delete coach amina 06:15",
   ])
     == [
+      "w lost contact with coach after 3 entries",
       "coach entered 3,100 m for amina's 06:00:00-06:15:00",
       "coach crashed, and lost 0 unsaved entries",
       "coach changed nothing: amina's 06:00:00-06:15:00 is still arriving",
@@ -338,27 +307,37 @@ test "FROM-TO may cover all that's shown, and the run is still arriving after a 
 
 // The rest are the ways in which README.md says that a corrected run can still grow.
 test "a recording with no piece on the device isn't waited for" {
-  expect summary([
+  expect summary_with(:event, [
     "record w 06:00-06:15 3000",
     "record w 06:15-07:00 9000",
     "sync w coach drop 3",
     "distance coach amina 06:05 12500",
-  ]) == ["coach entered 12,500 m for amina's 06:00:00-06:15:00", "06:00:00-07:00:00  21,500 m"]
+  ])
+    == [
+      "w lost contact with coach after 3 entries",
+      "coach entered 12,500 m for amina's 06:00:00-06:15:00",
+      "06:00:00-07:00:00  21,500 m",
+    ]
 }
 
 test "two minutes aren't waited for, even if they'll join two runs" {
-  expect summary([
+  expect summary_with(:event, [
     "record p 06:17-07:00 8600",
     "sync p w",
     "sync p coach",
     "record w 06:00-06:17 3400",
     "sync w coach drop 3",
     "distance coach amina 06:05 12500",
-  ]) == ["coach entered 12,500 m for amina's 06:00:00-06:15:00", "06:00:00-07:00:00  21,500 m"]
+  ])
+    == [
+      "w lost contact with coach after 3 entries",
+      "coach entered 12,500 m for amina's 06:00:00-06:15:00",
+      "06:00:00-07:00:00  21,500 m",
+    ]
 }
 
 test "a missing part that stops short of a run isn't waited for, even if a pause will join them" {
-  expect summary([
+  expect summary_with(:event, [
     "record w 06:00-06:10 2000",
     "delete w amina 06:00",
     "record w 06:05-06:10 1000 06:30-06:40 2000",
@@ -367,5 +346,11 @@ test "a missing part that stops short of a run isn't waited for, even if a pause
     "record p 06:00-06:25 5000",
     "sync p coach drop 1",
     "distance coach amina 06:30 2100",
-  ]) == ["coach entered 2,100 m for amina's 06:30:00-06:40:00", "06:10:00-06:40:00   5,100 m"]
+  ])
+    == [
+      "w deleted amina's 06:00:00-06:10:00",
+      "p lost contact with coach after 1 entry",
+      "coach entered 2,100 m for amina's 06:30:00-06:40:00",
+      "06:10:00-06:40:00   5,100 m",
+    ]
 }

@@ -1,33 +1,52 @@
-// The meeting at the end of a play would hide a sync that did too little, so these leave it out.
-fn before_meeting(lines: Str) -> List<Text> {
-  cast = "watch a amina\nwatch k kibet\ntablet t\ntablet u\nday 2027-01-04"
-  runs = "record a 06:00-06:05 1000\nrecord k 06:00-06:30 7000"
-  out = play(script.parse("{cast}\n{runs}\n{lines}"))
-  end = out.find_where(line => line.starts_with("== After")) else panic("no report")
-  out[..end].filter(line => not line.is_empty() and not line.starts_with(" "))
-}
+import ./plays { summary, summary_with }
 
+const two_runners = """
+  watch k kibet
+  record w 06:00-06:05 1000
+  record k 06:00-06:30 7000
+  """
+
+// The meeting at the end of a play would hide a sync that did too little, so these two show a
+// device before it.
 test "tablets exchange every runner's training" {
-  expect before_meeting("sync a t\nsync k t\nsync t u\nshow u")
-    == ["== u shows ==", "amina, week of 2027-01-04: 1,000 m", "kibet, week of 2027-01-04: 7,000 m"]
+  input = """
+    tablet assistant
+    sync w coach
+    sync k coach
+    sync coach assistant
+    show assistant
+    """
+  expect plays.play("{two_runners}\n{input}").starts_with("""
+    == assistant shows ==
+    amina, week of 2027-01-04: 1,000 m
+      2027-01-05 06:00:00-06:05:00   1,000 m
+                 06:00:00-06:05:00   1,000 m  w
+    kibet, week of 2027-01-04: 7,000 m
+      2027-01-05 06:00:00-06:30:00   7,000 m
+                 06:00:00-06:30:00   7,000 m  k
+
+    == After
+    """)
 }
 
 test "a watch shows only its own runner" {
-  expect before_meeting("sync k t\nsync t a\nshow a")
-    == ["== a shows ==", "amina, week of 2027-01-04: 1,000 m"]
+  expect plays.play("{two_runners}\nsync k coach\nsync coach w\nshow w").starts_with("""
+    == w shows ==
+    amina, week of 2027-01-04: 1,000 m
+      2027-01-05 06:00:00-06:05:00   1,000 m
+                 06:00:00-06:05:00   1,000 m  w
+
+    == After
+    """)
 }
 
 test "noise lasts until the next noise line" {
-  expect before_meeting("noise 100 seed 1\nsync a t\nnoise 0 seed 1\nsync k t")
-    == ["a lost contact with t after 0 entries"]
-}
-
-// The refusals, and the first line of each run, with no dates.
-fn summary(lines: [Str]) -> List<Text> {
-  cast = "watch w amina\nphone p amina\ntablet coach\nday 2027-01-05"
-  play(script.parse("{cast}\n{lines.join("\n")}"))
-    .filter(line => line.contains("changed nothing") or line.starts_with("  2027"))
-    .map(line => line.trim().replace("2027-01-05 ", ""))
+  syncs = "noise 100 seed 1\nsync w coach\nnoise 0 seed 1\nsync k coach"
+  expect summary_with(:event, [two_runners, syncs]) == [
+    "w lost contact with coach after 0 entries",
+    "06:00:00-06:05:00   1,000 m",
+    "06:00:00-06:30:00   7,000 m",
+  ]
 }
 
 test "a trim takes just its part, which has to lie within one run" {

@@ -1,19 +1,5 @@
 // Plays scripts that list and undo a runner's changes.
-import ./camp
-import ./script
-
-fn play(input: Str) -> Text { camp.play(script.parse(input)).join("\n") }
-
-// The refusals, the lists and the first line of each run, with no dates.
-fn summary(lines: [Str]) -> List<Text> {
-  cast = "watch w amina\nphone p amina\nwatch k kibet\ntablet coach\nday 2027-01-05"
-  play("{cast}\n{lines.join("\n")}")
-    .lines()
-    .filter(line => {
-      line.contains("changed nothing") or line.starts_with("  2027") or line == "  none"
-    })
-    .map(line => line.trim().replace("2027-01-05 ", ""))
-}
+import ./plays { play, summary }
 
 test "changes are listed by start, then by author and then by number" {
   expect summary([
@@ -40,6 +26,7 @@ test "changes are listed by start, then by author and then by number" {
 
 test "recordings, refusals, crashes and other runners' changes don't move a device's numbers" {
   expect summary([
+    "watch k kibet",
     "record k 06:00-06:30 7000",
     "record w 06:00-07:00 12000",
     "delete w amina 06:50-07:00",
@@ -64,10 +51,6 @@ test "recordings, refusals, crashes and other runners' changes don't move a devi
 
 test "a deleted run comes back with its name and its suppressed recording, despite a crash" {
   input = """
-    watch w amina
-    phone p amina
-    tablet coach
-    day 2027-01-05
     record w 06:00-07:00 12000
     record p 05:59-07:01 12200
     sync w coach
@@ -104,10 +87,6 @@ test "a deleted run comes back with its name and its suppressed recording, despi
 
 test "what an undone correction overrode shows again" {
   input = """
-    watch w amina
-    phone p amina
-    tablet coach
-    day 2027-01-05
     record w 06:00-06:20 4000 06:30-06:50 4000
     sync w coach
     changes coach amina
@@ -156,10 +135,6 @@ test "what an undone correction overrode shows again" {
 
 test "a trim that took too much is undone and made again" {
   input = """
-    watch w amina
-    phone p amina
-    tablet coach
-    day 2027-01-05
     record w 06:00-07:00 12000
     record p 06:00-07:00 12100 07:00-07:30 20000
     sync w p
@@ -194,10 +169,6 @@ test "a trim that took too much is undone and made again" {
 
 test "a run that two devices deleted stays deleted after one is undone" {
   input = """
-    watch w amina
-    phone p amina
-    tablet coach
-    day 2027-01-05
     record w 14:00-14:45 34000
     sync w coach
     sync w p
@@ -231,10 +202,6 @@ test "a run that two devices deleted stays deleted after one is undone" {
 
 test "an undo may arrive before its change" {
   input = """
-    watch w amina
-    phone p amina
-    tablet coach
-    day 2027-01-05
     record w 06:00-06:10 2000
     sync w coach
     delete coach amina 06:05
@@ -265,10 +232,6 @@ test "an undo may arrive before its change" {
 
 test "an undone correction still counts in the chain of a later one" {
   input = """
-    watch w amina
-    phone p amina
-    tablet coach
-    day 2027-01-05
     record w 06:00-07:00 12000
     sync w p
     sync w coach
@@ -292,10 +255,6 @@ test "an undone correction still counts in the chain of a later one" {
 
 test "a trim of a run that's still arriving can be undone" {
   input = """
-    watch w amina
-    phone p amina
-    tablet coach
-    day 2027-01-05
     record w 06:00-07:00 12000
     sync w coach drop 3
     delete coach amina 06:05-06:10
@@ -374,6 +333,7 @@ test "a device that holds only the undo doesn't hold the change" {
 
 test "an undo leaves alone another runner's change with the same author and number" {
   expect summary([
+    "watch k kibet",
     "record w 06:00-06:10 2000",
     "record k 06:00-06:10 2400",
     "sync w coach",

@@ -1,15 +1,8 @@
 // Plays scripts that trim named runs.
-import ./camp
-import ./script
-
-fn play(input: Str) -> Text { camp.play(script.parse(input)).join("\n") }
+import ./plays { play, summary }
 
 test "a run keeps its name when the time that it was given over is trimmed" {
   input = """
-    watch w amina
-    phone p amina
-    tablet coach
-    day 2027-01-05
     record w 06:00-07:00 12000
     sync w coach drop 1
     name coach amina 06:02 Tempo
@@ -35,10 +28,6 @@ test "a run keeps its name when the time that it was given over is trimmed" {
 
 test "a trim brings back no name that had lost, until the winner is undone" {
   input = """
-    watch w amina
-    phone p amina
-    tablet coach
-    day 2027-01-05
     record w 06:00-07:00 12000
     record p 06:00-06:20 4000
     name w amina 06:05 Easy
@@ -84,10 +73,6 @@ test "a trim brings back no name that had lost, until the winner is undone" {
 
 test "each part keeps the names that were given over it, or all of them if none was" {
   input = """
-    watch w amina
-    phone p amina
-    tablet coach
-    day 2027-01-05
     record w 06:00-06:20 4000
     record w 06:30-06:50 5000
     name w amina 06:05 Warm-up
@@ -125,15 +110,6 @@ test "each part keeps the names that were given over it, or all of them if none 
     """
 }
 
-// Each run's start and names, once the devices have met.
-fn names(lines: [Str]) -> List<Text> {
-  cast = "watch w amina\nphone p amina\ntablet coach\nday 2027-01-05"
-  play("{cast}\n{lines.join("\n")}").lines().filter_map(line => {
-    run = try line.strip_prefix("  2027-01-05 ")
-    "{run[..5]}{try run.cut_text(" m").1}".replace("  ", " ")
-  })
-}
-
 // Every device shows 06:00-07:20 as "Warm-up + Tempo", and neither was given after 06:50.
 const joined = """
   record w 06:00-06:20 4000
@@ -147,69 +123,90 @@ const joined = """
 
 test "a part that no name was given over keeps them all, until it's named" {
   trimmed: List<Str> = [joined, "delete p amina 06:55-07:00", "delete p amina 07:05-07:10"]
-  expect names(trimmed)
-    == ["06:00 Warm-up + Tempo", "07:00 Warm-up + Tempo", "07:10 Warm-up + Tempo"]
-  expect names(trimmed + ["name p amina 07:15 Jog", "delete p amina 07:13-07:15"])
-    == ["06:00 Warm-up + Tempo", "07:00 Warm-up + Tempo", "07:10 Jog", "07:15 Jog"]
+  expect summary(trimmed) == [
+    "06:00:00-06:55:00  12,000 m  Warm-up + Tempo",
+    "07:00:00-07:05:00   1,000 m  Warm-up + Tempo",
+    "07:10:00-07:20:00   2,000 m  Warm-up + Tempo",
+  ]
+  expect summary(trimmed + ["name p amina 07:15 Jog", "delete p amina 07:13-07:15"]) == [
+    "06:00:00-06:55:00  12,000 m  Warm-up + Tempo",
+    "07:00:00-07:05:00   1,000 m  Warm-up + Tempo",
+    "07:10:00-07:13:00     600 m  Jog",
+    "07:15:00-07:20:00   1,000 m  Jog",
+  ]
 }
 
 test "a second trim keeps what its device showed, even once the first is undone" {
-  expect names([
+  expect summary([
     joined,
     "delete p amina 06:20-06:30",
     "delete p amina 06:55-07:00",
     "undo p amina p 1",
-  ]) == ["06:00 Warm-up + Tempo", "07:00 Tempo"]
+  ]) == ["06:00:00-06:55:00  12,000 m  Warm-up + Tempo", "07:00:00-07:20:00   4,000 m  Tempo"]
 }
 
 test "an undone name doesn't keep another from a part" {
-  expect names([
+  expect summary([
     joined,
     "delete p amina 06:20-06:30",
     "delete p amina 06:55-07:00",
     "undo coach amina w 2",
-  ]) == ["06:00 Warm-up", "06:30 Warm-up", "07:00 Warm-up"]
+  ])
+    == [
+      "06:00:00-06:20:00   4,000 m  Warm-up",
+      "06:30:00-06:55:00   6,000 m  Warm-up",
+      "07:00:00-07:20:00   4,000 m  Warm-up",
+    ]
 }
 
 test "two devices may trim a run at the same time" {
-  expect names([joined, "delete p amina 06:20-06:22", "delete coach amina 06:28-06:30"])
-    == ["06:00 Warm-up", "06:22 Warm-up + Tempo", "06:30 Tempo"]
+  expect summary([joined, "delete p amina 06:20-06:22", "delete coach amina 06:28-06:30"]) == [
+    "06:00:00-06:20:00   4,000 m  Warm-up",
+    "06:22:00-06:28:00   1,200 m  Warm-up + Tempo",
+    "06:30:00-07:20:00  11,000 m  Tempo",
+  ]
 }
 
 test "a part keeps what was passed to it when it's joined to another named run" {
-  expect names([
+  expect summary([
     joined,
     "delete p amina 06:00-07:00",
     "record w 07:30-07:40 1500",
     "name w amina 07:35 Jog",
     "add coach amina 07:20-07:30 1500",
-  ]) == ["07:00 Warm-up + Tempo + Jog"]
+  ]) == ["07:00:00-07:40:00   7,000 m  Warm-up + Tempo + Jog"]
 }
 
 test "a trim passes no name to a run that's added within the trimmed time" {
-  expect names([joined, "delete p amina 06:55-07:20", "add p amina 07:00-07:20 4000"])
-    == ["06:00 Warm-up + Tempo", "07:00"]
+  expect summary([joined, "delete p amina 06:55-07:20", "add p amina 07:00-07:20 4000"])
+    == ["06:00:00-06:55:00  12,000 m  Warm-up + Tempo", "07:00:00-07:20:00   4,000 m"]
 }
 
 test "a trim passes on no name that its device lacked, and none to a part that it lacked" {
   early = "record w 06:00-07:00 12000\nsync w coach drop 1\nname coach amina 06:02 Tempo"
-  expect names([early, "delete w amina 06:30-06:35"]) == ["06:00 Tempo", "06:35"]
-  expect names([early, "delete coach amina 06:04-06:05"]) == ["06:00 Tempo", "06:05"]
+  expect summary([early, "delete w amina 06:30-06:35"])
+    == ["06:00:00-06:30:00   6,000 m  Tempo", "06:35:00-07:00:00   5,000 m"]
+  expect summary([early, "delete coach amina 06:04-06:05"])
+    == ["06:00:00-06:04:00     800 m  Tempo", "06:05:00-07:00:00  11,000 m"]
 }
 
 test "a trim that passes on names is one entry, and outlasts a crash" {
-  expect names([
+  expect summary([
     joined,
     "delete p amina 06:00-07:00",
     "crash p",
     "sync p coach drop 1",
     "delete coach amina 07:05-07:10",
     "undo coach amina p 1",
-  ]) == ["06:00 Warm-up + Tempo", "07:10 Warm-up + Tempo"]
+  ])
+    == [
+      "06:00:00-07:05:00  14,000 m  Warm-up + Tempo",
+      "07:10:00-07:20:00   2,000 m  Warm-up + Tempo",
+    ]
 }
 
 test "a name that a device knew of only from an earlier trim outlives its own trim" {
-  expect names([
+  expect summary([
     "record w 06:00-06:05 1000",
     "sync w p",
     "name p amina 06:00 Tempo",
@@ -218,5 +215,5 @@ test "a name that a device knew of only from an earlier trim outlives its own tr
     "delete w amina 06:14-06:15",
     "sync w coach drop 4",
     "delete coach amina 06:06-06:07",
-  ]) == ["06:00 Tempo", "06:07 Tempo"]
+  ]) == ["06:00:00-06:06:00   1,200 m  Tempo", "06:07:00-06:14:00   1,400 m  Tempo"]
 }

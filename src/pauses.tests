@@ -1,20 +1,12 @@
 // Plays scripts that delete the legs around a pause.
-import ./camp
-import ./script
+import ./plays { play, summary }
 
-fn play(input: Str) -> Text { camp.play(script.parse(input)).join("\n") }
-
-// The first line of each run, with no dates, after a ride out and back and then these lines.
-fn after_rides(lines: [Str]) -> List<Text> {
-  rides = "watch w amina\nday 2027-01-05\nrecord w 14:00-14:20 15000 15:00-15:20 15000"
-  play("{rides}\n{lines.join("\n")}")
-    .lines()
-    .filter(line => line.starts_with("  2027"))
-    .map(line => line.replace("  2027-01-05 ", ""))
-}
+// A ride out and a ride back, with a pause between them.
+const rides = "record w 14:00-14:20 15000 15:00-15:20 15000"
 
 test "a distance doesn't count in the pause between two deleted rides" {
-  expect after_rides([
+  expect summary([
+    rides,
     "distance w amina 14:05 31000",
     "delete w amina 14:00-14:20",
     "delete w amina 15:00-15:20",
@@ -22,7 +14,8 @@ test "a distance doesn't count in the pause between two deleted rides" {
 }
 
 test "a pause still belongs to its recording while one recorded second is joined to it" {
-  expect after_rides([
+  expect summary([
+    rides,
     "distance w amina 14:05 48000",
     "delete w amina 14:00-14:19:59",
     "delete w amina 14:30-14:40",
@@ -31,7 +24,8 @@ test "a pause still belongs to its recording while one recorded second is joined
 }
 
 test "a pause that's cut off joins no runs" {
-  expect after_rides([
+  expect summary([
+    rides,
     "record w 14:20-14:30 2000",
     "add w amina 14:40-14:50 2500",
     "delete w amina 14:00-14:20",
@@ -41,10 +35,6 @@ test "a pause that's cut off joins no runs" {
 
 test "rides that another device deleted leave no pause behind" {
   input = """
-    watch w amina
-    phone p amina
-    tablet coach
-    day 2027-01-05
     record w 14:00-14:20 15000 15:00-15:20 15000
     record p 14:00-14:20 15000
     record p 15:00-15:20 15000
