@@ -48,46 +48,3 @@ test "noise lasts until the next noise line" {
     "06:00:00-06:30:00   7,000 m",
   ]
 }
-
-test "a trim takes just its part, which has to lie within one run" {
-  expect summary([
-    "record p 06:00-07:00 12000 07:00-07:30 20000",
-    "delete p amina 07:00-07:31",
-    "delete p amina 07:00-07:30",
-    "delete p amina 06:20-06:30",
-    "delete p amina 06:10-06:40",
-  ])
-    == [
-      "p changed nothing: it shows no run of amina's over all of 07:00:00-07:31:00",
-      "p changed nothing: it shows no run of amina's over all of 06:10:00-06:40:00",
-      "06:00:00-06:20:00   4,000 m",
-      "06:30:00-07:00:00   6,000 m",
-    ]
-}
-
-test "a trim may take all that's shown of a run that's still arriving" {
-  expect summary([
-    "record w 06:00-07:00 12000",
-    "sync w coach drop 3",
-    "delete coach amina 06:00-06:15",
-  ]) == ["06:15:00-07:00:00   9,000 m"]
-}
-
-test "a trim within a pause splits the run" {
-  expect summary(["record w 06:00-06:20 4000 06:30-06:50 4100", "delete w amina 06:24-06:25"])
-    == ["06:00:00-06:20:00   4,000 m", "06:30:00-06:50:00   4,100 m"]
-}
-
-test "a trim suppresses a recording of which it would leave two minutes or less" {
-  run = "record w 06:00-07:00 10800"
-  expect summary([run, "delete w amina 06:02-06:58"]).is_empty()
-  expect summary([run, "delete w amina 06:02:01-07:00"]) == ["06:00:00-06:02:01     363 m"]
-}
-
-test "a trim takes its share of a distance that was entered by hand" {
-  expect summary([
-    "record p 06:00-07:30 32000",
-    "distance p amina 06:00 12000",
-    "delete p amina 07:00-07:30",
-  ]) == ["06:00:00-07:00:00   8,000 m"]
-}

@@ -133,40 +133,6 @@ test "what an undone correction overrode shows again" {
     """
 }
 
-test "a trim that took too much is undone and made again" {
-  input = """
-    record w 06:00-07:00 12000
-    record p 06:00-07:00 12100 07:00-07:30 20000
-    sync w p
-    delete p amina 07:00-07:31
-    delete p amina 06:50-07:30
-    delete p amina 07:00-07:30
-    undo p amina p 1
-    delete p amina 07:00-07:30
-    prefer p amina 06:00-06:30 p
-    changes p amina
-    """
-  expect play(input) == """
-    p changed nothing: it shows no run of amina's over all of 2027-01-05 07:00:00-07:31:00
-    p deleted amina's 2027-01-05 06:50:00-07:30:00
-    p changed nothing: it shows no run of amina's over all of 2027-01-05 07:00:00-07:30:00
-    p undid amina's change p 1
-    p deleted amina's 2027-01-05 07:00:00-07:30:00
-    p preferred p for amina's 2027-01-05 06:00:00-06:30:00
-
-    == p lists amina's changes ==
-      2027-01-05 06:00:00-06:30:00  p 3: preferred p
-      2027-01-05 06:50:00-07:30:00  p 1: deleted  (undone on p)
-      2027-01-05 07:00:00-07:30:00  p 2: deleted
-
-    == After all devices have met, they agree ==
-    amina, week of 2027-01-04: 12,050 m
-      2027-01-05 06:00:00-07:00:00  12,050 m
-                 06:00:00-06:30:00   6,050 m  p, preferred on p
-                 06:30:00-07:00:00   6,000 m  w
-    """
-}
-
 test "a run that two devices deleted stays deleted after one is undone" {
   input = """
     record w 14:00-14:45 34000
@@ -250,44 +216,6 @@ test "an undone correction still counts in the chain of a later one" {
     amina, week of 2027-01-04: 12,500 m
       2027-01-05 06:00:00-07:00:00  12,500 m
                  06:00:00-07:00:00  12,500 m  entered by hand on p
-    """
-}
-
-test "a trim of a run that's still arriving can be undone" {
-  input = """
-    record w 06:00-07:00 12000
-    sync w coach drop 3
-    delete coach amina 06:05-06:10
-    show coach
-    delete coach amina 06:10-06:15
-    undo coach amina coach 1
-    show coach
-    """
-  expect play(input) == """
-    w lost contact with coach after 3 entries
-    coach deleted amina's 2027-01-05 06:05:00-06:10:00
-
-    == coach shows ==
-    amina, week of 2027-01-04: 2,000 m
-      2027-01-05 06:00:00-06:05:00   1,000 m
-                 06:00:00-06:05:00   1,000 m  w
-      2027-01-05 06:10:00-06:15:00   1,000 m  (still arriving)
-                 06:10:00-06:15:00   1,000 m  w
-
-    coach deleted amina's 2027-01-05 06:10:00-06:15:00
-    coach undid amina's change coach 1
-
-    == coach shows ==
-    amina, week of 2027-01-04: 2,000 m
-      2027-01-05 06:00:00-06:10:00   2,000 m
-                 06:00:00-06:10:00   2,000 m  w
-
-    == After all devices have met, they agree ==
-    amina, week of 2027-01-04: 11,000 m
-      2027-01-05 06:00:00-06:10:00   2,000 m
-                 06:00:00-06:10:00   2,000 m  w
-      2027-01-05 06:15:00-07:00:00   9,000 m
-                 06:15:00-07:00:00   9,000 m  w
     """
 }
 

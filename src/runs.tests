@@ -102,7 +102,7 @@ test "corrections outlive a join" {
   expect names(watch + coach + phone + renamed) == ["Tuesday"]
 }
 
-test "a deleted run's name doesn't pass to what's left around it" {
+test "a deletion that carries no names leaves none to what's left around it" {
   phone = written_by("p", [piece(:phone, 0, 3000, 3000), correction(1, 1000, 2000, :name("Bus"))])
   expect names(phone) == ["Bus"]
   expect names(phone + deletion(1000, 2000)) == ["", ""]
