@@ -442,3 +442,29 @@ test "an older distance still applies where a recording beats the added run" {
                  16:00:00-16:40:00   7,500 m  added by hand on p
     """
 }
+
+test "two adds that hadn't met share a run with a distance for a part of it" {
+  input = """
+    add p amina 16:00-16:40 8000
+    distance p amina 16:00-16:10 2500
+    add coach amina 16:00-16:30 5400
+    show coach
+    """
+  expect play(input) == """
+    p added 8,000 m for amina's 2027-01-05 16:00:00-16:40:00
+    p entered 2,500 m for amina's 2027-01-05 16:00:00-16:10:00
+    coach added 5,400 m for amina's 2027-01-05 16:00:00-16:30:00
+
+    == coach shows ==
+    amina, week of 2027-01-04: 5,400 m
+      2027-01-05 16:00:00-16:30:00   5,400 m
+                 16:00:00-16:30:00   5,400 m  added by hand on coach
+
+    == After all devices have met, they agree ==
+    amina, week of 2027-01-04: 8,100 m
+      2027-01-05 16:00:00-16:40:00   8,100 m
+                 16:00:00-16:10:00   2,500 m  entered by hand on p
+                 16:10:00-16:30:00   3,600 m  added by hand on coach
+                 16:30:00-16:40:00   2,000 m  added by hand on p
+    """
+}

@@ -48,3 +48,34 @@ test "noise lasts until the next noise line" {
     "06:00:00-06:30:00   7,000 m",
   ]
 }
+
+test "a contact that noise defeated is made again, and then outlasts a crash" {
+  input = """
+    record w 06:00-07:00 12000
+    noise 100 seed 1
+    sync w coach
+    show coach
+    noise 0 seed 1
+    sync w coach
+    crash coach
+    show coach
+    """
+  expect plays.play(input) == """
+    w lost contact with coach after 0 entries
+
+    == coach shows ==
+    amina: no runs
+
+    coach crashed, and lost 0 unsaved entries
+
+    == coach shows ==
+    amina, week of 2027-01-04: 12,000 m
+      2027-01-05 06:00:00-07:00:00  12,000 m
+                 06:00:00-07:00:00  12,000 m  w
+
+    == After all devices have met, they agree ==
+    amina, week of 2027-01-04: 12,000 m
+      2027-01-05 06:00:00-07:00:00  12,000 m
+                 06:00:00-07:00:00  12,000 m  w
+    """
+}

@@ -176,3 +176,31 @@ test "rides that another device deleted leave no pause behind" {
                  14:30:00-14:50:00   4,000 m  added by hand on p
     """
 }
+
+test "deleting a paused ride takes the run in its pause, until each leg is trimmed instead" {
+  input = """
+    record w 06:00-07:30 20000
+    record p 05:30-05:50 15000 08:00-08:20 15000
+    delete p amina 05:35
+    sync w p
+    show w
+    undo w amina p 1
+    delete w amina 05:30-05:50
+    delete w amina 08:00-08:20
+    """
+  expect play(input) == """
+    p deleted amina's 2027-01-05 05:30:00-08:20:00
+
+    == w shows ==
+    amina: no runs
+
+    w undid amina's change p 1
+    w deleted amina's 2027-01-05 05:30:00-05:50:00
+    w deleted amina's 2027-01-05 08:00:00-08:20:00
+
+    == After all devices have met, they agree ==
+    amina, week of 2027-01-04: 20,000 m
+      2027-01-05 06:00:00-07:30:00  20,000 m
+                 06:00:00-07:30:00  20,000 m  w
+    """
+}

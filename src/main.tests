@@ -13,6 +13,37 @@ test "the example" with scenarios {
   })
 }
 
+test "a script's file may have comments, blank lines and two watches for a runner" with scenarios {
+  input = """
+    # Two watches and a phone
+
+    watch b amina
+    watch a amina
+    phone p amina
+    day 2027-01-05
+    record b 06:00-07:00 12000
+    record a 06:10-06:20 2100 06:30-06:40 2200  # paused once
+    record p 05:50-07:10 16000
+    """
+  stdout = """
+    == After all devices have met, they agree ==
+    amina, week of 2027-01-04: 16,300 m
+      2027-01-05 05:50:00-07:10:00  16,300 m
+                 05:50:00-06:00:00   2,000 m  p
+                 06:00:00-06:10:00   2,000 m  b
+                 06:10:00-06:20:00   2,100 m  a
+                 06:20:00-06:30:00   2,000 m  b
+                 06:30:00-06:40:00   2,200 m  a
+                 06:40:00-07:00:00   4,000 m  b
+                 07:00:00-07:10:00   2,000 m  p
+
+    """
+  with_tool(() => {
+    scenarios.write_file("two.txt", input)
+    expect run_command("play two.txt") == CommandResult { stdout }
+  })
+}
+
 test "a correction of a run that hasn't arrived is refused, and play goes on" with scenarios {
   input = """
     watch w amina
@@ -58,8 +89,8 @@ test "a bad script plays nothing" with scenarios {
     scenarios.write_file("binary", [u8(0xff)])
     expect run_command("play binary")
       == CommandResult { exit_code: 1, stderr: "onerun: the script isn't UTF-8\n" }
-    expect run_command("play x")
-      == CommandResult { exit_code: 2, stderr: "onerun: \"x\": no such file or folder\n" }
+    expect run_command("play nowhere.txt")
+      == CommandResult { exit_code: 2, stderr: "onerun: \"nowhere.txt\": no such file or folder\n" }
   })
 }
 

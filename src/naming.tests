@@ -217,3 +217,81 @@ test "a name that a device knew of only from an earlier trim outlives its own tr
     "delete coach amina 06:06-06:07",
   ]) == ["06:00:00-06:06:00   1,200 m  Tempo", "06:07:00-06:14:00   1,400 m  Tempo"]
 }
+
+test "a name isn't given over the time that an earlier trim passed it to" {
+  input = """
+    record w 06:00-06:20 4000
+    name w amina 06:05 Tempo
+    record w 06:20-07:00 8000
+    delete w amina 06:00-06:30
+    record w 07:10-07:30 3000
+    name w amina 07:15 Jog
+    add w amina 07:00-07:10 1500
+    show w
+    delete w amina 06:30-06:40
+    """
+  expect play(input) == """
+    w named amina's 2027-01-05 06:00:00-06:20:00 "Tempo"
+    w deleted amina's 2027-01-05 06:00:00-06:30:00
+    w named amina's 2027-01-05 07:10:00-07:30:00 "Jog"
+    w added 1,500 m for amina's 2027-01-05 07:00:00-07:10:00
+
+    == w shows ==
+    amina, week of 2027-01-04: 10,500 m
+      2027-01-05 06:30:00-07:30:00  10,500 m  Tempo + Jog
+                 06:30:00-07:00:00   6,000 m  w
+                 07:00:00-07:10:00   1,500 m  added by hand on w
+                 07:10:00-07:30:00   3,000 m  w
+
+    w deleted amina's 2027-01-05 06:30:00-06:40:00
+
+    == After all devices have met, they agree ==
+    amina, week of 2027-01-04: 8,500 m
+      2027-01-05 06:40:00-07:30:00   8,500 m  Jog
+                 06:40:00-07:00:00   4,000 m  w
+                 07:00:00-07:10:00   1,500 m  added by hand on w
+                 07:10:00-07:30:00   3,000 m  w
+    """
+}
+
+test "a name that the trimming device hadn't heard of stays where it was given" {
+  input = """
+    record w 06:00-07:00 12000
+    sync w coach drop 1
+    name coach amina 06:02 Tempo
+    delete w amina 06:30-06:35
+    """
+  expect play(input) == """
+    w lost contact with coach after 1 entry
+    coach named amina's 2027-01-05 06:00:00-06:05:00 "Tempo"
+    w deleted amina's 2027-01-05 06:30:00-06:35:00
+
+    == After all devices have met, they agree ==
+    amina, week of 2027-01-04: 11,000 m
+      2027-01-05 06:00:00-06:30:00   6,000 m  Tempo
+                 06:00:00-06:30:00   6,000 m  w
+      2027-01-05 06:35:00-07:00:00   5,000 m
+                 06:35:00-07:00:00   5,000 m  w
+    """
+}
+
+test "a trim passes on a name though another device deleted the time that it was given over" {
+  input = """
+    record p 06:00-06:35 7000
+    sync p w
+    name p amina 06:05 Hills
+    record p 06:35-07:00 5000
+    delete w amina 06:05
+    delete p amina 06:10-06:20
+    """
+  expect play(input) == """
+    p named amina's 2027-01-05 06:00:00-06:35:00 "Hills"
+    w deleted amina's 2027-01-05 06:00:00-06:35:00
+    p deleted amina's 2027-01-05 06:10:00-06:20:00
+
+    == After all devices have met, they agree ==
+    amina, week of 2027-01-04: 5,000 m
+      2027-01-05 06:35:00-07:00:00   5,000 m  Hills
+                 06:35:00-07:00:00   5,000 m  p
+    """
+}
