@@ -4,11 +4,10 @@ import ./pieces { Meters, Piece }
 import ./rules
 import ./spans { Second, Span }
 
-// Where a distance came from. The lowest rank is the best.
+// What made a recording. The lowest rank is the best.
 pub table Sensor | rank: Int {
   watch          | 1
   phone          | 2
-  hand           | 3  // An added run has this rank. A distance wins by being a correction.
 }
 
 pub type Change =

@@ -14,7 +14,7 @@ spec fn wants(signed: Signed, ranked: [Remnant], second: Int) -> Bool {
 spec fn wants_from(signed: Signed, source: Source, ranked: [Remnant], second: Int) -> Bool {
   signed.correction.span.covers(second)
     and rules.asks_for(signed, source)
-    and if source.sensor is :hand {
+    and if source.kind is :entered {
       is_under_way(ranked, second) and not is_passed_over(signed, ranked, second)
     } else {
       reaches(ranked, source, second)
@@ -23,8 +23,7 @@ spec fn wants_from(signed: Signed, source: Source, ranked: [Remnant], second: In
 
 spec fn is_passed_over(signed: Signed, ranked: [Remnant], second: Int) -> Bool {
   any added: Source {
-    is_leading_add(ranked, added, second)
-      and rules.had_seen(added.seen, signed.author, signed.number)
+    is_leading_add(ranked, added, second) and rules.was_added_after(added, signed.id())
   }
 }
 
@@ -181,7 +180,7 @@ pub proof fn offered_seconds_count(
         is_passed_over(signed, ranked, second)
           or wants_from(
             signed,
-            Source { device: signed.author, sensor: :hand, number: signed.number },
+            Source { device: signed.author, number: signed.number, kind: :entered },
             ranked,
             second,
           )
@@ -294,10 +293,10 @@ fn entered(signed: Signed, meters: Meters, ranked: [Remnant], leading: [Stretch]
 
   claim every second: Second { wants(signed, ranked, second) == counts(result, second) }
 
-  source = Source { device: signed.author, sensor: :hand, number: signed.number }
+  source = Source { device: signed.author, number: signed.number, kind: :entered }
   piece = Piece { span: signed.correction.span, meters }
   replaced = leading.filter_map(added => {
-    is_newer = added.span.overlaps(piece.span) and added.source.seen.has(signed.id())
+    is_newer = added.span.overlaps(piece.span) and added.source.was_added_after(signed.id())
     if is_newer { added.span } else { none }
   })
 
@@ -346,7 +345,7 @@ fn preferred(signed: Signed, device: Str, ranked: [Remnant]) -> List<Stretch> {
   var offered = List<Stretch>()
   for remnant in ranked {
     if not remnant.span.overlaps(signed.correction.span) { continue }
-    if remnant.source.device != device or remnant.source.sensor is :hand { continue }
+    if remnant.source.device != device or remnant.source.kind is not :recorded(_) { continue }
     for number, stretch in remnant.stretches {
       invariant every done in remnant.stretches[..number] {
         every second: Second {

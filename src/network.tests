@@ -286,7 +286,7 @@ fn check(nodes: [Node], runners: List<Text>, moves: [Move]) {
       :deleted(gone, _) = deletion.fact else continue
       for stretch in agreed.stretches {
         filled = gone.intersection(stretch.span) else continue
-        expect stretch.source.sensor is :hand
+        expect stretch.source.kind is :added(_, _) | :entered
         expect standing.any(entry => {
           entry.fact is :added(_, run, seen)
             and run.span.contains(filled)

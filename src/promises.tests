@@ -133,7 +133,7 @@ test "only a run added by a device that held a deletion can fill its time" (seed
 
         // A distance may stand in for the added run that it corrects.
         source = stretch.source
-        expect source.sensor is :hand
+        expect source.kind is :added(_, _) | :entered
         expect fillers.any(add => {
           not source.is_added() or (add.device, add.number) == (source.device, source.number)
         })

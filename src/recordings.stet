@@ -1,25 +1,36 @@
 // Puts pieces back together as recordings. An added run is a recording of one piece.
 part proofs/recordings
 
-import ./entries { Entry, Seen, Sensor }
+import ./entries { Entry, EntryId, Seen, Sensor }
 import ./pieces { Piece }
 import ./rules { has_piece, measure_in }
 import ./spans { Second, Span }
 
-// Identifies one recording, or one distance entered by hand. Only an added run has a stamp, or has
-// seen anything.
-pub data Source {
-  device: Text,
-  sensor: Sensor,
-  number: Size,
-  stamp: Size? = none,
-  seen: Seen = Seen {},
+pub type SourceKind =
+  | recorded(Sensor)
+  | added(stamp: Size, seen: Seen)  // A run that was added by hand, and what its device held.
+  | entered                         // A distance that was entered by hand.
+
+// Identifies where some meters came from.
+pub data Source { device: Text, number: Size, kind: SourceKind }
+
+pub fn Source.is_added(self) -> Bool { @kind is :added(_, _) }
+
+// Whether this is a run that was added by a device that held the entry.
+pub fn Source.was_added_after(self, id: EntryId) -> Bool {
+  claim result == rules.was_added_after(self, id)
+
+  @kind is :added(_, seen) and seen.has(id)
 }
 
-pub fn Source.is_added(self) -> Bool { @stamp is not none }
-
 // The lowest is the best, so the later of two added runs comes first.
-fn Source.rank(self) -> (Int, Int) { (@sensor.rank, -(@stamp else 0)) }
+fn Source.rank(self) -> (Int, Int) {
+  match @kind {
+    :recorded(sensor) => (sensor.rank, 0)
+    :added(stamp, _) => (3, -stamp)
+    :entered => (4, 0)  // A distance wins by being a correction, and never by rank.
+  }
+}
 
 pub fn Source.outranks(self, other: Source) -> Bool {
   claim result == rules.outranks(self, other)
@@ -120,9 +131,11 @@ fn assemble(entries: [Entry]) -> List<Recording> {
 fn piece_in(entry: Entry) -> (Source, Piece, Second)? {
   device = entry.author
   match entry.fact {
-    :recorded(sensor, number, piece, ends_at) => (Source { device, sensor, number }, piece, ends_at)
+    :recorded(sensor, number, piece, ends_at) => {
+      (Source { device, number, kind: :recorded(sensor) }, piece, ends_at)
+    }
     :added(stamp, piece, seen) => {
-      (Source { device, sensor: :hand, number: entry.number, stamp, seen }, piece, piece.span.end)
+      (Source { device, number: entry.number, kind: :added(stamp, seen) }, piece, piece.span.end)
     }
     :deleted(_, _) | :corrected(_) | :undone(_) => none
   }

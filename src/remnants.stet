@@ -117,13 +117,13 @@ fn deleted_from(recording: Recording, deletions: [Deletion]) -> List<Span> {
     result.has(span) == any deletion in deletions {
       deletion.span == span
         and span.overlaps(recording.span)
-        and not rules.had_seen(recording.source.seen, deletion.id.author, deletion.id.number)
+        and not rules.was_added_after(recording.source, deletion.id)
     }
   }
 
   deletions.filter_map(deletion => {
     if not deletion.span.overlaps(recording.span) { return none }
-    if recording.source.seen.has(deletion.id) { none } else { deletion.span }
+    if recording.source.was_added_after(deletion.id) { none } else { deletion.span }
   })
 }
 

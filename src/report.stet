@@ -82,9 +82,12 @@ fn columns(times: Str, meters: Str, source: Str) -> Text {
 
 fn origin(stretch: Stretch) -> Text {
   device = stretch.source.device
-  if stretch.source.is_added() { return "added by hand on {device}" }
-  if stretch.source.sensor is :hand { return "entered by hand on {device}" }
-  if stretch.chosen_by is some(chooser) { "{device}, preferred on {chooser}" } else { device }
+  match stretch.source.kind {
+    :recorded(_) if stretch.chosen_by is some(chooser) => "{device}, preferred on {chooser}"
+    :recorded(_) => device
+    :added(_, _) => "added by hand on {device}"
+    :entered => "entered by hand on {device}"
+  }
 }
 
 pub fn change_lines(changes: [Listed]) -> List<Text> {

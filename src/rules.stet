@@ -15,9 +15,11 @@ pub spec fn is_change_of(fact: Fact, span: Span) -> Bool {
     or (fact is :corrected(correction) and correction.span == span)
 }
 
-pub spec fn undoes(undo: Entry, change: Entry) -> Bool {
-  undo.fact == :undone(EntryId { author: change.author, number: change.number })
+pub spec fn id_of(entry: Entry) -> EntryId {
+  EntryId { author: entry.author, number: entry.number }
 }
+
+pub spec fn undoes(undo: Entry, change: Entry) -> Bool { undo.fact == :undone(id_of(change)) }
 
 pub spec fn is_undone(held: [Entry], entry: Entry) -> Bool {
   is_change(entry.fact) and any undo in held { undoes(undo, entry) }
@@ -33,12 +35,12 @@ pub data Measure { source: Source, piece: Piece }
 // The piece that an entry records or adds. So below, an added run is one of the recordings.
 pub spec fn measure_in(entry: Entry) -> Measure? {
   if entry.fact is :added(stamp, whole, seen) {
-    source = Source { device: entry.author, sensor: :hand, number: entry.number, stamp, seen }
+    source = Source { device: entry.author, number: entry.number, kind: :added(stamp, seen) }
     return Measure { source, piece: whole }
   }
 
   :recorded(sensor, number, piece, _) = entry.fact else return none
-  Measure { source: Source { device: entry.author, sensor, number }, piece }
+  Measure { source: Source { device: entry.author, number, kind: :recorded(sensor) }, piece }
 }
 
 pub spec fn has_piece(held: [Entry], source: Source, piece: Piece) -> Bool {
@@ -55,12 +57,17 @@ pub spec fn had_seen(seen: Seen, author: Text, number: Int) -> Bool {
   any next in seen.next { next.author == author and number < next.number }
 }
 
+// It's a run that was added by a device that held this entry.
+pub spec fn was_added_after(source: Source, id: EntryId) -> Bool {
+  source.kind is :added(_, seen) and had_seen(seen, id.author, id.number)
+}
+
 // A deletion applies to every recording, but for a run that was added by a device that held it.
 pub spec fn is_deleted_from(held: [Entry], source: Source, second: Int) -> Bool {
   any entry in held {
     entry.fact is :deleted(span, _)
       and span.start <= second < span.end
-      and not had_seen(source.seen, entry.author, entry.number)
+      and not was_added_after(source, id_of(entry))
   }
 }
 
@@ -117,9 +124,13 @@ pub spec fn is_live(held: [Entry], source: Source, piece: Piece) -> Bool {
 // A watch beats a phone, and both beat an added run. The later of two added runs wins. Otherwise,
 // between two of a kind, the name that sorts first does.
 pub spec fn outranks(one: Source, other: Source) -> Bool {
-  if one.sensor != other.sensor { return one.sensor is :watch or other.sensor is :hand }
-  (ones, others) = (one.stamp else 0, other.stamp else 0)
-  if ones == others { one.device < other.device } else { ones > others }
+  match (one.kind, other.kind) {
+    (:recorded(ones), :recorded(others)) if ones != others => ones is :watch
+    (:added(ones, _), :added(others, _)) if ones != others => ones > others
+    (:recorded(_), :added(_, _) | :entered) | (:added(_, _), :entered) => true
+    (:added(_, _) | :entered, :recorded(_)) | (:entered, :added(_, _)) => false
+    else => one.device < other.device
+  }
 }
 
 pub spec fn has_correction(held: [Entry], signed: Signed) -> Bool {
@@ -137,8 +148,9 @@ pub spec fn is_later(one: Signed, other: Signed) -> Bool {
 
 pub spec fn asks_for(signed: Signed, source: Source) -> Bool {
   match signed.correction.change {
-    :prefer(device) => source.device == device and source.sensor is :watch | :phone
-    :distance(_) => source == Source { device: signed.author, sensor: :hand, number: signed.number }
+    :prefer(device) => source.device == device and source.kind is :recorded(_)
+    :distance(_) => source
+      == Source { device: signed.author, number: signed.number, kind: :entered }
     :name(_) => false
   }
 }
@@ -187,8 +199,7 @@ pub spec fn was_entered(held: [Entry], source: Source, piece: Piece) -> Bool {
 // The best-ranked source of this second is a run that was added by a device that held the distance.
 pub spec fn is_passed_over(held: [Entry], distance: Signed, second: Int) -> Bool {
   any added: Source {
-    added.is_added()
-      and had_seen(added.seen, distance.author, distance.number)
+    was_added_after(added, distance.id())
       and has_second(held, added, second)
       and every other: Source {
         not (has_second(held, other, second) and outranks(other, added))
@@ -202,7 +213,7 @@ pub spec fn applies(held: [Entry], signed: Signed, source: Source, second: Int) 
   has_correction(held, signed)
     and signed.correction.span.start <= second < signed.correction.span.end
     and asks_for(signed, source)
-    and if source.sensor is :hand {
+    and if source.kind is :entered {
       is_under_way(held, second) and not is_passed_over(held, signed, second)
     } else {
       has_second(held, source, second)

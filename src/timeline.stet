@@ -61,9 +61,7 @@ spec fn lose_no_live_second(held: [Entry], stretches: [Stretch]) -> Bool {
 // A run was added over this second, by a device that held the deletion.
 spec fn is_filled(held: [Entry], deletion: Entry, second: Int) -> Bool {
   any source: Source {
-    source.is_added()
-      and rules.belongs_to(held, source, second)
-      and rules.had_seen(source.seen, deletion.author, deletion.number)
+    rules.was_added_after(source, rules.id_of(deletion)) and rules.belongs_to(held, source, second)
   }
 }
 
@@ -203,7 +201,7 @@ pub proof fn added_run_counts(held: [Entry], entry: Entry, stamp: Size, run: Pie
 
   claim every second in run.span.start..run.span.end { counts(merge(held).stretches, second) }
 
-  source = Source { device: entry.author, sensor: :hand, number: entry.number, stamp, seen }
+  source = Source { device: entry.author, number: entry.number, kind: :added(stamp, seen) }
   prove every piece: Piece {
     rules.has_piece(rules.standing(held), source, piece) == (piece == run)
   }
@@ -213,8 +211,7 @@ pub proof fn added_run_counts(held: [Entry], entry: Entry, stamp: Size, run: Pie
 
 // No added run takes a second from a watch or a phone, whatever is corrected.
 pub proof fn recording_beats_added_run(held: [Entry], recorded: Source, second: Second) {
-  require recorded.sensor is :watch | :phone,
-    rules.has_second(rules.standing(held), recorded, second)
+  require recorded.kind is :recorded(_), rules.has_second(rules.standing(held), recorded, second)
   claim every stretch in merge(held).stretches {
     not (stretch.span.covers(second) and stretch.source.is_added())
   }
