@@ -46,10 +46,11 @@ fn reach_of_names(trim: Trim) -> Span {
   reach
 }
 
-// The pieces of a recording are booked together, under its number, and each change by itself.
+// The pieces of a recording are booked together, under the id of its first, and each change by
+// itself.
 pub fn subject_of(entry: Entry) -> EntryId {
-  number = if entry.fact is :recorded(_, recording, _, _) { recording } else { entry.number }
-  EntryId { author: entry.author, number }
+  position = if entry.fact is :recorded(_, recording, _, _) { recording } else { entry.position }
+  EntryId { author: entry.author, position }
 }
 
 // A subject's entries are among its author's from `first` to `last`.
@@ -61,7 +62,7 @@ pub spec fn is_booked(calendar: Calendar, entry: Entry) -> Bool {
   entry.fact is :undone(_)
     or (calendar.get(subject_of(entry)) is some(booking)
       and lies_in(entry.fact, booking.reach.start, booking.reach.end)
-      and booking.first <= entry.number <= booking.last)
+      and booking.first <= entry.position <= booking.last)
 }
 
 pub fn book(edit calendar: Calendar, entry: Entry) {
@@ -73,13 +74,13 @@ pub fn book(edit calendar: Calendar, entry: Entry) {
   reach = reach_of(entry.fact) else return
   edit booking = calendar.get_or_insert(subject_of(entry), Booking {
     reach,
-    first: entry.number,
-    last: entry.number,
+    first: entry.position,
+    last: entry.position,
   })
 
   booking.reach = booking.reach.hull(reach)
-  booking.first = min(booking.first, entry.number)
-  booking.last = max(booking.last, entry.number)
+  booking.first = min(booking.first, entry.position)
+  booking.last = max(booking.last, entry.position)
 }
 
 // Unlike a span, it may be empty.

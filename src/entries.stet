@@ -19,16 +19,16 @@ pub type Change =
 pub data Correction { stamp: Int, span: Span, change: Change }
 
 // Which of a runner's entries is meant.
-pub data EntryId { author: Text, number: Size }
+pub data EntryId { author: Text, position: Size }
 
 // The entries that a device held at some moment. It has each author's from 0 with none missing, so
 // it's enough to give the next of each.
 pub data Seen { next: List<EntryId> = [] }
 
 pub fn Seen.has(self, id: EntryId) -> Bool {
-  claim result == rules.had_seen(self, id.author, id.number)
+  claim result == rules.had_seen(self, id.author, id.position)
 
-  @next.any(next => next.author == id.author and id.number < next.number)
+  @next.any(next => next.author == id.author and id.position < next.position)
 }
 
 // A name that's on a run, and the time that it was given over. `parts` is the time that trims have
@@ -39,7 +39,7 @@ pub data Passed { name: EntryId, given: Span, parts: List<Span> }
 pub data Trim { run: Span, names: List<Passed>, seen: Seen }
 
 pub type Fact =
-  // `recording` is the number of the recording's first entry. Every piece says when the whole
+  // `recording` is the position of the recording's first entry. Every piece says when the whole
   // recording ends, so a device that holds any of them can tell whether more are coming.
   | recorded(sensor: Sensor, recording: Size, piece: Piece, ends_at: Second)
   // A whole run that nothing recorded. `stamp` is above that of every one that the author had seen.
@@ -60,16 +60,16 @@ pub fn Fact.changed_span(self) -> Span? {
   }
 }
 
-// Each device numbers its own entries about a runner from 0, so no two share an author and a
-// number.
-pub data Entry { author: Text, number: Size, fact: Fact }
+// `position` is the entry's place among its author's entries about the runner, from 0, so no two
+// share an id. It's never shown, unlike a change's number, which counts only changes and from 1.
+pub data Entry { author: Text, position: Size, fact: Fact }
 
-pub fn Entry.id(self) -> EntryId { EntryId { author: @author, number: @number } }
+pub fn Entry.id(self) -> EntryId { EntryId { author: @author, position: @position } }
 
-pub spec fn are_numbered_apart(held: [Entry]) -> Bool {
+pub spec fn have_distinct_ids(held: [Entry]) -> Bool {
   every j in 0..held.size {
     every i in 0..j {
-      held[i].author != held[j].author or held[i].number != held[j].number
+      held[i].author != held[j].author or held[i].position != held[j].position
     }
   }
 }
@@ -134,9 +134,9 @@ pub fn deletions(entries: [Entry]) -> List<Deletion> {
 }
 
 // A correction, and the entry that it came from.
-pub data Signed { author: Text, number: Size, correction: Correction }
+pub data Signed { author: Text, position: Size, correction: Correction }
 
-pub fn Signed.id(self) -> EntryId { EntryId { author: @author, number: @number } }
+pub fn Signed.id(self) -> EntryId { EntryId { author: @author, position: @position } }
 
 pub spec fn are_corrections_of(held: [Entry], found: [Signed]) -> Bool {
   every signed: Signed { found.has(signed) == rules.has_correction(held, signed) }
@@ -162,7 +162,7 @@ pub fn corrections(entries: [Entry]) -> List<Signed> {
     }
 
     if entry.fact is :corrected(correction) {
-      found.push(Signed { author: entry.author, number: entry.number, correction })
+      found.push(Signed { author: entry.author, position: entry.position, correction })
     }
   }
 

@@ -1,7 +1,7 @@
 // The entries that a device holds about one runner. It has each author's from 0 with none missing,
 // so a count for each author says exactly what it holds.
 import ./calendar { Booking, Calendar, Window }
-import ./entries { Entry, EntryId, Fact, Seen, are_numbered_apart }
+import ./entries { Entry, EntryId, Fact, Seen, have_distinct_ids }
 import ./rules
 import ./spans { Second, Span }
 
@@ -39,10 +39,10 @@ pub type Ledger {
 pub fn Ledger.new() -> Ledger { Ledger { by_author: Map() } }
 
 pub spec fn Ledger.holds(self, entry: Entry) -> Bool {
-  @by_author.get(entry.author) is some(facts) and facts.get(entry.number) == entry.fact
+  @by_author.get(entry.author) is some(facts) and facts.get(entry.position) == entry.fact
 }
 
-// How many of this author's entries it holds, which is also the number of the next.
+// How many of this author's entries it holds, which is also the position of the next.
 pub fn Ledger.count(self, author: Str) -> Size {
   if @by_author.get(author) is some(facts) { facts.size } else { 0 }
 }
@@ -57,15 +57,15 @@ pub fn Ledger.counts(self) -> Counts {
 
 pub fn Ledger.seen(self) -> Seen {
   claim every id: EntryId {
-    rules.had_seen(result, id.author, id.number) == (id.number < @count(id.author))
+    rules.had_seen(result, id.author, id.position) == (id.position < @count(id.author))
   }
 
-  Seen { next: @by_author.map((author, facts) => EntryId { author, number: facts.size }) }
+  Seen { next: @by_author.map((author, facts) => EntryId { author, position: facts.size }) }
 }
 
 // Takes an entry only if it's its author's next, so that a repeat or one out of turn does nothing.
 pub fn Ledger.accept(edit self, entry: Entry) -> Bool {
-  claim result == (entry.number == (old self).count(entry.author))
+  claim result == (entry.position == (old self).count(entry.author))
   claim if not result { identical(self, old self) }
   claim if result { @by_author[entry.author].last() == entry.fact }
   claim every author, facts in old @by_author { facts.is_prefix_of(@by_author[author]) }
@@ -78,7 +78,7 @@ pub fn Ledger.accept(edit self, entry: Entry) -> Bool {
       == (old self).count(author) + if result and author == entry.author { 1 } else { 0 }
   }
 
-  if entry.number != @count(entry.author) { return false }
+  if entry.position != @count(entry.author) { return false }
   @by_author.get_or_insert(entry.author, []).push(entry.fact)
   calendar.book(edit @bookings, entry)
   match entry.fact {
@@ -96,13 +96,13 @@ pub fn Ledger.next_for(self, theirs: Counts) -> Entry? {
   claim (result is none)
     == every author, facts in @by_author { facts.size <= (theirs.get(author) else 0) }
   claim if result is some(entry) {
-    entry.number == (theirs.get(entry.author) else 0)
-      and @by_author[entry.author][entry.number] == entry.fact
+    entry.position == (theirs.get(entry.author) else 0)
+      and @by_author[entry.author][entry.position] == entry.fact
   }
 
   for author, facts in @by_author {
-    number = theirs.get(author) else 0
-    if facts.get(number) is some(fact) { return Entry { author, number, fact } }
+    position = theirs.get(author) else 0
+    if facts.get(position) is some(fact) { return Entry { author, position, fact } }
   }
 
   none
@@ -110,7 +110,7 @@ pub fn Ledger.next_for(self, theirs: Counts) -> Entry? {
 
 pub fn Ledger.entries(self) -> List<Entry> {
   claim every entry: Entry { result.has(entry) == @holds(entry) }
-  claim are_numbered_apart(result)
+  claim have_distinct_ids(result)
 
   var held = List<Entry>()
   for author, facts in @by_author {
@@ -119,16 +119,16 @@ pub fn Ledger.entries(self) -> List<Entry> {
     }
 
     spec before = held
-    for number, fact in facts {
+    for position, fact in facts {
       invariant every entry: Entry {
         held.has(entry)
           == (before.has(entry)
-            or (@holds(entry) and entry.author == author and entry.number < number))
+            or (@holds(entry) and entry.author == author and entry.position < position))
       }
 
-      invariant are_numbered_apart(held)
+      invariant have_distinct_ids(held)
 
-      held.push(Entry { author, number, fact })
+      held.push(Entry { author, position, fact })
     }
   }
 
@@ -143,7 +143,7 @@ pub fn Ledger.is_undone(self, change: EntryId) -> Bool {
 
 // The recordings and the standing changes that can bear on a run at this second.
 pub fn Ledger.near(self, second: Second) -> List<Entry> {
-  claim are_numbered_apart(result)
+  claim have_distinct_ids(result)
   claim any window: Window {
     window.start <= second <= window.end and @has_within(window, result)
   }
@@ -177,8 +177,8 @@ pub spec fn Ledger.has_within(self, window: Window, found: [Entry]) -> Bool {
 
 // The entries that are near a second have the same run there as all of them do.
 pub proof fn near_is_enough(ledger: Ledger, held: [Entry], near: [Entry], second: Second) {
-  require are_numbered_apart(held), every entry: Entry { held.has(entry) == ledger.holds(entry) }
-  require are_numbered_apart(near)
+  require have_distinct_ids(held), every entry: Entry { held.has(entry) == ledger.holds(entry) }
+  require have_distinct_ids(near)
   require any window: Window {
     window.start <= second <= window.end and ledger.has_within(window, near)
   }
@@ -200,20 +200,22 @@ pub proof fn near_is_enough(ledger: Ledger, held: [Entry], near: [Entry], second
 
 fn Ledger.standing_in(self, subject: EntryId, booking: Booking) -> List<Entry> {
   proved require @bookings.get(subject) == booking
-  claim are_numbered_apart(result)
+  claim have_distinct_ids(result)
   claim every entry: Entry {
     result.has(entry) == (@has_standing(entry) and calendar.subject_of(entry) == subject)
   }
 
   facts = @by_author[subject.author]
   var found = List<Entry>()
-  for number in booking.first..booking.last + 1 {
+  for position in booking.first..booking.last + 1 {
     invariant every done: Entry {
       found.has(done)
-        == (@has_standing(done) and calendar.subject_of(done) == subject and done.number < number)
+        == (@has_standing(done)
+          and calendar.subject_of(done) == subject
+          and done.position < position)
     }
 
-    entry = Entry { author: subject.author, number, fact: facts[number] }
+    entry = Entry { author: subject.author, position, fact: facts[position] }
     if calendar.subject_of(entry) == subject and entry.stands(@undone.has(entry.id())) {
       found.push(entry)
     }
@@ -228,9 +230,9 @@ pub data Listed { entry: Entry, number: Int, span: Span, undone_by: Text? }
 
 // The entry is a change, and these are its span and its number among the author's facts.
 spec fn is_listed_from(facts: [Fact], listed: Listed) -> Bool {
-  facts.get(listed.entry.number) == listed.entry.fact
+  facts.get(listed.entry.position) == listed.entry.fact
     and rules.is_change_of(listed.entry.fact, listed.span)
-    and listed.number == 1 + facts[..listed.entry.number].count(fact => rules.is_change(fact))
+    and listed.number == 1 + facts[..listed.entry.position].count(fact => rules.is_change(fact))
 }
 
 pub spec fn Ledger.lists(self, listed: Listed) -> Bool {
@@ -271,9 +273,9 @@ pub fn Ledger.changes(self) -> List<Listed> {
 
 pub spec fn Ledger.numbers(self, id: EntryId, number: Int) -> Bool {
   @by_author.get(id.author) is some(facts)
-    and facts.get(id.number) is some(fact)
+    and facts.get(id.position) is some(fact)
     and rules.is_change(fact)
-    and number == 1 + facts[..id.number].count(done => rules.is_change(done))
+    and number == 1 + facts[..id.position].count(done => rules.is_change(done))
 }
 
 pub proof fn numbered_change_is_listed(held: Ledger, id: EntryId, number: Int) {
@@ -282,14 +284,19 @@ pub proof fn numbered_change_is_listed(held: Ledger, id: EntryId, number: Int) {
     held.lists(listed) and listed.entry.id() == id and listed.number == number
   }
 
-  entry = Entry { author: id.author, number: id.number, fact: held.by_author[id.author][id.number] }
+  entry = Entry {
+    author: id.author,
+    position: id.position,
+    fact: held.by_author[id.author][id.position],
+  }
+
   undoers = held.by_author.keys().filter(author => held.by_author[author].has(:undone(id)))
   prove every undo: Entry {
     if held.holds(undo) and rules.undoes(undo, entry) { undoers.has(undo.author) }
   }
 
   if undoers.min() is some(author) and held.by_author[author].find(:undone(id)) is some(at) {
-    prove held.holds(Entry { author, number: at, fact: :undone(id) })
+    prove held.holds(Entry { author, position: at, fact: :undone(id) })
   }
 
   prove held.is_first_undoer(entry, undoers.min())
@@ -313,12 +320,12 @@ pub fn Ledger.find_change(self, author: Str, number: Int) -> EntryId? {
   for at, fact in facts {
     invariant count == facts[..at].count(done => rules.is_change(done))
     invariant every listed: Listed {
-      if is_listed_from(facts, listed) and listed.number == number { at <= listed.entry.number }
+      if is_listed_from(facts, listed) and listed.number == number { at <= listed.entry.position }
     }
 
     if fact.changed_span() is none { continue }
     count += 1
-    if count == number { return EntryId { author, number: at } }
+    if count == number { return EntryId { author, position: at } }
   }
 
   none
@@ -332,7 +339,7 @@ spec fn is_listed_by(
 ) -> Bool {
   listed.entry.author == author
     and is_listed_from(facts, listed)
-    and listed.undone_by == undoers.get(EntryId { author, number: listed.entry.number })
+    and listed.undone_by == undoers.get(EntryId { author, position: listed.entry.position })
 }
 
 fn changes_by(author: Str, facts: [Fact], undoers: Map<EntryId, Text>) -> List<Listed> {
@@ -345,7 +352,7 @@ fn changes_by(author: Str, facts: [Fact], undoers: Map<EntryId, Text>) -> List<L
     invariant found.size == facts[..at].count(done => rules.is_change(done))
 
     span = fact.changed_span() else continue
-    entry = Entry { author, number: at, fact }
+    entry = Entry { author, position: at, fact }
     found.push(Listed { entry, number: found.size + 1, span, undone_by: undoers.get(entry.id()) })
   }
 
@@ -362,7 +369,9 @@ pub proof fn numbers_agree(fewer: Ledger, more: Ledger, one: Listed, other: List
   claim (one.number == other.number) == (one.entry == other.entry)
 
   author = one.entry.author
-  prove every number, fact in fewer.by_author[author] { more.holds(Entry { author, number, fact }) }
+  prove every position, fact in fewer.by_author[author] {
+    more.holds(Entry { author, position, fact })
+  }
 
   // So both ledgers count along the same facts.
   prove fewer.by_author[author].is_prefix_of(more.by_author[author])
@@ -371,5 +380,5 @@ pub proof fn numbers_agree(fewer: Ledger, more: Ledger, one: Listed, other: List
 
 proof fn numbers_rise(facts: [Fact], one: Listed, other: Listed) {
   require is_listed_from(facts, one), is_listed_from(facts, other)
-  claim if one.entry.number < other.entry.number { one.number < other.number }
+  claim if one.entry.position < other.entry.position { one.number < other.number }
 }

@@ -180,7 +180,7 @@ pub proof fn offered_seconds_count(
         is_passed_over(signed, ranked, second)
           or wants_from(
             signed,
-            Source { device: signed.author, number: signed.number, kind: :entered },
+            Source { device: signed.author, position: signed.position, kind: :entered },
             ranked,
             second,
           )
@@ -293,7 +293,7 @@ fn entered(signed: Signed, meters: Meters, ranked: [Remnant], leading: [Stretch]
 
   claim every second: Second { wants(signed, ranked, second) == counts(result, second) }
 
-  source = Source { device: signed.author, number: signed.number, kind: :entered }
+  source = Source { device: signed.author, position: signed.position, kind: :entered }
   piece = Piece { span: signed.correction.span, meters }
   replaced = leading.filter_map(added => {
     is_newer = added.span.overlaps(piece.span) and added.source.was_added_after(signed.id())
@@ -346,8 +346,8 @@ fn preferred(signed: Signed, device: Str, ranked: [Remnant]) -> List<Stretch> {
   for remnant in ranked {
     if not remnant.span.overlaps(signed.correction.span) { continue }
     if remnant.source.device != device or remnant.source.kind is not :recorded(_) { continue }
-    for number, stretch in remnant.stretches {
-      invariant every done in remnant.stretches[..number] {
+    for at, stretch in remnant.stretches {
+      invariant every done in remnant.stretches[..at] {
         every second: Second {
           if done.span.covers(second) and signed.correction.span.covers(second) {
             counts(offered, second)

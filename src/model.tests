@@ -32,15 +32,15 @@ type Drawn =
 data Draw { author: Author, start: Start, length: Length, what: Drawn }
 
 // One draw, with what the model needs to know about it.
-data Item { author: Text, number: Size, start: Int, end: Int, what: Drawn }
+data Item { author: Text, position: Size, start: Int, end: Int, what: Drawn }
 
 fn items_of(draws: [Draw]) -> List<Item> {
-  List.filled_by(draws.size, number => {
-    draw = draws[number]
+  List.filled_by(draws.size, position => {
+    draw = draws[position]
     start = earliest + draw.start * step
     Item {
       author: draw.author.name,
-      number,
+      position,
       start,
       end: start + draw.length * step,
       what: draw.what,
@@ -55,7 +55,7 @@ fn Item.entry(self) -> Entry {
       piece(sensor, @start, @end, meters, recording, to_come * step)
     }
     :add(stamp, meters, heard) => {
-      next = heard.map(author => EntryId { author: author.name, number: @number })
+      next = heard.map(author => EntryId { author: author.name, position: @position })
       added(stamp, @start, @end, meters, Seen { next })
     }
     :delete => :deleted(span(@start, @end), none)
@@ -64,7 +64,7 @@ fn Item.entry(self) -> Entry {
     :name(stamp, word) => correction(stamp, @start, @end, :name(word.name))
   }
 
-  Entry { author: @author, number: @number, fact }
+  Entry { author: @author, position: @position, fact }
 }
 
 fn Item.has(self, second: Int) -> Bool { @start <= second < @end }
@@ -85,7 +85,7 @@ fn Item.meters_at(self, second: Int) -> Int {
 fn is_same_recording(one: Item, other: Item) -> Bool {
   match (one.what, other.what) {
     (:record(x, m, _, _), :record(y, n, _, _)) => one.author == other.author and x == y and m == n
-    else => one.number == other.number
+    else => one.position == other.position
   }
 }
 
@@ -97,7 +97,7 @@ fn reach(items: [Item], item: Item) -> (Int, Int) {
 
 fn Item.had_held(self, other: Item) -> Bool {
   @what is :add(_, _, heard)
-    and other.number < @number
+    and other.position < @position
     and heard.any(author => author.name == other.author)
 }
 
@@ -144,7 +144,7 @@ fn is_suppressed(items: [Item], item: Item) -> Bool {
 fn best(items: [Item], pieces: [Item]) -> Item? {
   pieces.min_by(item => {
     begun = items.find_where(other => is_same_recording(item, other))
-    (item.what is not :record(true, _, _, _), item.author[..], begun else -1, item.number)
+    (item.what is not :record(true, _, _, _), item.author[..], begun else -1, item.position)
   })
 }
 
@@ -194,13 +194,13 @@ fn names_between(items: [Item], start: Int, end: Int) -> List<Text> {
 
     latest_first = here.sorted_by(((stamp, item, _)) => (-stamp, item.author[..]))
     for place, (_, item, word) in latest_first {
-      if place == 0 { leading.push((item.number, word)) } else { _ = beaten.add(item.number) }
+      if place == 0 { leading.push((item.position, word)) } else { _ = beaten.add(item.position) }
     }
   }
 
   var names = List<Text>()
-  for (number, word) in leading {
-    if not beaten.has(number) { names.push_unique(word.name) }
+  for (position, word) in leading {
+    if not beaten.has(position) { names.push_unique(word.name) }
   }
 
   names
@@ -256,7 +256,11 @@ test "with undos, they match a model that never hears of the undone changes" (
   for at, item in items_of(draws.map(((draw, _)) => draw)) {
     held.push(item.entry())
     if draws[at].1 is some(undoer) and item.what is not :record(_, _, _, _) {
-      held.push(Entry { author: undoer.name, number: draws.size + at, fact: undo(item.author, at) })
+      held.push(Entry {
+        author: undoer.name,
+        position: draws.size + at,
+        fact: undo(item.author, at),
+      })
     } else {
       kept.push(item)
     }

@@ -5,7 +5,7 @@ import ./rules { is_later }
 import ./spans { Span }
 
 spec fn is_passed(signed: Signed, heir: Passed) -> Bool {
-  heir.name.author == signed.author and heir.name.number == signed.number
+  heir.name.author == signed.author and heir.name.position == signed.position
 }
 
 // It's a name that was given over the run or passed to it, though it may not show.

@@ -45,7 +45,7 @@ fn Device.count(self, runner: Str, author: Str) -> Size {
 }
 
 fn Device.wrote(edit self, runner: Str, fact: Fact) {
-  entry = Entry { author: @node.name, number: @count(runner, @node.name), fact }
+  entry = Entry { author: @node.name, position: @count(runner, @node.name), fact }
   @known.push(Known { runner, entry })
   @saved = @known.size
 }
@@ -70,7 +70,7 @@ fn Device.add(edit self, runner: Str, run: Piece) {
   stamps = @about(runner).map(entry => if entry.fact is :added(stamp, _, _) { stamp } else { 0 })
   next = @about(runner)
     .group_by(entry => copy entry.author)
-    .map((author, theirs) => EntryId { author, number: theirs.size })
+    .map((author, theirs) => EntryId { author, position: theirs.size })
   @wrote(runner, :added((stamps.max() else 0) + 1, run, Seen { next }))
 
   // Whatever was added before, the device that added a run shows no other added run in its place.
@@ -78,7 +78,7 @@ fn Device.add(edit self, runner: Str, run: Piece) {
   mine = @count(runner, @node.name) - 1
   for stretch in shown.stretches.filter(each => each.span.overlaps(run.span)) {
     if stretch.source.is_added() {
-      expect (stretch.source.device, stretch.source.number) == (@node.name, mine)
+      expect (stretch.source.device, stretch.source.position) == (@node.name, mine)
     }
   }
 }
@@ -108,7 +108,9 @@ fn Device.correct(edit self, runner: Str, second: Int, what: Edit) {
 }
 
 fn undoers(held: [Entry], change: Entry) -> List<Text> {
-  held.filter(entry => entry.fact == undo(change.author, change.number)).map(entry => entry.author)
+  held
+    .filter(entry => entry.fact == undo(change.author, change.position))
+    .map(entry => entry.author)
 }
 
 fn Device.undo(edit self, runner: Str, author: Str, number: Int) {
@@ -119,12 +121,12 @@ fn Device.undo(edit self, runner: Str, author: Str, number: Int) {
     expect @node.undo(runner, author, number) fails :already_undone
   } else {
     expect @node.undo(runner, author, number) succeeds
-    @wrote(runner, undo(author, theirs[number - 1].number))
+    @wrote(runner, undo(author, theirs[number - 1].position))
   }
 }
 
 fn Device.receive(edit self, message: Message) -> Message? {
-  if message is :entry(runner, entry) and entry.number == @count(runner, entry.author) {
+  if message is :entry(runner, entry) and entry.position == @count(runner, entry.author) {
     is_anothers = @node.role is :watch(owner) | :phone(owner) and owner != runner
     if not is_anothers { @known.push(Known { runner, entry }) }
   }
@@ -199,8 +201,8 @@ fn Network.make(edit self, move: Move) {
 fn Device.ends_beside(self, runner: Str, entry: Entry) -> List<Int> {
   :recorded(_, recording, _, _) = entry.fact else return []
   @about(runner).filter_map(other => {
-    :recorded(_, number, piece, _) = other.fact else return none
-    if other.author == entry.author and number == recording { Int(piece.span.end) } else { none }
+    :recorded(_, first, piece, _) = other.fact else return none
+    if other.author == entry.author and first == recording { Int(piece.span.end) } else { none }
   })
 }
 

@@ -4,9 +4,7 @@ part proofs/node
 
 import ./arriving
 import ./calendar
-import ./entries {
-  Change, Correction, Entry, EntryId, Fact, Seen, Sensor, Trim, are_numbered_apart,
-}
+import ./entries { Change, Correction, Entry, EntryId, Fact, Seen, Sensor, Trim, have_distinct_ids }
 import ./ledger { Counts, Ledger, Listed, Stamps }
 import ./naming
 import ./pieces { Piece }
@@ -74,10 +72,11 @@ spec fn indexes(ledgers: Map<Text, Ledger>, log: [Filed]) -> Bool {
   }
 }
 
-// Each author's entries about a runner come as 0, 1, 2 and so on, with no number skipped or reused.
+// Each author's entries about a runner come as 0, 1, 2 and so on, with no position skipped or
+// reused.
 spec fn is_in_turn(log: [Filed]) -> Bool {
   every at, filed in log {
-    filed.entry.number == logged_count(log[..at], filed.runner, filed.entry.author)
+    filed.entry.position == logged_count(log[..at], filed.runner, filed.entry.author)
   }
 }
 
@@ -90,7 +89,7 @@ pub type Node {
 }
   claim indexes(@ledgers, @disk + @unsaved), is_in_turn(@disk + @unsaved)
   // A node's own entries are on disk before anyone can ask for them. If a crash lost one, the node
-  // would give its number to another entry, and devices would disagree for good.
+  // would give its position to another entry, and devices would disagree for good.
   claim every filed in @unsaved { filed.entry.author != @name }
   claim every method { (old @disk).is_prefix_of(@disk) }
 
@@ -115,7 +114,7 @@ spec fn Node.just_saved(self, runner: Str, fact: Fact) -> Bool {
 
 pub fn Node.entries(self, runner: Str) -> List<Entry> {
   claim every entry: Entry { result.has(entry) == @holds(runner, entry) }
-  claim are_numbered_apart(result)
+  claim have_distinct_ids(result)
 
   if @ledgers.get(runner) is some(held) { held.entries() } else { [] }
 }
@@ -204,7 +203,7 @@ spec fn Node.has_recorded(self, leg: Piece, up_to: Int) -> Bool {
 }
 
 spec fn is_part_of(filed: Filed, recording: Int, legs: [Piece]) -> Bool {
-  filed.entry.fact is :recorded(_, number, piece, _) and number == recording and any leg in legs {
+  filed.entry.fact is :recorded(_, first, piece, _) and first == recording and any leg in legs {
     leg.span.contains(piece.span) and piece.meters == leg.meters_in(piece.span)
   }
 }
@@ -218,7 +217,7 @@ pub fn Node.record(edit self, legs: [Piece]) {
   // Every second of every leg is saved, with its share of the meters.
   claim every leg in legs { @has_recorded(leg, leg.span.end) }
 
-  // Nothing else is written, and it's all one recording, under the first number that was unused.
+  // Nothing else is written, and it's all one recording, under the first position that was unused.
   claim every filed in @disk + @unsaved {
     (old @disk + old @unsaved).has(filed)
       or is_part_of(filed, indexed_count(old @ledgers, filed.runner, @name), legs)
@@ -236,13 +235,13 @@ pub fn Node.record(edit self, legs: [Piece]) {
     :tablet => panic("a tablet has nothing to record with")
   }
 
-  recording = @next_number(runner)
+  recording = @next_position(runner)
   ends_at = legs.map(leg => leg.span.end).max() else return
   prove is_last_end(ends_at, legs)
   for leg in legs {
     parts = leg.split()
-    for number, piece in parts {
-      invariant number == 0 or @has_recorded(leg, parts[number - 1].span.end)
+    for at, piece in parts {
+      invariant at == 0 or @has_recorded(leg, parts[at - 1].span.end)
 
       @write(runner, :recorded(sensor, recording, piece, ends_at))
     }
@@ -277,8 +276,8 @@ fn Node.seen(self, runner: Str) -> Seen {
 
 spec fn Node.holds_just(self, runner: Str, seen: Seen) -> Bool {
   every id: EntryId {
-    rules.had_seen(seen, id.author, id.number)
-      == (id.number < indexed_count(@ledgers, runner, id.author))
+    rules.had_seen(seen, id.author, id.position)
+      == (id.position < indexed_count(@ledgers, runner, id.author))
   }
 }
 
@@ -370,7 +369,7 @@ pub fn Node.correct(edit self, runner: Str, target: Target, change: Change) -> S
 // Enough of the runner's entries to show the run at this second as all of them do.
 fn Node.entries_near(self, runner: Str, second: Second) -> List<Entry> {
   claim every held: List<Entry> {
-    if are_numbered_apart(held)
+    if have_distinct_ids(held)
         and (every entry: Entry { held.has(entry) == @holds(runner, entry) }) {
       calendar.agree_at(held, result, second)
     }
@@ -433,7 +432,7 @@ pub fn Node.undo(edit self, runner: Str, author: Str, number: Int) {
   claim if succeeds {
     @disk.size == old @disk.size + old @unsaved.size + 1 and every change: Listed {
       if (old self).lists_as(runner, change, author, number) {
-        @just_saved(runner, :undone(EntryId { author, number: change.entry.number }))
+        @just_saved(runner, :undone(EntryId { author, position: change.entry.position }))
       }
     }
   }
@@ -447,7 +446,7 @@ pub fn Node.undo(edit self, runner: Str, author: Str, number: Int) {
   @write(runner, :undone(id))
 }
 
-fn Node.next_number(self, runner: Str) -> Size {
+fn Node.next_position(self, runner: Str) -> Size {
   if @ledgers.get(runner) is some(held) { held.count(@name) } else { 0 }
 }
 
@@ -457,7 +456,7 @@ fn Node.write(edit self, runner: Str, fact: Fact) {
   claim @disk[..@disk.size - 1] == old @disk + old @unsaved
 
   @save()
-  filed = Filed { runner, entry: Entry { author: @name, number: @next_number(runner), fact } }
+  filed = Filed { runner, entry: Entry { author: @name, position: @next_position(runner), fact } }
   _ = index(edit @ledgers, filed, proof_only(@disk))
   @disk.push(filed)
 }
@@ -465,7 +464,7 @@ fn Node.write(edit self, runner: Str, fact: Fact) {
 // Takes an entry if it's the next for `log`, which is what the ledgers hold so far.
 fn index(edit ledgers: Map<Text, Ledger>, filed: Filed, log: ProofOnly<List<Filed>>) -> Bool {
   proved require indexes(ledgers, log)
-  claim result == (filed.entry.number == logged_count(log, filed.runner, filed.entry.author))
+  claim result == (filed.entry.position == logged_count(log, filed.runner, filed.entry.author))
   claim if result { indexes(ledgers, log + [filed]) } else { indexes(ledgers, log) }
   claim if result and is_in_turn(log) { is_in_turn(log + [filed]) }
 
@@ -486,9 +485,9 @@ spec fn Node.answers(self, runner: Str, theirs: Counts, reply: Message?) -> Bool
   match reply {
     some(:entry(whose, entry)) => whose == runner
       and @holds(runner, entry)
-      and entry.number == (theirs.get(entry.author) else 0)
+      and entry.position == (theirs.get(entry.author) else 0)
     some(:nothing_more(whose)) => whose == runner and every entry: Entry {
-      if @holds(runner, entry) { entry.number < (theirs.get(entry.author) else 0) }
+      if @holds(runner, entry) { entry.position < (theirs.get(entry.author) else 0) }
     }
     else => false
   }
@@ -497,7 +496,7 @@ spec fn Node.answers(self, runner: Str, theirs: Counts, reply: Message?) -> Bool
 spec fn Node.is_ready_for(self, runner: Str, entry: Entry) -> Bool {
   entry.author != @name
     and (@role is :tablet or (@role is :watch(owner) | :phone(owner) and owner == runner))
-    and entry.number == indexed_count(@ledgers, runner, entry.author)
+    and entry.position == indexed_count(@ledgers, runner, entry.author)
 }
 
 // Handles a message, and returns the reply if there is one.

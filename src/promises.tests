@@ -17,7 +17,7 @@ const step = 100
 const moves = 40
 
 // An added run, and what its device held at the time.
-data Added { device: Text, number: Size, held: List<Entry> }
+data Added { device: Text, position: Size, held: List<Entry> }
 
 data History { rng: random.Rng, nodes: List<Node>, added: List<Added> = [], name_count: Int = 0 }
 
@@ -44,8 +44,8 @@ fn History.part_of(edit self, run: Span) -> Span {
 fn History.add(edit self, who: Size, run: Piece) {
   edit device = @nodes[who]
   held = device.entries("amina")
-  number = held.count(entry => entry.author == device.name)
-  @added.push(Added { device: device.name, number, held })
+  position = held.count(entry => entry.author == device.name)
+  @added.push(Added { device: device.name, position, held })
   device.add("amina", run)
 }
 
@@ -126,7 +126,7 @@ test "only a run added by a device that held a deletion can fill its time" (seed
         filled = gone.intersection(stretch.span) else continue
         fillers = history.added.filter(add => {
           add.held.has(deletion) and standing.any(entry => {
-            (entry.author, entry.number) == (add.device, add.number)
+            (entry.author, entry.position) == (add.device, add.position)
               and entry.fact.changed_span()?.contains(filled) == true
           })
         })
@@ -135,7 +135,7 @@ test "only a run added by a device that held a deletion can fill its time" (seed
         source = stretch.source
         expect source.kind is :added(_, _) | :entered
         expect fillers.any(add => {
-          not source.is_added() or (add.device, add.number) == (source.device, source.number)
+          not source.is_added() or (add.device, add.position) == (source.device, source.position)
         })
       }
     }
@@ -170,7 +170,7 @@ fn piece_at(stretches: [Stretch], second: Int) -> Piece? {
 fn History.is_deleted(self, standing: [Entry], from: Entry, second: Int) -> Bool {
   standing.any(deletion => {
     deletion.fact is :deleted(gone, _) and gone.covers(second) and not @added.any(add => {
-      (add.device, add.number) == (from.author, from.number) and add.held.has(deletion)
+      (add.device, add.position) == (from.author, from.position) and add.held.has(deletion)
     })
   })
 }

@@ -12,7 +12,7 @@ pub type SourceKind =
   | entered                         // A distance that was entered by hand.
 
 // Identifies where some meters came from.
-pub data Source { device: Text, number: Size, kind: SourceKind }
+pub data Source { device: Text, position: Size, kind: SourceKind }
 
 pub fn Source.is_added(self) -> Bool { @kind is :added(_, _) }
 
@@ -131,11 +131,15 @@ fn assemble(entries: [Entry]) -> List<Recording> {
 fn piece_in(entry: Entry) -> (Source, Piece, Second)? {
   device = entry.author
   match entry.fact {
-    :recorded(sensor, number, piece, ends_at) => {
-      (Source { device, number, kind: :recorded(sensor) }, piece, ends_at)
+    :recorded(sensor, first, piece, ends_at) => {
+      (Source { device, position: first, kind: :recorded(sensor) }, piece, ends_at)
     }
     :added(stamp, piece, seen) => {
-      (Source { device, number: entry.number, kind: :added(stamp, seen) }, piece, piece.span.end)
+      (
+        Source { device, position: entry.position, kind: :added(stamp, seen) },
+        piece,
+        piece.span.end,
+      )
     }
     :deleted(_, _) | :corrected(_) | :undone(_) => none
   }

@@ -16,7 +16,7 @@ pub spec fn is_change_of(fact: Fact, span: Span) -> Bool {
 }
 
 pub spec fn id_of(entry: Entry) -> EntryId {
-  EntryId { author: entry.author, number: entry.number }
+  EntryId { author: entry.author, position: entry.position }
 }
 
 pub spec fn undoes(undo: Entry, change: Entry) -> Bool { undo.fact == :undone(id_of(change)) }
@@ -35,12 +35,15 @@ pub data Measure { source: Source, piece: Piece }
 // The piece that an entry records or adds. So below, an added run is one of the recordings.
 pub spec fn measure_in(entry: Entry) -> Measure? {
   if entry.fact is :added(stamp, whole, seen) {
-    source = Source { device: entry.author, number: entry.number, kind: :added(stamp, seen) }
+    source = Source { device: entry.author, position: entry.position, kind: :added(stamp, seen) }
     return Measure { source, piece: whole }
   }
 
-  :recorded(sensor, number, piece, _) = entry.fact else return none
-  Measure { source: Source { device: entry.author, number, kind: :recorded(sensor) }, piece }
+  :recorded(sensor, first, piece, _) = entry.fact else return none
+  Measure {
+    source: Source { device: entry.author, position: first, kind: :recorded(sensor) },
+    piece,
+  }
 }
 
 pub spec fn has_piece(held: [Entry], source: Source, piece: Piece) -> Bool {
@@ -53,13 +56,13 @@ pub spec fn is_deleted(held: [Entry], second: Int) -> Bool {
   }
 }
 
-pub spec fn had_seen(seen: Seen, author: Text, number: Int) -> Bool {
-  any next in seen.next { next.author == author and number < next.number }
+pub spec fn had_seen(seen: Seen, author: Text, position: Int) -> Bool {
+  any next in seen.next { next.author == author and position < next.position }
 }
 
 // It's a run that was added by a device that held this entry.
 pub spec fn was_added_after(source: Source, id: EntryId) -> Bool {
-  source.kind is :added(_, seen) and had_seen(seen, id.author, id.number)
+  source.kind is :added(_, seen) and had_seen(seen, id.author, id.position)
 }
 
 // A deletion applies to every recording, but for a run that was added by a device that held it.
@@ -136,7 +139,7 @@ pub spec fn outranks(one: Source, other: Source) -> Bool {
 pub spec fn has_correction(held: [Entry], signed: Signed) -> Bool {
   held.has(Entry {
     author: signed.author,
-    number: signed.number,
+    position: signed.position,
     fact: :corrected(signed.correction),
   })
 }
@@ -150,7 +153,7 @@ pub spec fn asks_for(signed: Signed, source: Source) -> Bool {
   match signed.correction.change {
     :prefer(device) => source.device == device and source.kind is :recorded(_)
     :distance(_) => source
-      == Source { device: signed.author, number: signed.number, kind: :entered }
+      == Source { device: signed.author, position: signed.position, kind: :entered }
     :name(_) => false
   }
 }

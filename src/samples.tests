@@ -32,9 +32,9 @@ pub fn correction(stamp: Int, start: Second, end: Second, change: Change) -> Fac
   :corrected(Correction { stamp, span: span(start, end), change })
 }
 
-pub fn undo(author: Str, number: Size) -> Fact { :undone(EntryId { author, number }) }
+pub fn undo(author: Str, position: Size) -> Fact { :undone(EntryId { author, position }) }
 
-// Numbers the facts as their author would.
+// Gives the facts their positions, as their author would.
 pub fn written_by(author: Str, facts: [Fact]) -> List<Entry> {
-  List.filled_by(facts.size, number => Entry { author, number, fact: facts[number] })
+  List.filled_by(facts.size, position => Entry { author, position, fact: facts[position] })
 }

@@ -110,7 +110,7 @@ pub fn merge(held: [Entry]) -> Timeline {
 fn in_order(take held: List<Entry>) -> List<Entry> {
   claim is_permutation(result, old held), rules.is_by_author(result)
 
-  held.sort_by(entry => (entry.author[..], entry.number))
+  held.sort_by(entry => (entry.author[..], entry.position))
   held
 }
 
@@ -191,17 +191,17 @@ proof fn only_an_overlap_suppresses(held: [Entry], source: Source, reach: Span) 
 // An added run needs no recording. Unless it's undone, or a deletion that its device didn't hold
 // overlaps it, each of its seconds counts, from it or from a better source.
 pub proof fn added_run_counts(held: [Entry], entry: Entry, stamp: Size, run: Piece, seen: Seen) {
-  require entries.are_numbered_apart(held)
+  require entries.have_distinct_ids(held)
   require held.has(entry), entry.fact == :added(stamp, run, seen), not rules.is_undone(held, entry)
   require every other in rules.standing(held) {
     if other.fact is :deleted(span, _) and span.overlaps(run.span) {
-      rules.had_seen(seen, other.author, other.number)
+      rules.had_seen(seen, other.author, other.position)
     }
   }
 
   claim every second in run.span.start..run.span.end { counts(merge(held).stretches, second) }
 
-  source = Source { device: entry.author, number: entry.number, kind: :added(stamp, seen) }
+  source = Source { device: entry.author, position: entry.position, kind: :added(stamp, seen) }
   prove every piece: Piece {
     rules.has_piece(rules.standing(held), source, piece) == (piece == run)
   }
@@ -220,7 +220,7 @@ pub proof fn recording_beats_added_run(held: [Entry], recorded: Source, second: 
 // Devices that hold the same entries get the same timeline, whatever order they hold them in.
 pub proof fn order_is_ignored(mine: [Entry], yours: [Entry]) {
   require is_permutation(mine, yours)
-  require entries.are_numbered_apart(mine)
+  require entries.have_distinct_ids(mine)
   claim merge(mine) == merge(yours)
 
   only_standing_counts(mine, yours)
@@ -229,7 +229,7 @@ pub proof fn order_is_ignored(mine: [Entry], yours: [Entry]) {
 // A device shows just what it would if an undone change and its undos had never been written. So
 // that change has no effect, and no other is taken back with it.
 pub proof fn undo_takes_back_one_change(held: [Entry], change: Entry, undo: Entry, rest: [Entry]) {
-  require entries.are_numbered_apart(held)
+  require entries.have_distinct_ids(held)
   require held.has(change), rules.is_change(change.fact), held.has(undo), rules.undoes(undo, change)
   require rest == held.filter(entry => entry != change and not rules.undoes(entry, change))
   claim merge(held) == merge(rest)
@@ -256,7 +256,7 @@ proof fn only_an_add_fills(held: [Entry], deletion: Entry, second: Second) {
 }
 
 proof fn only_standing_counts(mine: [Entry], yours: [Entry]) {
-  require entries.are_numbered_apart(mine)
+  require entries.have_distinct_ids(mine)
   require is_permutation(rules.standing(mine), rules.standing(yours))
   claim merge(mine) == merge(yours)
 
@@ -264,7 +264,7 @@ proof fn only_standing_counts(mine: [Entry], yours: [Entry]) {
 }
 
 proof fn sort_alike(mine: List<Entry>, yours: List<Entry>) {
-  require is_permutation(mine, yours), entries.are_numbered_apart(mine)
+  require is_permutation(mine, yours), entries.have_distinct_ids(mine)
   claim identical(in_order(mine), in_order(yours))
 }
 

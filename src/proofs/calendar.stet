@@ -8,7 +8,7 @@ pub proof fn window_is_enough(
   window: Window,
   second: Second,
 ) {
-  require entries.are_numbered_apart(held), entries.are_numbered_apart(near)
+  require entries.have_distinct_ids(held), entries.have_distinct_ids(near)
   require is_closed(calendar, window), window.start <= second <= window.end
   require every entry in held { is_booked(calendar, entry) }
   require every entry: Entry {
@@ -19,7 +19,7 @@ pub proof fn window_is_enough(
 
   standing = rules.standing(held)
   prove rules.standing(near) == near
-  prove entries.are_numbered_apart(standing)
+  prove entries.have_distinct_ids(standing)
   bookings_cut_out(standing, near, calendar, window)
   seconds_agree(standing, near, window)
   runs_agree(standing, near, window, second)
@@ -70,14 +70,14 @@ proof fn bookings_cut_out(held: [Entry], near: [Entry], calendar: Calendar, wind
   prove every source: Source {
     every entry in held {
       if is_piece_of(entry, source) {
-        subject_of(entry) == EntryId { author: source.device, number: source.number }
+        subject_of(entry) == EntryId { author: source.device, position: source.position }
       }
     }
   }
 }
 
 proof fn seconds_agree(held: [Entry], near: [Entry], window: Window) {
-  require entries.are_numbered_apart(held), entries.are_numbered_apart(near)
+  require entries.have_distinct_ids(held), entries.have_distinct_ids(near)
   require is_cut_out(held, near, window)
   claim have_same_seconds(held, near, window)
 
@@ -140,7 +140,7 @@ spec fn are_alike(held: [Entry], near: [Entry], window: Window, source: Source) 
 }
 
 proof fn inside_agrees(held: [Entry], near: [Entry], window: Window, source: Source) {
-  require entries.are_numbered_apart(held), entries.are_numbered_apart(near)
+  require entries.have_distinct_ids(held), entries.have_distinct_ids(near)
   require is_cut_out(held, near, window), is_inside(held, near, source)
   claim agree_on(held, near, window, source)
 
@@ -151,12 +151,12 @@ proof fn inside_agrees(held: [Entry], near: [Entry], window: Window, source: Sou
 }
 
 proof fn inside_has_every_piece(held: [Entry], near: [Entry], source: Source) {
-  require entries.are_numbered_apart(held), entries.are_numbered_apart(near)
+  require entries.have_distinct_ids(held), entries.have_distinct_ids(near)
   require every entry in near { held.has(entry) }, is_inside(held, near, source)
   claim is_permutation(rules.pieces_of(near, source), rules.pieces_of(held, source))
 
   kept = held.filter(entry => near.has(entry))
-  prove entries.are_numbered_apart(kept)
+  prove entries.have_distinct_ids(kept)
   recordings.same_pieces_in_any_order(kept, near, source)
   filter_keeps_pieces(held, near, source)
 }

@@ -2,7 +2,7 @@
 part of node
 
 proof fn same_entries_are_a_reordering(mine: [Entry], yours: [Entry]) {
-  require are_numbered_apart(mine), are_numbered_apart(yours)
+  require have_distinct_ids(mine), have_distinct_ids(yours)
   require every entry: Entry { mine.has(entry) == yours.has(entry) }
   claim is_permutation(mine, yours)
 }
