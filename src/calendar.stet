@@ -16,8 +16,7 @@ spec fn lies_in(fact: Fact, start: Int, end: Int) -> Bool {
     :recorded(_, _, piece, ends_at) =>
       start <= piece.span.start and max(piece.span.end, ends_at) <= end
     :added(_, piece, _) => start <= piece.span.start and piece.span.end <= end
-    :deleted(span, _) => start <= span.start and span.end <= end
-    :corrected(correction) => start <= correction.span.start and correction.span.end <= end
+    :deleted(span, _) | :corrected(_, span, _) => start <= span.start and span.end <= end
     :undone(_) => false
   }
 }
@@ -35,7 +34,7 @@ fn reach_of(fact: Fact) -> Span? {
     :added(_, piece, _) => piece.span
     :deleted(span, none) => span
     :deleted(span, some(trim)) => span.hull(reach_of_names(trim))
-    :corrected(correction) => correction.span
+    :corrected(_, span, _) => span
     :undone(_) => none
   }
 }

@@ -1,6 +1,6 @@
 // Plays a script on simulated devices.
 import ./clock
-import ./entries { Change }
+import ./entries { Correction }
 import ./node { Node, Refusal, Target }
 import ./radio { Radio }
 import ./report
@@ -39,12 +39,12 @@ fn Camp.take_step(edit self, step: Step) {
 
       @out.push("{@nodes[device].name} deleted {runner}'s {clock.dated(span)}")
     }
-    :correct(device, runner, target, change) => {
-      span = @nodes[device].correct(runner, target, change) catch refusal {
+    :correct(device, runner, target, correction) => {
+      span = @nodes[device].correct(runner, target, correction) catch refusal {
         return @refuse(device, runner, target, refusal)
       }
 
-      @out.push("{@nodes[device].name} {deed(change, "{runner}'s {clock.dated(span)}")}")
+      @out.push("{@nodes[device].name} {deed(correction, "{runner}'s {clock.dated(span)}")}")
     }
     :undo(device, runner, author, number) => @undo(device, runner, author, number)
     :show(device) => {
@@ -63,8 +63,8 @@ fn Camp.take_step(edit self, step: Step) {
   }
 }
 
-fn deed(change: Change, what: Str) -> Text {
-  match change {
+fn deed(correction: Correction, what: Str) -> Text {
+  match correction {
     :prefer(device) => "preferred {device} for {what}"
     :distance(meters) => "entered {meters.with_commas()} m for {what}"
     :name(name) => "named {what} \"{name}\""

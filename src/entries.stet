@@ -10,13 +10,10 @@ pub table Sensor | rank: Int {
   phone          | 2
 }
 
-pub type Change =
+pub type Correction =
   | prefer(device: Text)  // Use this device wherever it has a piece.
   | distance(Meters)      // This is how far it really was.
   | name(Text)
-
-// `stamp` is above that of every correction that the author had seen.
-pub data Correction { stamp: Int, span: Span, change: Change }
 
 // Which of a runner's entries is meant.
 pub data EntryId { author: Text, position: Size }
@@ -44,9 +41,10 @@ pub type Fact =
   | recorded(sensor: Sensor, recording: Size, piece: Piece, ends_at: Second)
   // A whole run that nothing recorded. `stamp` is above that of every one that the author had seen.
   | added(stamp: Size, piece: Piece, seen: Seen)
-  // These two name a stretch of time and not a run, so they outlive any regrouping.
+  // This and a correction name a stretch of time and not a run, so they outlive any regrouping.
   | deleted(Span, Frozen<Trim>?)
-  | corrected(Correction)
+  // `stamp` is above that of every correction that the author had seen.
+  | corrected(stamp: Int, Span, Correction)
   // Takes back one change, which may reach a device before or after this does.
   | undone(EntryId)
 
@@ -55,7 +53,7 @@ pub fn Fact.changed_span(self) -> Span? {
   match self {
     :added(_, piece, _) => piece.span
     :deleted(span, _) => span
-    :corrected(correction) => correction.span
+    :corrected(_, span, _) => span
     :recorded(_, _, _, _) | :undone(_) => none
   }
 }
@@ -107,7 +105,7 @@ pub fn standing(held: [Entry]) -> List<Entry> {
 pub fn Entry.stands(self, has_undo: Bool) -> Bool {
   match @fact {
     :recorded(_, _, _, _) => true
-    :added(_, _, _) | :deleted(_, _) | :corrected(_) => not has_undo
+    :added(_, _, _) | :deleted(_, _) | :corrected(_, _, _) => not has_undo
     :undone(_) => false
   }
 }
@@ -134,9 +132,7 @@ pub fn deletions(entries: [Entry]) -> List<Deletion> {
 }
 
 // A correction, and the entry that it came from.
-pub data Signed { author: Text, position: Size, correction: Correction }
-
-pub fn Signed.id(self) -> EntryId { EntryId { author: @author, position: @position } }
+pub data Signed { id: EntryId, stamp: Int, span: Span, correction: Correction }
 
 pub spec fn are_corrections_of(held: [Entry], found: [Signed]) -> Bool {
   every signed: Signed { found.has(signed) == rules.has_correction(held, signed) }
@@ -157,15 +153,15 @@ pub fn corrections(entries: [Entry]) -> List<Signed> {
   for entry in entries {
     invariant if rules.is_by_author(entries) {
       every j in 0..found.size {
-        every i in 0..j { not found[j].author < found[i].author }
+        every i in 0..j { not found[j].id.author < found[i].id.author }
       }
     }
 
-    if entry.fact is :corrected(correction) {
-      found.push(Signed { author: entry.author, position: entry.position, correction })
+    if entry.fact is :corrected(stamp, span, correction) {
+      found.push(Signed { id: entry.id(), stamp, span, correction })
     }
   }
 
-  found.sort_with((a, b) => a.correction.stamp > b.correction.stamp)
+  found.sort_with((a, b) => a.stamp > b.stamp)
   found
 }

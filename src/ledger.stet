@@ -14,7 +14,7 @@ pub data Stamps { added: Size = 0, corrected: Int = 0 }
 pub spec fn Stamps.reach(self, fact: Fact) -> Bool {
   match fact {
     :added(stamp, _, _) => stamp <= @added
-    :corrected(correction) => correction.stamp <= @corrected
+    :corrected(stamp, _, _) => stamp <= @corrected
     else => true
   }
 }
@@ -83,7 +83,7 @@ pub fn Ledger.accept(edit self, entry: Entry) -> Bool {
   calendar.book(edit @bookings, entry)
   match entry.fact {
     :added(stamp, _, _) => @stamps.added = max(@stamps.added, stamp)
-    :corrected(correction) => @stamps.corrected = max(@stamps.corrected, correction.stamp)
+    :corrected(stamp, _, _) => @stamps.corrected = max(@stamps.corrected, stamp)
     :undone(id) => @undone.add(id)
     :recorded(_, _, _, _) | :deleted(_, _) => {}
   }

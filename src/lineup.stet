@@ -12,7 +12,7 @@ spec fn wants(signed: Signed, ranked: [Remnant], second: Int) -> Bool {
 }
 
 spec fn wants_from(signed: Signed, source: Source, ranked: [Remnant], second: Int) -> Bool {
-  signed.correction.span.covers(second)
+  signed.span.covers(second)
     and rules.asks_for(signed, source)
     and if source.kind is :entered {
       is_under_way(ranked, second) and not is_passed_over(signed, ranked, second)
@@ -23,7 +23,7 @@ spec fn wants_from(signed: Signed, source: Source, ranked: [Remnant], second: In
 
 spec fn is_passed_over(signed: Signed, ranked: [Remnant], second: Int) -> Bool {
   any added: Source {
-    is_leading_add(ranked, added, second) and rules.was_added_after(added, signed.id())
+    is_leading_add(ranked, added, second) and rules.was_added_after(added, signed.id)
   }
 }
 
@@ -53,8 +53,8 @@ spec fn is_entered_by(offer: Stretch, signed: Signed, ranked: [Remnant]) -> Bool
 }
 
 spec fn is_asked_by(offer: Stretch, signed: Signed) -> Bool {
-  offer.chosen_by == signed.author
-    and signed.correction.span.contains(offer.span)
+  offer.chosen_by == signed.id.author
+    and signed.span.contains(offer.span)
     and rules.asks_for(signed, offer.source)
 }
 
@@ -71,7 +71,7 @@ spec fn deserves(offer: Stretch, ranked: [Remnant], corrections: [Signed], secon
       and is_top_ranked(offer.source, ranked, second)
   } else {
     any signed in corrections {
-      offer.chosen_by == signed.author
+      offer.chosen_by == signed.id.author
         and wants_from(signed, offer.source, ranked, second)
         and every rival in corrections {
           not (wants(rival, ranked, second) and rules.is_later(rival, signed))
@@ -180,7 +180,7 @@ pub proof fn offered_seconds_count(
         is_passed_over(signed, ranked, second)
           or wants_from(
             signed,
-            Source { device: signed.author, position: signed.position, kind: :entered },
+            Source { device: signed.id.author, position: signed.id.position, kind: :entered },
             ranked,
             second,
           )
@@ -208,7 +208,7 @@ pub fn offers(ranked: [Remnant], latest_first: [Signed]) -> List<Stretch> {
     invariant are_lined_up(offered, ranked, latest_first)
     invariant have_all_wanted(offered, ranked, latest_first[..at])
 
-    match signed.correction.change {
+    match signed.correction {
       :prefer(device) => offered.append(preferred(signed, device, ranked))
       :distance(meters) => offered.append(entered(signed, meters, ranked, leading))
       :name(_) => {}
@@ -286,17 +286,17 @@ fn unbeaten_parts(stretch: Stretch, ranked: [Remnant]) -> List<Stretch> {
 // where a recording is left, pauses included. A run that was added in the knowledge of it replaces
 // it, wherever that run leads.
 fn entered(signed: Signed, meters: Meters, ranked: [Remnant], leading: [Stretch]) -> List<Stretch> {
-  proved require signed.correction.change == :distance(meters), are_leading_adds(leading, ranked)
+  proved require signed.correction == :distance(meters), are_leading_adds(leading, ranked)
   claim every offer in result {
     is_entered_by(offer, signed, ranked) and is_asked_by(offer, signed)
   }
 
   claim every second: Second { wants(signed, ranked, second) == counts(result, second) }
 
-  source = Source { device: signed.author, position: signed.position, kind: :entered }
-  piece = Piece { span: signed.correction.span, meters }
+  source = Source { device: signed.id.author, position: signed.id.position, kind: :entered }
+  piece = Piece { span: signed.span, meters }
   replaced = leading.filter_map(added => {
-    is_newer = added.span.overlaps(piece.span) and added.source.was_added_after(signed.id())
+    is_newer = added.span.overlaps(piece.span) and added.source.was_added_after(signed.id)
     if is_newer { added.span } else { none }
   })
 
@@ -304,7 +304,7 @@ fn entered(signed: Signed, meters: Meters, ranked: [Remnant], leading: [Stretch]
     spans.covers(replaced, second) == is_passed_over(signed, ranked, second)
   }
 
-  whole = Stretch { span: piece.span, source, piece, chosen_by: signed.author }
+  whole = Stretch { span: piece.span, source, piece, chosen_by: signed.id.author }
   parts = piece.span.without(replaced)
   var offered = List<Stretch>()
   for at, part in parts {
@@ -334,7 +334,7 @@ fn while_under_way(whole: Stretch, part: Span, ranked: [Remnant]) -> List<Stretc
 }
 
 fn preferred(signed: Signed, device: Str, ranked: [Remnant]) -> List<Stretch> {
-  proved require signed.correction.change == :prefer(device)
+  proved require signed.correction == :prefer(device)
   proved require every remnant in ranked { holds_its_stretches(remnant) }
   claim every offer in result { is_recorded(offer, ranked) and is_asked_by(offer, signed) }
 
@@ -344,19 +344,17 @@ fn preferred(signed: Signed, device: Str, ranked: [Remnant]) -> List<Stretch> {
 
   var offered = List<Stretch>()
   for remnant in ranked {
-    if not remnant.span.overlaps(signed.correction.span) { continue }
+    if not remnant.span.overlaps(signed.span) { continue }
     if remnant.source.device != device or remnant.source.kind is not :recorded(_) { continue }
     for at, stretch in remnant.stretches {
       invariant every done in remnant.stretches[..at] {
         every second: Second {
-          if done.span.covers(second) and signed.correction.span.covers(second) {
-            counts(offered, second)
-          }
+          if done.span.covers(second) and signed.span.covers(second) { counts(offered, second) }
         }
       }
 
-      span = stretch.span.intersection(signed.correction.span) else continue
-      offered.push(Stretch { ..stretch, span, chosen_by: signed.author })
+      span = stretch.span.intersection(signed.span) else continue
+      offered.push(Stretch { ..stretch, span, chosen_by: signed.id.author })
     }
   }
 

@@ -1,7 +1,7 @@
 // Compares the merge with a slow model of NOTES.md, which looks at one second at a time and shares
 // no code with it.
 import random
-import ./entries { Change, Entry, EntryId, Fact, Seen, Sensor }
+import ./entries { Entry, EntryId, Fact, Seen, Sensor }
 import ./runs
 import ./samples { added, correction, piece, span, undo, written_by }
 import ./timeline

@@ -4,21 +4,17 @@ import ./entries { Deletion, Passed, Signed }
 import ./rules { is_later }
 import ./spans { Span }
 
-spec fn is_passed(signed: Signed, heir: Passed) -> Bool {
-  heir.name.author == signed.author and heir.name.position == signed.position
-}
+spec fn is_passed(signed: Signed, heir: Passed) -> Bool { heir.name == signed.id }
 
 // It's a name that was given over the run or passed to it, though it may not show.
 spec fn is_on(signed: Signed, run: Span, passed: [Passed]) -> Bool {
-  signed.correction.change is :name(_)
-    and (signed.correction.span.overlaps(run) or any heir in passed { is_passed(signed, heir) })
+  signed.correction is :name(_)
+    and (signed.span.overlaps(run) or any heir in passed { is_passed(signed, heir) })
 }
 
 // Both names are on the run, and some second is under both.
 spec fn compete(one: Signed, other: Signed, run: Span, passed: [Passed]) -> Bool {
-  is_on(one, run, passed)
-    and is_on(other, run, passed)
-    and one.correction.span.overlaps(other.correction.span)
+  is_on(one, run, passed) and is_on(other, run, passed) and one.span.overlaps(other.span)
 }
 
 // A name that was given over the run, and is later than all its rivals, is shown.
@@ -29,7 +25,7 @@ pub spec fn loses_no_name(
   passed: [Passed],
 ) -> Bool {
   every signed in corrections {
-    if signed.correction.change is :name(name) and signed.correction.span.overlaps(run) {
+    if signed.correction is :name(name) and signed.span.overlaps(run) {
       names.has(name) or any rival in corrections {
         rival != signed and compete(signed, rival, run, passed) and not is_later(signed, rival)
       }
@@ -51,7 +47,7 @@ pub spec fn has_no_stale_name(
 ) -> Bool {
   every name in names {
     any signed in corrections {
-      signed.correction.change == :name(name) and is_unbeaten(signed, run, corrections, passed)
+      signed.correction == :name(name) and is_unbeaten(signed, run, corrections, passed)
     }
   }
 }
@@ -64,8 +60,8 @@ pub fn names_of(run: Span, latest_first: [Signed], passed: [Passed]) -> List<Tex
 
   leaders = unbeaten(names_on(run, latest_first, passed))
   in_order_of_time(leaders.filter(signed => {
-    signed.correction.span.overlaps(run)
-      or passed.any(heir => heir.name == signed.id() and not gives_way(heir, leaders))
+    signed.span.overlaps(run)
+      or passed.any(heir => heir.name == signed.id and not gives_way(heir, leaders))
   }))
 }
 
@@ -79,23 +75,19 @@ fn names_on(run: Span, latest_first: [Signed], passed: [Passed]) -> List<Signed>
   claim if entries.is_latest_first(latest_first) { entries.is_latest_first(result) }
 
   latest_first.filter(signed => {
-    signed.correction.change is :name(_)
-      and (signed.correction.span.overlaps(run) or passed.any(heir => heir.name == signed.id()))
+    signed.correction is :name(_)
+      and (signed.span.overlaps(run) or passed.any(heir => heir.name == signed.id))
   })
 }
 
 spec fn is_challenged(signed: Signed, rivals: [Signed]) -> Bool {
   any rival in rivals {
-    rival != signed
-      and signed.correction.span.overlaps(rival.correction.span)
-      and not is_later(signed, rival)
+    rival != signed and signed.span.overlaps(rival.span) and not is_later(signed, rival)
   }
 }
 
 spec fn is_beaten(signed: Signed, rivals: [Signed]) -> Bool {
-  any rival in rivals {
-    signed.correction.span.overlaps(rival.correction.span) and is_later(rival, signed)
-  }
+  any rival in rivals { signed.span.overlaps(rival.span) and is_later(rival, signed) }
 }
 
 // The names that no later one overlaps.
@@ -114,10 +106,8 @@ fn unbeaten(latest_first: [Signed]) -> List<Signed> {
 
     invariant every done in leaders { latest_first.has(done) and not is_beaten(done, latest_first) }
 
-    span = signed.correction.span
-    if not latest_first[..at].any(later => later.correction.span.overlaps(span)) {
-      leaders.push(signed)
-    }
+    span = signed.span
+    if not latest_first[..at].any(later => later.span.overlaps(span)) { leaders.push(signed) }
   }
 
   leaders
@@ -125,17 +115,17 @@ fn unbeaten(latest_first: [Signed]) -> List<Signed> {
 
 // Whether a part that the name was passed to has a name of its own.
 fn gives_way(heir: Passed, leaders: [Signed]) -> Bool {
-  heir.parts.any(part => leaders.any(own => own.correction.span.overlaps(part)))
+  heir.parts.any(part => leaders.any(own => own.span.overlaps(part)))
 }
 
 fn in_order_of_time(shown: [Signed]) -> List<Text> {
   claim every name: Text {
-    result.has(name) == any signed in shown { signed.correction.change == :name(name) }
+    result.has(name) == any signed in shown { signed.correction == :name(name) }
   }
 
   var names = List<Text>()
-  for signed in shown.sorted_by(each => each.correction.span.start) {
-    if signed.correction.change is :name(name) { names.push_unique(name) }
+  for signed in shown.sorted_by(each => each.span.start) {
+    if signed.correction is :name(name) { names.push_unique(name) }
   }
 
   names
@@ -176,9 +166,8 @@ pub fn passed_to(run: Span, deletions: [Deletion]) -> List<Passed> {
 // What a trim of this run passes on. That includes the names that don't show, which have to stay
 // beaten until the ones ahead of them are undone.
 pub fn to_pass_on(run: Span, corrections: [Signed], passed: [Passed]) -> List<Passed> {
-  var names = names_on(run, corrections, []).map(signed => {
-    Passed { name: signed.id(), given: signed.correction.span, parts: [] }
-  })
+  var names = names_on(run, corrections, [])
+    .map(signed => { Passed { name: signed.id, given: signed.span, parts: [] } })
 
   // A name that was given over this run is its own, even if only a trim has brought word of it.
   for heir in passed {

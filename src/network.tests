@@ -1,7 +1,7 @@
 // Has devices act between each other's messages, and checks them against a plain record of what
 // each one wrote, took and saved. No message is ever taken out of the air, so any of them can
 // arrive never, twice or after a crash.
-import ./entries { Change, Correction, Entry, EntryId, Fact, Seen, Sensor }
+import ./entries { Correction, Entry, EntryId, Fact, Seen, Sensor }
 import ./node { Message, Node, Target }
 import ./pieces { Piece }
 import ./runs
@@ -91,20 +91,21 @@ fn Device.delete(edit self, runner: Str, target: Target) {
 }
 
 fn Device.correct(edit self, runner: Str, second: Int, what: Edit) {
-  change: Change = match what {
+  correction: Correction = match what {
     :prefer => :prefer("phone")
     :distance(meters) => :distance(meters)
     :name(number) => :name("Run {number}")
   }
 
-  tied_to = @node.correct(runner, :run_at(second), change) catch _ { return }
-  stamps = @about(runner).map(entry => if entry.fact is :corrected(seen) { seen.stamp } else { 0 })
-  @wrote(runner, :corrected(Correction { stamp: (stamps.max() else 0) + 1, span: tied_to, change }))
+  tied_to = @node.correct(runner, :run_at(second), correction) catch _ { return }
+  stamps =
+    @about(runner).map(entry => if entry.fact is :corrected(stamp, _, _) { stamp } else { 0 })
+  @wrote(runner, :corrected((stamps.max() else 0) + 1, tied_to, correction))
 
   // Whatever came before, the device that made a correction shows it.
   shown = runs.group(@node.timeline(runner)).filter(run => run.span == tied_to)
-  if change is :name(name) { expect shown.map(run => run.names) == [[name]] }
-  if change is :distance(meters) { expect shown.map(run => run.meters()) == [meters] }
+  if correction is :name(name) { expect shown.map(run => run.names) == [[name]] }
+  if correction is :distance(meters) { expect shown.map(run => run.meters()) == [meters] }
 }
 
 fn undoers(held: [Entry], change: Entry) -> List<Text> {
@@ -220,7 +221,8 @@ fn Network.is_arriving(self, device: Device, runner: Str, run: Span) -> Bool {
 }
 
 fn Device.changes(self, runner: Str) -> List<Entry> {
-  @about(runner).filter(entry => entry.fact is :added(_, _, _) | :deleted(_, _) | :corrected(_))
+  @about(runner)
+    .filter(entry => entry.fact is :added(_, _, _) | :deleted(_, _) | :corrected(_, _, _))
 }
 
 fn Device.own_changes(self, runner: Str) -> List<Entry> {

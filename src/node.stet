@@ -4,7 +4,7 @@ part proofs/node
 
 import ./arriving
 import ./calendar
-import ./entries { Change, Correction, Entry, EntryId, Fact, Seen, Sensor, Trim, have_distinct_ids }
+import ./entries { Correction, Entry, EntryId, Fact, Seen, Sensor, Trim, have_distinct_ids }
 import ./ledger { Counts, Ledger, Listed, Stamps }
 import ./naming
 import ./pieces { Piece }
@@ -331,10 +331,10 @@ fn trim_of(run: Span, deleted: Span, merged: Timeline, take seen: Seen) -> Froze
 }
 
 // Returns the span that the correction is tied to.
-pub fn Node.correct(edit self, runner: Str, target: Target, change: Change) -> Span {
+pub fn Node.correct(edit self, runner: Str, target: Target, correction: Correction) -> Span {
   claim succeeds == any run in runs.group((old self).timeline(runner)) {
     is_aimed_at(target, run.span)
-      and (not run.is_arriving or target is :part(_) or change is :name(_))
+      and (not run.is_arriving or target is :part(_) or correction is :name(_))
   }
 
   claim if succeeds {
@@ -348,21 +348,20 @@ pub fn Node.correct(edit self, runner: Str, target: Target, change: Change) -> S
   // It's saved, and is later than every correction that this device held, undone or not.
   claim if succeeds {
     any stamp: Int {
-      @just_saved(runner, :corrected(Correction { stamp, span: result, change }))
-        and every entry: Entry {
-          if (old self).holds(runner, entry) and entry.fact is :corrected(seen) {
-            seen.stamp < stamp
-          }
+      @just_saved(runner, :corrected(stamp, result, correction)) and every entry: Entry {
+        if (old self).holds(runner, entry) and entry.fact is :corrected(other, _, _) {
+          other < stamp
         }
+      }
     }
   }
 
   claim if fails { identical(self, old self) }
 
   merged = timeline.merge(@entries_near(runner, target.start()))
-  span = span_to_correct(locate(merged, target), target, change)
+  span = span_to_correct(locate(merged, target), target, correction)
   stamp = @stamps(runner).corrected + 1
-  @write(runner, :corrected(Correction { stamp, span, change }))
+  @write(runner, :corrected(stamp, span, correction))
   span
 }
 
@@ -410,9 +409,9 @@ fn whole_span(run: Run) -> Span {
   run.span
 }
 
-fn span_to_correct(run: Run, target: Target, change: Change) -> Span {
+fn span_to_correct(run: Run, target: Target, correction: Correction) -> Span {
   if target is :part(span) { return span }
-  match change {
+  match correction {
     :name(_) => run.span  // A name passes to the rest of its run, so it needn't wait.
     :prefer(_) | :distance(_) => whole_span(run)
   }

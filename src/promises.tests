@@ -150,7 +150,7 @@ test "just after I add a run, nothing but a watch or a phone keeps its meters fr
     who = history.move()
     var device = copy history.nodes[who]
     before = device.timeline("amina").stretches
-    uncorrected = device.entries("amina").filter(entry => entry.fact is not :corrected(_))
+    uncorrected = device.entries("amina").filter(entry => entry.fact is not :corrected(_, _, _))
     recorded = timeline.merge(uncorrected).stretches.filter(each => not each.source.is_added())
     run = history.any_leg()
     device.add("amina", run)
@@ -202,7 +202,7 @@ test "every run has an undeleted second that was recorded or added" (seed: u16) 
 // No two names in a history are the same.
 fn was_given_over(device: Node, name: Text, part: Span) -> Bool {
   device.entries("amina").any(entry => {
-    entry.fact is :corrected(given) and given.change == :name(name) and given.span.overlaps(part)
+    entry.fact is :corrected(_, given, what) and what == :name(name) and given.overlaps(part)
   })
 }
 
@@ -244,9 +244,7 @@ test "a name that's undone after some trims has no more effect than one undone b
     who = history.move()
     var early = copy history.nodes[who], late = copy history.nodes[who]
     names = early.changes("amina").filter(listed => {
-      listed.undone_by is none
-        and listed.entry.fact is :corrected(given)
-        and given.change is :name(_)
+      listed.undone_by is none and listed.entry.fact is :corrected(_, _, :name(_))
     })
 
     name = history.rng.choice(names) else continue

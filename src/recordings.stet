@@ -141,7 +141,7 @@ fn piece_in(entry: Entry) -> (Source, Piece, Second)? {
         piece.span.end,
       )
     }
-    :deleted(_, _) | :corrected(_) | :undone(_) => none
+    :deleted(_, _) | :corrected(_, _, _) | :undone(_) => none
   }
 }
 

@@ -106,7 +106,7 @@ fn describe(change: Fact) -> Text {
   match change {
     :added(_, piece, _) => "added {distance(piece.meters)}"
     :deleted(_, _) => "deleted"
-    :corrected(correction) => match correction.change {
+    :corrected(_, _, correction) => match correction {
       :prefer(device) => "preferred {device}"
       :distance(meters) => "entered {distance(meters)}"
       :name(name) => "named \"{name}\""

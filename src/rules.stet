@@ -6,13 +6,13 @@ import ./recordings { Source }
 import ./spans { Second, Span }
 
 pub spec fn is_change(fact: Fact) -> Bool {
-  fact is :added(_, _, _) | :deleted(_, _) | :corrected(_)
+  fact is :added(_, _, _) | :deleted(_, _) | :corrected(_, _, _)
 }
 
 pub spec fn is_change_of(fact: Fact, span: Span) -> Bool {
   (fact is :added(_, piece, _) and piece.span == span)
     or (fact is :deleted(gone, _) and gone == span)
-    or (fact is :corrected(correction) and correction.span == span)
+    or (fact is :corrected(_, over, _) and over == span)
 }
 
 pub spec fn id_of(entry: Entry) -> EntryId {
@@ -138,22 +138,22 @@ pub spec fn outranks(one: Source, other: Source) -> Bool {
 
 pub spec fn has_correction(held: [Entry], signed: Signed) -> Bool {
   held.has(Entry {
-    author: signed.author,
-    position: signed.position,
-    fact: :corrected(signed.correction),
+    author: signed.id.author,
+    position: signed.id.position,
+    fact: :corrected(signed.stamp, signed.span, signed.correction),
   })
 }
 
 pub spec fn is_later(one: Signed, other: Signed) -> Bool {
-  if one.correction.stamp == other.correction.stamp { return one.author < other.author }
-  one.correction.stamp > other.correction.stamp
+  if one.stamp == other.stamp { return one.id.author < other.id.author }
+  one.stamp > other.stamp
 }
 
 pub spec fn asks_for(signed: Signed, source: Source) -> Bool {
-  match signed.correction.change {
+  match signed.correction {
     :prefer(device) => source.device == device and source.kind is :recorded(_)
     :distance(_) => source
-      == Source { device: signed.author, position: signed.position, kind: :entered }
+      == Source { device: signed.id.author, position: signed.id.position, kind: :entered }
     :name(_) => false
   }
 }
@@ -189,8 +189,8 @@ pub spec fn is_under_way(held: [Entry], second: Int) -> Bool {
 // The correction is a distance, and this is its source, its span and its meters.
 pub spec fn enters(signed: Signed, source: Source, piece: Piece) -> Bool {
   asks_for(signed, source)
-    and signed.correction.span == piece.span
-    and signed.correction.change == :distance(piece.meters)
+    and signed.span == piece.span
+    and signed.correction == :distance(piece.meters)
 }
 
 pub spec fn was_entered(held: [Entry], source: Source, piece: Piece) -> Bool {
@@ -202,7 +202,7 @@ pub spec fn was_entered(held: [Entry], source: Source, piece: Piece) -> Bool {
 // The best-ranked source of this second is a run that was added by a device that held the distance.
 pub spec fn is_passed_over(held: [Entry], distance: Signed, second: Int) -> Bool {
   any added: Source {
-    was_added_after(added, distance.id())
+    was_added_after(added, distance.id)
       and has_second(held, added, second)
       and every other: Source {
         not (has_second(held, other, second) and outranks(other, added))
@@ -214,7 +214,7 @@ pub spec fn is_passed_over(held: [Entry], distance: Signed, second: Int) -> Bool
 // second of a recording, but for those in which it's passed over.
 pub spec fn applies(held: [Entry], signed: Signed, source: Source, second: Int) -> Bool {
   has_correction(held, signed)
-    and signed.correction.span.start <= second < signed.correction.span.end
+    and signed.span.start <= second < signed.span.end
     and asks_for(signed, source)
     and if source.kind is :entered {
       is_under_way(held, second) and not is_passed_over(held, signed, second)
@@ -227,7 +227,7 @@ pub spec fn applies(held: [Entry], signed: Signed, source: Source, second: Int) 
 pub spec fn is_best(held: [Entry], source: Source, chosen_by: Text?, second: Int) -> Bool {
   match chosen_by {
     some(author) => any signed: Signed {
-      signed.author == author and applies(held, signed, source, second) and every rival: Signed {
+      signed.id.author == author and applies(held, signed, source, second) and every rival: Signed {
         every other: Source {
           not (applies(held, rival, other, second) and is_later(rival, signed))
         }
@@ -241,8 +241,7 @@ pub spec fn is_best(held: [Entry], source: Source, chosen_by: Text?, second: Int
 }
 
 pub spec fn is_distance_at(signed: Signed, second: Int) -> Bool {
-  signed.correction.change is :distance(_)
-    and signed.correction.span.start <= second < signed.correction.span.end
+  signed.correction is :distance(_) and signed.span.start <= second < signed.span.end
 }
 
 // It was recorded or added, or it's in a pause that a distance is spread over.

@@ -98,7 +98,7 @@ pub fn group(merged: Timeline) -> List<Run> {
     run.is_arriving == any part in merged.missing { rules.waits_for(run.span, part) }
   }
 
-  namings = merged.corrections.filter(signed => signed.correction.change is :name(_))
+  namings = merged.corrections.filter(signed => signed.correction is :name(_))
   var runs = unnamed(merged)
   for edit run in runs {
     run.names = names_of(run.span, namings, passed_to(run.span, merged.deletions))

@@ -1,5 +1,5 @@
 // Short ways to write entries in tests.
-import ./entries { Change, Correction, Entry, EntryId, Fact, Seen, Sensor }
+import ./entries { Correction, Entry, EntryId, Fact, Seen, Sensor }
 import ./pieces { Meters, Piece }
 import ./spans { Second, Span }
 
@@ -28,8 +28,8 @@ pub fn added(
   :added(stamp, Piece { span: span(start, end), meters }, seen)
 }
 
-pub fn correction(stamp: Int, start: Second, end: Second, change: Change) -> Fact {
-  :corrected(Correction { stamp, span: span(start, end), change })
+pub fn correction(stamp: Int, start: Second, end: Second, what: Correction) -> Fact {
+  :corrected(stamp, span(start, end), what)
 }
 
 pub fn undo(author: Str, position: Size) -> Fact { :undone(EntryId { author, position }) }

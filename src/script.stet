@@ -1,7 +1,7 @@
 // Reads the script that drives a simulation. README.md describes its lines. Every mistake is found
 // here, before anything is played.
 import time
-import ./entries { Change }
+import ./entries { Correction }
 import ./node { Role, Target }
 import ./pieces { Meters, Piece }
 import ./radio { Percent }
@@ -17,7 +17,7 @@ pub type Step =
   | sync(first: Size, second: Size, drop_after: Size?)
   | crash(device: Size)
   | delete(device: Size, runner: Text, target: Target)
-  | correct(device: Size, runner: Text, target: Target, change: Change)
+  | correct(device: Size, runner: Text, target: Target, correction: Correction)
   | undo(device: Size, runner: Text, author: Text, number: Size)
   | show(device: Size)
   | changes(device: Size, runner: Text)

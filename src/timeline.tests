@@ -1,4 +1,4 @@
-import ./entries { Change }
+import ./entries { Correction }
 import ./samples { added, correction, piece, span, written_by }
 
 fn chosen(entries: [Entry]) -> List<Text> {
@@ -64,7 +64,7 @@ test "preferring a phone means its recording, and not a distance that was typed 
 
 test "no correction brings back a deleted run" {
   runner = written_by("r", [:deleted(span(0, 300), none)])
-  coach = written_by("t", [correction(9, 0, 310, each(Change.prefer("p"), :distance(900)))])
+  coach = written_by("t", [correction(9, 0, 310, each(Correction.prefer("p"), :distance(900)))])
   expect chosen(watch_and_phone() + runner + coach).is_empty()
 }
 
