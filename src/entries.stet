@@ -48,13 +48,22 @@ pub type Fact =
   // Takes back one change, which may reach a device before or after this does.
   | undone(EntryId)
 
-// The time that a change is about, or none if this isn't a change.
-pub fn Fact.changed_span(self) -> Span? {
+// A change is an added run, a deletion or a correction. Only these are numbered, listed and undone.
+pub fn Fact.is_change(self) -> Bool {
+  claim result == rules.is_change(self)
+
+  match self {
+    :added(_, _, _) | :deleted(_, _) | :corrected(_, _, _) => true
+    :recorded(_, _, _, _) | :undone(_) => false
+  }
+}
+
+// The time that a change is about.
+pub fn Fact.changed_span(self) -> Span {
   match self {
     :added(_, piece, _) => piece.span
-    :deleted(span, _) => span
-    :corrected(_, span, _) => span
-    :recorded(_, _, _, _) | :undone(_) => none
+    :deleted(span, _) | :corrected(_, span, _) => span
+    :recorded(_, _, _, _) | :undone(_) => panic("only a change has a changed span")
   }
 }
 

@@ -2,6 +2,7 @@
 // so a count for each author says exactly what it holds.
 import ./calendar { Booking, Calendar, Window }
 import ./entries { Entry, EntryId, Fact, Seen, have_distinct_ids }
+import ./pieces { Piece }
 import ./rules
 import ./spans { Second, Span }
 
@@ -300,7 +301,7 @@ pub proof fn numbered_change_is_listed(held: Ledger, id: EntryId, number: Int) {
   }
 
   prove held.is_first_undoer(entry, undoers.min())
-  if entry.fact.changed_span() is some(span) {
+  if entry.fact is :added(_, Piece { span, .. }, _) | :deleted(span, _) | :corrected(_, span, _) {
     prove held.lists(Listed { entry, number, span, undone_by: undoers.min() })
   }
 }
@@ -323,7 +324,7 @@ pub fn Ledger.find_change(self, author: Str, number: Int) -> EntryId? {
       if is_listed_from(facts, listed) and listed.number == number { at <= listed.entry.position }
     }
 
-    if fact.changed_span() is none { continue }
+    if not fact.is_change() { continue }
     count += 1
     if count == number { return EntryId { author, position: at } }
   }
@@ -351,8 +352,9 @@ fn changes_by(author: Str, facts: [Fact], undoers: Map<EntryId, Text>) -> List<L
   for at, fact in facts {
     invariant found.size == facts[..at].count(done => rules.is_change(done))
 
-    span = fact.changed_span() else continue
+    if not fact.is_change() { continue }
     entry = Entry { author, position: at, fact }
+    span = fact.changed_span()
     found.push(Listed { entry, number: found.size + 1, span, undone_by: undoers.get(entry.id()) })
   }
 

@@ -127,7 +127,7 @@ test "only a run added by a device that held a deletion can fill its time" (seed
         fillers = history.added.filter(add => {
           add.held.has(deletion) and standing.any(entry => {
             (entry.author, entry.position) == (add.device, add.position)
-              and entry.fact.changed_span()?.contains(filled) == true
+              and entry.fact.changed_span().contains(filled)
           })
         })
 
