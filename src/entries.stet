@@ -18,14 +18,17 @@ pub type Correction =
 // Which of a runner's entries is meant.
 pub data EntryId { author: Text, position: Size }
 
-// The entries that a device held at some moment. It has each author's from 0 with none missing, so
-// it's enough to give the next of each.
-pub data Seen { next: List<EntryId> = [] }
+pub data Count { author: Text, entries: Size }
 
-pub fn Seen.has(self, id: EntryId) -> Bool {
-  claim result == rules.had_seen(self, id.author, id.position)
+// The entries that a device holds at some moment. It has each author's from 0 with none missing, so
+// a count for each author says exactly which. This is a list since an added run's source has one,
+// and a source is a key, which a Map can't be.
+pub data Counts { by_author: List<Count> = [] }
 
-  @next.any(next => next.author == id.author and id.position < next.position)
+pub fn Counts.has(self, id: EntryId) -> Bool {
+  claim result == rules.is_among(id, self)
+
+  id.position < (@by_author.first_where(count => count.author == id.author)?.entries else 0)
 }
 
 // A name that's on a run, and the time that it was given over. `parts` is the time that trims have
@@ -33,14 +36,14 @@ pub fn Seen.has(self, id: EntryId) -> Bool {
 pub data Passed { name: EntryId, given: Span, parts: List<Span> }
 
 // The named run that a part was deleted from, as the trimming device had it.
-pub data Trim { run: Span, names: List<Passed>, seen: Seen }
+pub data Trim { run: Span, names: List<Passed>, held: Counts }
 
 pub type Fact =
   // `recording` is the position of the recording's first entry. Every piece says when the whole
   // recording ends, so a device that holds any of them can tell whether more are coming.
   | recorded(sensor: Sensor, recording: Size, piece: Piece, ends_at: Second)
   // A whole run that nothing recorded. `stamp` is above that of every one that the author had seen.
-  | added(stamp: Size, piece: Piece, seen: Seen)
+  | added(stamp: Size, piece: Piece, held: Counts)
   // This and a correction name a stretch of time and not a run, so they outlive any regrouping.
   | deleted(Span, Frozen<Trim>?)
   // `stamp` is above that of every correction that the author had seen.

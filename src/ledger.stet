@@ -1,12 +1,10 @@
 // The entries that a device holds about one runner. It has each author's from 0 with none missing,
 // so a count for each author says exactly what it holds.
 import ./calendar { Booking, Calendar, Window }
-import ./entries { Entry, EntryId, Fact, Seen, have_distinct_ids }
+import ./entries { Count, Counts, Entry, EntryId, Fact, have_distinct_ids }
 import ./pieces { Piece }
 import ./rules
 import ./spans { Second, Span }
-
-pub type Counts = Map<Text, Size>
 
 // The highest stamps, undone or not. Added runs have chains of their own, so an add never changes
 // which correction is later.
@@ -49,19 +47,9 @@ pub fn Ledger.count(self, author: Str) -> Size {
 }
 
 pub fn Ledger.counts(self) -> Counts {
-  claim every author: Text { (result.get(author) else 0) == @count(author) }
+  claim every author: Text { rules.count_in(result, author) == @count(author) }
 
-  var counts = Counts()
-  for author, facts in @by_author { counts[author] = facts.size }
-  counts
-}
-
-pub fn Ledger.seen(self) -> Seen {
-  claim every id: EntryId {
-    rules.had_seen(result, id.author, id.position) == (id.position < @count(id.author))
-  }
-
-  Seen { next: @by_author.map((author, facts) => EntryId { author, position: facts.size }) }
+  Counts { by_author: @by_author.map((author, facts) => Count { author, entries: facts.size }) }
 }
 
 // Takes an entry only if it's its author's next, so that a repeat or one out of turn does nothing.
@@ -95,18 +83,33 @@ pub fn Ledger.accept(edit self, entry: Entry) -> Bool {
 // An entry that a ledger with these counts lacks, and can take next.
 pub fn Ledger.next_for(self, theirs: Counts) -> Entry? {
   claim (result is none)
-    == every author, facts in @by_author { facts.size <= (theirs.get(author) else 0) }
+    == every author, facts in @by_author { facts.size <= rules.count_in(theirs, author) }
   claim if result is some(entry) {
-    entry.position == (theirs.get(entry.author) else 0)
+    entry.position == rules.count_in(theirs, entry.author)
       and @by_author[entry.author][entry.position] == entry.fact
   }
 
-  for author, facts in @by_author {
-    position = theirs.get(author) else 0
-    if facts.get(position) is some(fact) { return Entry { author, position, fact } }
+  for at, position in @in_own_order(theirs) {
+    if @by_author.value_at(at).get(position) is some(fact) {
+      return Entry { author: @by_author.key_at(at), position, fact }
+    }
   }
 
   none
+}
+
+// The count for each of this ledger's authors. Searching the counts for each one would slow down
+// every message when a runner has many devices.
+fn Ledger.in_own_order(self, theirs: Counts) -> List<Size> {
+  claim result.size == @by_author.size
+  claim every at, count in result { count == rules.count_in(theirs, @by_author.key_at(at)) }
+
+  var found: List<Size> = List.filled(@by_author.size, 0)
+  for count in reverse theirs.by_author {
+    if @by_author.position(count.author) is some(at) { found[at] = count.entries }
+  }
+
+  found
 }
 
 pub fn Ledger.entries(self) -> List<Entry> {

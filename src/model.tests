@@ -1,7 +1,7 @@
 // Compares the merge with a slow model of NOTES.md, which looks at one second at a time and shares
 // no code with it.
 import random
-import ./entries { Entry, EntryId, Fact, Seen, Sensor }
+import ./entries { Count, Counts, Entry, Fact, Sensor }
 import ./runs
 import ./samples { added, correction, piece, span, undo, written_by }
 import ./timeline
@@ -55,8 +55,8 @@ fn Item.entry(self) -> Entry {
       piece(sensor, @start, @end, meters, recording, to_come * step)
     }
     :add(stamp, meters, heard) => {
-      next = heard.map(author => EntryId { author: author.name, position: @position })
-      added(stamp, @start, @end, meters, Seen { next })
+      by_author = heard.map(author => Count { author: author.name, entries: @position })
+      added(stamp, @start, @end, meters, Counts { by_author })
     }
     :delete => :deleted(span(@start, @end), none)
     :prefer(stamp, device) => correction(stamp, @start, @end, :prefer(device.name))

@@ -153,7 +153,7 @@ pub fn passed_to(run: Span, deletions: [Deletion]) -> List<Passed> {
   var passed = List<Passed>()
   for (id, trim, part) in reaching {
     overruling =
-      reaching.find_last_where(((_, later, _)) => later.run.overlaps(part) and later.seen.has(id))
+      reaching.find_last_where(((_, later, _)) => later.run.overlaps(part) and later.held.has(id))
     if overruling is not none { continue }
     for heir in trim.names {
       passed.push_unique(Passed { ..heir, parts: spans.union(heir.parts + [part]) })

@@ -1,7 +1,7 @@
 // Has devices act between each other's messages, and checks them against a plain record of what
 // each one wrote, took and saved. No message is ever taken out of the air, so any of them can
 // arrive never, twice or after a crash.
-import ./entries { Correction, Entry, EntryId, Fact, Seen, Sensor }
+import ./entries { Correction, Count, Counts, Entry, Fact, Sensor }
 import ./node { Message, Node, Target }
 import ./pieces { Piece }
 import ./runs
@@ -68,10 +68,10 @@ fn Device.add(edit self, runner: Str, run: Piece) {
   if not @node.role.follows(runner) { return }
   @node.add(runner, run)
   stamps = @about(runner).map(entry => if entry.fact is :added(stamp, _, _) { stamp } else { 0 })
-  next = @about(runner)
+  by_author = @about(runner)
     .group_by(entry => copy entry.author)
-    .map((author, theirs) => EntryId { author, position: theirs.size })
-  @wrote(runner, :added((stamps.max() else 0) + 1, run, Seen { next }))
+    .map((author, theirs) => Count { author, entries: theirs.size })
+  @wrote(runner, :added((stamps.max() else 0) + 1, run, Counts { by_author }))
 
   // Whatever was added before, the device that added a run shows no other added run in its place.
   shown = @node.timeline(runner)
@@ -292,9 +292,9 @@ fn check(nodes: [Node], runners: List<Text>, moves: [Move]) {
         filled = gone.intersection(stretch.span) else continue
         expect stretch.source.kind is :added(_, _) | :entered
         expect standing.any(entry => {
-          entry.fact is :added(_, run, seen)
+          entry.fact is :added(_, run, held)
             and run.span.contains(filled)
-            and seen.has(deletion.id())
+            and held.has(deletion.id())
         })
       }
     }

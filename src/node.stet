@@ -4,8 +4,8 @@ part proofs/node
 
 import ./arriving
 import ./calendar
-import ./entries { Correction, Entry, EntryId, Fact, Seen, Sensor, Trim, have_distinct_ids }
-import ./ledger { Counts, Ledger, Listed, Stamps }
+import ./entries { Correction, Counts, Entry, EntryId, Fact, Sensor, Trim, have_distinct_ids }
+import ./ledger { Ledger, Listed, Stamps }
 import ./naming
 import ./pieces { Piece }
 import ./rules
@@ -255,9 +255,9 @@ pub fn Node.add(edit self, runner: Str, run: Piece) {
   // It saves one entry, which is later than every added run that this device held, undone or not.
   claim @disk.size == old @disk.size + old @unsaved.size + 1
   claim any stamp: Size {
-    any seen: Seen {
-      @just_saved(runner, :added(stamp, run, seen))
-        and (old self).holds_just(runner, seen)
+    any counts: Counts {
+      @just_saved(runner, :added(stamp, run, counts))
+        and (old self).holds_just(runner, counts)
         and every entry: Entry {
           if (old self).holds(runner, entry) and entry.fact is :added(other, _, _) { other < stamp }
         }
@@ -265,19 +265,18 @@ pub fn Node.add(edit self, runner: Str, run: Piece) {
   }
 
   stamp = @stamps(runner).added + 1
-  @write(runner, :added(stamp, run, @seen(runner)))
+  @write(runner, :added(stamp, run, @counts(runner)))
 }
 
-fn Node.seen(self, runner: Str) -> Seen {
+fn Node.counts(self, runner: Str) -> Counts {
   claim @holds_just(runner, result)
 
-  @ledgers.get(runner)?.seen() else Seen {}
+  @ledgers.get(runner)?.counts() else Counts {}
 }
 
-spec fn Node.holds_just(self, runner: Str, seen: Seen) -> Bool {
-  every id: EntryId {
-    rules.had_seen(seen, id.author, id.position)
-      == (id.position < indexed_count(@ledgers, runner, id.author))
+spec fn Node.holds_just(self, runner: Str, counts: Counts) -> Bool {
+  every author: Text {
+    rules.count_in(counts, author) == indexed_count(@ledgers, runner, author)
   }
 }
 
@@ -320,14 +319,14 @@ pub fn Node.delete(edit self, runner: Str, target: Target) -> Span {
   merged = timeline.merge(@entries_near(runner, target.start()))
   run = locate(merged, target)
   span = if target is :part(part) { part } else { whole_span(run) }
-  @write(runner, :deleted(span, trim_of(run.span, span, merged, @seen(runner))))
+  @write(runner, :deleted(span, trim_of(run.span, span, merged, @counts(runner))))
   span
 }
 
 // Returns none if there's no name to keep, or nothing left to keep it.
-fn trim_of(run: Span, deleted: Span, merged: Timeline, take seen: Seen) -> Frozen<Trim>? {
+fn trim_of(run: Span, deleted: Span, merged: Timeline, take held: Counts) -> Frozen<Trim>? {
   names = naming.to_pass_on(run, merged.corrections, naming.passed_to(run, merged.deletions))
-  if names.is_empty() or deleted == run { none } else { Frozen.of(Trim { run, names, seen }) }
+  if names.is_empty() or deleted == run { none } else { Frozen.of(Trim { run, names, held }) }
 }
 
 // Returns the span that the correction is tied to.
@@ -472,11 +471,9 @@ fn index(edit ledgers: Map<Text, Ledger>, filed: Filed, log: ProofOnly<List<File
 
 // The message that opens a contact, or reopens one that has gone quiet.
 pub fn Node.ask(self, runner: Str) -> Message {
-  claim result is :want(whose, counts) and whose == runner and every author: Text {
-    (counts.get(author) else 0) == indexed_count(@ledgers, runner, author)
-  }
+  claim result is :want(whose, counts) and whose == runner and @holds_just(runner, counts)
 
-  :want(runner, if @ledgers.get(runner) is some(held) { held.counts() } else { Counts() })
+  :want(runner, @counts(runner))
 }
 
 // The reply is an entry that the asker can take, unless this node has none that the asker lacks.
@@ -484,9 +481,9 @@ spec fn Node.answers(self, runner: Str, theirs: Counts, reply: Message?) -> Bool
   match reply {
     some(:entry(whose, entry)) => whose == runner
       and @holds(runner, entry)
-      and entry.position == (theirs.get(entry.author) else 0)
+      and entry.position == rules.count_in(theirs, entry.author)
     some(:nothing_more(whose)) => whose == runner and every entry: Entry {
-      if @holds(runner, entry) { entry.position < (theirs.get(entry.author) else 0) }
+      if @holds(runner, entry) { entry.position < rules.count_in(theirs, entry.author) }
     }
     else => false
   }

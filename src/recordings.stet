@@ -1,15 +1,15 @@
 // Puts pieces back together as recordings. An added run is a recording of one piece.
 part proofs/recordings
 
-import ./entries { Entry, EntryId, Seen, Sensor }
+import ./entries { Counts, Entry, EntryId, Sensor }
 import ./pieces { Piece }
 import ./rules { has_piece, measure_in }
 import ./spans { Second, Span }
 
 pub type SourceKind =
   | recorded(Sensor)
-  | added(stamp: Size, seen: Seen)  // A run that was added by hand, and what its device held.
-  | entered                         // A distance that was entered by hand.
+  | added(stamp: Size, held: Counts)  // A run that was added by hand, and what its device held.
+  | entered                           // A distance that was entered by hand.
 
 // Identifies where some meters came from.
 pub data Source { device: Text, position: Size, kind: SourceKind }
@@ -20,7 +20,7 @@ pub fn Source.is_added(self) -> Bool { @kind is :added(_, _) }
 pub fn Source.was_added_after(self, id: EntryId) -> Bool {
   claim result == rules.was_added_after(self, id)
 
-  @kind is :added(_, seen) and seen.has(id)
+  @kind is :added(_, held) and held.has(id)
 }
 
 // The lowest is the best, so the later of two added runs comes first.
@@ -134,9 +134,9 @@ fn piece_in(entry: Entry) -> (Source, Piece, Second)? {
     :recorded(sensor, first, piece, ends_at) => {
       (Source { device, position: first, kind: :recorded(sensor) }, piece, ends_at)
     }
-    :added(stamp, piece, seen) => {
+    :added(stamp, piece, held) => {
       (
-        Source { device, position: entry.position, kind: :added(stamp, seen) },
+        Source { device, position: entry.position, kind: :added(stamp, held) },
         piece,
         piece.span.end,
       )

@@ -1,6 +1,6 @@
 // The rules of NOTES.md for a merge, in terms of the entries that a device holds. Only claims use
 // these. They share no code with the merge, so that one slip can't change both.
-import ./entries { Entry, EntryId, Fact, Seen, Signed }
+import ./entries { Counts, Entry, EntryId, Fact, Signed }
 import ./pieces { Piece }
 import ./recordings { Source }
 import ./spans { Second, Span }
@@ -34,8 +34,8 @@ pub data Measure { source: Source, piece: Piece }
 
 // The piece that an entry records or adds. So below, an added run is one of the recordings.
 pub spec fn measure_in(entry: Entry) -> Measure? {
-  if entry.fact is :added(stamp, whole, seen) {
-    source = Source { device: entry.author, position: entry.position, kind: :added(stamp, seen) }
+  if entry.fact is :added(stamp, whole, counts) {
+    source = Source { device: entry.author, position: entry.position, kind: :added(stamp, counts) }
     return Measure { source, piece: whole }
   }
 
@@ -56,13 +56,22 @@ pub spec fn is_deleted(held: [Entry], second: Int) -> Bool {
   }
 }
 
-pub spec fn had_seen(seen: Seen, author: Text, position: Int) -> Bool {
-  any next in seen.next { next.author == author and position < next.position }
+// An author who isn't listed has a count of 0.
+pub spec fn count_in(counts: Counts, author: Str) -> Int {
+  if counts.by_author.first_where(each => each.author == author) is some(count) {
+    count.entries
+  } else {
+    0
+  }
+}
+
+pub spec fn is_among(id: EntryId, counts: Counts) -> Bool {
+  id.position < count_in(counts, id.author)
 }
 
 // It's a run that was added by a device that held this entry.
 pub spec fn was_added_after(source: Source, id: EntryId) -> Bool {
-  source.kind is :added(_, seen) and had_seen(seen, id.author, id.position)
+  source.kind is :added(_, counts) and is_among(id, counts)
 }
 
 // A deletion applies to every recording, but for a run that was added by a device that held it.

@@ -1,5 +1,5 @@
 // Short ways to write entries in tests.
-import ./entries { Correction, Entry, EntryId, Fact, Seen, Sensor }
+import ./entries { Correction, Counts, Entry, EntryId, Fact, Sensor }
 import ./pieces { Meters, Piece }
 import ./spans { Second, Span }
 
@@ -23,9 +23,9 @@ pub fn added(
   start: Second,
   end: Second,
   meters: Meters,
-  seen: Seen = Seen {},
+  held: Counts = Counts {},
 ) -> Fact {
-  :added(stamp, Piece { span: span(start, end), meters }, seen)
+  :added(stamp, Piece { span: span(start, end), meters }, held)
 }
 
 pub fn correction(stamp: Int, start: Second, end: Second, what: Correction) -> Fact {

@@ -1,7 +1,7 @@
 // Chooses the source of each second of one runner's training.
 import ./arriving
 import ./contest
-import ./entries { Deletion, Entry, Seen, Signed }
+import ./entries { Counts, Deletion, Entry, Signed }
 import ./lineup
 import ./pieces { Meters, Piece }
 import ./recordings { Source }
@@ -190,18 +190,18 @@ proof fn only_an_overlap_suppresses(held: [Entry], source: Source, reach: Span) 
 
 // An added run needs no recording. Unless it's undone, or a deletion that its device didn't hold
 // overlaps it, each of its seconds counts, from it or from a better source.
-pub proof fn added_run_counts(held: [Entry], entry: Entry, stamp: Size, run: Piece, seen: Seen) {
+pub proof fn added_run_counts(held: [Entry], entry: Entry, stamp: Size, run: Piece, known: Counts) {
   require entries.have_distinct_ids(held)
-  require held.has(entry), entry.fact == :added(stamp, run, seen), not rules.is_undone(held, entry)
+  require held.has(entry), entry.fact == :added(stamp, run, known), not rules.is_undone(held, entry)
   require every other in rules.standing(held) {
     if other.fact is :deleted(span, _) and span.overlaps(run.span) {
-      rules.had_seen(seen, other.author, other.position)
+      rules.is_among(rules.id_of(other), known)
     }
   }
 
   claim every second in run.span.start..run.span.end { counts(merge(held).stretches, second) }
 
-  source = Source { device: entry.author, position: entry.position, kind: :added(stamp, seen) }
+  source = Source { device: entry.author, position: entry.position, kind: :added(stamp, known) }
   prove every piece: Piece {
     rules.has_piece(rules.standing(held), source, piece) == (piece == run)
   }
