@@ -41,7 +41,7 @@ fn reach_of(fact: Fact) -> Span? {
 
 fn reach_of_names(trim: Trim) -> Span {
   var reach = trim.run
-  for passed in trim.names { reach = reach.hull(passed.given) }
+  for name in trim.names { reach = reach.hull(name.given) }
   reach
 }
 

@@ -31,12 +31,16 @@ pub fn Counts.has(self, id: EntryId) -> Bool {
   id.position < (@by_author.first_where(count => count.author == id.author)?.entries else 0)
 }
 
-// A name that's on a run, and the time that it was given over. `parts` is the time that trims have
-// passed it to since. It shows for their sake only if no unbeaten name was given over any of that.
-pub data Passed { name: EntryId, given: Span, parts: List<Span> }
+pub type NameOrigin =
+  | own                           // It was given over some of the run.
+  | inherited(parts: List<Span>)  // Earlier trims brought it, to these parts.
 
-// The named run that a part was deleted from, as the trimming device had it.
-pub data Trim { run: Span, names: List<Passed>, held: Counts }
+// A name that was on a run when it was trimmed. `given` is the time that it was given over.
+pub data CarriedName { id: EntryId, given: Span, origin: NameOrigin }
+
+// The named run that a part was deleted from, as the trimming device had it. src/naming.stet says
+// what becomes of its names.
+pub data Trim { run: Span, names: List<CarriedName>, held: Counts }
 
 pub type Fact =
   // `recording` is the position of the recording's first entry. Every piece says when the whole

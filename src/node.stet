@@ -319,14 +319,8 @@ pub fn Node.delete(edit self, runner: Str, target: Target) -> Span {
   merged = timeline.merge(@entries_near(runner, target.start()))
   run = locate(merged, target)
   span = if target is :part(part) { part } else { whole_span(run) }
-  @write(runner, :deleted(span, trim_of(run.span, span, merged, @counts(runner))))
+  @write(runner, :deleted(span, naming.trim_of(run.span, span, merged, @counts(runner))))
   span
-}
-
-// Returns none if there's no name to keep, or nothing left to keep it.
-fn trim_of(run: Span, deleted: Span, merged: Timeline, take held: Counts) -> Frozen<Trim>? {
-  names = naming.to_pass_on(run, merged.corrections, naming.passed_to(run, merged.deletions))
-  if names.is_empty() or deleted == run { none } else { Frozen.of(Trim { run, names, held }) }
 }
 
 // Returns the span that the correction is tied to.

@@ -4,7 +4,7 @@ part proofs/runs
 
 import ./arriving
 import ./entries { Entry }
-import ./naming { has_no_stale_name, loses_no_name, names_of, passed_to }
+import ./naming { has_no_stale_name, loses_no_name, names_of, inherited_by }
 import ./pieces { Piece }
 import ./recordings { Source }
 import ./remnants
@@ -82,7 +82,7 @@ pub fn group(merged: Timeline) -> List<Run> {
 
   // However the runs fall, a name stays on each one that it overlaps until that run is renamed.
   claim every run in result {
-    loses_no_name(run.span, run.names, merged.corrections, passed_to(run.span, merged.deletions))
+    loses_no_name(run.span, run.names, merged.corrections, inherited_by(run.span, merged.deletions))
   }
 
   claim every run in result {
@@ -90,7 +90,7 @@ pub fn group(merged: Timeline) -> List<Run> {
       run.span,
       run.names,
       merged.corrections,
-      passed_to(run.span, merged.deletions),
+      inherited_by(run.span, merged.deletions),
     )
   }
 
@@ -101,7 +101,7 @@ pub fn group(merged: Timeline) -> List<Run> {
   namings = merged.corrections.filter(signed => signed.correction is :name(_))
   var runs = unnamed(merged)
   for edit run in runs {
-    run.names = names_of(run.span, namings, passed_to(run.span, merged.deletions))
+    run.names = names_of(run.span, namings, inherited_by(run.span, merged.deletions))
   }
 
   runs
