@@ -1,4 +1,6 @@
 // Lines up the candidates for a runner's seconds, by correction and then by rank.
+part proofs/lineup
+
 import ./entries { Entry, Signed }
 import ./pieces { Meters, Piece }
 import ./recordings { Source }
@@ -6,188 +8,6 @@ import ./remnants { Remnant, holds_its_stretches, is_under_way, reaches }
 import ./rules
 import ./spans { Second, Span }
 import ./timeline { Stretch, counts }
-
-spec fn wants(signed: Signed, ranked: [Remnant], second: Int) -> Bool {
-  any source: Source { wants_from(signed, source, ranked, second) }
-}
-
-spec fn wants_from(signed: Signed, source: Source, ranked: [Remnant], second: Int) -> Bool {
-  signed.span.covers(second)
-    and rules.asks_for(signed, source)
-    and if source.kind is :entered {
-      is_under_way(ranked, second) and not is_passed_over(signed, ranked, second)
-    } else {
-      reaches(ranked, source, second)
-    }
-}
-
-spec fn is_passed_over(signed: Signed, ranked: [Remnant], second: Int) -> Bool {
-  any added: Source {
-    is_leading_add(ranked, added, second) and rules.was_added_after(added, signed.id)
-  }
-}
-
-spec fn is_leading_add(ranked: [Remnant], source: Source, second: Int) -> Bool {
-  source.is_added() and reaches(ranked, source, second) and is_top_ranked(source, ranked, second)
-}
-
-// It's part of a recorded piece, or the part of a distance that lies within one recording.
-spec fn is_genuine(offer: Stretch, ranked: [Remnant], corrections: [Signed]) -> Bool {
-  is_recorded(offer, ranked) or any signed in corrections { is_entered_by(offer, signed, ranked) }
-}
-
-spec fn is_recorded(offer: Stretch, ranked: [Remnant]) -> Bool {
-  any remnant in ranked {
-    any whole in remnant.stretches {
-      whole.source == offer.source
-        and whole.piece == offer.piece
-        and whole.span.contains(offer.span)
-    }
-  }
-}
-
-spec fn is_entered_by(offer: Stretch, signed: Signed, ranked: [Remnant]) -> Bool {
-  offer.chosen_by is not none
-    and rules.enters(signed, offer.source, offer.piece)
-    and any remnant in ranked { remnant.span.contains(offer.span) }
-}
-
-spec fn is_asked_by(offer: Stretch, signed: Signed) -> Bool {
-  offer.chosen_by == signed.id.author
-    and signed.span.contains(offer.span)
-    and rules.asks_for(signed, offer.source)
-}
-
-// No offer ahead of this one has the second.
-pub spec fn leads(offered: [Stretch], at: Int, second: Int) -> Bool {
-  0 <= at < offered.size
-    and offered[at].span.covers(second)
-    and every ahead in 0..at { not offered[ahead].span.covers(second) }
-}
-
-spec fn deserves(offer: Stretch, ranked: [Remnant], corrections: [Signed], second: Int) -> Bool {
-  if offer.chosen_by is none {
-    (every signed in corrections { not wants(signed, ranked, second) })
-      and is_top_ranked(offer.source, ranked, second)
-  } else {
-    any signed in corrections {
-      offer.chosen_by == signed.id.author
-        and wants_from(signed, offer.source, ranked, second)
-        and every rival in corrections {
-          not (wants(rival, ranked, second) and rules.is_later(rival, signed))
-        }
-    }
-  }
-}
-
-spec fn is_top_ranked(source: Source, ranked: [Remnant], second: Int) -> Bool {
-  every other: Source {
-    not (reaches(ranked, other, second) and rules.outranks(other, source))
-  }
-}
-
-spec fn are_lined_up(offered: [Stretch], ranked: [Remnant], corrections: [Signed]) -> Bool {
-  every at, offer in offered {
-    every second: Second {
-      if leads(offered, at, second) { deserves(offer, ranked, corrections, second) }
-    }
-  }
-}
-
-// It's an undeleted part of a recording, or it was entered by hand for time that belongs to one.
-pub spec fn is_held(held: [Entry], stretch: Stretch) -> Bool {
-  every second in stretch.span.start..stretch.span.end {
-    rules.is_under_way(held, second)
-      and ((rules.is_live(held, stretch.source, stretch.piece)
-          and not rules.is_deleted_from(held, stretch.source, second))
-        or (stretch.chosen_by is not none
-          and rules.was_entered(held, stretch.source, stretch.piece)))
-  }
-}
-
-pub spec fn has_best_first(held: [Entry], offered: [Stretch]) -> Bool {
-  every at, offer in offered {
-    every second: Second {
-      if leads(offered, at, second) { rules.is_best(held, offer.source, offer.chosen_by, second) }
-    }
-  }
-}
-
-// Restates the offers and their order in terms of the entries, as src/rules.stet has it.
-pub proof fn first_offer_is_best(
-  held: [Entry],
-  ranked: [Remnant],
-  corrections: [Signed],
-  offered: [Stretch],
-) {
-  require remnants.are_left_of(held, ranked), entries.are_corrections_of(held, corrections)
-  require every offer in offered { is_genuine(offer, ranked, corrections) }
-  require are_lined_up(offered, ranked, corrections)
-  claim has_best_first(held, offered)
-  claim every offer in offered { is_held(held, offer) }
-
-  remnants.match_the_rules(held, ranked)
-  wanted_means_applied(held, ranked, corrections)
-}
-
-proof fn wanted_means_applied(held: [Entry], ranked: [Remnant], corrections: [Signed]) {
-  require remnants.are_left_of(held, ranked), entries.are_corrections_of(held, corrections)
-  claim every signed: Signed {
-    every source: Source {
-      every second: Second {
-        rules.applies(held, signed, source, second)
-          == (corrections.has(signed) and wants_from(signed, source, ranked, second))
-      }
-    }
-  }
-
-  remnants.match_the_rules(held, ranked)
-}
-
-spec fn have_all_wanted(offered: [Stretch], ranked: [Remnant], corrections: [Signed]) -> Bool {
-  every signed in corrections {
-    every second: Second {
-      if wants(signed, ranked, second) { counts(offered, second) }
-    }
-  }
-}
-
-// Just the seconds that count by the rules are offered.
-pub proof fn offered_seconds_count(
-  held: [Entry],
-  ranked: [Remnant],
-  corrections: [Signed],
-  offered: [Stretch],
-) {
-  require remnants.are_left_of(held, ranked), entries.are_corrections_of(held, corrections)
-  require have_all_wanted(offered, ranked, corrections),
-    every offer in offered { is_held(held, offer) }
-  require every remnant in ranked {
-    every stretch in remnant.stretches { offered.has(stretch) }
-  }
-
-  claim every second: Second { counts(offered, second) == rules.is_counted(held, second) }
-
-  prove every second: Second {
-    every source: Source {
-      if reaches(ranked, source, second) { counts(offered, second) }
-    }
-  }
-
-  prove every signed in corrections {
-    every second: Second {
-      if rules.is_distance_at(signed, second) and is_under_way(ranked, second) {
-        is_passed_over(signed, ranked, second)
-          or wants_from(
-            signed,
-            Source { device: signed.id.author, position: signed.id.position, kind: :entered },
-            ranked,
-            second,
-          )
-      }
-    }
-  }
-}
 
 // Every stretch that could count, with the best first: what the corrections ask for, from the
 // latest back, and then every piece by its rank.
@@ -217,18 +37,6 @@ pub fn offers(ranked: [Remnant], latest_first: [Signed]) -> List<Stretch> {
 
   offered.append(by_rank(ranked))
   offered
-}
-
-spec fn has_from(stretches: [Stretch], source: Source, second: Int) -> Bool {
-  any stretch in stretches { stretch.source == source and stretch.span.covers(second) }
-}
-
-spec fn are_leading_adds(leading: [Stretch], ranked: [Remnant]) -> Bool {
-  every source: Source {
-    every second: Second {
-      has_from(leading, source, second) == is_leading_add(ranked, source, second)
-    }
-  }
 }
 
 // The stretches in which an added run is the best-ranked source.
@@ -379,4 +187,113 @@ fn by_rank(ranked: [Remnant]) -> List<Stretch> {
   var offered = List<Stretch>()
   for remnant in ranked { offered.extend(remnant.stretches) }
   offered
+}
+
+// The rest are the terms of the claims above.
+
+// It's part of a recorded piece, or the part of a distance that lies within one recording.
+spec fn is_genuine(offer: Stretch, ranked: [Remnant], corrections: [Signed]) -> Bool {
+  is_recorded(offer, ranked) or any signed in corrections { is_entered_by(offer, signed, ranked) }
+}
+
+spec fn is_recorded(offer: Stretch, ranked: [Remnant]) -> Bool {
+  any remnant in ranked {
+    any whole in remnant.stretches {
+      whole.source == offer.source
+        and whole.piece == offer.piece
+        and whole.span.contains(offer.span)
+    }
+  }
+}
+
+spec fn is_entered_by(offer: Stretch, signed: Signed, ranked: [Remnant]) -> Bool {
+  offer.chosen_by is not none
+    and rules.enters(signed, offer.source, offer.piece)
+    and any remnant in ranked { remnant.span.contains(offer.span) }
+}
+
+spec fn is_asked_by(offer: Stretch, signed: Signed) -> Bool {
+  offer.chosen_by == signed.id.author
+    and signed.span.contains(offer.span)
+    and rules.asks_for(signed, offer.source)
+}
+
+spec fn are_lined_up(offered: [Stretch], ranked: [Remnant], corrections: [Signed]) -> Bool {
+  every at, offer in offered {
+    every second: Second {
+      if leads(offered, at, second) { deserves(offer, ranked, corrections, second) }
+    }
+  }
+}
+
+// No offer ahead of this one has the second.
+pub spec fn leads(offered: [Stretch], at: Int, second: Int) -> Bool {
+  0 <= at < offered.size
+    and offered[at].span.covers(second)
+    and every ahead in 0..at { not offered[ahead].span.covers(second) }
+}
+
+spec fn deserves(offer: Stretch, ranked: [Remnant], corrections: [Signed], second: Int) -> Bool {
+  if offer.chosen_by is none {
+    (every signed in corrections { not wants(signed, ranked, second) })
+      and is_top_ranked(offer.source, ranked, second)
+  } else {
+    any signed in corrections {
+      offer.chosen_by == signed.id.author
+        and wants_from(signed, offer.source, ranked, second)
+        and every rival in corrections {
+          not (wants(rival, ranked, second) and rules.is_later(rival, signed))
+        }
+    }
+  }
+}
+
+spec fn is_top_ranked(source: Source, ranked: [Remnant], second: Int) -> Bool {
+  every other: Source {
+    not (reaches(ranked, other, second) and rules.outranks(other, source))
+  }
+}
+
+spec fn have_all_wanted(offered: [Stretch], ranked: [Remnant], corrections: [Signed]) -> Bool {
+  every signed in corrections {
+    every second: Second {
+      if wants(signed, ranked, second) { counts(offered, second) }
+    }
+  }
+}
+
+spec fn wants(signed: Signed, ranked: [Remnant], second: Int) -> Bool {
+  any source: Source { wants_from(signed, source, ranked, second) }
+}
+
+spec fn wants_from(signed: Signed, source: Source, ranked: [Remnant], second: Int) -> Bool {
+  signed.span.covers(second)
+    and rules.asks_for(signed, source)
+    and if source.kind is :entered {
+      is_under_way(ranked, second) and not is_passed_over(signed, ranked, second)
+    } else {
+      reaches(ranked, source, second)
+    }
+}
+
+spec fn is_passed_over(signed: Signed, ranked: [Remnant], second: Int) -> Bool {
+  any added: Source {
+    is_leading_add(ranked, added, second) and rules.was_added_after(added, signed.id)
+  }
+}
+
+spec fn is_leading_add(ranked: [Remnant], source: Source, second: Int) -> Bool {
+  source.is_added() and reaches(ranked, source, second) and is_top_ranked(source, ranked, second)
+}
+
+spec fn are_leading_adds(leading: [Stretch], ranked: [Remnant]) -> Bool {
+  every source: Source {
+    every second: Second {
+      has_from(leading, source, second) == is_leading_add(ranked, source, second)
+    }
+  }
+}
+
+spec fn has_from(stretches: [Stretch], source: Source, second: Int) -> Bool {
+  any stretch in stretches { stretch.source == source and stretch.span.covers(second) }
 }

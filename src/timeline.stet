@@ -1,4 +1,6 @@
 // Chooses the source of each second of one runner's training.
+part promises/timeline, proofs/timeline
+
 import ./arriving
 import ./contest
 import ./entries { Counts, Deletion, Entry, Signed }
@@ -46,6 +48,17 @@ spec fn are_from_best_sources(held: [Entry], stretches: [Stretch]) -> Bool {
   }
 }
 
+// It's an undeleted part of a recording, or it was entered by hand for time that belongs to one.
+pub spec fn is_recorded_or_entered(held: [Entry], stretch: Stretch) -> Bool {
+  every second in stretch.span.start..stretch.span.end {
+    rules.is_under_way(held, second)
+      and ((rules.is_live(held, stretch.source, stretch.piece)
+          and not rules.is_deleted_from(held, stretch.source, second))
+        or (stretch.chosen_by is not none
+          and rules.was_entered(held, stretch.source, stretch.piece)))
+  }
+}
+
 spec fn lose_no_live_second(held: [Entry], stretches: [Stretch]) -> Bool {
   every source: Source {
     every piece: Piece {
@@ -55,13 +68,6 @@ spec fn lose_no_live_second(held: [Entry], stretches: [Stretch]) -> Bool {
         }
       }
     }
-  }
-}
-
-// A run was added over this second, by a device that held the deletion.
-spec fn is_filled(held: [Entry], deletion: Entry, second: Int) -> Bool {
-  any source: Source {
-    rules.was_added_after(source, rules.id_of(deletion)) and rules.belongs_to(held, source, second)
   }
 }
 
@@ -78,7 +84,7 @@ pub fn merge(held: [Entry]) -> Timeline {
   spec standing = rules.standing(held)
 
   // No meter is made up, and a suppressed recording leaves no scraps, even under a correction.
-  claim every stretch in result.stretches { lineup.is_held(standing, stretch) }
+  claim every stretch in result.stretches { is_recorded_or_entered(standing, stretch) }
 
   // Every second of any other recording counts, unless it's deleted.
   claim lose_no_live_second(standing, result.stretches)
@@ -114,160 +120,6 @@ fn in_order(take held: List<Entry>) -> List<Entry> {
   held
 }
 
-pub proof fn recordings_stand(held: [Entry]) {
-  claim every source: Source {
-    every piece: Piece {
-      source.is_added()
-        or rules.has_piece(rules.standing(held), source, piece)
-          == rules.has_piece(held, source, piece)
-    }
-  }
-
-  claim every part: Span {
-    rules.is_missing_part(rules.standing(held), part) == rules.is_missing_part(held, part)
-  }
-
-  arriving.added_runs_are_whole(held)
-  arriving.added_runs_are_whole(rules.standing(held))
-}
-
-spec fn is_near_deletion(held: [Entry], second: Int) -> Bool {
-  any entry in held {
-    entry.fact is :deleted(span, _) and span.start - 120 <= second < span.end + 120
-  }
-}
-
-// Whatever is suppressed, a deletion never costs a second that's over two minutes away from it.
-pub proof fn deletion_stays_near(held: [Entry], entry: Entry, second: Second) {
-  require held.has(entry), not rules.is_undone(held, entry)
-  require rules.measure_in(entry) is some(counted) and counted.piece.span.covers(second)
-
-  spec standing = rules.standing(held)
-  claim counts(merge(held).stretches, second) or is_near_deletion(standing, second)
-
-  if rules.measure_in(entry) is some(measure) {
-    prove every gone: Span {
-      if rules.is_all_deleted(standing, measure.source, gone)
-          and rules.is_recording_of(standing, measure.source, gone) {
-        is_near_deletion(standing, second)
-      }
-    } by {
-      // The nearest second of that span is deleted.
-      prove is_deleted(standing, max(gone.start, min(second, gone.end - 1)))
-    }
-  }
-}
-
-// A recording that no deletion overlaps counts in full, however near one is.
-pub proof fn separate_run_is_kept(held: [Entry], source: Source, reach: Span) {
-  require every piece: Piece {
-    if rules.has_piece(held, source, piece) { reach.contains(piece.span) }
-  }
-
-  require every second in reach.start..reach.end { not is_deleted(rules.standing(held), second) }
-  require not source.is_added()  // That may be undone, so `added_run_counts` covers it.
-  claim every piece: Piece {
-    if rules.has_piece(held, source, piece) {
-      every second in piece.span.start..piece.span.end { counts(merge(held).stretches, second) }
-    }
-  }
-
-  only_an_overlap_suppresses(rules.standing(held), source, reach)
-}
-
-proof fn only_an_overlap_suppresses(held: [Entry], source: Source, reach: Span) {
-  require every piece: Piece {
-    if rules.has_piece(held, source, piece) { reach.contains(piece.span) }
-  }
-
-  require every second in reach.start..reach.end { not is_deleted_from(held, source, second) }
-  claim not rules.is_suppressed(held, source)
-
-  prove every gone: Span {
-    if gone.overlaps(reach) { not rules.is_all_deleted(held, source, gone) }
-  }
-}
-
-// An added run needs no recording. Unless it's undone, or a deletion that its device didn't hold
-// overlaps it, each of its seconds counts, from it or from a better source.
-pub proof fn added_run_counts(held: [Entry], entry: Entry, stamp: Size, run: Piece, known: Counts) {
-  require entries.have_distinct_ids(held)
-  require held.has(entry), entry.fact == :added(stamp, run, known), not rules.is_undone(held, entry)
-  require every other in rules.standing(held) {
-    if other.fact is :deleted(span, _) and span.overlaps(run.span) {
-      rules.is_among(rules.id_of(other), known)
-    }
-  }
-
-  claim every second in run.span.start..run.span.end { counts(merge(held).stretches, second) }
-
-  source = Source { device: entry.author, position: entry.position, kind: :added(stamp, known) }
-  prove every piece: Piece {
-    rules.has_piece(rules.standing(held), source, piece) == (piece == run)
-  }
-
-  only_an_overlap_suppresses(rules.standing(held), source, run.span)
-}
-
-// No added run takes a second from a watch or a phone, whatever is corrected.
-pub proof fn recording_beats_added_run(held: [Entry], recorded: Source, second: Second) {
-  require recorded.kind is :recorded(_), rules.has_second(rules.standing(held), recorded, second)
-  claim every stretch in merge(held).stretches {
-    not (stretch.span.covers(second) and stretch.source.is_added())
-  }
-}
-
-// Devices that hold the same entries get the same timeline, whatever order they hold them in.
-pub proof fn order_is_ignored(mine: [Entry], yours: [Entry]) {
-  require is_permutation(mine, yours)
-  require entries.have_distinct_ids(mine)
-  claim merge(mine) == merge(yours)
-
-  only_standing_counts(mine, yours)
-}
-
-// A device shows just what it would if an undone change and its undos had never been written. So
-// that change has no effect, and no other is taken back with it.
-pub proof fn undo_takes_back_one_change(held: [Entry], change: Entry, undo: Entry, rest: [Entry]) {
-  require entries.have_distinct_ids(held)
-  require held.has(change), rules.is_change(change.fact), held.has(undo), rules.undoes(undo, change)
-  require rest == held.filter(entry => entry != change and not rules.undoes(entry, change))
-  claim merge(held) == merge(rest)
-
-  only_standing_counts(held, rest)
-}
-
-// No undo of anything else brings back a second of a deletion, and nor does a late recording.
-pub proof fn stays_deleted_until_undone(held: [Entry], deletion: Entry, second: Second) {
-  require held.has(deletion), deletion.fact is :deleted(span, _) and span.covers(second)
-  require every entry in held { not rules.undoes(entry, deletion) }
-  claim not counts(merge(held).stretches, second)
-    or is_filled(rules.standing(held), deletion, second)
-
-  if counts(merge(held).stretches, second) {
-    only_an_add_fills(rules.standing(held), deletion, second)
-  }
-}
-
-proof fn only_an_add_fills(held: [Entry], deletion: Entry, second: Second) {
-  require held.has(deletion), deletion.fact is :deleted(span, _) and span.covers(second)
-  require rules.is_under_way(held, second)
-  claim is_filled(held, deletion, second)
-}
-
-proof fn only_standing_counts(mine: [Entry], yours: [Entry]) {
-  require entries.have_distinct_ids(mine)
-  require is_permutation(rules.standing(mine), rules.standing(yours))
-  claim merge(mine) == merge(yours)
-
-  sort_alike(entries.standing(mine), entries.standing(yours))
-}
-
-proof fn sort_alike(mine: List<Entry>, yours: List<Entry>) {
-  require is_permutation(mine, yours), entries.have_distinct_ids(mine)
-  claim identical(in_order(mine), in_order(yours))
-}
-
 // The stretch is a part of this offer, and no better offer has any of its seconds.
 spec fn is_won_by(stretch: Stretch, offered: [Stretch], at: Int) -> Bool {
   0 <= at < offered.size
@@ -276,15 +128,6 @@ spec fn is_won_by(stretch: Stretch, offered: [Stretch], at: Int) -> Bool {
     and stretch.piece == offered[at].piece
     and stretch.chosen_by == offered[at].chosen_by
     and every better in 0..at { not offered[better].span.overlaps(stretch.span) }
-}
-
-proof fn winners_are_best(held: [Entry], offered: [Stretch], chosen: [Stretch]) {
-  require lineup.has_best_first(held, offered)
-  require every stretch in chosen {
-    any at in 0..offered.size { is_won_by(stretch, offered, at) }
-  }
-
-  claim are_from_best_sources(held, chosen)
 }
 
 // Gives each second to the first offer that covers it.
