@@ -1,4 +1,6 @@
 // Tells which runs a device has only a part of, as it may after a dropped contact.
+part promises/arriving, proofs/arriving
+
 import ./entries { Entry }
 import ./recordings { Recording, Source }
 import ./rules
@@ -36,23 +38,4 @@ pub fn is_still_arriving(run: Span, missing: [Span]) -> Bool {
 
 pub spec fn are_missing_parts_of(held: [Entry], missing: [Span]) -> Bool {
   every part: Span { missing.has(part) == rules.is_missing_part(held, part) }
-}
-
-// Restates the missing parts in terms of the entries, as src/rules.stet has it.
-pub proof fn remainders_are_missing(held: [Entry], gathered: [Recording], missing: [Span]) {
-  require every recording in gathered { recordings.is_whole(held, recording) }
-  require recordings.know_their_ends(held, gathered), recordings.has_every_source(held, gathered)
-  require are_remainders(gathered, missing)
-  claim are_missing_parts_of(held, missing)
-}
-
-// An added run is one entry, so no run ever waits for more of it.
-pub proof fn added_runs_are_whole(held: [Entry]) {
-  claim every source: Source {
-    every part: Span {
-      not (source.is_added()
-        and rules.is_held_up_to(held, source, part.start)
-        and rules.is_end_of(held, source, part.end))
-    }
-  }
 }

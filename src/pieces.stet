@@ -1,4 +1,6 @@
 // A piece is the unit in which distance is recorded and synced.
+part promises/pieces
+
 import ./spans { Span }
 
 // The limit only keeps totals far from overflowing.
@@ -27,12 +29,6 @@ pub fn Piece.meters_in(self, part: Span) -> Meters {
   claim (result - 1) * @span.seconds() < @meters * part.seconds() < (result + 1) * @span.seconds()
 
   @odometer(part.end) - @odometer(part.start)
-}
-
-// Cutting a stretch in two, as a change of source or of week does, doesn't change its distance.
-pub proof fn cutting_keeps_meters(piece: Piece, left: Span, right: Span) {
-  require piece.span.contains(left), piece.span.contains(right), left.end == right.start
-  claim piece.meters_in(left) + piece.meters_in(right) == piece.meters_in(left.hull(right))
 }
 
 // Cuts a leg of any length into pieces that are short enough to send.

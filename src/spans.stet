@@ -1,4 +1,5 @@
 // Stretches of time, in whole seconds.
+part proofs/spans
 
 pub const first_monday = -62_135_596_800  // 0001-01-01
 
@@ -49,17 +50,6 @@ pub spec fn is_covered(whole: Span, parts: [Span]) -> Bool {
 pub spec fn are_apart(spans: [Span]) -> Bool {
   every j in 0..spans.size {
     every i in 0..j { spans[i].end < spans[j].start }
-  }
-}
-
-// Spans that are apart can't share the covering of another.
-pub proof fn one_part_covers(whole: Span, parts: [Span]) {
-  require are_apart(parts), is_covered(whole, parts)
-  claim any part in parts { part.contains(whole) }
-
-  // If the first part ended early, no other could have the next second.
-  if parts.first_where(part => part.covers(whole.start)) is some(first) {
-    prove every part in parts { not part.covers(first.end) }
   }
 }
 
