@@ -147,7 +147,7 @@ spec fn Node.has_recorded(self, leg: Piece, up_to: Int) -> Bool {
   }
 }
 
-spec fn is_part_of(filed: Filed, recording: Int, legs: [Piece]) -> Bool {
+spec fn is_cut_from_legs(filed: Filed, recording: Int, legs: [Piece]) -> Bool {
   filed.entry.fact is :recorded(_, first, piece, _) and first == recording and any leg in legs {
     leg.span.contains(piece.span) and piece.meters == leg.meters_in(piece.span)
   }
@@ -165,7 +165,7 @@ pub fn Node.record(edit self, legs: [Piece]) {
   // Nothing else is written, and it's all one recording, under the first position that was unused.
   claim every filed in @disk + @unsaved {
     (old @disk + old @unsaved).has(filed)
-      or is_part_of(filed, indexed_count(old @ledgers, filed.runner, @name), legs)
+      or is_cut_from_legs(filed, indexed_count(old @ledgers, filed.runner, @name), legs)
   }
 
   // Each of its pieces says when the last leg ends.

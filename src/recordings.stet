@@ -149,7 +149,7 @@ fn piece_in(entry: Entry) -> (Source, Piece, Second)? {
 const slack_seconds = 120
 
 // Proofs use this in place of `is_suppressed_by`, since a spec's sums can't overflow.
-pub spec fn is_of(recording: Recording, gone: Span) -> Bool {
+pub spec fn suppresses(gone: Span, recording: Recording) -> Bool {
   recording.span.overlaps(gone)
     and gone.start - slack_seconds <= recording.span.start
     and recording.span.end <= gone.end + slack_seconds
@@ -160,7 +160,7 @@ pub spec fn is_of(recording: Recording, gone: Span) -> Bool {
 // the slack, nearly every late recording would leave a few seconds behind as a run of their own.
 // One that lies mostly outside the stretch is another run, however short it is.
 fn Recording.is_suppressed_by(self, deleted: Span) -> Bool {
-  claim result == is_of(self, deleted)
+  claim result == suppresses(deleted, self)
 
   @span.overlaps(deleted)
     and deleted.start - slack_seconds <= @span.start
@@ -177,7 +177,9 @@ fn Recording.is_half_in(self, span: Span) -> Bool {
 }
 
 pub spec fn is_gone(recording: Recording, deleted: [Span]) -> Bool {
-  any gone: Span { spans.is_covered(gone, deleted) and is_of(recording, gone) }
+  any gone: Span {
+    spans.is_covered(gone, deleted) and suppresses(gone, recording)
+  }
 }
 
 // Deletions that overlap or touch suppress as one.

@@ -132,7 +132,7 @@ spec fn has_piece_in(recording: Recording, span: Span) -> Bool {
 }
 
 // It has just what the recording does in its span.
-spec fn is_part_of(remnant: Remnant, recording: Recording) -> Bool {
+spec fn matches_over_its_span(remnant: Remnant, recording: Recording) -> Bool {
   remnant.source == recording.source
     and holds_its_stretches(remnant)
     and has_piece_in(recording, remnant.span)
@@ -148,7 +148,7 @@ spec fn is_part_of(remnant: Remnant, recording: Recording) -> Bool {
 
 spec fn is_cut_from(recording: Recording, deleted: [Span], left: [Remnant]) -> Bool {
   (every remnant in left {
-    is_part_of(remnant, recording)
+    matches_over_its_span(remnant, recording)
       and recording.span.contains(remnant.span)
       and is_clear_of(remnant.span, deleted)
   })
@@ -170,7 +170,9 @@ fn cut(recording: Recording, deleted: [Span]) -> List<Remnant> {
 // Returns none for paused time that's cut off from every recorded second.
 fn part_of(recording: Recording, span: Span) -> Remnant? {
   claim (result is not none) == has_piece_in(recording, span)
-  claim if result is some(remnant) { remnant.span == span and is_part_of(remnant, recording) }
+  claim if result is some(remnant) {
+    remnant.span == span and matches_over_its_span(remnant, recording)
+  }
 
   stretches = recording.pieces.filter_map(piece => {
     Stretch { span: try piece.span.intersection(span), source: recording.source, piece }

@@ -4,7 +4,7 @@ part promises/runs, proofs/runs
 
 import ./arriving
 import ./entries { Entry }
-import ./naming { has_no_stale_name, loses_no_name, names_of, inherited_by }
+import ./naming { has_no_stale_name, inherited_by, loses_no_name, names_of }
 import ./pieces { Piece }
 import ./recordings { Source }
 import ./remnants
@@ -145,7 +145,7 @@ pub fn unnamed(merged: Timeline) -> List<Run> {
       0 <= last < sessions.size and sessions[last].contains(runs[runs.size - 1].span)
     }
 
-    place = ended_before(sessions, stretch)
+    place = find_session(sessions, stretch)
     if place != current { runs.push(Run { span: stretch.span, stretches: [] }) }
     current = place
 
@@ -162,9 +162,10 @@ pub fn unnamed(merged: Timeline) -> List<Run> {
   runs
 }
 
-fn ended_before(in_order: [Span], stretch: Stretch) -> Int {
-  proved require spans.are_apart(in_order), any span in in_order { span.contains(stretch.span) }
-  claim 0 <= result < in_order.size and in_order[result].contains(stretch.span)
+// The position of the session that has this stretch.
+fn find_session(sessions: [Span], stretch: Stretch) -> Int {
+  proved require spans.are_apart(sessions), any span in sessions { span.contains(stretch.span) }
+  claim 0 <= result < sessions.size and sessions[result].contains(stretch.span)
 
-  in_order.partition_point(span => span.end <= stretch.span.start)
+  sessions.partition_point(span => span.end <= stretch.span.start)
 }

@@ -2,7 +2,7 @@
 part of runs
 
 // No run is only a pause: each has an undeleted second that was recorded or added.
-pub proof fn every_run_was_run(held: [Entry], run: Span) {
+pub proof fn no_run_is_only_a_pause(held: [Entry], run: Span) {
   require rules.is_run(held, run)
   claim any source: Source {
     any second in run.start..run.end { rules.has_second(held, source, second) }

@@ -19,8 +19,8 @@ spec fn clipped(span: Span, to: Span) -> Span {
 
 // So the deletions that don't overlap a recording can't help to suppress it.
 proof fn only_the_overlap_suppresses(recording: Recording, gone: Span) {
-  require recordings.fits_its_pieces(recording), recordings.is_of(recording, gone)
-  claim recordings.is_of(recording, clipped(gone, recording.span))
+  require recordings.fits_its_pieces(recording), recordings.suppresses(gone, recording)
+  claim recordings.suppresses(clipped(gone, recording.span), recording)
 }
 
 proof fn gone_means_suppressed(held: [Entry], recording: Recording, deleted: [Span]) {
@@ -28,11 +28,11 @@ proof fn gone_means_suppressed(held: [Entry], recording: Recording, deleted: [Sp
   claim recordings.is_gone(recording, deleted) == rules.is_suppressed(held, recording.source)
 
   prove every gone: Span {
-    recordings.is_of(recording, gone) == rules.is_recording_of(held, recording.source, gone)
+    recordings.suppresses(gone, recording) == rules.is_recording_of(held, recording.source, gone)
   }
 
   prove every gone: Span {
-    if recordings.is_of(recording, gone)
+    if recordings.suppresses(gone, recording)
         and (spans.is_covered(gone, deleted)
           or rules.is_all_deleted(held, recording.source, gone)) {
       recordings.is_gone(recording, deleted) and rules.is_suppressed(held, recording.source)
