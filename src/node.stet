@@ -241,46 +241,50 @@ spec fn is_aimed_at(target: Target, run: Span) -> Bool {
   }
 }
 
+// The target is in a run that's shown. If it's that whole run and the change `waits`, the run has
+// arrived.
+spec fn is_allowed(target: Target, shown: [Run], waits: Bool) -> Bool {
+  any run in shown {
+    is_aimed_at(target, run.span) and not (waits and run.is_arriving and target is :run_at(_))
+  }
+}
+
+// It's the whole run that's shown at the target's second, or just the target's part.
+spec fn is_span_of(target: Target, shown: [Run], span: Span) -> Bool {
+  match target {
+    :run_at(at) => span.covers(at) and any run in shown { run.span == span }
+    :part(part) => span == part
+  }
+}
+
 // Deletes a run as this device shows it, or a part of one, and returns the span that it deleted.
 pub fn Node.delete(edit self, runner: Str, target: Target) -> Span {
-  claim succeeds == any run in runs.group((old self).timeline(runner)) {
-    is_aimed_at(target, run.span) and (not run.is_arriving or target is :part(_))
+  claim succeeds == is_allowed(target, runs.group((old self).timeline(runner)), waits: true)
+  claim if succeeds {
+    is_span_of(target, runs.group((old self).timeline(runner)), result)
   }
 
   claim if succeeds {
     any trim: Frozen<Trim>? { @just_saved(runner, :deleted(result, trim)) }
   }
 
-  claim if succeeds {
-    match target {
-      :run_at(at) => result.covers(at)
-        and any run in runs.group((old self).timeline(runner)) { run.span == result }
-      :part(span) => result == span
-    }
-  }
-
   claim if fails { identical(self, old self) }
 
-  merged = timeline.merge(@entries_near(runner, target.start()))
-  run = locate(merged, target)
-  span = if target is :part(part) { part } else { whole_span(run) }
-  @write(runner, :deleted(span, naming.trim_of(run.span, span, merged, @counts(runner))))
-  span
+  aim = @aim(runner, target, waits: true)
+  trim = naming.trim_of(aim.run, aim.span, aim.nearby, @counts(runner))
+  @write(runner, :deleted(aim.span, trim))
+  aim.span
 }
 
 // Returns the span that the correction is tied to.
 pub fn Node.correct(edit self, runner: Str, target: Target, correction: Correction) -> Span {
-  claim succeeds == any run in runs.group((old self).timeline(runner)) {
-    is_aimed_at(target, run.span)
-      and (not run.is_arriving or target is :part(_) or correction is :name(_))
-  }
-
+  claim succeeds == is_allowed(
+    target,
+    runs.group((old self).timeline(runner)),
+    waits: correction is not :name(_),
+  )
   claim if succeeds {
-    match target {
-      :run_at(at) => result.covers(at)
-        and any run in runs.group((old self).timeline(runner)) { run.span == result }
-      :part(span) => result == span
-    }
+    is_span_of(target, runs.group((old self).timeline(runner)), result)
   }
 
   // It's saved, and is later than every correction that this device held, undone or not.
@@ -296,11 +300,27 @@ pub fn Node.correct(edit self, runner: Str, target: Target, correction: Correcti
 
   claim if fails { identical(self, old self) }
 
-  merged = timeline.merge(@entries_near(runner, target.start()))
-  span = span_to_correct(locate(merged, target), target, correction)
+  // A name passes to the rest of its run, so it needn't wait.
+  span = @aim(runner, target, waits: correction is not :name(_)).span
   stamp = @stamps(runner).corrected + 1
   @write(runner, :corrected(stamp, span, correction))
   span
+}
+
+// The span to delete or correct, the run that it's in, and the merge of the entries near that run.
+data Aim { span: Span, run: Span, nearby: Timeline }
+
+// A change that `waits` is refused for the whole of a run that's still arriving.
+fn Node.aim(self, runner: Str, target: Target, waits: Bool) -> Aim {
+  nearby = timeline.merge(@entries_near(runner, target.start()))
+  run = locate(nearby, target)
+  span = match target {
+    :run_at(_) if waits and run.is_arriving => fail Refusal.still_arriving(run.span)
+    :run_at(_) => run.span
+    :part(part) => part
+  }
+
+  Aim { span, run: run.span, nearby }
 }
 
 // Enough of the runner's entries to show the run at this second as all of them do.
@@ -340,19 +360,6 @@ fn locate(merged: Timeline, target: Target) -> Run {
   }
 
   fail Refusal.no_such_run
-}
-
-fn whole_span(run: Run) -> Span {
-  if run.is_arriving { fail Refusal.still_arriving(run.span) }
-  run.span
-}
-
-fn span_to_correct(run: Run, target: Target, correction: Correction) -> Span {
-  if target is :part(span) { return span }
-  match correction {
-    :name(_) => run.span  // A name passes to the rest of its run, so it needn't wait.
-    :prefer(_) | :distance(_) => whole_span(run)
-  }
 }
 
 spec fn Node.lists_as(self, runner: Str, listed: Listed, author: Str, number: Int) -> Bool {
