@@ -67,18 +67,21 @@ pub spec fn are_runs_of(held: [Entry], runs: [Run]) -> Bool {
     }
 }
 
+// Each stretch is in exactly one run, and the runs are those of the rules. So the span of a
+// deletion or a correction of one run has none of another's seconds.
+pub spec fn are_grouped_from(runs: [Run], merged: Timeline) -> Bool {
+  runs.flat_map(run => run.stretches) == merged.stretches
+    and (every run in runs { fits_its_stretches(run) })
+    and are_outlined_by(runs, merged)
+    and every held: List<Entry> {
+      if timeline.is_outline_of(held, merged) { are_runs_of(held, runs) }
+    }
+}
+
 // Remnants that overlap or touch, directly or through others, are one run. So deleted time ends a
 // run unless an added run fills it, and a correction never reaches over seconds that can't count.
 pub fn group(merged: Timeline) -> List<Run> {
-  // Each stretch is in exactly one run.
-  claim result.flat_map(run => run.stretches) == merged.stretches
-  claim every run in result { fits_its_stretches(run) }
-
-  // So the span of a deletion or a correction of one run has none of another's seconds.
-  claim are_in_order(result), are_longest_links(result, merged)
-  claim every held: List<Entry> {
-    if timeline.is_outline_of(held, merged) { are_runs_of(held, result) }
-  }
+  claim are_grouped_from(result, merged)
 
   // However the runs fall, a name stays on each one that it overlaps until that run is renamed.
   claim every run in result {
@@ -94,10 +97,6 @@ pub fn group(merged: Timeline) -> List<Run> {
     )
   }
 
-  claim every run in result {
-    run.is_arriving == any part in merged.missing { rules.waits_for(run.span, part) }
-  }
-
   namings = merged.corrections.filter(signed => signed.correction is :name(_))
   var runs = unnamed(merged)
   for edit run in runs {
@@ -109,18 +108,7 @@ pub fn group(merged: Timeline) -> List<Run> {
 
 // The same runs, for a caller that has no use for their names.
 pub fn unnamed(merged: Timeline) -> List<Run> {
-  claim result.flat_map(run => run.stretches) == merged.stretches
-  claim every run in result { fits_its_stretches(run) }
-  claim are_in_order(result), are_longest_links(result, merged)
-  claim every held: List<Entry> {
-    if timeline.is_outline_of(held, merged) { are_runs_of(held, result) }
-  } by {
-    match_the_rules(held, merged, result)
-  }
-
-  claim every run in result {
-    run.is_arriving == any part in merged.missing { rules.waits_for(run.span, part) }
-  }
+  claim are_grouped_from(result, merged)
 
   sessions = spans.union(merged.remnants.map(remnant => remnant.span))
   prove every second: Second {
@@ -157,6 +145,12 @@ pub fn unnamed(merged: Timeline) -> List<Run> {
   proof sessions_make_runs(runs, merged, sessions)
   for edit run in runs {
     run.is_arriving = arriving.is_still_arriving(run.span, merged.missing)
+  }
+
+  prove every held: List<Entry> {
+    if timeline.is_outline_of(held, merged) { are_runs_of(held, runs) }
+  } by {
+    match_the_rules(held, merged, runs)
   }
 
   runs
