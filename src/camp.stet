@@ -1,7 +1,6 @@
 // Plays a script on simulated devices.
-import ./clock
-import ./entries { Correction }
-import ./node { Node, Refusal, Target }
+import ./messages
+import ./node { Node }
 import ./radio { Radio }
 import ./report
 import ./script { Script, Step }
@@ -24,29 +23,34 @@ fn Camp.take_step(edit self, step: Step) {
     :record(device, legs) => @nodes[device].record(legs)
     :add(device, runner, run) => {
       @nodes[device].add(runner, run)
-      what = "{runner}'s {clock.dated(run.span)}"
-      @out.push("{@nodes[device].name} added {run.meters.with_commas()} m for {what}")
+      @tell(device, messages.added(runner, run))
     }
     :sync(first, second, drop_after) => @sync(first, second, drop_after)
     :crash(device) => {
-      lost = @nodes[device].restart().with_noun("unsaved entry", "unsaved entries")
-      @out.push("{@nodes[device].name} crashed, and lost {lost}")
+      lost = @nodes[device].restart()
+      @tell(device, messages.crashed(lost))
     }
     :delete(device, runner, target) => {
       span = @nodes[device].delete(runner, target) catch refusal {
-        return @refuse(device, runner, target, refusal)
+        return @tell(device, messages.refused(runner, target, refusal))
       }
 
-      @out.push("{@nodes[device].name} deleted {runner}'s {clock.dated(span)}")
+      @tell(device, messages.deleted(runner, span))
     }
     :correct(device, runner, target, correction) => {
       span = @nodes[device].correct(runner, target, correction) catch refusal {
-        return @refuse(device, runner, target, refusal)
+        return @tell(device, messages.refused(runner, target, refusal))
       }
 
-      @out.push("{@nodes[device].name} {deed(correction, "{runner}'s {clock.dated(span)}")}")
+      @tell(device, messages.corrected(runner, span, correction))
     }
-    :undo(device, runner, author, number) => @undo(device, runner, author, number)
+    :undo(device, runner, author, number) => {
+      @nodes[device].undo(runner, author, number) catch refusal {
+        return @tell(device, messages.refused_undo(runner, author, number, refusal))
+      }
+
+      @tell(device, messages.undid(runner, author, number))
+    }
     :show(device) => {
       @section("{@nodes[device].name} shows")
       for runner in @runners.filter(each => @nodes[device].role.follows(each)) {
@@ -63,43 +67,7 @@ fn Camp.take_step(edit self, step: Step) {
   }
 }
 
-fn deed(correction: Correction, what: Str) -> Text {
-  match correction {
-    :prefer(device) => "preferred {device} for {what}"
-    :distance(meters) => "entered {meters.with_commas()} m for {what}"
-    :name(name) => "named {what} \"{name}\""
-  }
-}
-
-fn Camp.refuse(edit self, device: Size, runner: Str, target: Target, refusal: Refusal) {
-  reason = match refusal {
-    :no_such_run => "it shows no run of {runner}'s {when(target)}"
-    :still_arriving(shown) => "{runner}'s {clock.dated(shown)} is still arriving"
-  }
-
-  @out.push("{@nodes[device].name} changed nothing: {reason}")
-}
-
-fn when(target: Target) -> Text {
-  match target {
-    :run_at(at) => "at {clock.date(at)} {clock.time_since(clock.midnight_before(at), at)}"
-    :part(span) => "over all of {clock.dated(span)}"
-  }
-}
-
-fn Camp.undo(edit self, device: Size, runner: Str, author: Str, number: Size) {
-  change = "{runner}'s change {author} {number}"
-  @nodes[device].undo(runner, author, number) catch refusal {
-    reason = match refusal {
-      :not_held => "it doesn't hold {change}"
-      :already_undone => "{change} is already undone"
-    }
-
-    return @out.push("{@nodes[device].name} changed nothing: {reason}")
-  }
-
-  @out.push("{@nodes[device].name} undid {change}")
-}
+fn Camp.tell(edit self, device: Size, message: Str) { @out.push("{@nodes[device].name} {message}") }
 
 fn Camp.section(edit self, title: Str) {
   if @out.last() is some(line) and not line.is_empty() { @out.push("") }
@@ -116,8 +84,7 @@ fn Camp.sync(edit self, first: Size, second: Size, drop_after: Size?) {
   })
 
   if not outcome.is_complete {
-    carried = outcome.carried.with_noun("entry", "entries")
-    @out.push("{@nodes[first].name} lost contact with {@nodes[second].name} after {carried}")
+    @tell(first, messages.lost_contact(@nodes[second].name, outcome.carried))
   }
 }
 

@@ -22,7 +22,7 @@ pub fn lines(runner: Str, merged: Timeline) -> List<Text> {
   out
 }
 
-fn distance(meters: Int) -> Text { "{meters.with_commas()} m" }
+pub fn distance(meters: Int) -> Text { "{meters.with_commas()} m" }
 
 fn heading(run: Run) -> Text {
   var line = "  {clock.dated(run.span)} {distance(run.meters()).pad_start(9)}"
