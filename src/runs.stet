@@ -125,6 +125,7 @@ pub fn unnamed(merged: Timeline) -> List<Run> {
   for at, stretch in merged.stretches {
     invariant runs.flat_map(run => run.stretches) == merged.stretches[..at]
     invariant every run in runs { at > 0 and run.span.end <= merged.stretches[at - 1].span.end }
+    invariant every run in runs { fits_its_stretches(run) }
 
     // Each run lies in a session of its own, and the last is in the current one.
     invariant have_a_session_each(runs, sessions)
@@ -144,6 +145,8 @@ pub fn unnamed(merged: Timeline) -> List<Run> {
 
   proof sessions_make_runs(runs, merged, sessions)
   for edit run in runs {
+    invariant every each in runs { fits_its_stretches(each) }
+
     run.is_arriving = arriving.is_still_arriving(run.span, merged.missing)
   }
 
