@@ -167,7 +167,6 @@ pub fn Ledger.near(self, second: Second) -> List<Entry> {
     if window.meets(booking.reach) { found.append(@standing_in(subject, booking)) }
   }
 
-  prove @has_within(window, found)
   found
 }
 

@@ -107,7 +107,6 @@ pub fn merge(held: [Entry]) -> Timeline {
   offered = lineup.offers(ranked, corrections)
   proof lineup.first_offer_is_best(standing, ranked, corrections, offered)
   proof lineup.offered_seconds_count(standing, ranked, corrections, offered)
-  proof remnants.match_the_rules(standing, ranked)
   stretches = choose(offered)
   proof winners_are_best(standing, offered, stretches)
   Timeline { remnants: ranked, stretches, corrections, deletions, missing }

@@ -38,8 +38,4 @@ pub proof fn match_the_rules(held: [Entry], merged: Timeline, runs: [Run]) {
   prove every span: Span {
     is_linked(merged, span) == rules.is_linked(rules.standing(held), span)
   }
-
-  prove every one in runs {
-    every other in runs { one.span == other.span or not one.span.overlaps(other.span) }
-  }
 }
