@@ -83,7 +83,15 @@ fn unbeaten_parts(stretch: Stretch, ranked: [Remnant]) -> List<Stretch> {
     }
 
     if rival.span.overlaps(stretch.span) and rival.source.outranks(stretch.source) {
-      beaten.append(rival.stretches.map(better => better.span))
+      spec before = beaten
+      for place, better in rival.stretches {
+        invariant every second: Second {
+          spans.covers(beaten, second)
+            == (spans.covers(before, second) or counts(rival.stretches[..place], second))
+        }
+
+        beaten.push(better.span)
+      }
     }
   }
 
