@@ -1,32 +1,58 @@
 # One Run on Three Devices
 
-Watches, phones and a coach's tablet merge overlapping recordings into single runs, choosing a source
-for each stretch and keeping corrections through regrouping. `onerun` plays those devices on a
-simulated network, and prints weekly distances and the source behind every stretch.
+Runners at a training camp often record one session on both a watch and a phone, sometimes with pauses
+or a flat battery. Their devices and the coach's tablet have to merge those recordings into single runs,
+count no second twice and agree on the totals, though contacts drop and devices crash.
 
-    stet build -o tmp/onerun
-    tmp/onerun play examples/tuesday.txt          # one morning, told by hand
-    tmp/onerun camp --runners 3 --weeks 2         # a made-up camp, with drops and crashes
-    tmp/onerun camp --seed 7 --script | tmp/onerun play -
+`onerun` plays such devices on a simulated network. You give it a script of what happens, and it prints
+each runner's weekly distance and the source behind every stretch of every run.
 
-A play ends with all the devices meeting, and prints what they agree on:
+## A first play
+Build the program with `stet build -o tmp/onerun`. In this script Amina's watch goes flat halfway through
+a run, and her phone has all of it:
 
-    amina, week of 2027-01-04: 17,744 m
-      2027-01-05 05:59:40-07:10:15  17,744 m  Warm-up + Tempo
-                 05:59:40-06:00:00      77 m  phone
-                 06:00:00-06:20:00   4,000 m  watch
-                 06:20:00-06:35:00   3,506 m  phone
-                 06:35:00-06:50:00   4,500 m  entered by hand on coach
-                 06:50:00-06:53:00     702 m  phone
-                 06:53:00-07:10:00   4,900 m  watch
-                 07:10:00-07:10:15      59 m  phone
+```sh
+tmp/onerun play - <<'END'
+watch w amina
+phone p amina
+tablet coach
+day 2027-01-05
+record w 06:00-06:30 6000
+record p 06:00-07:00 12400
+sync p coach
+name coach amina 06:10 Tempo
+END
+```
+```text
+coach named amina's 2027-01-05 06:00:00-07:00:00 "Tempo"
 
-It exits with 1 for a mistake in a script, and with 2 for a wrong option or a file it can't read.
-Output that can't be written gives 101, and a camp that doesn't fit in memory 102.
+== After all devices have met, they agree ==
+amina, week of 2027-01-04: 12,200 m
+  2027-01-05 06:00:00-07:00:00  12,200 m  Tempo
+             06:00:00-06:30:00   6,000 m  w
+             06:30:00-07:00:00   6,200 m  p
+```
+
+Every play ends with all the devices meeting, and prints what they then agree on. In place of `-` you can
+name a file, as in `tmp/onerun play examples/tuesday.txt`, which has dropped contacts and a crash.
+
+`tmp/onerun camp` makes up the script of a whole camp, with drops and crashes, and plays it.
+
+| Option | What it does | Default |
+|-|-|-|
+| `--runners N` | Sets how many runners there are, from 1 up | 2 |
+| `--weeks N` | Sets how long they train, from 1 to 416000 | 1 |
+| `--noise N` | Sets the percentage of messages that are lost, repeated or out of turn | 10 |
+| `--seed N` | Chooses the camp, so the same seed gives the same one | 1 |
+| `--script` | Prints the script, and doesn't play it | |
+
+The program exits with 1 for a mistake in a script, and with 2 for a wrong option or a file that it can't
+read. Output that can't be written gives 101, and a camp that doesn't fit in memory 102.
 
 ## Scripts
-Lines are played from the top. A time is HH:MM or HH:MM:SS, and 24:20 is 00:20 on the next day. A
-comment is a line that begins with `#`, or whatever follows a `#` that stands alone.
+Lines are played from the top. A time is HH:MM or HH:MM:SS, and 24:20 is 00:20 on the next day. WHEN is
+either a TIME, which means the whole run that the device shows then, or FROM-TO, which means a part of one
+run. A comment is a line that begins with `#`, or whatever follows a `#` that stands alone.
 
 | Line | What happens |
 |-|-|
@@ -39,169 +65,174 @@ comment is a line that begins with `#`, or whatever follows a `#` that stands al
 | `sync A B drop N` | The contact is dropped if another entry, even a repeat, follows the first N, and those aren't saved yet |
 | `noise PERCENT seed N` | From here on, messages are lost, repeated and reordered |
 | `crash DEVICE` | It restarts, without what it hadn't saved |
-| `delete DEVICE RUNNER WHEN` | Deletes the run that the device shows at a TIME, or trims a part (FROM-TO) from one |
+| `delete DEVICE RUNNER WHEN` | Deletes a run, or *trims* a part from one |
 | `name DEVICE RUNNER TIME WORD...` | Names a run |
-| `prefer DEVICE RUNNER WHEN SOURCE` | Uses the device SOURCE for a run (a TIME) or a part of one (FROM-TO) |
+| `prefer DEVICE RUNNER WHEN SOURCE` | Uses the recordings of the device SOURCE for a run or a part |
 | `distance DEVICE RUNNER WHEN METERS` | Enters the distance of a run, or of a part, by hand |
 | `undo DEVICE RUNNER AUTHOR N` | Takes back the Nth change that the device AUTHOR made about that runner |
 | `show DEVICE` | Prints what that device shows now |
-| `changes DEVICE RUNNER` | Lists the changes that it holds, each with its author and number |
+| `changes DEVICE RUNNER` | Lists the changes that it holds, by start, then author, then number |
 
-## Runs without a watch
-`add coach amina 16:00-16:40 8000` adds a run on a tablet, or on any of that runner's devices:
+## How runs are worked out
+These are the main rules, and NOTES.md has the finer ones.
 
-    2027-01-05 16:00:00-16:40:00   8,000 m
-               16:00:00-16:40:00   8,000 m  added by hand on coach
+**Sources.** Recordings that overlap or touch are one run, and a pause doesn't split one. An added run
+counts as a recording, and is one entry however long it is. Each second goes to one source: a watch beats
+a phone, and both beat an added run. The later of two added runs wins, and otherwise the device whose name
+sorts first does.
 
-Its meters are spread evenly over its seconds, and it joins any run that it touches. It can be named,
-given another distance, trimmed and deleted, as a recorded run can. It's one entry however long it is.
+**Corrections** are names, preferences and distances. A preference or a distance overrides that order, and
+where two overlap, the later wins each second for which it has a source. A change is *later* than those
+that its device held when it was made.
 
-**Fewer meters may count than were added,** though the line that's printed gives them all.
-- A second that a watch or a phone recorded counts from that recording, and not from the added run.
-- Where two added runs overlap, the later one counts. If the second device hadn't heard of the first
-  add, either may win.
-- A deletion that the adding device didn't hold yet takes its seconds, even if it was made first.
-- A distance that it didn't hold replaces its meters. One that it held applies only where a recording or
-  a later added run beats this one.
+**Deletions.** A deletion takes its time from every recording, even one that arrives afterwards, except for
+a run that's added by a device that holds the deletion. It also *suppresses* a whole recording if it covers
+at least half of its recorded seconds, and leaves two minutes or less at each end. Deletions that overlap
+or touch act as one.
 
-To replace a bad recording or a wrong add, `delete` it and then `add` the run on the same device.
+**Names.** Runs that were named apart and then joined keep both names. Each part that a trim leaves keeps
+those of the run's names that were given over some of its time, or all of them if none was. A name is
+*given over* just the time that `changes` lists for it.
 
-## Changes and undos
-A *change* is an added run, a deletion, a name, a preference or a distance. Each device numbers its own
-changes about each runner from 1, so Amina's `coach 2` means the same everywhere. After
-`undo p amina coach 2`, `changes p amina` lists them by start, then author, then number:
+### Changes and undos
+A *change* is an added run, a deletion or a correction. Each device numbers its own changes about each
+runner from 1, so Amina's `coach 2` means the same everywhere.
 
-    == p lists amina's changes ==
-      2027-01-05 06:00:00-07:00:00  coach 1: named "Long run"
-      2027-01-05 06:00:00-07:00:00  coach 2: deleted  (undone on p)
-      2027-01-05 16:00:00-16:40:00  coach 3: added 8,000 m
+```sh
+tmp/onerun play - <<'END'
+phone p amina
+tablet coach
+day 2027-01-05
+add coach amina 16:00-16:40 8000
+delete coach amina 16:10
+sync coach p
+undo p amina coach 2
+changes p amina
+END
+```
+```text
+coach added 8,000 m for amina's 2027-01-05 16:00:00-16:40:00
+coach deleted amina's 2027-01-05 16:00:00-16:40:00
+p undid amina's change coach 2
 
-Runs are then worked out without that change, so what it hid or overrode comes back. Other changes
-stand, and a run that two devices deleted needs two undos. An undo can't be undone: make the change
-again. A device refuses to undo a change that it doesn't hold, or that it knows is already undone.
+== p lists amina's changes ==
+  2027-01-05 16:00:00-16:40:00  coach 1: added 8,000 m
+  2027-01-05 16:00:00-16:40:00  coach 2: deleted  (undone on p)
 
-A trim is a deletion like any other. So it can suppress a recording of which it would leave two minutes
-or less at each end, and it takes its seconds' share of a distance that was entered by hand.
+== After all devices have met, they agree ==
+amina, week of 2027-01-04: 8,000 m
+  2027-01-05 16:00:00-16:40:00   8,000 m
+             16:00:00-16:40:00   8,000 m  added by hand on coach
+```
 
-Each part that a trim leaves keeps those of the run's names that were given over some of its time, or
-all of them if none was. **A trim passes on only what its device knew.** A name that it hadn't heard of
-stays just on the parts that it was given over. A part that lies wholly outside the run that it showed
-gets only the names given over that part. Either can leave a part with no name, or with one that lost
-elsewhere, so name that part again.
+After an undo, runs are worked out without that change, so what it hid or overrode comes back. Other
+changes stand, so a run that two devices deleted needs two undos. A device refuses to undo a change that it
+doesn't hold, or that it knows is already undone.
 
-## Runs that are still arriving
+### Runs that are still arriving
 After a dropped contact, a device may hold only the first pieces of a recording, but each says when the
-recording ends. If the missing part overlaps or touches a run, and sticks out of it by more than two
-minutes at either end, the run's first line ends with `(still arriving)`. That device then refuses
-`delete`, `distance` and `prefer` with a single TIME, and the play goes on:
+recording ends. A run is *still arriving* if the missing part overlaps or touches it, and sticks out of it
+by more than two minutes at either end. That device then refuses `delete`, `distance` and `prefer` for the
+whole run, and the play goes on. `name` still works, and so do those three with FROM-TO.
 
-    coach changed nothing: amina's 2027-01-05 06:00:00-06:15:00 is still arriving
+```sh
+tmp/onerun play - <<'END'
+watch w amina
+tablet coach
+day 2027-01-05
+record w 06:00-07:00 12000
+sync w coach drop 3
+delete coach amina 06:05
+show coach
+END
+```
+```text
+w lost contact with coach after 3 entries
+coach changed nothing: amina's 2027-01-05 06:00:00-06:15:00 is still arriving
 
-`name` still works, and so do those three with FROM-TO.
+== coach shows ==
+amina, week of 2027-01-04: 3,000 m
+  2027-01-05 06:00:00-06:15:00   3,000 m  (still arriving)
+             06:00:00-06:15:00   3,000 m  w
 
-**A corrected run can still grow,** and more of a deleted one can turn up. New seconds add to a distance
-that was entered by hand.
-- A device can't know of a recording of which it has no piece.
-- Two minutes or less aren't waited for, even if they'll join the run to another.
-- Nor is a missing part that stops short of the run, though a pause between the run and deleted time can
-  still join the two.
+== After all devices have met, they agree ==
+amina, week of 2027-01-04: 12,000 m
+  2027-01-05 06:00:00-07:00:00  12,000 m
+             06:00:00-07:00:00  12,000 m  w
+```
 
-## How it works
-Devices only ever add entries and pass them on (src/node.stet). Runs and totals are worked out afresh
-from those (src/timeline.stet, runs.stet and weeks.stet), and a correction is tied to a stretch of
-time, so regrouping has nothing to lose. An undo is one more entry, which names the one that it takes
-back. NOTES.md has the rules, and the choices that the spec left open.
+## Known limits
+Most of these can make a total wrong with no warning. Many are avoided by syncing before you make a change.
 
-An added run says which entries its device held, and a trim which names were on its run. To make a
-change, a device merges only the entries near that run (src/calendar.stet).
-
-A year of 30 runners, with two runs a day and every run corrected, plays in a second or two. A year's
-`camp` for them takes 10 to 20 seconds. That grows with the square of the weeks, and nearly so with the
-runners, since each crash rereads a device's disk.
+| Limit | A way round |
+|-|-|
+| **Adding** | |
+| A recording beats an added run, even with no meters, so fewer meters may count than the add prints. | Delete the recorded run, and then add it on the same device. |
+| A deletion that the adding device didn't hold takes the added run's seconds, and a distance that it didn't hold replaces its meters. | Sync, and add the run again. |
+| **Correcting** | |
+| Of two changes made before their devices met, the one made first may win. Even an undone change can decide which. | Sync, and make the right change again. |
+| A corrected run can still grow without having been marked as still arriving, and new seconds add to its distance. A device doesn't wait for a recording or an add of which it has nothing, for two minutes or less, or for a missing part that stops short of the run. | Sync, and enter the distance again. |
+| A distance is spread evenly over its time, so a right distance for a part can spoil a right one for the whole. | Enter a distance for the rest of the run too. |
+| Preferring a device after a distance leaves that distance's share of the pauses, which can give more than either. | Undo the distance. |
+| A trim takes its share of a distance, even one that already left the trimmed ride out. | Enter the distance again after the trim. |
+| A trim passes on only the names that its device knew, and only to the run that it showed. So a part can be left with no name, or with one that lost elsewhere. | Name that part again. |
+| **Deleting** | |
+| A trim or a deletion can take up to two minutes more at each end, by suppressing a recording. | Add the lost part by hand. |
+| Deleting an added run also deletes a recording of that time which the device never showed. | Undo the deletion, and undo the add instead. |
+| Deleting a paused ride also deletes another device's run in its pause. | Undo the deletion, and trim each leg. |
+| A pause joins runs that are hours apart, even once its far leg is trimmed, so deleting one deletes both. | Trim the time between them first. |
+| Part of a deleted ride comes back if another device recorded it for longer, or in one piece where you deleted two. | Sync, and delete what's left. |
+| A trim can end a run's "still arriving", so more of it turns up after it's deleted. | Sync, and delete what's left. |
+| **Other** | |
+| Hours go up to 99 and a recording can't be undone, so a slip such as `06:00-70:00` hides the next days' runs. | Mend the script, or delete that run and add the real ones. |
+| The clocks are taken to agree, so a phone that's five minutes off adds five minutes of running. | Trim the extra minutes. |
+| An undo can't be undone. | Make the change again. |
+| A year's `camp` of 30 runners takes some 20 seconds. That grows with the square of the weeks, and nearly so with the runners, since each crash rereads a device's disk. | Play fewer weeks. A script of such a year with no crashes takes a few seconds. |
+| The simulated disk saves whole entries or none, and devices are trusted not to lie. | There is none. |
 
 ## What's proved
-These words are used below.
-- A *recording* is a watch's or a phone's, or an added run. A *stretch* is some seconds from one source.
-- A deletion *suppresses* a recording if it covers at least half of its recorded seconds, and leaves
-  two minutes or less at each end. Deletions that overlap or touch count as one.
-- For an added run, "deleted" and "suppressed" leave out the deletions that its device held.
-- A second *belongs* to a recording that isn't suppressed if it's undeleted, and was recorded or is in a
-  pause that no deletion cuts off from every recorded second.
-- A change is *later* than those that its device held when it was made. **That isn't the order of the
-  script:** of two changes made before their devices met, the one made first may win (see NOTES.md).
+These hold whatever entries a device has:
+- No second counts from two sources. Every stretch is an undeleted part of a recording that isn't
+  suppressed, or part of a distance that was entered by hand for such a recording's time.
+- Every recorded or added second counts, unless it's deleted or undone or its recording is suppressed.
+- Until a deletion is undone, its seconds count only where a device that held it added a run.
+- Each second goes to the source that the rules choose, except that the choice between two recordings from
+  one device is only tested. An added run never takes a second from a watch's or a phone's recording that
+  isn't suppressed.
+- An undo takes back its one change and no other.
+- Runs start and end where the rules say, and are marked as still arriving just when the rule says so. Each
+  has an undeleted second that was recorded or added.
+- A run shows every name that was given over it, unless a later name on that run overlaps it.
+- Cutting a piece loses or gains no meter, and the weeks add up to the stretches.
 
-**Of which seconds count,** whatever entries a device holds. The claims use the rules in src/rules.stet,
-which shares no code with the merge.
-- An undo takes back its one change and no other, and the rules below then leave that change out. Having
-  been made, it can still decide which of two other changes is the later, and what a later trim passed on.
-- No second counts from two sources. A deletion's second counts only if it belongs to a run that was
-  added by a device that held that deletion.
-- Every stretch is an undeleted part of a recording, or part of a distance entered by hand, and has that
-  source. A distance counts only in seconds that belong to a recording.
-- A suppressed recording goes whole, and no correction brings it back. Every other recorded second
-  counts unless it's deleted. A recording that no deletion overlaps loses none, however near one is.
-- Each second goes to the source that the latest correction asks for, passing over any whose source
-  lacks that second. With no such correction, a watch beats a phone, both beat an added run, a later
-  added run beats an earlier, and then the device whose name sorts first wins. The choice between
-  overlapping pieces that one device recorded is only tested.
-- Where an added run is the best-ranked source, the distances that its device held are passed over too.
-- If its device held every deletion that overlaps an added run, all its seconds count, from it or from a
-  better source.
-- An added run never takes a second from a watch's or a phone's recording that isn't suppressed.
-
-**Of runs and meters.**
-- Each stretch is in exactly one run, and no two runs overlap. Two seconds that count are in one run just
-  when every second between them belongs to a recording.
-- Every run has an undeleted second that was recorded or added.
-- A name is *on* a run if it was given over some of it, or a trim passes it there. A run shows only names
-  that are on it and that no later one on it overlaps, and shows each of those that was given over it.
-  Which names a trim passes on, which of those show, and their order are only tested.
-- Splitting a leg into pieces, or cutting a piece in two, loses or gains no meter, and each part is
-  within a meter of its even share.
-- The weeks add up to the stretches. That each stretch and each run has the right meters, and which week
-  a second falls in, are only tested.
-
-**Of runs that are still arriving.**
-- Each piece that a device records says when the recording's last leg ends.
-- A device takes a run to be still arriving just when the rule under "Runs that are still arriving" says
-  so, even if the missing part is deleted or its recording is suppressed.
-- No run waits for more of an added run.
-- No run is still arriving on a device that has the last piece of each recording that it knows of. That
-  it has those once all devices have met is only tested.
-
-**Of a device,** whatever it receives and whenever it restarts, except in the middle of an action.
+These hold of a device, whatever it receives and whenever it restarts between actions:
 - Two devices that hold the same entries about a runner work out the same stretches and corrections.
-- It never has two entries about a runner with one author and number, and takes nothing off its disk.
-  Its own entries go straight there, so a crash can't lose one or make it reuse a number.
-- Recording saves every second of each leg, as one recording, and nothing else.
-- Adding a run writes one entry, with that run's span and meters and just which entries the device held.
-  It's saved as later than all the added runs that the device held, undone or not.
-- A deletion or a correction is refused in just two cases. Either the device shows no run at that TIME,
-  or over all of that FROM-TO. Or it's a `delete`, `distance` or `prefer` with a single TIME, and the run
-  is still arriving. A refusal changes and saves nothing, and the reason that it gives is only tested.
-- Otherwise it's saved for that whole run, or for that FROM-TO. A correction is saved as later than all
-  those that the device held, undone or not.
-- It lists just the changes that it holds, each with its number and who undid it (the first by name, if
-  several did). The list's order, and that no line is repeated, are only tested.
-- A number means the same change on two devices, if one holds all that the other has from that author.
-- An undo is refused just when the device doesn't list that change, or lists it as undone, and then
-  nothing changes. Otherwise the device saves one new entry, which undoes that change.
-- A save keeps all that it holds, and a restart brings back just what was saved, for every runner.
-- It opens a contact with a true count of what it holds, and answers with an entry that the asker lacks
-  whenever it has one. It takes an entry just when that's the next that it needs from another device,
-  about a runner whose training it holds.
+- What it records, changes or undoes is saved at once, and a restart brings back just what was saved.
+- It refuses a deletion or a correction only if it shows no such run, or the run is still arriving as
+  described above. It refuses an undo only as described above, and a refusal changes nothing.
+- A change's number means the same on two devices, if one holds all that the other has from that author.
+- It answers a request with an entry that the asker lacks, whenever it has one.
 
-The proofs are about calls that return, so they don't rule out a panic. They stop at one device's
-actions, and don't cover the radio, the playing of a script or what's printed.
+The proofs are about calls that return, so they don't rule out a panic. They stop at one device's actions.
 
 ## What's only tested
-- That devices end up with the same entries, whatever is lost, repeated, late or crashed. That's tried
-  with up to five devices and two runners, and their agreement is checked at the end of every play.
-- That what a device holds of another's entries is what that one wrote, so that they number changes alike.
-- The order of names and each week's total, against a model that goes second by second.
-- The names of a trimmed run's parts, in drawn histories: just after a trim, after naming one part, and
-  after undoing a name.
-- That a season in which every run is changed plays in seconds, for each kind of change and for undos.
-- Contacts on the radio, reading scripts, and the printed report.
+- Devices end up with the same entries, whatever is lost, repeated, late or crashed. So they number changes
+  alike, and no run is left arriving. That's tried with up to five devices and two runners, and their
+  agreement is checked at the end of every play.
+- Each stretch, run and week has the right meters. Runs and weeks are compared with a model that goes second
+  by second.
+- A trim passes on the right names, and a run shows its names in order of time.
+- A list of changes is in order and has no repeats, and a refusal gives the right reason.
+- A season in which every run is changed plays in seconds.
+- The radio, the reading and playing of scripts, and what's printed work as this page says.
 
-The simulated disk saves whole entries or none, and devices are trusted not to lie.
+## For programmers
+Devices only ever add entries and pass them on (src/node.stet). Runs and totals are worked out afresh from
+those (src/timeline.stet, runs.stet, naming.stet and weeks.stet), and a correction is tied to a stretch of
+time, so regrouping has nothing to lose. To make a change, a device merges only the entries near that run
+(src/calendar.stet).
+
+What's proved is stated exactly by the claims on those functions and by the promises in src/promises/. They
+use the rules in src/rules.stet, which shares no code with the merge. src/proofs/ has only the steps that
+lead to them. Tests that play a script share the helpers in src/plays.tests. To check a change, run
+`stet prove --thorough` and then `stet test --thorough --scripts`.
