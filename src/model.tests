@@ -1,4 +1,4 @@
-// Compares the merge with a slow model of NOTES.md, which looks at one second at a time and shares
+// Compares the merge with a slow model of its rules, which looks at one second at a time and shares
 // no code with it.
 import random
 import ./entries { Count, Counts, Entry, Fact, Sensor }

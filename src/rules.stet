@@ -1,5 +1,5 @@
-// The rules of NOTES.md for a merge, in terms of the entries that a device holds. Only claims use
-// these. They share no code with the merge, so that one slip can't change both.
+// The rules of README.md and NOTES.md for a merge, in terms of the entries that a device holds.
+// Only claims use these. They share no code with the merge, so that one slip can't change both.
 import ./entries { Counts, Entry, EntryId, Fact, Signed }
 import ./pieces { Piece }
 import ./recordings { Source }
