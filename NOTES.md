@@ -67,6 +67,7 @@ These add to SPEC.md and README.md. As there, an added run counts as a recording
 ### Undos and saving
 - Any device that holds a change can undo it, even if its run is deleted or still arriving. One that holds
   an undo but not its change doesn't list that change, and refuses to undo it as one that it doesn't hold.
+- If several devices undid a change, `changes` names the one that sorts first.
 - Undoing an add leaves the corrections and deletions of its stretch, which apply to whatever else is there.
 - The other deletions are judged without an undone one, so a recording that two of them suppressed together
   may come back, less the seconds that are still deleted.
